@@ -1,0 +1,34 @@
+// What's known about one entry of the watched tree.
+import system
+
+// Stands for one entry for as long as it's followed, through any renames. Unlike an inode number,
+// it's never used again.
+pub type Id = distinct Int
+
+// The top of the tree. It has no Node, and isn't listed.
+pub const top = Id(0)
+
+// A name in a folder. The folder is given by its Id, so moving a folder changes only its own place,
+// however much is inside it.
+pub data Place { folder: Id, name: Text }
+
+// An unreadable folder is one that this user may not look into, so nothing is listed inside it.
+pub type Kind = file | folder | unreadable_folder | link | pipe | socket | device
+
+// What a listing says about an entry.
+pub data Details {
+  kind: Kind,
+  // A folder has no size or time. They change with each name in it, so a file that came and went
+  // would show up as an edit of its folder.
+  size: Int? = none,
+  modified: system.FileTime? = none,
+  mode: Int = 0,
+  user: Int = 0,
+  group: Int = 0,
+  device: Int = 0,
+  inode: Int = 0,
+}
+
+// `writes` goes up whenever the contents may have changed, since a write can leave the size and the
+// time as they were.
+pub data Node { place: Place, details: Details, writes: Int = 0 }
