@@ -32,3 +32,16 @@ pub data Details {
 // `writes` goes up whenever the contents may have changed, since a write can leave the size and the
 // time as they were.
 pub data Node { place: Place, details: Details, writes: Int = 0 }
+
+// Returns an entry's path from the top, such as a/b.txt, given a way to find each entry's place.
+pub fn path_of(id: Id, place_of: fn(Id) -> Place) -> Text {
+  var names = List<Text>(), at = id
+  while at != top {
+    place = place_of(at)
+    at = place.folder
+    names.push(take place.name)
+  }
+
+  names.reverse()
+  names.join("/")
+}

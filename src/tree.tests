@@ -1,0 +1,51 @@
+fn Tree.make(edit self, folder: Id, name: Str, kind: nodes.Kind) -> Id {
+  @add(Place { folder, name }, Details { kind })
+}
+
+test "moving a folder moves what's inside it, and takes one record" {
+  var tree = Tree.new(10)
+  folder = tree.make(top, "a", :folder)
+  file = tree.make(folder, "f", :file)
+  _ = tree.bookmark()
+
+  tree.detach(folder)
+  expect tree.path(file) is none and tree.at(Place { folder: top, name: "a" }) is none
+  expect tree.attach(folder, Place { folder: top, name: "b" })
+  expect tree.path(file) == "b/f" and tree.journal.records == 1
+}
+
+test "a folder can't be put inside itself" {
+  var tree = Tree.new(10)
+  outer = tree.make(top, "a", :folder)
+  inner = tree.make(outer, "b", :folder)
+  tree.detach(outer)
+  expect not tree.attach(outer, Place { folder: inner, name: "c" })
+  expect not tree.attach(outer, Place { folder: outer, name: "c" })
+}
+
+test "removing a folder removes what's inside it" {
+  var tree = Tree.new(10)
+  outer = tree.make(top, "a", :folder)
+  inner = tree.make(outer, "b", :folder)
+  _ = tree.make(inner, "f", :file)
+  expect tree.remove(outer) == [outer, inner] and tree.journal.nodes.is_empty()
+}
+
+test "an entry that's on the move outlives the folder that it left" {
+  var tree = Tree.new(10)
+  folder = tree.make(top, "a", :folder)
+  file = tree.make(folder, "f", :file)
+  tree.detach(file)
+  _ = tree.remove(folder)
+  expect tree.path(file) is none
+  expect tree.attach(file, Place { folder: top, name: "g" }) and tree.path(file) == "g"
+}
+
+test "giving up on a detached entry leaves the one that took its name" {
+  var tree = Tree.new(10)
+  first = tree.make(top, "a", :file)
+  tree.detach(first)
+  second = tree.make(top, "a", :file)
+  _ = tree.remove_detached()
+  expect not tree.has(first) and tree.at(Place { folder: top, name: "a" }) == second
+}
