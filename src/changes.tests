@@ -1,0 +1,106 @@
+import ./client_model { apply, by_path, summary }
+import ./tree { Tree }
+
+fn find(picture: Tree, path: Str) -> Id? { picture.at(try place_of(picture, path)) }
+
+// Returns none if there's no folder for the path to be in.
+fn place_of(picture: Tree, path: Str) -> Place? {
+  (above, some(name)) = path.cut_last('/') else return Place { folder: nodes.top, name: path }
+  folder = try find(picture, above)
+  if picture.node(folder).details.kind is not :folder { return none }
+  Place { folder, name }
+}
+
+// Runs commands such as "mkdir d; mv a d/a", and skips those that make no sense.
+fn run(edit picture: Tree, script: Str) {
+  for command in script.split(';') {
+    match command.words().list() {
+      ["mkdir", path] => make(edit picture, path, :folder)
+      ["new", path] => make(edit picture, path, :file)
+      ["write", path] => if find(picture, path) is some(id) { picture.note_write(id) }
+      ["rm", path] => if find(picture, path) is some(id) { _ = picture.remove(id) }
+      ["chmod", path] => if find(picture, path) is some(id) {
+        details = picture.node(id).details
+        picture.update(id, Details { ..details, mode: 1 - details.mode })
+      }
+      ["mv", from, to] => move(edit picture, from, to)
+      else => expect command.is_blank()
+    }
+  }
+}
+
+fn make(edit picture: Tree, path: Str, kind: nodes.Kind) {
+  place = place_of(picture, path) else return
+  if picture.at(place) is none { _ = picture.add(place, Details { kind }) }
+}
+
+fn move(edit picture: Tree, from: Str, to: Str) {
+  id = find(picture, from) else return
+  place = place_of(picture, to) else return
+  if "{to}/".starts_with("{from}/") { return }
+  picture.detach(id)
+  if picture.at(place) is some(other) { _ = picture.remove(other) }
+  expect picture.attach(id, place)
+}
+
+// Returns the answer for what `script` did, having checked that it leads to the current listing.
+fn net_effect(setup: Str, script: Str) -> Text {
+  var picture = Tree.new(1000)
+  run(edit picture, setup)
+  bookmark = picture.bookmark()
+  before = by_path(listing(picture.journal))
+  run(edit picture, script)
+  answer = since(picture.journal, bookmark) else panic("the journal has room")
+  expect apply(before, answer) == by_path(listing(picture.journal))
+  summary(answer)
+}
+
+test net_effect {
+  "new a", "mv a b; mv b c; mv c d; mv d e; mv e f"       => "moved a f"
+  "new a", "mv a b; mv b a"                               => ""
+  "new a", "chmod a; chmod a"                             => ""
+  "", "new a; write a; mv a b; rm b"                      => ""
+  "", "new a; write a; mv a b"                            => "added b"
+  "new a", "write a; mv a b; write b"                     => "moved a b, edited b"
+  "new a", "write a; mv a b; rm b"                        => "removed a"
+  "new a; new b", "mv a b"                                => "removed b, moved a b"
+  "new a; new b", "mv a t; mv b a; mv t b"                => "moved a b, moved b a"
+  "new a", "new t; mv t a"                                => "edited a"
+  "new a", "mv a backup; new a; rm backup"                => "edited a"
+  "new a", "rm a; mkdir a"                                => "removed a, added a"
+  "mkdir d; new d/a; new d/b", "mv d e"                   => "moved d e"
+  "mkdir d; new d/a", "rm d"                              => "removed d, removed d/a"
+  "mkdir d; new d/a", "mv d e; rm e/a; new e/a"           => "moved d e, edited e/a"
+  "mkdir d; new d/a", "mv d/a a; rm d; mkdir d; mv a d/a" => ""
+  "mkdir d; new d/a", "mv d e; mkdir d; mv e/a d/a"       => "moved d e, moved d/a d/a, added d"
+  "mkdir d; mkdir d/e", "mv d/e e; mv d e/d"              => "moved d e/d, moved d/e e"
+}
+
+table Spot | path: Str {
+  a        | "a"
+  b        | "b"
+  a_a      | "a/a"
+  a_b      | "a/b"
+  b_a      | "b/a"
+  a_a_a    | "a/a/a"
+}
+
+type Verb = mkdir | new | write | rm | chmod
+type Step = one(Verb, Spot) | move(Spot, Spot)
+
+fn script_of(steps: [Step]) -> Text {
+  commands = steps.map(step => match step {
+    :one(verb, spot) => "{verb.name} {spot.path}"
+    :move(from, to) => "mv {from.path} {to.path}"
+  })
+
+  commands.join(";")
+}
+
+test "applying an answer to the listing at its bookmark gives the current listing" (
+  before: List<Step>,
+  after: List<Step>,
+) {
+  setup = "mkdir a; mkdir b; mkdir a/a; new a/b; new a/a/a; {script_of(before)}"
+  _ = net_effect(setup, script_of(after))
+}
