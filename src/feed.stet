@@ -1,0 +1,105 @@
+// The system's events, and the marker files that show when all the earlier ones have been read.
+//
+// Linux keeps one queue, in order, for all the folders that a watcher watches. So a marker needn't
+// be in the tree, and goes in the state folder.
+import codec
+import io
+import system
+import tasks
+import unix { Change, Watch }
+
+const marker_prefix = "marker-"
+
+// How long the system may stay silent while a marker's event is due.
+const marker_timeout = 10s
+
+// Why some changes may have been missed.
+pub table Gap | reason: Str {
+  overflow    | "the system's queue of events overflowed"
+  no_marker   | "the marker file's event didn't come through"
+  no_watches  | "there are too many folders to watch (raise fs.inotify.max_user_watches)"
+}
+
+pub type Feed {
+  watcher: unix.Watcher,
+  state: Path,
+  state_watch: Int,
+  backlog: List<Change> = [],  // the events that have been read, and not yet taken
+}
+
+pub fn Feed.open(state: Path) -> Feed {
+  // A watcher that was killed may have left one.
+  for name in io.list_names(state) {
+    if name.starts_with(marker_prefix) { io.remove("{state}/{name}", durable: false) }
+  }
+
+  watcher = match Watch.open() {
+    :ok(opened) => opened
+    :failed(reason) => fail io.error(state, reason)
+  }
+
+  state_watch = add_watch(watcher, state)
+  Feed { watcher, state, state_watch }
+}
+
+// Returns the number that the folder's events will carry. A folder that's already watched keeps its
+// number wherever it has moved, and no other folder ever gets that number.
+pub fn Feed.watch(self, folder: Path) -> Int { add_watch(@watcher, folder) }
+
+fn add_watch(watcher: unix.Watcher, folder: Path) -> Int {
+  match Watch.add(watcher, folder) {
+    :ok(watch) => watch
+    :failed(:full) => fail Gap.no_watches
+    :failed(reason) => fail io.error(folder, reason)
+  }
+}
+
+pub fn Feed.unwatch(self, watch: Int) {
+  _ = Watch.remove(@watcher, watch)  // It fails if the folder is gone, which ended the watch.
+}
+
+// Writes a marker file, and reads events until its own comes through. By then, the event of every
+// change that had finished before this call is in the backlog.
+pub fn Feed.sync(edit self) {
+  name = "{marker_prefix}{codec.hex(Random.bytes(8))}"
+  marker: Path = "{@state}/{name}"
+  _ = io.open_to_write(marker, durable: false)
+  io.remove(marker, durable: false)
+  @read_until(name.bytes)
+}
+
+fn Feed.read_until(edit self, marker: [u8]) {
+  claim if succeeds {
+    any Watch.read(_) returned :ok(events) { events.any(event => event.name == marker) }
+  }
+
+  loop {
+    :ok(events) =
+      tasks.limit_waits(marker_timeout, () => Watch.read(@watcher)) else fail Gap.no_marker
+    @backlog.extend(events)
+    if events.any(event => event.name == marker) { return }
+
+    // The marker's event may be among those that were lost.
+    if events.any(event => event.kind is :events_lost) { fail Gap.overflow }
+  }
+}
+
+// Waits until there's something in the backlog, or the task is canceled.
+pub fn Feed.wait(edit self) {
+  while @backlog.all(event => event.id == @state_watch) {
+    match Watch.read(@watcher) {
+      :ok(events) => @backlog = events
+      :timed_out | :canceled => return
+      :failed(reason) => fail io.error(@state, reason)
+      :malformed => fail io.error(@state, :other)
+    }
+  }
+}
+
+// Empties the backlog, and returns the tree's events in order.
+pub fn Feed.take_events(edit self) -> List<Change> {
+  var events = replace(edit @backlog, [])
+  if events.any(event => event.kind is :events_lost) { fail Gap.overflow }
+  events.retain(event => event.id != @state_watch)
+  events
+}

@@ -1,0 +1,57 @@
+import system { Disks, FakeDisk }
+import unix { FakeWatch }
+
+with Fs, Disk, Disks, FileInfo, FileControl = FakeDisk.new(), Watch = FakeWatch.new()
+
+fn watched_tree() -> Feed {
+  io.make_folders("tree")
+  io.make_folders("state")
+  feed = Feed.open("state")
+  _ = feed.watch("tree")
+  feed
+}
+
+test "a sync brings every earlier event, and leaves no marker behind" {
+  var feed = watched_tree()
+  io.make_folders("tree/a")
+  io.make_folders("tree/b")
+  feed.sync()
+  expect feed.take_events().map(event => event.name.utf8_lossy()) == ["a", "b"]
+  expect io.list_names("state").is_empty()
+
+  feed.sync()
+  expect feed.take_events().is_empty()
+}
+
+test "a sync reads on past other events" {
+  var feed = watched_tree()
+  Watch.read.answer_next(:ok([Change { id: 9, kind: :created, name: "marker-other".bytes }]))
+  feed.sync()
+  expect Watch.read.calls.size == 2
+}
+
+test "lost events are a gap, whether or not the marker's is among them" {
+  lost = Change { id: -1, kind: :events_lost }
+  var feed = watched_tree()
+  Watch.read.answer_next(:ok([lost]))
+  expect feed.sync() fails Gap.overflow
+  expect feed.take_events() fails Gap.overflow
+}
+
+test "a marker that never comes through is a gap" {
+  var feed = watched_tree()
+  io.remove("state")
+  io.make_folders("state")
+  expect feed.sync() fails Gap.no_marker
+}
+
+test "running out of watches is a gap" {
+  Fs.max_watches = 1
+  expect watched_tree() fails Gap.no_watches
+}
+
+test "a marker that an earlier watcher left is removed" {
+  Fs.files["state/marker-00"] = []
+  _ = watched_tree()
+  expect io.list_names("state").is_empty()
+}
