@@ -1,0 +1,84 @@
+// Looks at what's on the disk, which others may be changing all the while.
+import file_details
+import io
+import unix { FileInfo, Metadata }
+import ./feed { Feed }
+import ./nodes { Details, Kind }
+
+pub type Sighting =
+  | nothing
+  | leaf(Details)  // anything that has no entries of its own
+  | folder(details: Details, watch: Int, opened: io.Folder)
+  | unsteady  // it changed while it was being looked at
+
+// Whether a failure can come from someone moving, removing or closing off a folder on the way.
+pub fn is_race(e: io.Error) -> Bool { e.reason is :missing | :not_folder | :link | :denied }
+
+// Opens the folder at `path`. Returns none if it isn't the one that `expected` describes.
+pub fn open_folder(top: io.Folder, path: Str, expected: Details?) -> io.Folder? {
+  opened = top.subfolder(path) catch e {
+    if is_race(e) { return none }
+    fail e
+  }
+
+  if expected is some(details) and not is_same_inode(details, file_details.metadata_of(opened)) {
+    return none
+  }
+
+  opened
+}
+
+// Looks at one name in an open folder, without following a link. If it's a folder, this starts
+// watching it. `path` is another way to the same name, since a watch can't be set by a handle.
+pub fn look(events: Feed, parent: io.Folder, name: Str, path: Path) -> Sighting {
+  {
+    found = file_details.metadata_in(parent, name) else return :nothing
+    if found.kind is not :folder { return :leaf(details_of(found, kind_of(found))) }
+    look_at_folder(events, parent, name, path)
+  } catch io.Error(e) {
+    if not is_race(e) { fail e }
+    :unsteady
+  }
+}
+
+fn look_at_folder(events: Feed, parent: io.Folder, name: Str, path: Path) -> Sighting {
+  opened = parent.subfolder(name)
+  details = details_of(file_details.metadata_of(opened), :folder)
+  watch = events.watch(path)
+  if not is_at(details, path) { return :unsteady }
+  :folder(details, watch, opened)
+}
+
+pub fn is_at(details: Details, path: Path) -> Bool {
+  file_details.metadata(path, false) is some(found) and is_same_inode(details, found)
+}
+
+fn is_same_inode(details: Details, found: Metadata) -> Bool {
+  details.device == found.device and details.inode == found.inode
+}
+
+fn kind_of(found: Metadata) -> Kind {
+  match found.kind {
+    :file => :file
+    :folder => :folder
+    :link => :link
+    :pipe => :pipe
+    :socket => :socket
+    :char_device | :block_device => :device
+    :unknown => panic("only a folder's listing leaves a kind unknown")
+  }
+}
+
+fn details_of(found: Metadata, kind: Kind) -> Details {
+  is_folder = found.kind is :folder
+  Details {
+    kind,
+    size: if is_folder { none } else { found.size },
+    modified: if is_folder { none } else { found.modified },
+    mode: found.mode,
+    user: found.user,
+    group: found.group,
+    device: found.device,
+    inode: found.inode,
+  }
+}

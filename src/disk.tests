@@ -1,0 +1,49 @@
+import system { Disks, FakeDisk }
+import unix { FakeWatch, Watch }
+
+with Fs, Disk, Disks, FileInfo, FileControl = FakeDisk.new(), Watch = FakeWatch.new()
+
+fn new_feed() -> Feed {
+  io.make_folders("tree/d")
+  io.make_folders("state")
+  Feed.open("state")
+}
+
+fn look_in_tree(events: Feed, name: Str) -> Sighting {
+  look(events, io.Folder.open_to_read("tree"), name, "tree/{name}")
+}
+
+test "a file has a size, and a link isn't followed" {
+  events = new_feed()
+  io.save("tree/f", "abc")
+  file_details.make_symlink("d", "tree/l")
+  expect look_in_tree(events, "f") is :leaf(Details { kind: :file, size: some(3), .. })
+  expect look_in_tree(events, "l") is :leaf(Details { kind: :link, .. })
+  expect look_in_tree(events, "missing") is :nothing
+}
+
+test "a folder keeps its watch when it moves" {
+  events = new_feed()
+  :folder(details, watch, _) = look_in_tree(events, "d") else panic("it's a folder")
+  io.rename("tree/d", "tree/e")
+  expect look_in_tree(events, "e") is :folder(same, again, _) and same == details and again == watch
+}
+
+test "a folder that goes before it's watched is unsteady, but a failing disk is a failure" {
+  events = new_feed()
+  Watch.add.answer_next(:failed(:missing))
+  expect look_in_tree(events, "d") is :unsteady
+  Watch.add.answer_next(:failed(:other))
+  expect look_in_tree(events, "d") fails io.Error { reason: :other, .. }
+}
+
+test "another folder at the same path isn't opened in its place" {
+  :folder(details, _, _) = look_in_tree(new_feed(), "d") else panic("it's a folder")
+  top = io.Folder.open_to_read("tree")
+  expect open_folder(top, "d", details) is not none
+
+  io.rename("tree/d", "tree/e")
+  expect open_folder(top, "d", details) is none
+  io.make_folders("tree/d")
+  expect open_folder(top, "d", details) is none
+}

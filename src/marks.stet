@@ -1,0 +1,60 @@
+// The names that have to be looked at on the disk, because an event said that they changed.
+//
+// Time is counted in rounds. Each sync with the system's events begins a new one.
+import ./nodes { Id, Place }
+
+pub data Mark {
+  // When the oldest change that it stands for was heard of. An answer waits for the marks that are
+  // as old as its question, and not for later ones, or a busy tree would never get one.
+  round: Int,
+  // When the disk first disagreed with the events about what has this name.
+  doubted_in: Int? = none,
+}
+
+// The disk runs ahead of the events, so if they disagree, the event that explains it is probably
+// still in the queue. Believing the disk at once would turn a rename into a removal. It's believed
+// only once a sync has brought no such event.
+pub fn Mark.believes_disk(self, round: Int) -> Bool { @doubted_in is some(then) and then < round }
+
+pub type Marks { by_folder: Map<Id, Map<Text, Mark>> = Map() }
+
+pub fn Marks.new() -> Marks { Marks {} }
+
+// Marks a place. If it's marked already, it keeps its doubt, and the older of the two rounds.
+pub fn Marks.add(edit self, place: Place, mark: Mark) {
+  edit had = @by_folder.get_or_insert(place.folder, Map()).get_or_insert(place.name, mark)
+  had.round = min(had.round, mark.round)
+}
+
+// Unmarks a place, and returns its mark's round.
+pub fn Marks.remove(edit self, place: Place) -> Int? {
+  edit names = @by_folder.get(place.folder) else return none
+  removed = names.swap_remove(place.name)
+  if names.is_empty() { @by_folder.swap_remove(place.folder) }
+  removed?.round
+}
+
+// Unmarks all of a folder's names, and returns them.
+pub fn Marks.take_folder(edit self, folder: Id) -> Map<Text, Mark> {
+  @by_folder.swap_remove(folder) else Map()
+}
+
+pub fn Marks.folders(self) -> List<Id> { @by_folder.keys() }
+
+// Returns the round of a folder's oldest mark.
+pub fn Marks.oldest_in(self, folder: Id) -> Int? {
+  names = try @by_folder.get(folder)
+  names.map((_, mark) => mark.round).min()
+}
+
+test "a place that's marked twice keeps the older round, and its doubt" {
+  var marks = Marks.new()
+  place = Place { folder: nodes.top, name: "a" }
+  marks.add(place, Mark { round: 3, doubted_in: 4 })
+  marks.add(place, Mark { round: 5 })
+  expect marks.oldest_in(nodes.top) == 3
+
+  mark = marks.take_folder(nodes.top)["a"]
+  expect not mark.believes_disk(4) and mark.believes_disk(5)
+  expect marks.folders().is_empty()
+}
