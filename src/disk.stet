@@ -12,20 +12,23 @@ pub type Sighting =
   | unsteady  // it changed while it was being looked at
 
 // Whether a failure can come from someone moving, removing or closing off a folder on the way.
-pub fn is_race(e: io.Error) -> Bool { e.reason is :missing | :not_folder | :link | :denied }
+fn is_race(e: io.Error) -> Bool { e.reason is :missing | :not_folder | :link | :denied }
 
-// Opens the folder at `path`. Returns none if it isn't the one that `expected` describes.
-pub fn open_folder(top: io.Folder, path: Str, expected: Details?) -> io.Folder? {
-  opened = top.subfolder(path) catch e {
-    if is_race(e) { return none }
-    fail e
+// Opens the folder at `path` below `root`, or `root` itself if the path is empty. Returns none if
+// that isn't the folder that `expected` describes.
+pub fn open_folder(root: Path, path: Str, expected: Details) -> io.Folder? {
+  {
+    top = io.Folder.open_to_read(root)
+    opened = if path.is_empty() { top } else { top.subfolder(path) }
+    if describe_folder(opened).is_same_inode(expected) { opened } else { none }
+  } catch e {
+    if not is_race(e) { fail e }
+    none
   }
+}
 
-  if expected is some(details) and not is_same_inode(details, file_details.metadata_of(opened)) {
-    return none
-  }
-
-  opened
+pub fn describe_folder(folder: io.Folder) -> Details {
+  details_of(file_details.metadata_of(folder), :folder)
 }
 
 // Looks at one name in an open folder, without following a link. If it's a folder, this starts
@@ -43,17 +46,19 @@ pub fn look(events: Feed, parent: io.Folder, name: Str, path: Path) -> Sighting 
 
 fn look_at_folder(events: Feed, parent: io.Folder, name: Str, path: Path) -> Sighting {
   opened = parent.subfolder(name)
-  details = details_of(file_details.metadata_of(opened), :folder)
+  details = describe_folder(opened)
   watch = events.watch(path)
   if not is_at(details, path) { return :unsteady }
   :folder(details, watch, opened)
 }
 
-pub fn is_at(details: Details, path: Path) -> Bool {
-  file_details.metadata(path, false) is some(found) and is_same_inode(details, found)
+// A folder that has been removed since it was opened has no names.
+pub fn names_in(folder: io.Folder) -> List<Text> {
+  folder.list_names() catch io.Error { reason: :missing, .. } { [] }
 }
 
-fn is_same_inode(details: Details, found: Metadata) -> Bool {
+pub fn is_at(details: Details, path: Path) -> Bool {
+  found = file_details.metadata(path, false) else return false
   details.device == found.device and details.inode == found.inode
 }
 

@@ -39,11 +39,10 @@ test "a folder that goes before it's watched is unsteady, but a failing disk is 
 
 test "another folder at the same path isn't opened in its place" {
   :folder(details, _, _) = look_in_tree(new_feed(), "d") else panic("it's a folder")
-  top = io.Folder.open_to_read("tree")
-  expect open_folder(top, "d", details) is not none
+  expect open_folder("tree", "d", details) is not none
 
   io.rename("tree/d", "tree/e")
-  expect open_folder(top, "d", details) is none
+  expect open_folder("tree", "d", details) is none
   io.make_folders("tree/d")
-  expect open_folder(top, "d", details) is none
+  expect open_folder("tree", "d", details) is none
 }

@@ -13,11 +13,15 @@ const marker_prefix = "marker-"
 // How long the system may stay silent while a marker's event is due.
 const marker_timeout = 10s
 
+const steps_between_reads = 1024
+
 // Why some changes may have been missed.
-pub table Gap | reason: Str {
-  overflow    | "the system's queue of events overflowed"
-  no_marker   | "the marker file's event didn't come through"
-  no_watches  | "there are too many folders to watch (raise fs.inotify.max_user_watches)"
+pub table Gap  | reason: Str {
+  overflow     | "the system's queue of events overflowed"
+  no_marker    | "the marker file's event didn't come through"
+  no_watches   | "there are too many folders to watch (raise fs.inotify.max_user_watches)"
+  top_replaced | "the tree's path leads to another folder now"
+  folder_twice | "one folder was found at two paths, as after a bind mount"
 }
 
 pub type Feed {
@@ -25,6 +29,7 @@ pub type Feed {
   state: Path,
   state_watch: Int,
   backlog: List<Change> = [],  // the events that have been read, and not yet taken
+  steps: Int = 0,
 }
 
 pub fn Feed.open(state: Path) -> Feed {
@@ -82,6 +87,13 @@ fn Feed.read_until(edit self, marker: [u8]) {
     // The marker's event may be among those that were lost.
     if events.any(event => event.kind is :events_lost) { fail Gap.overflow }
   }
+}
+
+// Call this at each step of a long job. It empties the system's queue now and then, which holds
+// only 16,384 events by default.
+pub fn Feed.pace(edit self) {
+  @steps += 1
+  if @steps % steps_between_reads == 0 { @sync() }
 }
 
 // Waits until there's something in the backlog, or the task is canceled.

@@ -29,6 +29,11 @@ pub data Details {
   inode: Int = 0,
 }
 
+// An inode's number can be used again once it's removed, so this alone doesn't identify an entry.
+pub fn Details.is_same_inode(self, other: Details) -> Bool {
+  @kind == other.kind and @device == other.device and @inode == other.inode
+}
+
 // `writes` goes up whenever the contents may have changed, since a write can leave the size and the
 // time as they were.
 pub data Node { place: Place, details: Details, writes: Int = 0 }

@@ -1,0 +1,49 @@
+// Changes the folder "tree" on a fake disk, and lists it by a plain walk.
+import file_details
+import io
+import system
+import unix { Metadata }
+import ./client_model { Listing }
+import ./nodes { Details }
+
+fn at(path: Str) -> Path { system.any_path("tree/{path}") }
+
+// Runs commands such as "mkdir d; mv a d/a". One that fails is skipped, so that any script will do.
+pub fn run(script: Str) {
+  for command in script.split(';') {
+    run_one(command.words().list()) catch io.Error(_) {}
+  }
+}
+
+fn run_one(words: [Str]) {
+  match words {
+    ["mkdir", path] => file_details.make_folder(at(path), 0o755, durable: false)
+    ["write", path] => io.open_to_write(at(path), durable: false).add("x")
+    ["save", path] => io.save(at(path), "saved", durable: false)
+    ["rm", path] => io.remove_tree(at(path), durable: false)
+    ["mv", from, to] => io.rename(at(from), at(to), durable: false)
+    ["swap", first, second] => _ = io.swap(at(first), at(second), durable: false)
+    ["ln", from, to] => file_details.make_hard_link(at(from), at(to))
+    ["chmod", mode, path] => file_details.chmod(at(path), mode.parse_digits(8) else panic("a mode"))
+    else => expect words.is_empty()
+  }
+}
+
+pub fn walk() -> Listing {
+  var listing = Listing(), left: List<Text> = io.list_names("tree")
+  while left.pop() is some(path) {
+    found = file_details.metadata(at(path), false) else panic("it was just listed")
+    listing[path] = describe(found)
+    if listing[path].kind is :folder {
+      left.append(io.list_names(at(path)).map(name => "{path}/{name}"))
+    }
+  }
+
+  listing
+}
+
+fn describe(found: Metadata) -> Details {
+  Metadata { mode, user, group, device, inode, size, modified, .. } = found
+  folder = Details { kind: :folder, mode, user, group, device, inode }
+  if found.kind is :folder { folder } else { Details { ..folder, kind: :file, size, modified } }
+}

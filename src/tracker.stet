@@ -1,0 +1,264 @@
+// Keeps the picture of the tree in step with the disk.
+//
+// Events say which entry is which, and which names to look at. The disk says what's there. The rule
+// that ties them together: wherever the picture differs from the disk, that name is marked, or an
+// event for it is on its way.
+import io
+import system
+import unix { Change }
+import ./disk { Sighting }
+import ./feed { Feed, Gap }
+import ./marks { Mark, Marks }
+import ./nodes { Details, Id, Place, top }
+import ./tree { Tree }
+
+// How many more rounds an answer waits for a moment at which nothing is on the move.
+const calm_rounds = 16
+
+// The first half of a move. `id` is none if the entry hadn't been looked at yet.
+data Departure { id: Id?, round: Int }
+
+pub type Tracker {
+  root: Path,
+  root_details: Details,
+  events: Feed,
+  pub readonly picture: Tree,
+  marks: Marks = Marks.new(),
+  round: Int = 0,
+  folder_by_watch: Map<Int, Id> = Map(),
+  watch_by_folder: Map<Id, Int> = Map(),
+  departures: Map<Int, Departure> = Map(),  // by the number that both halves carry
+}
+
+// Starts watching the top. The first `catch_up` walks the rest.
+pub fn Tracker.start(root: Path, state: Path, journal_limit: Size) -> Tracker {
+  opened = io.Folder.open_to_read(root)
+  var tracker = Tracker {
+    root,
+    root_details: disk.describe_folder(opened),
+    events: Feed.open(state),
+    picture: Tree.new(journal_limit),
+  }
+
+  tracker.enter(top, tracker.events.watch(root), opened, 0)
+  tracker
+}
+
+// Brings the picture up to date with every change that finished before this call, and returns a
+// bookmark for it. Returns none if entries kept moving out of reach for all of `patience`.
+pub fn Tracker.catch_up(edit self, patience: Duration) -> Size? {
+  @next_round()
+  asked = @round
+  if @events.watch(@root) != @watch_by_folder[top] { fail Gap.top_replaced }
+
+  var give_up_at: MonotonicTime? = none
+  loop {
+    has_found_folders = @examine_marks()
+    oldest = @oldest_mark()
+    if oldest is none and not has_found_folders { break }
+    if @round - asked >= calm_rounds {
+      if not (oldest is some(round) and round <= asked) { break }
+      deadline = give_up_at else (Clock.monotonic() + patience)
+      if Clock.monotonic() >= deadline { return none }
+      give_up_at = deadline
+    }
+
+    @next_round()
+  }
+
+  @departures.clear()
+  @forget(@picture.remove_detached())
+  @picture.bookmark()
+}
+
+fn Tracker.next_round(edit self) {
+  @events.sync()
+  @round += 1
+  for event in @events.take_events() { @apply(event) }
+}
+
+// A mark inside a detached folder doesn't count, since it may never be in the tree again.
+fn Tracker.oldest_mark(self) -> Int? {
+  in_tree = @marks.folders().filter(folder => @picture.path(folder) is not none)
+  in_tree.filter_map(folder => @marks.oldest_in(folder)).min()
+}
+
+fn Tracker.apply(edit self, event: Change) {
+  folder = @folder_by_watch.get(event.id) else return  // It has left the tree.
+  if event.name.is_empty() {
+    // It's about the folder itself. An unmount is reported in no other way.
+    return @mark_own_place(folder, @round)
+  }
+
+  place = Place { folder, name: system.decode_file_name(event.name) }
+  known = @picture.at(place)
+  match event.kind {
+    :written => {
+      if known is some(id) { @picture.note_write(id) }
+      @marks.add(place, Mark { round: @round })
+    }
+    :closed_after_write | :metadata_changed => @marks.add(place, Mark { round: @round })
+    :created => @mark_afresh(place, @round)
+    :removed => {
+      if known is some(id) { @forget(@picture.remove(id)) }
+      _ = @marks.remove(place)
+    }
+    :moved_away => {
+      if known is some(id) { @picture.detach(id) }
+      @departures[event.move_id] = Departure { id: known, round: @marks.remove(place) else @round }
+
+      // If two names were swapped in one step, there's still something here.
+      @marks.add(place, Mark { round: @round })
+    }
+    :moved_here => @arrive(place, event.move_id)
+    :watch_ended | :events_lost | :unreadable => panic("such an event has no name")
+  }
+}
+
+fn Tracker.arrive(edit self, place: Place, move_id: Int) {
+  if @picture.at(place) is some(replaced) {
+    // A folder that was only swapped out can be known again by its watch.
+    if @watch_by_folder.has(replaced) {
+      @picture.detach(replaced)
+    } else {
+      @forget(@picture.remove(replaced))
+    }
+  }
+
+  departure = @departures.swap_remove(move_id) else Departure { id: none, round: @round }
+  if departure.id is some(id) and @picture.is_detached(id) {
+    _ = @picture.attach(id, place)  // If it can't go here, the mark finds what did.
+  }
+
+  @mark_afresh(place, departure.round)
+}
+
+// Marks a name that has passed to another entry, which explains any doubt about it.
+fn Tracker.mark_afresh(edit self, place: Place, round: Int) {
+  earlier = @marks.remove(place) else round
+  @marks.add(place, Mark { round: min(earlier, round) })
+}
+
+fn Tracker.mark_own_place(edit self, id: Id, round: Int) {
+  if id != top and not @picture.is_detached(id) {
+    @marks.add(@picture.node(id).place, Mark { round })
+  }
+}
+
+// Looks at every marked name that can be reached, and at all that's in the new folders among them.
+// Returns true if there were any of those.
+fn Tracker.examine_marks(edit self) -> Bool {
+  var left = @marks.folders(), has_found_folders = false
+  while left.pop() is some(folder) {
+    oldest = @marks.oldest_in(folder) else continue
+    path = @picture.path(folder) else continue
+    expected = if folder == top { @root_details } else { @picture.node(folder).details }
+    opened = disk.open_folder(@root, path, expected) else {
+      @mark_own_place(folder, oldest)
+      continue
+    }
+
+    for name, mark in @marks.take_folder(folder) {
+      @events.pace()
+      place = Place { folder, name }
+      full_path = @on_disk(if folder == top { name } else { "{path}/{name}" })
+      if @settle(place, mark, disk.look(@events, opened, name, full_path)) is some(found) {
+        left.push(found)
+        has_found_folders = true
+      }
+    }
+  }
+
+  has_found_folders
+}
+
+fn Tracker.on_disk(self, path: Str) -> Path {
+  @root.inside(path) else panic("a path is made of names from the system")
+}
+
+// Makes the picture agree with what was seen at a place, or else marks the place again. Returns the
+// folder that has arrived there, if any, since there may be marks inside it.
+fn Tracker.settle(edit self, place: Place, mark: Mark, seen: Sighting) -> Id? {
+  if seen is :unsteady {
+    @marks.add(place, mark)
+    return none
+  }
+
+  known = @picture.at(place)
+  if known is some(id) and @details_if_same(id, seen) is some(details) {
+    @picture.update(id, details)
+    return none
+  }
+
+  is_surprise = known is not none or seen is :nothing or @is_known_elsewhere(seen)
+  if is_surprise and not mark.believes_disk(@round) {
+    @marks.add(place, Mark { ..mark, doubted_in: mark.doubted_in else @round })
+    return none
+  }
+
+  if known is some(id) { @picture.detach(id) }
+  match seen {
+    :nothing | :unsteady => {}
+    :leaf(details) => _ = @picture.add(place, details)
+    :folder(details, watch, opened) => {
+      if @folder_by_watch.get(watch) is some(id) { return @bring_back(id, place, mark, details) }
+      id = @picture.add(place, details)
+      @enter(id, watch, opened, mark.round)
+      return id
+    }
+  }
+
+  none
+}
+
+// A folder is known by its watch, since a new one may be given the inode of one that was removed.
+fn Tracker.details_if_same(self, id: Id, seen: Sighting) -> Details? {
+  match seen {
+    :leaf(details) if details.is_same_inode(@picture.node(id).details) => details
+    :folder(details, watch, _) if @folder_by_watch.get(watch) == id => details
+    else => none
+  }
+}
+
+fn Tracker.is_known_elsewhere(self, seen: Sighting) -> Bool {
+  seen is :folder(_, watch, _)
+    and @folder_by_watch.get(watch) is some(id)
+    and not @picture.is_detached(id)
+}
+
+// Moves a folder that has been watched all along to where it was found. No event says so if it was
+// moved into a folder that had no watch yet.
+fn Tracker.bring_back(edit self, id: Id, place: Place, mark: Mark, details: Details) -> Id? {
+  if id == top or not details.is_same_inode(@picture.node(id).details) { fail Gap.folder_twice }
+  if @picture.path(id) is some(path) and disk.is_at(details, @on_disk(path)) {
+    fail Gap.folder_twice
+  }
+
+  @mark_own_place(id, mark.round)
+  @picture.detach(id)
+  if not @picture.attach(id, place) {
+    @marks.add(place, mark)
+    return none
+  }
+
+  @picture.update(id, details)
+  id
+}
+
+// Marks every name in a new folder. It's watched already, so none can arrive unseen.
+fn Tracker.enter(edit self, folder: Id, watch: Int, opened: io.Folder, round: Int) {
+  @folder_by_watch[watch] = folder
+  @watch_by_folder[folder] = watch
+  for name in disk.names_in(opened) { @marks.add(Place { folder, name }, Mark { round }) }
+}
+
+// Stops following the folders that have been removed from the picture.
+fn Tracker.forget(edit self, folders: [Id]) {
+  for folder in folders {
+    watch = @watch_by_folder.swap_remove(folder) else panic("every folder is watched")
+    @folder_by_watch.swap_remove(watch)
+    _ = @marks.take_folder(folder)
+    @events.unwatch(watch)
+    @events.pace()
+  }
+}

@@ -1,0 +1,90 @@
+import system { Disks, FakeDisk }
+import unix { FakeWatch, Watch }
+import ./changes
+import ./client_model { Listing, apply, by_path, summary }
+import ./shell
+
+with Fs, Disk, Disks, FileInfo, FileControl = FakeDisk.new(), Watch = FakeWatch.new()
+
+// A tool that keeps a listing up to date.
+type Tool { tracker: Tracker, bookmark: Int, listing: Listing }
+
+fn Tool.start(setup: Str) -> Tool {
+  for folder in ["tree", "state", "outside"] { io.make_folders("./{folder}") }
+  shell.run(setup)
+  var tracker = Tracker.start("tree", "state", 1000)
+  bookmark = tracker.catch_up(1s) else panic("the tree is quiet")
+  listing = by_path(changes.listing(tracker.picture.journal))
+  expect listing == shell.walk()
+  Tool { tracker, bookmark, listing }
+}
+
+// Applies the changes since the tool last asked, and returns them in a few words.
+fn Tool.ask(edit self) -> Text {
+  bookmark = @tracker.catch_up(1s) else panic("the tree is quiet")
+  answer = changes.since(@tracker.picture.journal, @bookmark) else panic("the journal has room")
+  (@bookmark, @listing) = (bookmark, apply(@listing, answer))
+  summary(answer)
+}
+
+// The tracker gets no turn while the script runs, so all of its events are out of date.
+fn net_effect(setup: Str, script: Str) -> Text {
+  var tool = Tool.start(setup)
+  shell.run(script)
+  answer = tool.ask()
+  expect tool.listing == shell.walk() and tool.ask() == ""
+  answer
+}
+
+test net_effect {
+  "write a", "mv a b; mv b c; mv c d; mv d e; mv e f"  => "moved a f"
+  "mkdir d", "write d/a; mv d/a b; rm b"               => ""
+  "write a", "mv a b; write b; mv b c"                 => "moved a c, edited c"
+  "write a", "save a"                                  => "edited a"
+  "write a", "chmod 600 a"                             => "edited a"
+  "mkdir d; write d/a", "write d/a; mv d e; write e/b" => "moved d e, added e/b, edited e/a"
+  "", "mkdir d; mkdir d/e; write d/e/a"                => "added d, added d/e, added d/e/a"
+  "mkdir d; write d/a", "mv d ../outside/d; write ../outside/d/b" => "removed d, removed d/a"
+  "mkdir ../outside/d; write ../outside/d/a", "mv ../outside/d d" => "added d, added d/a"
+  "mkdir d; write d/a", "mkdir new; mv d new/d"        => "moved d new/d, added new"
+  "mkdir d; mkdir e; write d/a", "swap d e"            => "moved d e, moved e d"
+}
+
+test "a rename that the disk shows before its event is read is still one move" {
+  var tool = Tool.start("write a")
+  shell.run("mv a b")
+  tool.tracker.next_round()
+  shell.run("mv b c")
+  _ = tool.tracker.examine_marks()
+  _ = tool.tracker.examine_marks()
+  expect tool.ask() == "moved a c"
+}
+
+test "a write that leaves the size and the time as they were is an edit" {
+  var tool = Tool.start("write a")
+  Watch.emit(tool.tracker.watch_by_folder[top], :written, false, 0, "a")
+  expect tool.ask() == "edited a"
+}
+
+test "a folder that has left the tree isn't watched any more" {
+  var tool = Tool.start("mkdir d; mkdir d/e")
+  shell.run("mv d ../outside/d")
+  _ = tool.ask()
+  expect Watch.remove.calls.size == 2 and tool.tracker.folder_by_watch.size == 1
+}
+
+test "another folder at the tree's path is a gap" {
+  var tool = Tool.start("write a")
+  io.rename("tree", "outside/tree")
+  io.make_folders("tree")
+  expect tool.ask() fails Gap.top_replaced
+}
+
+test "there's no bookmark while an earlier change can't be looked at, and nothing is lost" {
+  var tool = Tool.start("mkdir d")
+  shell.run("write d/a")
+  Fs.denied = ["tree/d/a"]
+  expect tool.tracker.catch_up(0s) is none
+  Fs.denied = []
+  expect tool.ask() == "added d/a"
+}
