@@ -28,6 +28,7 @@ pub type Tracker {
   folder_by_watch: Map<Int, Id> = Map(),
   watch_by_folder: Map<Id, Int> = Map(),
   departures: Map<Int, Departure> = Map(),  // by the number that both halves carry
+  fresh_watches: List<Id> = [],  // the folders whose watches were set or checked in this round
 }
 
 // Starts watching the top. The first `catch_up` walks the rest.
@@ -74,7 +75,27 @@ pub fn Tracker.catch_up(edit self, patience: Duration) -> Size? {
 fn Tracker.next_round(edit self) {
   @events.sync()
   @round += 1
-  for event in @events.take_events() { @apply(event) }
+  @apply_events()
+  @fresh_watches.clear()
+}
+
+fn Tracker.apply_events(edit self) {
+  var moved = Set<Id>()
+  for event in @events.take_events() {
+    folder = @folder_by_watch.get(event.id) else continue  // It has left the tree.
+    if event.kind is :watch_ended { moved.add(folder) }    // A watch outlives a move all the same.
+    @apply(folder, event)
+  }
+
+  // A watch is set by path. If a folder on that path moved meanwhile, even there and back, the
+  // watch may have landed somewhere else.
+  if moved.is_empty() { return }
+  for id in copy @fresh_watches {
+    if @picture.has(id)
+        and (moved.has(top) or @picture.ancestry(id).any(above => moved.has(above))) {
+      @mark_own_place(id, @round)
+    }
+  }
 }
 
 // A mark inside a detached folder doesn't count, since it may never be in the tree again.
@@ -83,8 +104,7 @@ fn Tracker.oldest_mark(self) -> Int? {
   in_tree.filter_map(folder => @marks.oldest_in(folder)).min()
 }
 
-fn Tracker.apply(edit self, event: Change) {
-  folder = @folder_by_watch.get(event.id) else return  // It has left the tree.
+fn Tracker.apply(edit self, folder: Id, event: Change) {
   if event.name.is_empty() {
     // It's about the folder itself. An unmount is reported in no other way.
     return @mark_own_place(folder, @round)
@@ -159,6 +179,7 @@ fn Tracker.examine_marks(edit self) -> Bool {
     }
 
     for name, mark in @marks.take_folder(folder) {
+      if not @watch_by_folder.has(folder) { break }  // An earlier name led to its removal.
       @events.pace()
       place = Place { folder, name }
       full_path = @on_disk(if folder == top { name } else { "{path}/{name}" })
@@ -187,6 +208,7 @@ fn Tracker.settle(edit self, place: Place, mark: Mark, seen: Sighting) -> Id? {
   known = @picture.at(place)
   if known is some(id) and @details_if_same(id, seen) is some(details) {
     @picture.update(id, details)
+    if seen is :folder(_, _, _) { @fresh_watches.push(id) }
     return none
   }
 
@@ -211,13 +233,16 @@ fn Tracker.settle(edit self, place: Place, mark: Mark, seen: Sighting) -> Id? {
   none
 }
 
-// A folder is known by its watch, since a new one may be given the inode of one that was removed.
+// A folder needs the same watch too, since a new one may be given the inode of one that was
+// removed.
 fn Tracker.details_if_same(self, id: Id, seen: Sighting) -> Details? {
-  match seen {
-    :leaf(details) if details.is_same_inode(@picture.node(id).details) => details
+  found = match seen {
+    :leaf(details) => details
     :folder(details, watch, _) if @folder_by_watch.get(watch) == id => details
-    else => none
+    else => return none
   }
+
+  if found.is_same_inode(@picture.node(id).details) { found } else { none }
 }
 
 fn Tracker.is_known_elsewhere(self, seen: Sighting) -> Bool {
@@ -229,12 +254,19 @@ fn Tracker.is_known_elsewhere(self, seen: Sighting) -> Bool {
 // Moves a folder that has been watched all along to where it was found. No event says so if it was
 // moved into a folder that had no watch yet.
 fn Tracker.bring_back(edit self, id: Id, place: Place, mark: Mark, details: Details) -> Id? {
-  if id == top or not details.is_same_inode(@picture.node(id).details) { fail Gap.folder_twice }
-  if @picture.path(id) is some(path) and disk.is_at(details, @on_disk(path)) {
+  if id == top or @picture.path(id) is some(path) and disk.is_at(details, @on_disk(path)) {
     fail Gap.folder_twice
   }
 
   @mark_own_place(id, mark.round)
+  if not details.is_same_inode(@picture.node(id).details) {
+    // Names were swapped and swapped back while a watch was set, now or earlier, so it landed on
+    // the wrong folder. Both are looked at afresh.
+    @marks.add(place, mark)
+    @forget(@picture.remove(id))
+    return none
+  }
+
   @picture.detach(id)
   if not @picture.attach(id, place) {
     @marks.add(place, mark)
@@ -242,6 +274,7 @@ fn Tracker.bring_back(edit self, id: Id, place: Place, mark: Mark, details: Deta
   }
 
   @picture.update(id, details)
+  @fresh_watches.push(id)
   id
 }
 
@@ -249,6 +282,7 @@ fn Tracker.bring_back(edit self, id: Id, place: Place, mark: Mark, details: Deta
 fn Tracker.enter(edit self, folder: Id, watch: Int, opened: io.Folder, round: Int) {
   @folder_by_watch[watch] = folder
   @watch_by_folder[folder] = watch
+  @fresh_watches.push(folder)
   for name in disk.names_in(opened) { @marks.add(Place { folder, name }, Mark { round }) }
 }
 

@@ -88,3 +88,120 @@ test "there's no bookmark while an earlier change can't be looked at, and nothin
   Fs.denied = []
   expect tool.ask() == "added d/a"
 }
+
+table Spot | path: Str {
+  a        | "a"
+  b        | "b"
+  c        | "c"
+  a_a      | "a/a"
+  a_b      | "a/b"
+  b_a      | "b/a"
+  c_a      | "c/a"
+  a_a_a    | "a/a/a"
+  outside  | "../outside/a"
+}
+
+type Verb = mkdir | write | save | rm
+type PairVerb = mv | swap
+type Command = one(Verb, Spot) | two(PairVerb, Spot, Spot)
+
+fn Command.script(self) -> Text {
+  match self {
+    :one(verb, spot) => "{verb.name} {spot.path}"
+    :two(verb, first, second) => "{verb.name} {first.path} {second.path}"
+  }
+}
+
+// The tracker reads its events and looks at the disk at any point among the commands.
+type Step = run(Command, Command) | read_events | look | ask
+type Steps = List<Step> where it.size <= 24
+
+const some_tree = "mkdir a; mkdir b; mkdir a/a; write a/b; write a/a/a; write b/a"
+
+test "a tool's listing matches the disk, however the tracker lags" (steps: Steps) {
+  var tool = Tool.start(some_tree)
+  for step in steps + [Step.ask] {
+    match step {
+      :run(first, second) => shell.run("{first.script()}; {second.script()}")
+      :read_events => tool.tracker.next_round()
+      :look => _ = tool.tracker.examine_marks()
+      :ask => {
+        _ = tool.ask()
+        expect tool.listing == shell.walk()
+      }
+    }
+  }
+}
+
+// Runs the next of its scripts after each read of the events. It may also swap two names on either
+// side of each new watch, so that the watch lands on the wrong folder.
+type Meddler { scripts: List<Text>, swaps: List<Bool> }
+
+fn swap_a_and_b() {
+  folder = io.Folder.open_to_edit("tree") catch e { panic("{e}") }
+  _ = FileControl.swap_in(folder.handle, "a", folder.handle, "b")
+}
+
+Meddler is Watch {
+  forward open, add_tree, remove, close
+
+  fn add(edit self, watcher: unix.Watcher, path: Path) -> Watch.add {
+    if @swaps.pop() == true { swap_a_and_b() }
+    added = Watch.add(watcher, path)
+    if @swaps.pop() == true { swap_a_and_b() }
+    added
+  }
+
+  fn read(edit self, watcher: unix.Watcher) -> Watch.read {
+    events = Watch.read(watcher)
+    if @scripts.pop() is some(script) { shell.run(script) }
+    events
+  }
+}
+
+type Commands = List<Command> where it.size <= 24
+
+test "changes that are made during a question are in that answer or the next" (
+  before: Commands,
+  during: Commands,
+  swaps: List<Bool>,
+) {
+  var tool = Tool.start(some_tree)
+  for command in before { shell.run(command.script()) }
+  with Watch = Meddler { scripts: during.map(command => command.script()), swaps } {
+    _ = tool.ask()
+  }
+
+  _ = tool.ask()
+  expect tool.listing == shell.walk()
+}
+
+test "a watch that lands on the wrong folder doesn't mix the two up" {
+  var tool = Tool.start(some_tree)
+  shell.run("write a/b")
+  swaps: List<Bool> = [true, true, true, false, false, false, true]
+  with Watch = Meddler { scripts: [], swaps } { _ = tool.ask() }
+  _ = tool.ask()
+  expect tool.listing == shell.walk()
+}
+
+test "a watch that goes astray because a folder above it was swapped is set again" {
+  var tool = Tool.start("mkdir a; mkdir b")
+  shell.run("mkdir a/d")
+  tool.tracker.next_round()
+  shell.run("mkdir b/d")
+  with Watch = Meddler { scripts: [], swaps: [true, true] } { _ = tool.tracker.examine_marks() }
+  _ = tool.ask()
+  shell.run("write a/d/f")
+  expect tool.ask() == "added a/d/f"
+}
+
+test "a folder can be dropped while its names are being looked at" {
+  var tool = Tool.start(some_tree)
+  shell.run("mkdir ../outside/a; swap ../outside/a a/b; mv a/a/a c")
+  scripts: List<Text> = ["swap b a/b", "save a/a/a", "", "", "", "", "", ""]
+  swaps = "10101111111000000110000001011001111000".bytes.map(digit => digit == '1')
+  with Watch = Meddler { scripts, swaps } { _ = tool.ask() }
+  _ = tool.ask()
+  expect tool.listing == shell.walk()
+}

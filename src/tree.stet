@@ -26,7 +26,7 @@ pub fn Tree.at(self, place: Place) -> Id? { @children[place.folder].get(place.na
 pub fn Tree.is_detached(self, id: Id) -> Bool { @detached.has(id) }
 
 // Returns the entry, and then each folder that it's in, short of the top.
-fn Tree.ancestry(self, id: Id) -> List<Id> {
+pub fn Tree.ancestry(self, id: Id) -> List<Id> {
   var ids = List<Id>(), at = id
   while at != top {
     ids.push(at)
