@@ -16,12 +16,16 @@ const marker_timeout = 10s
 const steps_between_reads = 1024
 
 // Why some changes may have been missed.
-pub table Gap  | reason: Str {
+pub table Gap  | reason: LogLine {
   overflow     | "the system's queue of events overflowed"
   no_marker    | "the marker file's event didn't come through"
   no_watches   | "there are too many folders to watch (raise fs.inotify.max_user_watches)"
   top_replaced | "the tree's path leads to another folder now"
   folder_twice | "one folder was found at two paths, as after a bind mount"
+}
+
+pub Gap is Shown {
+  fn text(self) -> LogLine { @reason }
 }
 
 pub type Feed {
@@ -96,16 +100,25 @@ pub fn Feed.pace(edit self) {
   if @steps % steps_between_reads == 0 { @sync() }
 }
 
-// Waits until there's something in the backlog, or the task is canceled.
+// Waits until the backlog has one of the tree's events, or the task is canceled.
 pub fn Feed.wait(edit self) {
-  while @backlog.all(event => event.id == @state_watch) {
-    match Watch.read(@watcher) {
-      :ok(events) => @backlog = events
-      :timed_out | :canceled => return
-      :failed(reason) => fail io.error(@state, reason)
-      :malformed => fail io.error(@state, :other)
-    }
+  while @backlog.all(event => event.id == @state_watch) and @read_more() {}
+}
+
+pub fn Feed.read_until_canceled(edit self) {
+  while @read_more() {}
+}
+
+// Returns false if the task was canceled, which loses no event.
+fn Feed.read_more(edit self) -> Bool {
+  match Watch.read(@watcher) {
+    :ok(events) => @backlog.extend(events)
+    :timed_out | :canceled => return false
+    :failed(reason) => fail io.error(@state, reason)
+    :malformed => fail io.error(@state, :other)
   }
+
+  true
 }
 
 // Empties the backlog, and returns the tree's events in order.

@@ -39,6 +39,8 @@ pub fn Marks.take_folder(edit self, folder: Id) -> Map<Text, Mark> {
   @by_folder.swap_remove(folder) else Map()
 }
 
+pub fn Marks.is_empty(self) -> Bool { @by_folder.is_empty() }
+
 pub fn Marks.folders(self) -> List<Id> { @by_folder.keys() }
 
 // Returns the round of a folder's oldest mark.

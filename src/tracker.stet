@@ -3,11 +3,14 @@
 // Events say which entry is which, and which names to look at. The disk says what's there. The rule
 // that ties them together: wherever the picture differs from the disk, that name is marked, or an
 // event for it is on its way.
+import cores
 import io
 import system
+import tasks
 import unix { Change }
 import ./disk { Sighting }
 import ./feed { Feed, Gap }
+import ./journal { Journal }
 import ./marks { Mark, Marks }
 import ./nodes { Details, Id, Place, top }
 import ./tree { Tree }
@@ -15,8 +18,11 @@ import ./tree { Tree }
 // How many more rounds an answer waits for a moment at which nothing is on the move.
 const calm_rounds = 16
 
+// How long the first half of a move waits for the second, unless there's a question to answer.
+const departure_grace = 100ms
+
 // The first half of a move. `id` is none if the entry hadn't been looked at yet.
-data Departure { id: Id?, round: Int }
+data Departure { id: Id?, round: Int, at: MonotonicTime }
 
 pub type Tracker {
   root: Path,
@@ -72,6 +78,41 @@ pub fn Tracker.catch_up(edit self, patience: Duration) -> Size? {
   @picture.bookmark()
 }
 
+// Waits until the system has events, or the task is canceled.
+pub fn Tracker.wait(edit self) { @events.wait() }
+
+// Deals with the events that `wait` has read. The sooner a new folder is watched, the fewer moves
+// into it go unreported.
+pub fn Tracker.keep_up(edit self) {
+  @apply_events()
+  _ = @examine_marks()
+  if not @marks.is_empty() or not @fresh_watches.is_empty() {
+    @next_round()
+    _ = @examine_marks()
+  }
+
+  now = Clock.monotonic()
+  left_for_good = @departures.filter((_, departure) => now - departure.at >= departure_grace)
+  for move_id, departure in left_for_good {
+    @departures.swap_remove(move_id)
+    if departure.id is some(id) and @picture.is_detached(id) { @forget(@picture.remove(id)) }
+  }
+}
+
+// Writing out a large tree takes long enough for the system's queue to overflow. So `write` runs on
+// another thread, while this one goes on reading events.
+pub fn Tracker.read_journal(edit self, write: pure fn(Journal) -> Text) -> Text {
+  Tracker { events, picture, .. } = edit self
+  var text: Text? = none
+  tasks.cancel_when_with(
+    edit text,
+    () => events.read_until_canceled(),
+    (edit written) => { written = cores.compute(() => write(picture.journal)) },
+  )
+
+  text else panic("nothing cancels the watcher")
+}
+
 fn Tracker.next_round(edit self) {
   @events.sync()
   @round += 1
@@ -125,7 +166,8 @@ fn Tracker.apply(edit self, folder: Id, event: Change) {
     }
     :moved_away => {
       if known is some(id) { @picture.detach(id) }
-      @departures[event.move_id] = Departure { id: known, round: @marks.remove(place) else @round }
+      round = @marks.remove(place) else @round
+      @departures[event.move_id] = Departure { id: known, round, at: Clock.monotonic() }
 
       // If two names were swapped in one step, there's still something here.
       @marks.add(place, Mark { round: @round })
@@ -145,7 +187,7 @@ fn Tracker.arrive(edit self, place: Place, move_id: Int) {
     }
   }
 
-  departure = @departures.swap_remove(move_id) else Departure { id: none, round: @round }
+  departure = @departures.swap_remove(move_id) else return @mark_afresh(place, @round)
   if departure.id is some(id) and @picture.is_detached(id) {
     _ = @picture.attach(id, place)  // If it can't go here, the mark finds what did.
   }

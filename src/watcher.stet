@@ -1,0 +1,106 @@
+// Answers questions about one tree, and starts over whenever it may have missed a change.
+import codec
+import format
+import io
+import system
+import tasks
+import ./changes
+import ./journal { Journal }
+import ./protocol { Answer, Bookmarked, Changed, Listed, Question }
+import ./tracker { Tracker }
+
+// How long a question waits for entries that keep moving out of reach.
+const patience = 10s
+
+const unknown_bookmark =
+  "the bookmark isn't one that was given since the watcher last started or lost track"
+
+const trimmed_bookmark = "the journal has been trimmed since the bookmark"
+const too_busy = "the tree is changing too fast to be looked at"
+
+pub data Options { root: Path, state: Path, journal_limit: Size }
+
+// A stretch of time in which no change was missed. Its bookmarks begin with its random name, so no
+// other session, even in a later process, takes them for its own.
+type Session { name: Text, tracker: Tracker }
+
+pub type Watcher { options: Options, session: Session? }
+
+// Walks the tree, and fails if it can't be watched.
+pub fn Watcher.start(options: Options) -> Watcher {
+  var session = Session.start(options)
+  _ = session.tracker.catch_up(patience)
+  Watcher { options, session }
+}
+
+// Waits until the system has events, or the task is canceled. Call `keep_up` after it.
+pub fn Watcher.wait(edit self) {
+  if edit @session is some(session) {
+    session.tracker.wait() catch e { @lose_track("{e}") }
+  } else {
+    _ = tasks.sleep(forever)
+  }
+}
+
+pub fn Watcher.keep_up(edit self) {
+  edit session = @session else return
+  session.tracker.keep_up() catch e { @lose_track("{e}") }
+}
+
+// Returns the answer as a line of JSON.
+pub fn Watcher.answer(edit self, question: Question) -> Text {
+  if edit @session is some(session) {
+    _ = { return session.answer(question) } catch e { @lose_track("{e}") }
+  }
+
+  // No bookmark is left to honor, so the tree is walked again only when someone wants a new one.
+  if question is :changes(_) { return protocol.refuse(question, unknown_bookmark).line() }
+  {
+    var session = Session.start(@options)
+    line = session.answer(question)
+    @session = session
+    line
+  } catch e {
+    protocol.refuse(question, "{e}").line()
+  }
+}
+
+fn Watcher.lose_track(edit self, reason: Str) {
+  Log.line("since: lost track, so every bookmark needs a rescan: {system.unquoted_line(reason)}")
+  @session = none
+}
+
+fn Session.start(options: Options) -> Session {
+  Session {
+    name: codec.hex(Random.bytes(12)),
+    tracker: Tracker.start(options.root, options.state, options.journal_limit),
+  }
+}
+
+fn Session.answer(edit self, question: Question) -> Text {
+  now = @tracker.catch_up(patience) else return protocol.refuse(question, too_busy).line()
+  name = copy @name
+  @tracker.read_journal(history => compose(history, name, now, question).line())
+}
+
+fn compose(history: Journal, session: Str, now: Size, question: Question) -> Answer {
+  bookmark = "{session}-{now}"
+  match question {
+    :bookmark => :bookmark(Bookmarked { bookmark })
+    :list => :listing(Listed { bookmark, entries: changes.listing(history) })
+    :changes(given) => {
+      number = number_in(given, session)
+      if number is some(then) and changes.since(history, then) is some(net) {
+        return :changes(Changed { bookmark, changes: format.Flat(net) })
+      }
+
+      was_given = number is some(then) and then < history.next
+      protocol.refuse(question, if was_given { trimmed_bookmark } else { unknown_bookmark })
+    }
+  }
+}
+
+// Returns none if the bookmark is another session's, or isn't one at all.
+fn number_in(bookmark: Str, session: Str) -> Int? {
+  (try bookmark.strip_prefix("{session}-")).parse_digits(10)
+}

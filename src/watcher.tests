@@ -1,0 +1,112 @@
+import json
+import system { Disks, FakeDisk, FakeLog }
+import unix { FakeWatch, Watch }
+import ./client_model { summary }
+import ./shell
+
+with Fs, Disk, Disks, FileInfo, FileControl = FakeDisk.new(),
+  Watch = FakeWatch.new(),
+  Log = FakeLog.new()
+
+fn started(setup: Str = "", journal_limit: Size = 100) -> Watcher {
+  for folder in ["tree", "state", "outside"] { io.make_folders("./{folder}") }
+  shell.run(setup)
+  Watcher.start(Options { root: "tree", state: "state", journal_limit })
+}
+
+fn Watcher.ask(edit self, question: Question) -> Answer { json.decode<Answer>(@answer(question)) }
+
+fn Watcher.bookmark(edit self) -> Text {
+  :bookmark(given) = @ask(:bookmark) else panic("there's no bookmark")
+  given.bookmark
+}
+
+// Returns the changes in a few words, or the reason for a rescan.
+fn Watcher.since(edit self, bookmark: Str) -> Text {
+  match @ask(:changes(bookmark)) {
+    :changes(changed) => summary(changed.changes.value)
+    :rescan(refusal) => refusal.reason
+    else => panic("it's neither changes nor a rescan")
+  }
+}
+
+test "each bookmark gets its own changes, as often as it's asked about" {
+  var watcher = started()
+  first = watcher.bookmark()
+  shell.run("write a")
+  second = watcher.bookmark()
+  shell.run("mv a b")
+  expect watcher.since(first) == "added b"
+  expect watcher.since(second) == "moved a b" and watcher.since(second) == "moved a b"
+}
+
+test "a bookmark that has been trimmed gets a rescan, and a later one still works" {
+  var watcher = started(journal_limit: 2)
+  first = watcher.bookmark()
+  shell.run("write a; write b")
+  second = watcher.bookmark()
+  expect watcher.since(first) == "added a, added b"
+  shell.run("write c")
+  expect watcher.since(first) == trimmed_bookmark and watcher.since(second) == "added c"
+}
+
+test "a bookmark that wasn't given gets a rescan" {
+  earlier_run = {
+    var earlier = started()
+    earlier.bookmark()
+  }
+
+  var watcher = started()
+  given = watcher.bookmark()
+  bookmark = each(earlier_run, "", "nonsense", "{given}1", "{given}{"9".repeat(30)}", "{given}x")
+  expect watcher.since(bookmark) == unknown_bookmark
+}
+
+test "after lost events, old bookmarks get a rescan and new ones work" {
+  var watcher = started()
+  before = watcher.bookmark()
+  Watch.emit(-1, :events_lost, false, 0, "")
+  if each(true, false) { expect watcher.since(before) == unknown_bookmark }
+
+  after = watcher.bookmark()
+  shell.run("write a")
+  expect watcher.since(before) == unknown_bookmark and watcher.since(after) == "added a"
+  expect Log.lines.size == 1 and Log.lines[0].contains("overflowed")
+}
+
+test "while a folder can't be watched, nothing is answered" {
+  var watcher = started()
+  bookmark = watcher.bookmark()
+  Fs.max_watches = 2
+  shell.run("mkdir d; write a")
+  expect watcher.since(bookmark) == unknown_bookmark
+  expect watcher.ask(:list) is :error(refusal) and refusal.reason.contains("max_user_watches")
+
+  shell.run("rm d")
+  expect watcher.ask(:list) is :listing(listed) and listed.entries.size == 1
+}
+
+test "whichever call of the disk fails, the answer is whole or it's a rescan" {
+  var watcher = started("mkdir d; write d/a")
+  bookmark = watcher.bookmark()
+  shell.run("mv d e; write e/a; mkdir f; write f/b")
+  call = each(0..=80)
+  Fs.failing_calls = [call]
+  answer = watcher.since(bookmark)
+  expect answer is "moved d e, added f, added f/b, edited e/a" or answer == unknown_bookmark
+  if call == 80 { expect not Fs.failing_calls.is_empty() }  // So no call was left out.
+}
+
+test "between questions, new folders are watched and those that left are let go" {
+  var watcher = started("mkdir old; write a")
+  bookmark = watcher.bookmark()
+  for script in ["mkdir d; mv old ../outside/old", "mv a d/a"] {
+    _ = tasks.sleep(1s)
+    shell.run(script)
+    watcher.wait()
+    watcher.keep_up()
+  }
+
+  expect Watch.remove.calls.size == 1
+  expect watcher.since(bookmark) == "removed old, moved a d/a, added d"
+}
