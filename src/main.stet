@@ -1,1 +1,48 @@
-fn main() {}
+// since watch TREE --state DIR [--journal-limit N]
+// since bookmark | list | changes BOOKMARK --state DIR
+import cli
+import io
+import ./client
+import ./protocol { Question }
+import ./service
+import ./watcher
+
+// Tells what has changed in a folder tree since a bookmark. Each answer is a line of JSON, and the
+// exit code is 3 if it's a demand to rescan.
+data Since {
+  state: cli.File,  // the watcher's own folder, outside the tree
+  command: Command,
+}
+
+type Command =
+  | watch(tree: cli.File, Watch)  // watch a tree, and answer the other commands
+  | bookmark                      // get a bookmark
+  | list                          // get a bookmark, and the listing at it
+  | changes(bookmark: Text)       // get the net changes since a bookmark, and a new one
+
+data Watch {
+  journal_limit: Size = 1_000_000,  // the most changed entries to remember
+}
+
+Since is cli.Cli { state as "-s --state DIR", command as "COMMAND" }
+Watch is cli.Cli { journal_limit as "--journal-limit N" }
+
+fn main() -> u8 {
+  Since { state, command } = cli.read<Since>("since") catch e { return cli.report(e) }
+  match command {
+    :watch(tree, Watch { journal_limit }) => {
+      options = watcher.Options { root: tree.path(), state: state.path(), journal_limit }
+      service.run(options) catch e { return io.report(1, "since: {e}") }
+      0
+    }
+    :bookmark => ask(state.path(), :bookmark)
+    :list => ask(state.path(), :list)
+    :changes(bookmark) => ask(state.path(), :changes(bookmark))
+  }
+}
+
+fn ask(state: Path, question: Question) -> u8 {
+  reply = client.ask(state, question)
+  io.write_stdout(reply.line) catch e { return io.report(1, "since: the answer was lost: {e}") }
+  reply.exit_code
+}

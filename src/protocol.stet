@@ -29,3 +29,5 @@ pub fn refuse(question: Question, reason: Str) -> Answer {
 }
 
 pub fn Answer.line(self) -> Text { json.encode(self) + "\n" }
+
+pub fn socket_in(state: Path) -> Path { "{state}/socket" }

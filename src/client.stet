@@ -1,0 +1,46 @@
+// Puts one question to a running watcher.
+import error
+import json { Json }
+import net
+import ./protocol { Question }
+
+table Outcome | exit_code: u8 {
+  bookmark    | 0
+  listing     | 0
+  changes     | 0
+  error       | 1
+  rescan      | 3
+}
+
+data Envelope is Json { answer: Outcome }
+
+pub data Reply { line: List<u8>, exit_code: u8 }
+
+// Returns the watcher's whole answer, or else a refusal. Nothing is passed on until all of it has
+// arrived, so a watcher that dies halfway can't leave a tool with part of one.
+pub fn ask(state: Path, question: Question) -> Reply {
+  exchange(state, question) catch e {
+    line = protocol.refuse(question, "no answer from the watcher: {e}").line().into_bytes()
+    whole_reply(line) else panic("a refusal is an answer")
+  }
+}
+
+fn exchange(state: Path, question: Question) -> Reply {
+  connection = net.connect_at(protocol.socket_in(state))
+  connection.add(json.encode(question) + "\n")
+  var received = List<u8>()
+  while connection.next() is some(chunk) { received.extend(chunk) }
+  whole_reply(received) else fail error.other("it hung up")
+}
+
+fn whole_reply(take line: List<u8>) -> Reply? {
+  if not line.ends_with("\n") { return none }
+  envelope = try json.try_decode<Envelope>(try line.utf8())
+  Reply { line, exit_code: envelope.answer.exit_code }
+}
+
+test "an answer that's cut off anywhere isn't one" {
+  line = protocol.refuse(:changes("b"), "why").line().into_bytes()
+  expect whole_reply(line)?.exit_code == 3
+  expect whole_reply(line[..each(0..line.size)]) is none
+}

@@ -1,0 +1,103 @@
+// These tests run the real main, as a watcher and as its clients, on a simulated machine.
+import json
+import tasks
+import server/scenarios {
+  CommandResult, HostProcess, becomes_true, remove_file, run_command, start_command, write_file,
+}
+import ./client_model { summary }
+import ./protocol { Answer }
+
+fn with_tree(scene: fn()) {
+  scenarios.run(main, autostart: false, files: [("tree/a", "1"), ("tree/d/b", "22")], scene)
+}
+
+fn start_watcher(options: Str = "") -> HostProcess {
+  process = start_command("watch tree --state state {options}")
+  expect becomes_true(5s, () => process.stderr().contains("watching"))
+  process
+}
+
+fn answer_to(command: Str, exit_code: Int = 0) -> Answer {
+  result = run_command("{command} --state state")
+  expect result.exit_code == exit_code and result.stderr == ""
+  json.decode<Answer>(result.stdout)
+}
+
+fn new_bookmark() -> Text {
+  :bookmark(given) = answer_to("bookmark") else panic("there's no bookmark")
+  given.bookmark
+}
+
+fn changes_since(bookmark: Str) -> Text {
+  :changes(changed) = answer_to("changes {bookmark}") else panic("there are no changes")
+  summary(changed.changes.value)
+}
+
+test "a listing, and then the changes since it" with scenarios {
+  with_tree(() => {
+    _ = start_watcher()
+    :listing(listed) = answer_to("list") else panic("there's no listing")
+    expect listed.entries.map(entry => entry.path) == ["a", "d", "d/b"]
+
+    remove_file("tree/a")
+    write_file("tree/c", "333")
+    write_file("tree/d/b", "4444")
+    expect changes_since(listed.bookmark) == "removed a, added c, edited d/b"
+  })
+}
+
+test "clients that ask at the same time each get their own earlier changes" with scenarios {
+  with_tree(() => {
+    _ = start_watcher()
+    tasks.each_index(
+      4,
+      client => for turn in 0..3 {
+        bookmark = new_bookmark()
+        write_file("tree/{client}-{turn}", "")
+        expect changes_since(bookmark).contains("added {client}-{turn}")
+      },
+    )
+  })
+}
+
+test "a bookmark gets a rescan once its watcher has gone, and from the next one" with scenarios {
+  with_tree(() => {
+    first = start_watcher()
+    bookmark = new_bookmark()
+    first.signal(:kill)
+    _ = first.wait_for_exit(1s)
+    expect answer_to("changes {bookmark}", exit_code: 3) is :rescan(_)
+    expect answer_to("list", exit_code: 1) is :error(_)
+
+    _ = start_watcher()
+    expect changes_since(new_bookmark()) == ""
+    expect answer_to("changes {bookmark}", exit_code: 3) is :rescan(_)
+  })
+}
+
+test "the journal keeps to the limit that it's given" with scenarios {
+  with_tree(() => {
+    _ = start_watcher("--journal-limit 1")
+    bookmark = new_bookmark()
+    write_file("tree/x", "")
+    expect changes_since(bookmark) == "added x"
+    write_file("tree/y", "")
+    expect answer_to("changes {bookmark}", exit_code: 3) is :rescan(_)
+  })
+}
+
+test "a watcher that can't start says why" with scenarios {
+  with_tree(() => {
+    _ = start_watcher()
+    (arguments, message) = each(
+      ("tree --state state", "another watcher is using"),
+      ("tree --state tree/d/state", "can't be inside the tree"),
+      ("missing --state other", "no such file or folder"),
+      ("tree/a --state other", "folder"),
+    )
+
+    result = run_command("watch {arguments}")
+    expect result.exit_code == 1 and result.stderr.contains(message)
+    expect run_command("watch tree --state other --journal-limit -1").exit_code == 2
+  })
+}
