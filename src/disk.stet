@@ -7,7 +7,7 @@ import ./nodes { Details, Kind }
 
 pub type Sighting =
   | nothing
-  | leaf(Details)  // anything that has no entries of its own
+  | leaf(details: Details, links: Int)  // anything that has no entries of its own
   | folder(details: Details, watch: Int, opened: io.Folder)
   | unsteady  // it changed while it was being looked at
 
@@ -36,7 +36,7 @@ pub fn describe_folder(folder: io.Folder) -> Details {
 pub fn look(events: Feed, parent: io.Folder, name: Str, path: Path) -> Sighting {
   {
     found = file_details.metadata_in(parent, name) else return :nothing
-    if found.kind is not :folder { return :leaf(details_of(found, kind_of(found))) }
+    if found.kind is not :folder { return :leaf(details_of(found, kind_of(found)), found.links) }
     look_at_folder(events, parent, name, path)
   } catch io.Error(e) {
     if not is_race(e) { fail e }

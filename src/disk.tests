@@ -17,8 +17,8 @@ test "a file has a size, and a link isn't followed" {
   events = new_feed()
   io.save("tree/f", "abc")
   file_details.make_symlink("d", "tree/l")
-  expect look_in_tree(events, "f") is :leaf(Details { kind: :file, size: some(3), .. })
-  expect look_in_tree(events, "l") is :leaf(Details { kind: :link, .. })
+  expect look_in_tree(events, "f") is :leaf(Details { kind: :file, size: some(3), .. }, 1)
+  expect look_in_tree(events, "l") is :leaf(Details { kind: :link, .. }, 1)
   expect look_in_tree(events, "missing") is :nothing
 }
 

@@ -29,9 +29,14 @@ pub data Details {
   inode: Int = 0,
 }
 
-// An inode's number can be used again once it's removed, so this alone doesn't identify an entry.
+// This alone doesn't identify an entry. A file may have several names, and a new file may be given
+// the number of one that was removed.
+pub data Inode { device: Int, number: Int }
+
+pub fn Details.inode_key(self) -> Inode { Inode { device: @device, number: @inode } }
+
 pub fn Details.is_same_inode(self, other: Details) -> Bool {
-  @kind == other.kind and @device == other.device and @inode == other.inode
+  @kind == other.kind and @inode_key() == other.inode_key()
 }
 
 // `writes` goes up whenever the contents may have changed, since a write can leave the size and the

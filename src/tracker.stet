@@ -12,7 +12,7 @@ import ./disk { Sighting }
 import ./feed { Feed, Gap }
 import ./journal { Journal }
 import ./marks { Mark, Marks }
-import ./nodes { Details, Id, Place, top }
+import ./nodes { Details, Id, Inode, Place, top }
 import ./tree { Tree }
 
 // How many more rounds an answer waits for a moment at which nothing is on the move.
@@ -34,6 +34,7 @@ pub type Tracker {
   folder_by_watch: Map<Int, Id> = Map(),
   watch_by_folder: Map<Id, Int> = Map(),
   departures: Map<Int, Departure> = Map(),  // by the number that both halves carry
+  linked: Set<Inode> = Set(),  // the files that have several names
   fresh_watches: List<Id> = [],  // the folders whose watches were set or checked in this round
 }
 
@@ -57,6 +58,7 @@ pub fn Tracker.catch_up(edit self, patience: Duration) -> Size? {
   @next_round()
   asked = @round
   if @events.watch(@root) != @watch_by_folder[top] { fail Gap.top_replaced }
+  @mark_linked()
 
   var give_up_at: MonotonicTime? = none
   loop {
@@ -155,7 +157,12 @@ fn Tracker.apply(edit self, folder: Id, event: Change) {
   known = @picture.at(place)
   match event.kind {
     :written => {
-      if known is some(id) { @picture.note_write(id) }
+      if known is some(id) {
+        for name in @picture.names_of(@picture.node(id).details.inode_key()) {
+          @picture.note_write(name)
+        }
+      }
+
       @marks.add(place, Mark { round: @round })
     }
     :closed_after_write | :metadata_changed => @marks.add(place, Mark { round: @round })
@@ -207,6 +214,24 @@ fn Tracker.mark_own_place(edit self, id: Id, round: Int) {
   }
 }
 
+// A change is reported only under the name that it was made by, which may be outside the tree. So
+// a file with several names is looked at for every question.
+fn Tracker.mark_linked(edit self) {
+  for inode in @linked.keys() {
+    names = @picture.names_of(inode)
+    if names.is_empty() { @linked.swap_remove(inode) }
+    for id in names { @mark_own_place(id, @round) }
+  }
+}
+
+fn Tracker.note_links(edit self, inode: Inode, links: Int, round: Int) {
+  if links <= 1 {
+    @linked.swap_remove(inode)
+  } else if @linked.add(inode) {
+    for id in @picture.names_of(inode) { @mark_own_place(id, round) }
+  }
+}
+
 // Looks at every marked name that can be reached, and at all that's in the new folders among them.
 // Returns true if there were any of those.
 fn Tracker.examine_marks(edit self) -> Bool {
@@ -225,7 +250,9 @@ fn Tracker.examine_marks(edit self) -> Bool {
       @events.pace()
       place = Place { folder, name }
       full_path = @on_disk(if folder == top { name } else { "{path}/{name}" })
-      if @settle(place, mark, disk.look(@events, opened, name, full_path)) is some(found) {
+      seen = disk.look(@events, opened, name, full_path)
+      if seen is :leaf(details, links) { @note_links(details.inode_key(), links, mark.round) }
+      if @settle(place, mark, seen) is some(found) {
         left.push(found)
         has_found_folders = true
       }
@@ -263,7 +290,7 @@ fn Tracker.settle(edit self, place: Place, mark: Mark, seen: Sighting) -> Id? {
   if known is some(id) { @picture.detach(id) }
   match seen {
     :nothing | :unsteady => {}
-    :leaf(details) => _ = @picture.add(place, details)
+    :leaf(details, _) => _ = @picture.add(place, details)
     :folder(details, watch, opened) => {
       if @folder_by_watch.get(watch) is some(id) { return @bring_back(id, place, mark, details) }
       id = @picture.add(place, details)
@@ -279,7 +306,7 @@ fn Tracker.settle(edit self, place: Place, mark: Mark, seen: Sighting) -> Id? {
 // removed.
 fn Tracker.details_if_same(self, id: Id, seen: Sighting) -> Details? {
   found = match seen {
-    :leaf(details) => details
+    :leaf(details, _) => details
     :folder(details, watch, _) if @folder_by_watch.get(watch) == id => details
     else => return none
   }

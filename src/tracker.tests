@@ -48,6 +48,10 @@ test net_effect {
   "mkdir ../outside/d; write ../outside/d/a", "mv ../outside/d d" => "added d, added d/a"
   "mkdir d; write d/a", "mkdir new; mv d new/d"        => "moved d new/d, added new"
   "mkdir d; mkdir e; write d/a", "swap d e"            => "moved d e, moved e d"
+  "write a; ln a b", "write a; rm a"                   => "removed a, edited b"
+  "write a", "ln a b; write b"                         => "added b, edited a"
+  "write a; ln a ../outside/a", "write ../outside/a"   => "edited a"
+  "write a; ln a b", "chmod 600 b"                     => "edited a, edited b"
 }
 
 test "a rename that the disk shows before its event is read is still one move" {
@@ -61,9 +65,9 @@ test "a rename that the disk shows before its event is read is still one move" {
 }
 
 test "a write that leaves the size and the time as they were is an edit" {
-  var tool = Tool.start("write a")
+  var tool = Tool.start("write a; ln a b")
   Watch.emit(tool.tracker.watch_by_folder[top], :written, false, 0, "a")
-  expect tool.ask() == "edited a"
+  expect tool.ask() == "edited a, edited b"
 }
 
 test "a folder that has left the tree isn't watched any more" {
@@ -117,9 +121,10 @@ type Step = run(Command, Command) | read_events | look | ask
 type Steps = List<Step> where it.size <= 24
 
 const some_tree = "mkdir a; mkdir b; mkdir a/a; write a/b; write a/a/a; write b/a"
+const linked_tree = "{some_tree}; ln a/b c; ln b/a ../outside/a"
 
-test "a tool's listing matches the disk, however the tracker lags" (steps: Steps) {
-  var tool = Tool.start(some_tree)
+test "a tool's listing matches the disk, however the tracker lags" (has_links: Bool, steps: Steps) {
+  var tool = Tool.start(if has_links { linked_tree } else { some_tree })
   for step in steps + [Step.ask] {
     match step {
       :run(first, second) => shell.run("{first.script()}; {second.script()}")

@@ -4,11 +4,12 @@
 // tree. In between, the entry is *detached*: it keeps its Id and all that's inside it, but its name
 // is free.
 import ./journal { Journal }
-import ./nodes { Details, Id, Node, Place, top }
+import ./nodes { Details, Id, Inode, Node, Place, top }
 
 pub type Tree {
   pub readonly journal: Journal,
   children: Map<Id, Map<Text, Id>>,  // for each folder
+  by_inode: Map<Inode, List<Id>> = Map(),
   detached: Set<Id> = Set(),
   last_id: Int = 0,
 }
@@ -24,6 +25,9 @@ pub fn Tree.node(self, id: Id) -> read Node { @journal.nodes[id] }
 pub fn Tree.at(self, place: Place) -> Id? { @children[place.folder].get(place.name) }
 
 pub fn Tree.is_detached(self, id: Id) -> Bool { @detached.has(id) }
+
+// Returns the entries that are names for an inode.
+pub fn Tree.names_of(self, inode: Inode) -> List<Id> { @by_inode.get(inode) else [] }
 
 // Returns the entry, and then each folder that it's in, short of the top.
 pub fn Tree.ancestry(self, id: Id) -> List<Id> {
@@ -50,12 +54,13 @@ pub fn Tree.add(edit self, place: Place, details: Details) -> Id {
   id = Id(@last_id)
   @journal.set(id, Node { place, details })
   @children[place.folder][place.name] = id
+  @by_inode.get_or_insert(details.inode_key(), []).push(id)
   if details.kind is :folder { @children[id] = Map() }
   id
 }
 
 pub fn Tree.update(edit self, id: Id, details: Details) {
-  require details.kind == @node(id).details.kind
+  require details.is_same_inode(@node(id).details)
 
   @journal.set(id, Node { ..@node(id), details })
 }
@@ -90,6 +95,7 @@ pub fn Tree.remove(edit self, id: Id) -> List<Id> {
 
   var folders = List<Id>(), left: List<Id> = [id]
   while left.pop() is some(next) {
+    @unindex(next)
     @journal.set(next, none)
     inside = @children.swap_remove(next) else continue
     folders.push(next)
@@ -97,6 +103,13 @@ pub fn Tree.remove(edit self, id: Id) -> List<Id> {
   }
 
   folders
+}
+
+fn Tree.unindex(edit self, id: Id) {
+  inode = @node(id).details.inode_key()
+  edit names = @by_inode[inode]
+  names.retain(other => other != id)
+  if names.is_empty() { @by_inode.swap_remove(inode) }
 }
 
 // Gives up on the detached entries. Returns the folders that were removed.
