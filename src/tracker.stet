@@ -290,7 +290,7 @@ fn Tracker.settle(edit self, place: Place, mark: Mark, seen: Sighting) -> Id? {
   if known is some(id) { @picture.detach(id) }
   match seen {
     :nothing | :unsteady => {}
-    :leaf(details, _) => _ = @picture.add(place, details)
+    :leaf(details, _) => @place_leaf(place, details)
     :folder(details, watch, opened) => {
       if @folder_by_watch.get(watch) is some(id) { return @bring_back(id, place, mark, details) }
       id = @picture.add(place, details)
@@ -318,6 +318,16 @@ fn Tracker.is_known_elsewhere(self, seen: Sighting) -> Bool {
   seen is :folder(_, watch, _)
     and @folder_by_watch.get(watch) is some(id)
     and not @picture.is_detached(id)
+}
+
+// A file that's just like one that went missing is taken to be that one. Nothing would have
+// reported a write to it while it was out of sight, so it counts as edited too.
+fn Tracker.place_leaf(edit self, place: Place, details: Details) {
+  if @picture.detached_like(details) is some(id) and @picture.attach(id, place) {
+    @picture.note_write(id)
+  } else {
+    _ = @picture.add(place, details)
+  }
 }
 
 // Moves a folder that has been watched all along to where it was found. No event says so if it was

@@ -47,6 +47,8 @@ test net_effect {
   "mkdir d; write d/a", "mv d ../outside/d; write ../outside/d/b" => "removed d, removed d/a"
   "mkdir ../outside/d; write ../outside/d/a", "mv ../outside/d d" => "added d, added d/a"
   "mkdir d; write d/a", "mkdir new; mv d new/d"        => "moved d new/d, added new"
+  "write a", "mkdir new; mv a new/a"                   => "moved a new/a, added new, edited new/a"
+  "write a", "mkdir new; mv a new/a; write new/a"      => "removed a, added new, added new/a"
   "mkdir d; mkdir e; write d/a", "swap d e"            => "moved d e, moved e d"
   "write a; ln a b", "write a; rm a"                   => "removed a, edited b"
   "write a", "ln a b; write b"                         => "added b, edited a"

@@ -29,6 +29,12 @@ pub fn Tree.is_detached(self, id: Id) -> Bool { @detached.has(id) }
 // Returns the entries that are names for an inode.
 pub fn Tree.names_of(self, inode: Inode) -> List<Id> { @by_inode.get(inode) else [] }
 
+pub fn Tree.detached_like(self, details: Details) -> Id? {
+  if @detached.is_empty() { return none }
+  names = try @by_inode.get(details.inode_key())
+  names.first_where(id => @is_detached(id) and @node(id).details == details)
+}
+
 // Returns the entry, and then each folder that it's in, short of the top.
 pub fn Tree.ancestry(self, id: Id) -> List<Id> {
   var ids = List<Id>(), at = id
