@@ -37,11 +37,21 @@ pub fn look(events: Feed, parent: io.Folder, name: Str, path: Path) -> Sighting 
   {
     found = file_details.metadata_in(parent, name) else return :nothing
     if found.kind is not :folder { return :leaf(details_of(found, kind_of(found)), found.links) }
+    if is_denied(path, :read) or is_denied(path, :execute) {
+      details = details_of(found, :unreadable_folder)
+      return if is_at(details, path) { :leaf(details, 1) } else { :unsteady }
+    }
+
     look_at_folder(events, parent, name, path)
   } catch io.Error(e) {
     if not is_race(e) { fail e }
     :unsteady
   }
+}
+
+// Any other failure will come up again when the folder is opened.
+fn is_denied(path: Path, access: unix.Access) -> Bool {
+  FileInfo.check_access(path, access) is :failed(:denied)
 }
 
 fn look_at_folder(events: Feed, parent: io.Folder, name: Str, path: Path) -> Sighting {
@@ -52,13 +62,21 @@ fn look_at_folder(events: Feed, parent: io.Folder, name: Str, path: Path) -> Sig
   :folder(details, watch, opened)
 }
 
-// A folder that has been removed since it was opened has no names.
-pub fn names_in(folder: io.Folder) -> List<Text> {
-  folder.list_names() catch io.Error { reason: :missing, .. } { [] }
+// Returns none if the folder has been removed or closed off since it was opened.
+pub fn names_in(folder: io.Folder) -> List<Text>? {
+  folder.list_names() catch e {
+    if not is_race(e) { fail e }
+    none
+  }
 }
 
 pub fn is_at(details: Details, path: Path) -> Bool {
-  found = file_details.metadata(path, false) else return false
+  there = file_details.metadata(path, false) catch e {
+    if not is_race(e) { fail e }
+    none
+  }
+
+  found = there else return false
   details.device == found.device and details.inode == found.inode
 }
 

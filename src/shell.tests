@@ -45,5 +45,6 @@ pub fn walk() -> Listing {
 fn describe(found: Metadata) -> Details {
   Metadata { mode, user, group, device, inode, size, modified, .. } = found
   folder = Details { kind: :folder, mode, user, group, device, inode }
-  if found.kind is :folder { folder } else { Details { ..folder, kind: :file, size, modified } }
+  if found.kind is not :folder { return Details { ..folder, kind: :file, size, modified } }
+  if (mode & 0o500) == 0o500 { folder } else { Details { ..folder, kind: :unreadable_folder } }
 }

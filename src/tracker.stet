@@ -48,7 +48,8 @@ pub fn Tracker.start(root: Path, state: Path, journal_limit: Size) -> Tracker {
     picture: Tree.new(journal_limit),
   }
 
-  tracker.enter(top, tracker.events.watch(root), opened, 0)
+  watch = tracker.events.watch(root)
+  tracker.enter(top, watch, opened.list_names(), 0)
   tracker
 }
 
@@ -293,8 +294,14 @@ fn Tracker.settle(edit self, place: Place, mark: Mark, seen: Sighting) -> Id? {
     :leaf(details, _) => @place_leaf(place, details)
     :folder(details, watch, opened) => {
       if @folder_by_watch.get(watch) is some(id) { return @bring_back(id, place, mark, details) }
+      names = disk.names_in(opened) else {
+        @events.unwatch(watch)
+        @marks.add(place, mark)
+        return none
+      }
+
       id = @picture.add(place, details)
-      @enter(id, watch, opened, mark.round)
+      @enter(id, watch, names, mark.round)
       return id
     }
   }
@@ -357,12 +364,13 @@ fn Tracker.bring_back(edit self, id: Id, place: Place, mark: Mark, details: Deta
   id
 }
 
-// Marks every name in a new folder. It's watched already, so none can arrive unseen.
-fn Tracker.enter(edit self, folder: Id, watch: Int, opened: io.Folder, round: Int) {
+// Marks every name in a new folder. They're listed after its watch is set, so none can arrive
+// unseen.
+fn Tracker.enter(edit self, folder: Id, watch: Int, names: [Text], round: Int) {
   @folder_by_watch[watch] = folder
   @watch_by_folder[folder] = watch
   @fresh_watches.push(folder)
-  for name in disk.names_in(opened) { @marks.add(Place { folder, name }, Mark { round }) }
+  for name in names { @marks.add(Place { folder, name }, Mark { round }) }
 }
 
 // Stops following the folders that have been removed from the picture.

@@ -56,6 +56,23 @@ test net_effect {
   "write a; ln a b", "chmod 600 b"                     => "edited a, edited b"
 }
 
+test "a folder that can't be read is listed as such, until it can" {
+  var tool = Tool.start("mkdir d; write d/a")
+  shell.run("write d/b; chmod {each("000", "300", "600")} d")
+  expect tool.ask() == "removed d, removed d/a, added d"
+  expect tool.listing["d"].kind is :unreadable_folder
+
+  shell.run("chmod 700 d")
+  expect tool.ask() == "removed d, added d, added d/a, added d/b"
+}
+
+test "a folder can move out of one that can't be read any more" {
+  var tool = Tool.start(some_tree)
+  shell.run("swap a/a b/a; chmod 600 a")
+  _ = tool.ask()
+  expect tool.listing == shell.walk()
+}
+
 test "a rename that the disk shows before its event is read is still one move" {
   var tool = Tool.start("write a")
   shell.run("mv a b")
@@ -109,11 +126,12 @@ table Spot | path: Str {
 
 type Verb = mkdir | write | save | rm
 type PairVerb = mv | swap
-type Command = one(Verb, Spot) | two(PairVerb, Spot, Spot)
+type Command = one(Verb, Spot) | chmod(is_open: Bool, Spot) | two(PairVerb, Spot, Spot)
 
 fn Command.script(self) -> Text {
   match self {
     :one(verb, spot) => "{verb.name} {spot.path}"
+    :chmod(is_open, spot) => "chmod {if is_open { "700" } else { "600" }} {spot.path}"
     :two(verb, first, second) => "{verb.name} {first.path} {second.path}"
   }
 }
@@ -208,6 +226,16 @@ test "a folder can be dropped while its names are being looked at" {
   shell.run("mkdir ../outside/a; swap ../outside/a a/b; mv a/a/a c")
   scripts: List<Text> = ["swap b a/b", "save a/a/a", "", "", "", "", "", ""]
   swaps = "10101111111000000110000001011001111000".bytes.map(digit => digit == '1')
+  with Watch = Meddler { scripts, swaps } { _ = tool.ask() }
+  _ = tool.ask()
+  expect tool.listing == shell.walk()
+}
+
+test "a folder can be closed off between being watched and being listed" {
+  var tool = Tool.start(some_tree)
+  shell.run("mv a/b a/a/a; mkdir a/b; swap a/a a/b")
+  scripts: List<Text> = ["chmod 600 b/a", "chmod 700 a/a", "chmod 600 b/a"]
+  swaps = "11000000100000010000110".bytes.map(digit => digit == '1')
   with Watch = Meddler { scripts, swaps } { _ = tool.ask() }
   _ = tool.ask()
   expect tool.listing == shell.walk()

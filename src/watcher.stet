@@ -16,7 +16,7 @@ const unknown_bookmark =
   "the bookmark isn't one that was given since the watcher last started or lost track"
 
 const trimmed_bookmark = "the journal has been trimmed since the bookmark"
-const too_busy = "the tree is changing too fast to be looked at"
+const out_of_reach = "part of the tree kept moving, or access to it was denied"
 
 pub data Options { root: Path, state: Path, journal_limit: Size }
 
@@ -78,7 +78,7 @@ fn Session.start(options: Options) -> Session {
 }
 
 fn Session.answer(edit self, question: Question) -> Text {
-  now = @tracker.catch_up(patience) else return protocol.refuse(question, too_busy).line()
+  now = @tracker.catch_up(patience) else return protocol.refuse(question, out_of_reach).line()
   name = copy @name
   @tracker.read_journal(history => compose(history, name, now, question).line())
 }
