@@ -22,6 +22,7 @@ pub table Gap  | reason: LogLine {
   no_watches   | "there are too many folders to watch (raise fs.inotify.max_user_watches)"
   top_replaced | "the tree's path leads to another folder now"
   folder_twice | "one folder was found at two paths, as after a bind mount"
+  remounted    | "something was mounted or unmounted in the tree"
 }
 
 pub Gap is Shown {

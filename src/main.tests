@@ -8,7 +8,12 @@ import ./client_model { summary }
 import ./protocol { Answer }
 
 fn with_tree(scene: fn()) {
-  scenarios.run(main, autostart: false, files: [("tree/a", "1"), ("tree/d/b", "22")], scene)
+  scenarios.run(
+    main,
+    autostart: false,
+    files: [("tree/a", "1"), ("tree/d/b", "22"), ("/proc/self/mountinfo", "")],
+    scene,
+  )
 }
 
 fn start_watcher(options: Str = "") -> HostProcess {

@@ -8,6 +8,18 @@ import ./nodes { Details }
 
 fn at(path: Str) -> Path { system.any_path("tree/{path}") }
 
+pub fn set_mount_table(lines: Str) {
+  io.make_folders("/proc/self")
+  io.save("/proc/self/mountinfo", lines)
+}
+
+// Makes the tree, the state folder and a folder outside both, and runs a script.
+pub fn set_up(script: Str) {
+  for folder in ["tree", "state", "outside"] { io.make_folders("./{folder}") }
+  set_mount_table("")
+  run(script)
+}
+
 // Runs commands such as "mkdir d; mv a d/a". One that fails is skipped, so that any script will do.
 pub fn run(script: Str) {
   for command in script.split(';') {

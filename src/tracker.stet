@@ -12,6 +12,7 @@ import ./disk { Sighting }
 import ./feed { Feed, Gap }
 import ./journal { Journal }
 import ./marks { Mark, Marks }
+import ./mounts
 import ./nodes { Details, Id, Inode, Place, top }
 import ./tree { Tree }
 
@@ -27,6 +28,7 @@ data Departure { id: Id?, round: Int, at: MonotonicTime }
 pub type Tracker {
   root: Path,
   root_details: Details,
+  mounts: List<List<u8>>,
   events: Feed,
   pub readonly picture: Tree,
   marks: Marks = Marks.new(),
@@ -44,6 +46,7 @@ pub fn Tracker.start(root: Path, state: Path, journal_limit: Size) -> Tracker {
   var tracker = Tracker {
     root,
     root_details: disk.describe_folder(opened),
+    mounts: mounts.within(root),
     events: Feed.open(state),
     picture: Tree.new(journal_limit),
   }
@@ -59,6 +62,7 @@ pub fn Tracker.catch_up(edit self, patience: Duration) -> Size? {
   @next_round()
   asked = @round
   if @events.watch(@root) != @watch_by_folder[top] { fail Gap.top_replaced }
+  if mounts.within(@root) != @mounts { fail Gap.remounted }
   @mark_linked()
 
   var give_up_at: MonotonicTime? = none

@@ -10,8 +10,7 @@ with Fs, Disk, Disks, FileInfo, FileControl = FakeDisk.new(), Watch = FakeWatch.
 type Tool { tracker: Tracker, bookmark: Int, listing: Listing }
 
 fn Tool.start(setup: Str) -> Tool {
-  for folder in ["tree", "state", "outside"] { io.make_folders("./{folder}") }
-  shell.run(setup)
+  shell.set_up(setup)
   var tracker = Tracker.start("tree", "state", 1000)
   bookmark = tracker.catch_up(1s) else panic("the tree is quiet")
   listing = by_path(changes.listing(tracker.picture.journal))
@@ -101,6 +100,14 @@ test "another folder at the tree's path is a gap" {
   io.rename("tree", "outside/tree")
   io.make_folders("tree")
   expect tool.ask() fails Gap.top_replaced
+}
+
+test "a new mount is a gap, if it's in the tree" {
+  var tool = Tool.start("mkdir d")
+  shell.set_mount_table("2 1 8:1 / /here/outside rw - ext4 disk rw\n")
+  expect tool.ask() == ""
+  shell.set_mount_table("2 1 8:1 / /here/tree/d rw - ext4 disk rw\n")
+  expect tool.ask() fails Gap.remounted
 }
 
 test "there's no bookmark while an earlier change can't be looked at, and nothing is lost" {

@@ -1,7 +1,6 @@
 // Answers questions about one tree, and starts over whenever it may have missed a change.
 import codec
 import format
-import io
 import system
 import tasks
 import ./changes

@@ -9,8 +9,7 @@ with Fs, Disk, Disks, FileInfo, FileControl = FakeDisk.new(),
   Log = FakeLog.new()
 
 fn started(setup: Str = "", journal_limit: Size = 100) -> Watcher {
-  for folder in ["tree", "state", "outside"] { io.make_folders("./{folder}") }
-  shell.run(setup)
+  shell.set_up(setup)
   Watcher.start(Options { root: "tree", state: "state", journal_limit })
 }
 
