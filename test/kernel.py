@@ -1,0 +1,116 @@
+#!/usr/bin/env python3
+"""What only a real kernel shows: its events, its limits, odd names and odd clients."""
+import json
+import mmap
+import os
+import signal
+import socket
+import subprocess
+
+from support import Tool, ask, walk, watcher, write
+
+
+def changes_after(tool, script):
+    subprocess.run(["sh", "-ec", script], cwd="tree", check=True)
+    answer = tool.update()
+    tool.check()
+    words = [f"removed {path}" for path in answer["removed"]]
+    words += [f"moved {move['from']} {move['to']}" for move in answer["moved"]]
+    words += [f"{key} {entry['path']}" for key in ("added", "edited") for entry in answer[key]]
+    return ", ".join(words)
+
+
+def net_effects():
+    tool = Tool()
+    for script, expected in [
+        ("mkdir d; echo 1 > d/x; echo 1 > a", "added a, added d, added d/x"),
+        ("mv a b; mv b c; mv c d/c; mv d/c e; mv e f", "moved a f"),
+        ("echo 1 > d/t; mv d/t t; rm t", ""),
+        ("echo 2 > t; mv t f", "edited f"),
+        ("touch -r f ../time; echo 3 > f; touch -r ../time f", "edited f"),
+        ("cat f > /dev/null; : >> f", ""),
+        ("mv d e; echo 2 >> e/x", "moved d e, edited e/x"),
+        ("rm f; echo 3 > g; touch -r ../time g", "removed f, added g"),  # It may get f's inode.
+        ("ln g h", "added h"),
+        ("mv h ../h; echo 4 >> ../h", "removed h, edited g"),
+        ("ln -s / l; ln -s loop loop; mkfifo p", "added l, added loop, added p"),
+        ("mv e ../e; echo 1 > ../e/y", "removed e, removed e/x"),
+        ("mv ../e e", "added e, added e/x, added e/y"),
+        ("printf 1 > \"$(printf 'e/\\377\\n\"')\"", 'added e/\U0010feff\n"'),
+    ]:
+        actual = changes_after(tool, script)
+        assert actual == expected, (script, actual)
+
+    with open("tree/e/x", "r+b") as file, mmap.mmap(file.fileno(), 0) as memory:
+        os.utime("tree/e/x", (0, 0))
+        tool.update()
+        memory[0:1] = b"9"
+    assert changes_after(tool, "") == "edited e/x"
+
+
+def asking_leaves_the_tree_alone():
+    before = (walk(), os.stat("tree").st_ctime_ns)
+    ask("changes", ask("list")["bookmark"])
+    assert (walk(), os.stat("tree").st_ctime_ns) == before
+    assert sorted(os.listdir("state")) == ["lock", "socket"]
+
+
+def overflow(process):
+    bookmark = ask("bookmark")["bookmark"]
+    with open("/proc/sys/fs/inotify/max_queued_events") as setting:
+        room = int(setting.read())
+    process.send_signal(signal.SIGSTOP)
+    os.waitpid(process.pid, os.WUNTRACED)
+    for number in range(room + 1):
+        os.utime(("tree/g", "tree/p")[number % 2])  # Linux merges events that are the same.
+    write("tree/unreported")
+    process.send_signal(signal.SIGCONT)
+
+    assert ask("changes", bookmark)["answer"] == "rescan"
+    Tool().check()
+    assert ask("changes", bookmark)["answer"] == "rescan"
+
+
+def path_too_long_to_watch():
+    bookmark = ask("bookmark")["bookmark"]
+    subprocess.run(["mkdir", "-p", "tree/deep/" + ("n" * 200 + "/") * 25], check=True)
+    assert ask("changes", bookmark)["answer"] == "rescan"
+    assert ask("list")["answer"] == "error"
+    subprocess.run(["rm", "-r", "tree/deep"], check=True)
+    Tool().check()
+
+
+def tree_replaced():
+    bookmark = ask("bookmark")["bookmark"]
+    os.rename("tree", "old")
+    os.mkdir("tree")
+    assert ask("changes", bookmark)["answer"] == "rescan"
+    assert ask("list")["entries"] == []
+
+
+def odd_clients():
+    def connect(message):
+        client = socket.socket(socket.AF_UNIX)
+        client.connect("state/socket")
+        client.sendall(message)
+        return client
+
+    for number in range(5000):
+        write(f"tree/{number}")
+    with connect(b'"book') as slow, connect(b'"list"\n'), connect(b"\xff\n") as wrong:
+        connect(b'"list"\n').close()
+        assert ask("bookmark")["answer"] == "bookmark"
+        assert json.load(wrong.makefile())["answer"] == "error"
+        slow.sendall(b'mark"\n')
+        assert json.load(slow.makefile())["answer"] == "bookmark"
+
+
+os.mkdir("tree")
+os.symlink("tree", "link")
+with watcher(tree="link") as process:
+    net_effects()
+    asking_leaves_the_tree_alone()
+    overflow(process)
+    path_too_long_to_watch()
+    tree_replaced()
+    odd_clients()

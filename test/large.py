@@ -1,0 +1,59 @@
+#!/usr/bin/env python3
+"""A large tree, with folders of 100 files. To try another size, pass the number of folders."""
+import contextlib
+import os
+import sys
+import time
+
+from support import Tool, ask, watcher
+
+FOLDERS = int(sys.argv[1]) if len(sys.argv) > 1 else 1000
+
+
+@contextlib.contextmanager
+def timed(job):
+    start = time.monotonic()
+    yield
+    print(f"{job}: {time.monotonic() - start:.3f} s")
+
+
+def counts(answer):
+    return [len(answer[key]) for key in ("removed", "moved", "added", "edited")]
+
+
+for folder in range(FOLDERS):
+    os.makedirs(f"tree/big/{folder}")
+    for file in range(100):
+        os.mknod(f"tree/big/{folder}/{file}")
+entries = 1 + FOLDERS * 101
+
+with contextlib.ExitStack() as stack:
+    with timed(f"starting on {entries} entries"):
+        process = stack.enter_context(watcher("--journal-limit", str(entries)))
+    with timed("list"):
+        tool = Tool()
+    tool.check()
+
+    os.rename("tree/big", "tree/moved")
+    with timed("changes, after one move"):
+        answer = ask("changes", tool.bookmark)
+    assert counts(answer) == [0, 1, 0, 0]
+
+    # The pause after each batch keeps a watcher that's short of CPU time from an overflow.
+    for folder in range(FOLDERS):
+        for file in range(100):
+            os.rename(f"tree/moved/{folder}/{file}", f"tree/moved/{folder}/{file}.old")
+        if folder % 50 == 0:
+            ask("bookmark")
+    with timed("changes, after renaming every file"):
+        answer = tool.update()
+    assert counts(answer) == [0, 1 + FOLDERS * 100, 0, 0], counts(answer)
+    tool.check()
+
+    os.rename("tree/moved", "gone")
+    with timed("changes, after everything has left"):
+        answer = tool.update()
+    assert counts(answer) == [entries, 0, 0, 0]
+
+    with open(f"/proc/{process.pid}/status") as status:
+        print(*(line for line in status if line.startswith("VmHWM")), end="")

@@ -1,0 +1,97 @@
+#!/usr/bin/env python3
+"""Several processes change a few names at random, while a tool keeps asking what has changed."""
+import ctypes
+import multiprocessing
+import os
+import random
+import shutil
+import sys
+import time
+
+from support import Tool, carry, watcher, write
+
+SECONDS = float(sys.argv[1]) if len(sys.argv) > 1 else 10
+AT_FDCWD, RENAME_EXCHANGE = -100, 2
+libc = ctypes.CDLL(None)
+
+
+def any_path():
+    top = "outside" if random.random() < 0.05 else "tree"
+    return "/".join([top] + random.choices("abc", k=random.randint(1, 3)))
+
+
+def overwrite_in_secret(path):
+    before = os.stat(path)
+    with open(path, "r+b") as file:
+        file.write(os.urandom(before.st_size))
+    os.utime(path, ns=(before.st_atime_ns, before.st_mtime_ns))
+
+
+def save(path):
+    write(f"{path}.{os.getpid()}", str(random.random()))
+    os.rename(f"{path}.{os.getpid()}", path)
+
+
+def swap(path):
+    libc.renameat2(AT_FDCWD, path.encode(), AT_FDCWD, any_path().encode(), RENAME_EXCHANGE)
+
+
+def move(path):
+    os.rename(path, any_path())
+
+
+def change(commands, count):
+    random.seed()
+    for _ in range(count):
+        try:
+            random.choice(commands)(any_path())
+        except OSError:
+            pass
+
+
+def contents(path):
+    with open("tree/" + path, "rb") as file:
+        return file.read()
+
+
+def race(tool):
+    """Every answer applies cleanly, and the one after the storm leaves the listing exact."""
+    commands = [os.mkdir, os.mkdir, write, save, move, move, swap, os.remove, shutil.rmtree]
+    workers = [multiprocessing.Process(target=change, args=(commands, 1000)) for _ in range(3)]
+    for worker in workers:
+        worker.start()
+    while any(worker.is_alive() for worker in workers):
+        name = f"done-{random.random()}"
+        write("tree/" + name)
+        tool.update()
+        assert name in tool.listing, "a change that was made before the question is missing"
+        os.remove("tree/" + name)
+    tool.update()
+    tool.check()
+
+
+def back_up(tool):
+    """A backup that copies only what's added or edited ends up with the right contents."""
+    files = [path for path, entry in tool.listing.items() if entry["kind"] == "file"]
+    backup = dict.fromkeys(tool.listing) | {path: contents(path) for path in files}
+    change([os.mkdir, write, overwrite_in_secret, save, move, move, swap, os.remove], 60)
+    answer = tool.update()
+    tool.check()
+
+    backup = carry(backup, answer)
+    copied = {entry["path"] for entry in answer["added"] + answer["edited"]}
+    for path, entry in tool.listing.items():
+        if entry["kind"] == "file" and path not in copied:
+            assert backup[path] == contents(path), (path, answer)
+
+
+if __name__ == "__main__":
+    os.mkdir("tree")
+    os.mkdir("outside")
+    with watcher():
+        tool = Tool()
+        end = time.monotonic() + SECONDS
+        while time.monotonic() < end:
+            race(tool)
+            for _ in range(20):
+                back_up(tool)

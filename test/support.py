@@ -1,0 +1,112 @@
+"""Runs the built program, $PROGRAM, on the folder "tree", and plays a tool that uses it."""
+import contextlib
+import json
+import os
+import stat
+import subprocess
+
+PROGRAM = os.environ["PROGRAM"]
+KINDS = {stat.S_IFREG: "file", stat.S_IFDIR: "folder", stat.S_IFLNK: "link", stat.S_IFIFO: "pipe"}
+
+
+@contextlib.contextmanager
+def watcher(*options, tree="tree"):
+    command = [PROGRAM, "watch", tree, "--state", "state", *options]
+    process = subprocess.Popen(command, stderr=subprocess.PIPE, text=True)
+    try:
+        line = process.stderr.readline()
+        assert "watching" in line, line
+        yield process
+    finally:
+        process.kill()
+        process.wait()
+        print(process.stderr.read(), end="")
+
+
+def ask(*question):
+    result = subprocess.run([PROGRAM, *question, "--state", "state"], capture_output=True)
+    answer = json.loads(result.stdout)
+    assert result.returncode == {"rescan": 3, "error": 1}.get(answer["answer"], 0), result
+    return answer
+
+
+def details(entry):
+    return {key: value for key, value in entry.items() if key != "path"}
+
+
+def carry(by_path, answer):
+    """Makes an answer's removals and moves in a dict whose keys are paths."""
+    removed = set(answer["removed"])
+    moves = {move["from"]: move["to"] for move in answer["moved"]}
+    assert removed <= by_path.keys() and moves.keys() <= by_path.keys() - removed
+
+    result = {}
+    for path, value in by_path.items():
+        if path in removed:
+            continue
+        above = path
+        while above and above not in moves:
+            above = os.path.dirname(above)
+        target = moves[above] + path[len(above):] if above else path
+        assert target not in result, target
+        result[target] = value
+    return result
+
+
+class Tool:
+    """Keeps a listing up to date."""
+
+    def __init__(self):
+        answer = ask("list")
+        assert answer["answer"] == "listing", answer
+        self.bookmark = answer["bookmark"]
+        self.listing = {entry["path"]: details(entry) for entry in answer["entries"]}
+
+    def update(self):
+        answer = ask("changes", self.bookmark)
+        assert answer["answer"] == "changes", answer
+        self.bookmark = answer["bookmark"]
+        self.listing = carry(self.listing, answer)
+        for change in "edited", "added":
+            for entry in answer[change]:
+                assert (entry["path"] in self.listing) == (change == "edited"), entry
+                self.listing[entry["path"]] = details(entry)
+        return answer
+
+    def check(self):
+        actual = walk()
+        if self.listing != actual:
+            paths = sorted(self.listing.keys() | actual.keys())
+            pairs = [(path, self.listing.get(path), actual.get(path)) for path in paths]
+            raise AssertionError([pair for pair in pairs if pair[1] != pair[2]][:5])
+
+
+def walk():
+    listing, left = {}, [""]
+    while left:
+        folder = left.pop()
+        for found in os.scandir("tree/" + folder):
+            status = found.stat(follow_symlinks=False)
+            # Python spells a byte that isn't UTF-8 as U+DC00 plus the byte.
+            name = "".join(
+                chr(ord(c) - 0xDC00 + 0x10FE00) if "\udc80" <= c <= "\udcff" else c
+                for c in found.name
+            )
+            entry = listing[folder + name] = {
+                "kind": KINDS[stat.S_IFMT(status.st_mode)],
+                "mode": stat.S_IMODE(status.st_mode),
+                "user": status.st_uid,
+                "group": status.st_gid,
+                "device": status.st_dev,
+                "inode": status.st_ino,
+            }
+            if entry["kind"] == "folder":
+                left.append(folder + name + "/")
+            else:
+                entry.update(size=status.st_size, modified=str(status.st_mtime_ns))
+    return listing
+
+
+def write(path, text="x"):
+    with open(path, "a") as file:
+        file.write(text)
