@@ -9,6 +9,8 @@ pub data Mark {
   round: Int,
   // When the disk first disagreed with the events about what has this name.
   doubted_in: Int? = none,
+  // Where the entry came from, if it was moved here while another may have had this name.
+  came_from: Place? = none,
 }
 
 // The disk runs ahead of the events, so if they disagree, the event that explains it is probably
@@ -20,18 +22,22 @@ pub type Marks { by_folder: Map<Id, Map<Text, Mark>> = Map() }
 
 pub fn Marks.new() -> Marks { Marks {} }
 
+pub fn Marks.has(self, place: Place) -> Bool {
+  @by_folder.get(place.folder) is some(names) and names.has(place.name)
+}
+
 // Marks a place. If it's marked already, it keeps its doubt, and the older of the two rounds.
 pub fn Marks.add(edit self, place: Place, mark: Mark) {
   edit had = @by_folder.get_or_insert(place.folder, Map()).get_or_insert(place.name, mark)
   had.round = min(had.round, mark.round)
 }
 
-// Unmarks a place, and returns its mark's round.
-pub fn Marks.remove(edit self, place: Place) -> Int? {
+// Unmarks a place, and returns its mark.
+pub fn Marks.remove(edit self, place: Place) -> Mark? {
   edit names = @by_folder.get(place.folder) else return none
   removed = names.swap_remove(place.name)
   if names.is_empty() { @by_folder.swap_remove(place.folder) }
-  removed?.round
+  removed
 }
 
 // Unmarks all of a folder's names, and returns them.

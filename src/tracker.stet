@@ -23,7 +23,7 @@ const calm_rounds = 16
 const departure_grace = 100ms
 
 // The first half of a move. `id` is none if the entry hadn't been looked at yet.
-data Departure { id: Id?, round: Int, at: MonotonicTime }
+data Departure { id: Id?, from: Place, mark: Mark, at: MonotonicTime }
 
 pub type Tracker {
   root: Path,
@@ -171,15 +171,15 @@ fn Tracker.apply(edit self, folder: Id, event: Change) {
       @marks.add(place, Mark { round: @round })
     }
     :closed_after_write | :metadata_changed => @marks.add(place, Mark { round: @round })
-    :created => @mark_afresh(place, @round)
+    :created => @mark_afresh(place, Mark { round: @round })
     :removed => {
       if known is some(id) { @forget(@picture.remove(id)) }
       _ = @marks.remove(place)
     }
     :moved_away => {
       if known is some(id) { @picture.detach(id) }
-      round = @marks.remove(place) else @round
-      @departures[event.move_id] = Departure { id: known, round, at: Clock.monotonic() }
+      mark = @marks.remove(place) else Mark { round: @round }
+      @departures[event.move_id] = Departure { id: known, from: place, mark, at: Clock.monotonic() }
 
       // If two names were swapped in one step, there's still something here.
       @marks.add(place, Mark { round: @round })
@@ -190,6 +190,7 @@ fn Tracker.apply(edit self, folder: Id, event: Change) {
 }
 
 fn Tracker.arrive(edit self, place: Place, move_id: Int) {
+  may_be_taken = @picture.at(place) is not none or @marks.has(place)
   if @picture.at(place) is some(replaced) {
     // A folder that was only swapped out can be known again by its watch.
     if @watch_by_folder.has(replaced) {
@@ -199,18 +200,24 @@ fn Tracker.arrive(edit self, place: Place, move_id: Int) {
     }
   }
 
-  departure = @departures.swap_remove(move_id) else return @mark_afresh(place, @round)
-  if departure.id is some(id) and @picture.is_detached(id) {
-    _ = @picture.attach(id, place)  // If it can't go here, the mark finds what did.
-  }
+  departure =
+    @departures.swap_remove(move_id) else return @mark_afresh(place, Mark { round: @round })
+  came_from = if may_be_taken { departure.from } else { none }
+  @mark_afresh(place, Mark { round: departure.mark.round, came_from })
 
-  @mark_afresh(place, departure.round)
+  // If the entry can't be put here, the mark finds what was.
+  id = departure.id else return
+  if not @picture.is_detached(id) or not @picture.attach(id, place) { return }
+
+  // A swap of two names is reported just like a move onto the other name and straight back. If it
+  // was a swap, the file is really at the other name, and a write there would be missed.
+  if departure.mark.came_from == place and not @watch_by_folder.has(id) { @picture.note_write(id) }
 }
 
 // Marks a name that has passed to another entry, which explains any doubt about it.
-fn Tracker.mark_afresh(edit self, place: Place, round: Int) {
-  earlier = @marks.remove(place) else round
-  @marks.add(place, Mark { round: min(earlier, round) })
+fn Tracker.mark_afresh(edit self, place: Place, mark: Mark) {
+  earlier = @marks.remove(place) else mark
+  @marks.add(place, Mark { ..mark, round: min(earlier.round, mark.round) })
 }
 
 fn Tracker.mark_own_place(edit self, id: Id, round: Int) {

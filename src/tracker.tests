@@ -36,6 +36,8 @@ fn net_effect(setup: Str, script: Str) -> Text {
 }
 
 test net_effect {
+  "write a", "mv a b; mv b a"                          => ""
+  "write a; write b", "mv a t; mv b a; mv t b"         => "moved a b, moved b a"
   "write a", "mv a b; mv b c; mv c d; mv d e; mv e f"  => "moved a f"
   "mkdir d", "write d/a; mv d/a b; rm b"               => ""
   "write a", "mv a b; write b; mv b c"                 => "moved a c, edited c"
@@ -85,6 +87,14 @@ test "a rename that the disk shows before its event is read is still one move" {
 test "a write that leaves the size and the time as they were is an edit" {
   var tool = Tool.start("write a; ln a b")
   Watch.emit(tool.tracker.watch_by_folder[top], :written, false, 0, "a")
+  expect tool.ask() == "edited a, edited b"
+}
+
+test "a write to a file that's swapped out and back is an edit" {
+  var tool = Tool.start("write a; write b")
+  shell.run("swap a b")
+  Watch.emit(tool.tracker.watch_by_folder[top], :written, false, 0, "b")
+  shell.run("swap a b")
   expect tool.ask() == "edited a, edited b"
 }
 
