@@ -81,7 +81,7 @@ pub fn Tracker.catch_up(edit self, patience: Duration) -> Size? {
   }
 
   @departures.clear()
-  @forget(@picture.remove_detached())
+  @forget_detached()
   @picture.bookmark()
 }
 
@@ -99,11 +99,14 @@ pub fn Tracker.keep_up(edit self) {
   }
 
   now = Clock.monotonic()
-  left_for_good = @departures.filter((_, departure) => now - departure.at >= departure_grace)
-  for move_id, departure in left_for_good {
-    @departures.swap_remove(move_id)
-    if departure.id is some(id) and @picture.is_detached(id) { @forget(@picture.remove(id)) }
-  }
+  @departures.retain((_, departure) => now - departure.at < departure_grace)
+  @forget_detached()
+}
+
+// Gives up on the detached entries, apart from those whose move may yet be completed.
+fn Tracker.forget_detached(edit self) {
+  on_the_move = Set.of(@departures.filter_map((_, departure) => departure.id))
+  @forget(@picture.remove_detached(on_the_move))
 }
 
 // Writing out a large tree takes long enough for the system's queue to overflow. So `write` runs on

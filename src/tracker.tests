@@ -154,7 +154,7 @@ fn Command.script(self) -> Text {
 }
 
 // The tracker reads its events and looks at the disk at any point among the commands.
-type Step = run(Command, Command) | read_events | look | ask
+type Step = run(Command, Command) | read_events | look | keep_up | ask
 type Steps = List<Step> where it.size <= 24
 
 const some_tree = "mkdir a; mkdir b; mkdir a/a; write a/b; write a/a/a; write b/a"
@@ -167,6 +167,7 @@ test "a tool's listing matches the disk, however the tracker lags" (has_links: B
       :run(first, second) => shell.run("{first.script()}; {second.script()}")
       :read_events => tool.tracker.next_round()
       :look => _ = tool.tracker.examine_marks()
+      :keep_up => tool.tracker.keep_up()
       :ask => {
         _ = tool.ask()
         expect tool.listing == shell.walk()

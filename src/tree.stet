@@ -118,10 +118,10 @@ fn Tree.unindex(edit self, id: Id) {
   if names.is_empty() { @by_inode.swap_remove(inode) }
 }
 
-// Gives up on the detached entries. Returns the folders that were removed.
-pub fn Tree.remove_detached(edit self) -> List<Id> {
+// Returns the folders that were removed.
+pub fn Tree.remove_detached(edit self, spared: Set<Id>) -> List<Id> {
   var folders = List<Id>()
-  for id in @detached.keys() { folders.append(@remove(id)) }
+  for id in @detached.difference(spared) { folders.append(@remove(id)) }
   folders
 }
 

@@ -46,6 +46,6 @@ test "giving up on a detached entry leaves the one that took its name" {
   first = tree.make(top, "a", :file)
   tree.detach(first)
   second = tree.make(top, "a", :file)
-  _ = tree.remove_detached()
+  _ = tree.remove_detached(Set())
   expect not tree.has(first) and tree.at(Place { folder: top, name: "a" }) == second
 }

@@ -109,3 +109,15 @@ test "between questions, new folders are watched and those that left are let go"
   expect Watch.remove.calls.size == 1
   expect watcher.since(bookmark) == "removed old, moved a d/a, added d"
 }
+
+test "folders that were replaced between questions don't fill the journal" {
+  var watcher = started("mkdir d", journal_limit: 3)
+  bookmark = watcher.bookmark()
+  for _ in 0..5 {
+    shell.run("mkdir new; mv new d")
+    watcher.wait()
+    watcher.keep_up()
+  }
+
+  expect watcher.since(bookmark) == "edited d"
+}
