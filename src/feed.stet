@@ -15,9 +15,12 @@ const marker_timeout = 10s
 
 const steps_between_reads = 1024
 
+// A watcher that's this far behind isn't going to catch up, and would only run out of memory.
+const max_backlog = 1_000_000
+
 // Why some changes may have been missed.
 pub table Gap  | reason: LogLine {
-  overflow     | "the system's queue of events overflowed"
+  overflow     | "the queue of events overflowed"
   no_marker    | "the marker file's event didn't come through"
   no_watches   | "there are too many folders to watch (raise fs.inotify.max_user_watches)"
   top_replaced | "the tree's path leads to another folder now"
@@ -86,7 +89,7 @@ fn Feed.read_until(edit self, marker: [u8]) {
   loop {
     :ok(events) =
       tasks.limit_waits(marker_timeout, () => Watch.read(@watcher)) else fail Gap.no_marker
-    @backlog.extend(events)
+    @keep(events)
     if events.any(event => event.name == marker) { return }
 
     // The marker's event may be among those that were lost.
@@ -113,13 +116,18 @@ pub fn Feed.read_until_canceled(edit self) {
 // Returns false if the task was canceled, which loses no event.
 fn Feed.read_more(edit self) -> Bool {
   match Watch.read(@watcher) {
-    :ok(events) => @backlog.extend(events)
+    :ok(events) => @keep(events)
     :timed_out | :canceled => return false
     :failed(reason) => fail io.error(@state, reason)
     :malformed => fail io.error(@state, :other)
   }
 
   true
+}
+
+fn Feed.keep(edit self, events: [Change]) {
+  if @backlog.size > max_backlog { fail Gap.overflow }
+  @backlog.extend(events)
 }
 
 // Empties the backlog, and returns the tree's events in order.

@@ -55,3 +55,9 @@ test "a marker that an earlier watcher left is removed" {
   _ = watched_tree()
   expect io.list_names("state").is_empty()
 }
+
+test "a backlog that keeps growing is a gap" {
+  var feed = watched_tree()
+  feed.backlog = List.filled(max_backlog + 1, Change { id: 9, kind: :written })
+  expect feed.sync() fails Gap.overflow
+}

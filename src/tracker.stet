@@ -133,6 +133,7 @@ fn Tracker.next_round(edit self) {
 fn Tracker.apply_events(edit self) {
   var moved = Set<Id>()
   for event in @events.take_events() {
+    @events.pace()
     folder = @folder_by_watch.get(event.id) else continue  // It has left the tree.
     if event.kind is :watch_ended { moved.add(folder) }    // A watch outlives a move all the same.
     @apply(folder, event)

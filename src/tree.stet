@@ -6,10 +6,13 @@
 import ./journal { Journal }
 import ./nodes { Details, Id, Inode, Node, Place, top }
 
+// Nearly every inode has one name, but it may have tens of thousands.
+type Names = one(Id) | many(Box<Set<Id>>)
+
 pub type Tree {
   pub readonly journal: Journal,
   children: Map<Id, Map<Text, Id>>,  // for each folder
-  by_inode: Map<Inode, List<Id>> = Map(),
+  by_inode: Map<Inode, Names> = Map(),
   detached: Set<Id> = Set(),
   last_id: Int = 0,
 }
@@ -27,11 +30,17 @@ pub fn Tree.at(self, place: Place) -> Id? { @children[place.folder].get(place.na
 pub fn Tree.is_detached(self, id: Id) -> Bool { @detached.has(id) }
 
 // Returns the entries that are names for an inode.
-pub fn Tree.names_of(self, inode: Inode) -> List<Id> { @by_inode.get(inode) else [] }
+pub fn Tree.names_of(self, inode: Inode) -> List<Id> {
+  match @by_inode.get(inode) {
+    none => []
+    some(:one(id)) => [id]
+    some(:many(ids)) => ids.keys()
+  }
+}
 
 pub fn Tree.detached_like(self, details: Details) -> Id? {
   if @detached.is_empty() { return none }
-  names = try @by_inode.get(details.inode_key())
+  names = @names_of(details.inode_key())
   names.first_where(id => @is_detached(id) and @node(id).details == details)
 }
 
@@ -60,7 +69,7 @@ pub fn Tree.add(edit self, place: Place, details: Details) -> Id {
   id = Id(@last_id)
   @journal.set(id, Node { place, details })
   @children[place.folder][place.name] = id
-  @by_inode.get_or_insert(details.inode_key(), []).push(id)
+  @index(id)
   if details.kind is :folder { @children[id] = Map() }
   id
 }
@@ -111,11 +120,22 @@ pub fn Tree.remove(edit self, id: Id) -> List<Id> {
   folders
 }
 
+fn Tree.index(edit self, id: Id) {
+  inode = @node(id).details.inode_key()
+  edit names = @by_inode.get_or_insert(inode, :one(id))
+  match edit names {
+    :one(first) => if first != id { names = :many(Box.of(Set.of([first, id]))) }
+    :many(ids) => _ = ids.add(id)
+  }
+}
+
 fn Tree.unindex(edit self, id: Id) {
   inode = @node(id).details.inode_key()
-  edit names = @by_inode[inode]
-  names.retain(other => other != id)
-  if names.is_empty() { @by_inode.swap_remove(inode) }
+  if edit @by_inode[inode] is :many(ids) and ids.size > 1 {
+    ids.swap_remove(id)
+  } else {
+    @by_inode.swap_remove(inode)
+  }
 }
 
 // Returns the folders that were removed.

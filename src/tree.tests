@@ -49,3 +49,13 @@ test "giving up on a detached entry leaves the one that took its name" {
   _ = tree.remove_detached(Set())
   expect not tree.has(first) and tree.at(Place { folder: top, name: "a" }) == second
 }
+
+test "an inode's names follow additions and removals" {
+  var tree = Tree.new(10)
+  inode = Details { kind: :file }.inode_key()
+  var ids = ["a", "b", "c"].map(name => tree.make(top, name, :file))
+  while ids.pop() is some(last) {
+    _ = tree.remove(last)
+    expect tree.names_of(inode).sorted() == ids
+  }
+}
