@@ -1,0 +1,90 @@
+// What each event does to the picture, and which names it marks.
+part of tracker
+
+fn Tracker.apply_events(edit self) {
+  var moved = Set<Id>()
+  for event in @events.take_events() {
+    @events.pace()
+    folder = @folder_by_watch.get(event.id) else continue  // It has left the tree.
+    if event.kind is :watch_ended { moved.add(folder) }    // A watch outlives a move all the same.
+    @apply(folder, event)
+  }
+
+  // A watch is set by path. If a folder on that path moved meanwhile, even there and back, the
+  // watch may have landed somewhere else.
+  if moved.is_empty() { return }
+  for id in copy @fresh_watches {
+    if @picture.has(id)
+        and (moved.has(top) or @picture.ancestry(id).any(above => moved.has(above))) {
+      @mark_own_place(id, @round)
+    }
+  }
+}
+
+fn Tracker.apply(edit self, folder: Id, event: Change) {
+  if event.name.is_empty() {
+    // It's about the folder itself. An unmount is reported in no other way.
+    return @mark_own_place(folder, @round)
+  }
+
+  place = Place { folder, name: system.decode_file_name(event.name) }
+  known = @picture.at(place)
+  match event.kind {
+    :written => {
+      if known is some(id) {
+        for name in @picture.names_of(@picture.node(id).details.inode_key()) {
+          @picture.note_write(name)
+        }
+      }
+
+      @marks.add(place, Mark { round: @round })
+    }
+    :closed_after_write | :metadata_changed => @marks.add(place, Mark { round: @round })
+    :created => @mark_afresh(place, Mark { round: @round })
+    :removed => {
+      if known is some(id) { @forget(@picture.remove(id)) }
+      _ = @marks.remove(place)
+    }
+    :moved_away => {
+      if known is some(id) { @picture.detach(id) }
+      mark = @marks.remove(place) else Mark { round: @round }
+      @departures[event.move_id] = Departure { id: known, from: place, mark, at: Clock.monotonic() }
+
+      // If two names were swapped in one step, there's still something here.
+      @marks.add(place, Mark { round: @round })
+    }
+    :moved_here => @arrive(place, event.move_id)
+    :watch_ended | :events_lost | :unreadable => panic("such an event has no name")
+  }
+}
+
+fn Tracker.arrive(edit self, place: Place, move_id: Int) {
+  may_be_taken = @picture.at(place) is not none or @marks.has(place)
+  if @picture.at(place) is some(replaced) {
+    // A folder that was only swapped out can be known again by its watch.
+    if @watch_by_folder.has(replaced) {
+      @picture.detach(replaced)
+    } else {
+      @forget(@picture.remove(replaced))
+    }
+  }
+
+  departure =
+    @departures.swap_remove(move_id) else return @mark_afresh(place, Mark { round: @round })
+  came_from = if may_be_taken { departure.from } else { none }
+  @mark_afresh(place, Mark { round: departure.mark.round, came_from })
+
+  // If the entry can't be put here, the mark finds what was.
+  id = departure.id else return
+  if not @picture.is_detached(id) or not @picture.attach(id, place) { return }
+
+  // A swap of two names is reported just like a move onto the other name and straight back. If it
+  // was a swap, the file is really at the other name, and a write there would be missed.
+  if departure.mark.came_from == place and not @watch_by_folder.has(id) { @picture.note_write(id) }
+}
+
+// Marks a name that has passed to another entry, which explains any doubt about it.
+fn Tracker.mark_afresh(edit self, place: Place, mark: Mark) {
+  earlier = @marks.remove(place) else mark
+  @marks.add(place, Mark { ..mark, round: min(earlier.round, mark.round) })
+}

@@ -1,0 +1,141 @@
+// Looks at the marked names on the disk, and makes the picture agree.
+part of tracker
+
+// Looks at every marked name that can be reached, and at all that's in the new folders among them.
+// Returns true if there were any of those.
+fn Tracker.examine_marks(edit self) -> Bool {
+  var left = @marks.folders(), has_found_folders = false
+  while left.pop() is some(folder) {
+    oldest = @marks.oldest_in(folder) else continue
+    path = @picture.path(folder) else continue
+    expected = if folder == top { @root_details } else { @picture.node(folder).details }
+    opened = disk.open_folder(@root, path, expected) else {
+      @mark_own_place(folder, oldest)
+      continue
+    }
+
+    for name, mark in @marks.take_folder(folder) {
+      if not @watch_by_folder.has(folder) { break }  // An earlier name led to its removal.
+      @events.pace()
+      place = Place { folder, name }
+      full_path = @on_disk(if folder == top { name } else { "{path}/{name}" })
+      seen = disk.look(@events, opened, name, full_path)
+      if seen is :leaf(details, links) { @note_links(details.inode_key(), links, mark.round) }
+      if @settle(place, mark, seen) is some(found) {
+        left.push(found)
+        has_found_folders = true
+      }
+    }
+  }
+
+  has_found_folders
+}
+
+fn Tracker.on_disk(self, path: Str) -> Path {
+  @root.inside(path) else panic("a path is made of names from the system")
+}
+
+fn Tracker.note_links(edit self, inode: Inode, links: Int, round: Int) {
+  if links <= 1 {
+    @linked.swap_remove(inode)
+  } else if @linked.add(inode) {
+    for id in @picture.names_of(inode) { @mark_own_place(id, round) }
+  }
+}
+
+// Makes the picture agree with what was seen at a place, or else marks the place again. Returns the
+// folder that has arrived there, if any, since there may be marks inside it.
+fn Tracker.settle(edit self, place: Place, mark: Mark, seen: Sighting) -> Id? {
+  if seen is :unsteady {
+    @marks.add(place, mark)
+    return none
+  }
+
+  known = @picture.at(place)
+  if known is some(id) and @details_if_same(id, seen) is some(details) {
+    @picture.update(id, details)
+    if seen is :folder(_, _, _) { @fresh_watches.push(id) }
+    return none
+  }
+
+  is_surprise = known is not none or seen is :nothing or @is_known_elsewhere(seen)
+  if is_surprise and not mark.believes_disk(@round) {
+    @marks.add(place, Mark { ..mark, doubted_in: mark.doubted_in else @round })
+    return none
+  }
+
+  if known is some(id) { @picture.detach(id) }
+  match seen {
+    :nothing | :unsteady => {}
+    :leaf(details, _) => @place_leaf(place, details)
+    :folder(details, watch, opened) => {
+      if @folder_by_watch.get(watch) is some(id) { return @bring_back(id, place, mark, details) }
+      names = disk.names_in(opened) else {
+        @events.unwatch(watch)
+        @marks.add(place, mark)
+        return none
+      }
+
+      id = @picture.add(place, details)
+      @enter(id, watch, names, mark.round)
+      return id
+    }
+  }
+
+  none
+}
+
+// A folder needs the same watch too, since a new one may be given the inode of one that was
+// removed.
+fn Tracker.details_if_same(self, id: Id, seen: Sighting) -> Details? {
+  found = match seen {
+    :leaf(details, _) => details
+    :folder(details, watch, _) if @folder_by_watch.get(watch) == id => details
+    else => return none
+  }
+
+  if found.is_same_inode(@picture.node(id).details) { found } else { none }
+}
+
+fn Tracker.is_known_elsewhere(self, seen: Sighting) -> Bool {
+  seen is :folder(_, watch, _)
+    and @folder_by_watch.get(watch) is some(id)
+    and not @picture.is_detached(id)
+}
+
+// A file that's just like one that went missing is taken to be that one. Nothing would have
+// reported a write to it while it was out of sight, so it counts as edited too.
+fn Tracker.place_leaf(edit self, place: Place, details: Details) {
+  if @picture.detached_like(details) is some(id) and @picture.attach(id, place) {
+    @picture.note_write(id)
+  } else {
+    _ = @picture.add(place, details)
+  }
+}
+
+// Moves a folder that has been watched all along to where it was found. No event says so if it was
+// moved into a folder that had no watch yet.
+fn Tracker.bring_back(edit self, id: Id, place: Place, mark: Mark, details: Details) -> Id? {
+  if id == top or @picture.path(id) is some(path) and disk.is_at(details, @on_disk(path)) {
+    fail Gap.folder_twice
+  }
+
+  @mark_own_place(id, mark.round)
+  if not details.is_same_inode(@picture.node(id).details) {
+    // Names were swapped and swapped back while a watch was set, now or earlier, so it landed on
+    // the wrong folder. Both are looked at afresh.
+    @marks.add(place, mark)
+    @forget(@picture.remove(id))
+    return none
+  }
+
+  @picture.detach(id)
+  if not @picture.attach(id, place) {
+    @marks.add(place, mark)
+    return none
+  }
+
+  @picture.update(id, details)
+  @fresh_watches.push(id)
+  id
+}
