@@ -74,6 +74,9 @@ pub fn Feed.unwatch(self, watch: Int) {
 // Writes a marker file, and reads events until its own comes through. By then, the event of every
 // change that had finished before this call is in the backlog.
 pub fn Feed.sync(edit self) {
+  claim before Feed.read_until(_, _) { io.open_to_write returned _ }
+  claim if succeeds { Feed.read_until returned _ }
+
   name = "{marker_prefix}{codec.hex(Random.bytes(8))}"
   marker: Path = "{@state}/{name}"
   _ = io.open_to_write(marker, durable: false)

@@ -61,6 +61,8 @@ pub fn Tracker.start(root: Path, state: Path, journal_limit: Size) -> Tracker {
 // Brings the picture up to date with every change that finished before this call, and returns a
 // bookmark for it. Returns none if entries kept moving out of reach for all of `patience`.
 pub fn Tracker.catch_up(edit self, patience: Duration) -> Size? {
+  claim if succeeds { Feed.sync returned _ }
+
   @next_round()
   asked = @round
   if @events.watch(@root) != @watch_by_folder[top] { fail Gap.top_replaced }

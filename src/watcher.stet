@@ -77,12 +77,22 @@ fn Session.start(options: Options) -> Session {
 }
 
 fn Session.answer(edit self, question: Question) -> Text {
+  claim before Tracker.read_journal(_, _) { last Tracker.catch_up returned some(_) }
+
   now = @tracker.catch_up(patience) else return protocol.refuse(question, out_of_reach).line()
   name = copy @name
   @tracker.read_journal(history => compose(history, name, now, question).line())
 }
 
 fn compose(history: Journal, session: Str, now: Size, question: Question) -> Answer {
+  claim if question is :changes(given) {
+    if number_in(given, session) is some(then) and history.honors(then) {
+      result is :changes(_)
+    } else {
+      result is :rescan(_)
+    }
+  }
+
   bookmark = "{session}-{now}"
   match question {
     :bookmark => :bookmark(Bookmarked { bookmark })
@@ -101,5 +111,7 @@ fn compose(history: Journal, session: Str, now: Size, question: Question) -> Ans
 
 // Returns none if the bookmark is another session's, or isn't one at all.
 fn number_in(bookmark: Str, session: Str) -> Int? {
+  claim if result is not none { bookmark.starts_with(session) }
+
   (try bookmark.strip_prefix("{session}-")).parse_digits(10)
 }
