@@ -12,3 +12,18 @@
 4. I'm told only the net effect: five renames are one move, and a file that came and went isn't mentioned.
 5. The journal never outgrows its limit, and my bookmark isn't dropped while there's room for it.
 6. The watcher never changes my tree.
+
+## Other rules
+- The journal is only in memory. Changes made while no watcher runs are unseen, so a saved one couldn't honor a bookmark anyway.
+- `changes` gives changes or a rescan, even if the bookmark is nonsense or no watcher answers.
+- A bookmark can be used any number of times, by any number of tools. If nothing has changed, the next one is the same.
+- A file is edited if it was written to, even with the same bytes, or if its entry differs. Extended attributes and link counts aren't in an entry, so changing them isn't an edit.
+- An entry that takes the place of a removed one of the same kind is an edit, as when an editor saves by renaming. If the kinds differ, it's a removal and an addition.
+- Changing what's in a folder doesn't edit the folder.
+- When a folder becomes unreadable, it and its contents are removed, and an `unreadable_folder` is added.
+- A file that moves where the watcher can't follow it, as into a folder made an instant before, or by swapping two names in one step, is reported as moved and edited, or as removed and added. One that's quickly renamed back and forth may be reported as edited.
+- A move's `from` and `to` can be the same, if its folder moved away and it was put back.
+- A change that's made during a question is in that answer or the next. An entry that's moving at that moment may be removed in one and added in the next.
+- If an earlier change stays out of reach for 10 s, that question is refused, and the bookmarks stay good.
+- After losing track, the watcher logs why, and walks the tree again at the next `bookmark` or `list`.
+- 256 clients are served at once, and more wait. One that's silent for 10 minutes is dropped.
