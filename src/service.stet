@@ -90,6 +90,14 @@ fn Clients.finish(edit self, client: Int) {
 
 // An answer names files that other users may have no right to see.
 fn may_ask(connection: net.Conn) -> Bool {
-  Sockets.peer_credentials(connection) is :known(peer)
-    and (peer.user == Process.user() or peer.user == 0)
+  Sockets.peer_credentials(connection) is :known(peer) and is_trusted(peer.user, Process.user())
+}
+
+fn is_trusted(user: Int, own_user: Int) -> Bool { user == own_user or user == 0 }
+
+test is_trusted {
+  1000, 1000 => true
+  0, 1000    => true
+  1001, 1000 => false
+  1000, 0    => false
 }

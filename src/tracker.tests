@@ -112,6 +112,18 @@ test "another folder at the tree's path is a gap" {
   expect tool.ask() fails Gap.top_replaced
 }
 
+test "a folder that's at two paths is a gap" {
+  var tool = Tool.start("")
+  shell.run("mkdir d")
+
+  // The new folder turns out to have the top's watch, as a bind mount of the top would.
+  for _ in 0..3 {
+    Watch.add.answer_next(:ok(tool.tracker.watch_by_folder[top]))
+  }
+
+  expect tool.ask() fails Gap.folder_twice
+}
+
 test "a new mount is a gap, if it's in the tree" {
   var tool = Tool.start("mkdir d")
   shell.set_mount_table("2 1 8:1 / /here/outside rw - ext4 disk rw\n")
