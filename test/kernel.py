@@ -48,6 +48,16 @@ def net_effects():
     assert changes_after(tool, "") == "edited e/x"
 
 
+def odd_folder_names():
+    tool = Tool()
+    for name in ["a\\b", "...", " ", "-x", "\t", "é", "\udcff" * 255]:
+        os.mkdir(f"tree/{name}")
+        tool.update()
+        write(f"tree/{name}/{name}")
+    tool.update()
+    tool.check()
+
+
 def asking_leaves_the_tree_alone():
     before = (walk(), os.stat("tree").st_ctime_ns)
     ask("changes", ask("list")["bookmark"])
@@ -109,6 +119,7 @@ os.mkdir("tree")
 os.symlink("tree", "link")
 with watcher(tree="link") as process:
     net_effects()
+    odd_folder_names()
     asking_leaves_the_tree_alone()
     overflow(process)
     path_too_long_to_watch()

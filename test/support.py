@@ -82,10 +82,10 @@ class Tool:
 
 
 def walk():
-    listing, left = {}, [""]
+    listing, left = {}, [("tree", "")]
     while left:
-        folder = left.pop()
-        for found in os.scandir("tree/" + folder):
+        on_disk, folder = left.pop()
+        for found in os.scandir(on_disk):
             status = found.stat(follow_symlinks=False)
             # Python spells a byte that isn't UTF-8 as U+DC00 plus the byte.
             name = "".join(
@@ -101,7 +101,7 @@ def walk():
                 "inode": status.st_ino,
             }
             if entry["kind"] == "folder":
-                left.append(folder + name + "/")
+                left.append((found.path, folder + name + "/"))
             else:
                 entry.update(size=status.st_size, modified=str(status.st_mtime_ns))
     return listing
