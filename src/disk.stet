@@ -70,7 +70,7 @@ pub fn names_in(folder: io.Folder) -> List<Text>? {
   }
 }
 
-pub fn is_at(details: Details, path: Path) -> Bool {
+fn is_at(details: Details, path: Path) -> Bool {
   there = file_details.metadata(path, false) catch e {
     if not is_race(e) { fail e }
     none

@@ -1,5 +1,6 @@
+import file_details
 import system { Disks, FakeDisk }
-import unix { FakeWatch, Watch }
+import unix { FakeWatch, FileInfo, Metadata, Watch }
 import ./changes
 import ./client_model { Listing, apply, by_path, summary }
 import ./shell
@@ -112,16 +113,69 @@ test "another folder at the tree's path is a gap" {
   expect tool.ask() fails Gap.top_replaced
 }
 
+// Gives the folder "tree/d" the inode and the watch of another, as a bind mount would.
+type BindMount { source: Path, source_inode: Int, covered_inode: Int }
+
+fn BindMount.of(source: Path) -> BindMount {
+  shell.set_mount_table("2 1 8:1 / /here/tree/d rw - ext4 disk rw\n")
+  BindMount { source, source_inode: inode_at(source), covered_inode: inode_at("tree/d") }
+}
+
+fn inode_at(path: Path) -> Int {
+  file_details.metadata(path, false)?.inode else panic("it exists")
+}
+
+fn BindMount.disguise(self, found: Metadata) -> Metadata {
+  Metadata {
+    ..found,
+    inode: if found.inode == @covered_inode { @source_inode } else { found.inode },
+  }
+}
+
+BindMount is FileInfo {
+  forward id_of, open_parent, read_folder, read_names, read_link_in, disk_space, get_attribute
+  forward read_attributes, check_access, has_writer_in, real_path_of, take_cause, forget_causes
+  forward are_new_files_private
+
+  fn stat(edit self, at: system.At, follow: Bool) -> FileInfo.stat {
+    outcome = FileInfo.stat(at, follow)
+    if outcome is :ok(found) { :ok(@disguise(found)) } else { outcome }
+  }
+
+  fn stat_of(edit self, file: system.OpenFile) -> FileInfo.stat_of {
+    outcome = FileInfo.stat_of(file)
+    if outcome is :ok(found) { :ok(@disguise(found)) } else { outcome }
+  }
+}
+
+BindMount is Watch {
+  forward open, add_tree, remove, read, close
+
+  fn add(edit self, watcher: unix.Watcher, path: Path) -> Watch.add {
+    Watch.add(watcher, if "{path}".ends_with("/d") { @source } else { path })
+  }
+}
+
 test "a folder that's at two paths is a gap" {
+  shell.set_up("mkdir d; mkdir e")
+  with FileInfo, Watch = BindMount.of(each("tree", "tree/e")) {
+    var tracker = Tracker.start("tree", "state", 1000)
+    expect tracker.catch_up(1s) fails Gap.folder_twice
+  }
+}
+
+test "a watch that lands on the top is set again" {
   var tool = Tool.start("")
   shell.run("mkdir d")
 
-  // The new folder turns out to have the top's watch, as a bind mount of the top would.
+  // As if a link to the top took the new folder's place whenever it was about to be watched.
   for _ in 0..3 {
     Watch.add.answer_next(:ok(tool.tracker.watch_by_folder[top]))
   }
 
-  expect tool.ask() fails Gap.folder_twice
+  expect tool.ask() == "added d"
+  shell.run("write d/a")
+  expect tool.ask() == "added d/a"
 }
 
 test "a new mount is a gap, if it's in the tree" {
@@ -192,6 +246,8 @@ test "a tool's listing matches the disk, however the tracker lags" (has_links: B
 // side of each new watch, so that the watch lands on the wrong folder.
 type Meddler { scripts: List<Text>, swaps: List<Bool> }
 
+fn bits(digits: Str) -> List<Bool> { digits.bytes.map(digit => digit == '1') }
+
 fn swap_a_and_b() {
   folder = io.Folder.open_to_edit("tree") catch e { panic("{e}") }
   _ = FileControl.swap_in(folder.handle, "a", folder.handle, "b")
@@ -255,7 +311,7 @@ test "a folder can be dropped while its names are being looked at" {
   var tool = Tool.start(some_tree)
   shell.run("mkdir ../outside/a; swap ../outside/a a/b; mv a/a/a c")
   scripts: List<Text> = ["swap b a/b", "save a/a/a", "", "", "", "", "", ""]
-  swaps = "10101111111000000110000001011001111000".bytes.map(digit => digit == '1')
+  swaps = bits("10101111111000000110000001011001111000")
   with Watch = Meddler { scripts, swaps } { _ = tool.ask() }
   _ = tool.ask()
   expect tool.listing == shell.walk()
@@ -265,8 +321,41 @@ test "a folder can be closed off between being watched and being listed" {
   var tool = Tool.start(some_tree)
   shell.run("mv a/b a/a/a; mkdir a/b; swap a/a a/b")
   scripts: List<Text> = ["chmod 600 b/a", "chmod 700 a/a", "chmod 600 b/a"]
-  swaps = "11000000100000010000110".bytes.map(digit => digit == '1')
+  swaps = bits("11000000100000010000110")
   with Watch = Meddler { scripts, swaps } { _ = tool.ask() }
+  _ = tool.ask()
+  expect tool.listing == shell.walk()
+}
+
+// Swaps two names around some of the looks at the disk, so that no two looks need agree.
+type Shuffler { swaps: List<Bool> }
+
+fn Shuffler.maybe_swap(edit self) {
+  if @swaps.pop() == true { swap_a_and_b() }
+}
+
+Shuffler is FileInfo {
+  forward id_of, open_parent, read_folder, read_names, read_link_in, disk_space, get_attribute
+  forward read_attributes, check_access, has_writer_in, real_path_of, take_cause, forget_causes
+  forward are_new_files_private
+
+  fn stat(edit self, at: system.At, follow: Bool) -> FileInfo.stat {
+    @maybe_swap()
+    outcome = FileInfo.stat(at, follow)
+    @maybe_swap()
+    outcome
+  }
+
+  fn stat_of(edit self, file: system.OpenFile) -> FileInfo.stat_of {
+    @maybe_swap()
+    FileInfo.stat_of(file)
+  }
+}
+
+test "a folder that moves between two looks isn't taken to be at two paths" {
+  var tool = Tool.start(some_tree)
+  shell.run("swap b a; write a/a")
+  with FileInfo = Shuffler { swaps: bits("111100000000000000") } { _ = tool.ask() }
   _ = tool.ask()
   expect tool.listing == shell.walk()
 }

@@ -1,6 +1,8 @@
 #!/usr/bin/env python3
 """Several processes change a few names at random, while a tool keeps asking what has changed."""
+import contextlib
 import ctypes
+import itertools
 import multiprocessing
 import os
 import random
@@ -40,6 +42,9 @@ def move(path):
     os.rename(path, any_path())
 
 
+EVERYTHING = [os.mkdir, os.mkdir, write, save, move, move, swap, os.remove, shutil.rmtree]
+
+
 def change(commands, count):
     random.seed()
     for _ in range(count):
@@ -54,10 +59,9 @@ def contents(path):
         return file.read()
 
 
-def race(tool):
+def race(tool, commands, count):
     """Every answer applies cleanly, and the one after the storm leaves the listing exact."""
-    commands = [os.mkdir, os.mkdir, write, save, move, move, swap, os.remove, shutil.rmtree]
-    workers = [multiprocessing.Process(target=change, args=(commands, 1000)) for _ in range(3)]
+    workers = [multiprocessing.Process(target=change, args=(commands, count)) for _ in range(3)]
     for worker in workers:
         worker.start()
     while any(worker.is_alive() for worker in workers):
@@ -92,6 +96,14 @@ if __name__ == "__main__":
         tool = Tool()
         end = time.monotonic() + SECONDS
         while time.monotonic() < end:
-            race(tool)
+            race(tool, EVERYTHING, 1000)
             for _ in range(20):
                 back_up(tool)
+
+        # Folders often move between the watcher's looks at them, and come back. A swap is up to six
+        # events, so a burst fits in the system's queue even if the watcher gets no turn.
+        for path in itertools.product("abc", repeat=3):
+            with contextlib.suppress(OSError):
+                os.makedirs(os.path.join("tree", *path))
+        for _ in range(150):
+            race(tool, [swap], 800)

@@ -18,7 +18,7 @@ fn Tracker.examine_marks(edit self) -> Bool {
       if not @watch_by_folder.has(folder) { break }  // An earlier name led to its removal.
       @events.pace()
       place = Place { folder, name }
-      full_path = @on_disk(if folder == top { name } else { "{path}/{name}" })
+      full_path = @on_disk(path_in(path, name))
       seen = disk.look(@events, opened, name, full_path)
       if seen is :leaf(details, links) { @note_links(details.inode_key(), links, mark.round) }
       if @settle(place, mark, seen) is some(found) {
@@ -29,6 +29,10 @@ fn Tracker.examine_marks(edit self) -> Bool {
   }
 
   has_found_folders
+}
+
+fn path_in(folder: Str, name: Str) -> Text {
+  if folder.is_empty() { name } else { "{folder}/{name}" }
 }
 
 fn Tracker.on_disk(self, path: Str) -> Path {
@@ -116,8 +120,11 @@ fn Tracker.place_leaf(edit self, place: Place, details: Details) {
 // Moves a folder that has been watched all along to where it was found. No event says so if it was
 // moved into a folder that had no watch yet.
 fn Tracker.bring_back(edit self, id: Id, place: Place, mark: Mark, details: Details) -> Id? {
-  if id == top or @picture.path(id) is some(path) and disk.is_at(details, @on_disk(path)) {
-    fail Gap.folder_twice
+  if @is_at_two_paths(id, place, details) { fail Gap.folder_twice }
+  if id == top {
+    // The watch was led astray by a link, or the top has moved, which the next question finds.
+    @marks.add(place, mark)
+    return none
   }
 
   @mark_own_place(id, mark.round)
@@ -138,4 +145,13 @@ fn Tracker.bring_back(edit self, id: Id, place: Place, mark: Mark, details: Deta
   @picture.update(id, details)
   @fresh_watches.push(id)
   id
+}
+
+// Seeing a folder at its old path too isn't enough, since it may have moved back between the two
+// looks. But one mount shows a folder at only one path, and no rename crosses from one to another.
+fn Tracker.is_at_two_paths(self, id: Id, place: Place, details: Details) -> Bool {
+  @picture.path(id) is some(old_path)
+    and @picture.path(place.folder) is some(parent)
+    and disk.open_folder(@root, old_path, details) is not none
+    and mounts.separate(@root, old_path, path_in(parent, place.name))
 }
