@@ -38,8 +38,9 @@ pub type Tracker {
   folder_by_watch: Map<Int, Id> = Map(),
   watch_by_folder: Map<Id, Int> = Map(),
   departures: Map<Int, Departure> = Map(),  // by the number that both halves carry
-  linked: Set<Inode> = Set(),  // the files that have several names
-  fresh_watches: List<Id> = [],  // the folders whose watches were set or checked in this round
+  linked: Set<Inode> = Set(),               // the files that have several names
+  // the folders that were watched or found unreadable in this round
+  reached_by_path: List<Id> = [],
 }
 
 // Starts watching the top. The first `catch_up` walks the rest.
@@ -97,7 +98,7 @@ pub fn Tracker.wait(edit self) { @events.wait() }
 pub fn Tracker.keep_up(edit self) {
   @apply_events()
   _ = @examine_marks()
-  if not @marks.is_empty() or not @fresh_watches.is_empty() {
+  if not @marks.is_empty() or not @reached_by_path.is_empty() {
     @next_round()
     _ = @examine_marks()
   }
@@ -131,7 +132,7 @@ fn Tracker.next_round(edit self) {
   @events.sync()
   @round += 1
   @apply_events()
-  @fresh_watches.clear()
+  @reached_by_path.clear()
 }
 
 // A mark inside a detached folder doesn't count, since it may never be in the tree again.
@@ -161,7 +162,7 @@ fn Tracker.mark_linked(edit self) {
 fn Tracker.enter(edit self, folder: Id, watch: Int, names: [Text], round: Int) {
   @folder_by_watch[watch] = folder
   @watch_by_folder[folder] = watch
-  @fresh_watches.push(folder)
+  @reached_by_path.push(folder)
   for name in names { @marks.add(Place { folder, name }, Mark { round }) }
 }
 

@@ -327,11 +327,26 @@ test "a folder can be closed off between being watched and being listed" {
   expect tool.listing == shell.walk()
 }
 
-// Swaps two names around some of the looks at the disk, so that no two looks need agree.
-type Shuffler { swaps: List<Bool> }
+type Twist = swap_a_and_b | close_or_open_a
 
-fn Shuffler.maybe_swap(edit self) {
-  if @swaps.pop() == true { swap_a_and_b() }
+fn close_or_open_a() {
+  {
+    found = file_details.metadata("tree/a", false) else return
+    if found.kind is :folder { file_details.chmod("tree/a", found.mode ^ 0o100) }
+  } catch e {
+    panic("{e}")
+  }
+}
+
+// Changes the tree around some of the looks at the disk, so that no two looks need agree.
+type Shuffler { twist: Twist, turns: List<Bool> }
+
+fn Shuffler.take_turn(edit self) {
+  if @turns.pop() != true { return }
+  match @twist {
+    :swap_a_and_b => swap_a_and_b()
+    :close_or_open_a => close_or_open_a()
+  }
 }
 
 Shuffler is FileInfo {
@@ -340,22 +355,45 @@ Shuffler is FileInfo {
   forward are_new_files_private
 
   fn stat(edit self, at: system.At, follow: Bool) -> FileInfo.stat {
-    @maybe_swap()
+    @take_turn()
     outcome = FileInfo.stat(at, follow)
-    @maybe_swap()
+    @take_turn()
     outcome
   }
 
   fn stat_of(edit self, file: system.OpenFile) -> FileInfo.stat_of {
-    @maybe_swap()
+    @take_turn()
     FileInfo.stat_of(file)
   }
 }
 
-test "a folder that moves between two looks isn't taken to be at two paths" {
+fn expect_exact_after(script: Str, twist: Twist, turns: [Bool]) {
   var tool = Tool.start(some_tree)
-  shell.run("swap b a; write a/a")
-  with FileInfo = Shuffler { swaps: bits("111100000000000000") } { _ = tool.ask() }
+  shell.run(script)
+  with FileInfo = Shuffler { twist, turns: copy turns } { _ = tool.ask() }
   _ = tool.ask()
   expect tool.listing == shell.walk()
+}
+
+test "the tree can change between any two looks at the disk" (
+  before: Commands,
+  twist: Twist,
+  turns: List<Bool>,
+) {
+  expect_exact_after(before.map(command => command.script()).join("; "), twist, turns)
+}
+
+test "a folder isn't taken to be unreadable because its path led elsewhere for a moment" {
+  turns = bits("10011000100000001001")
+  expect_exact_after("chmod 700 a/a", :swap_a_and_b, turns)
+}
+
+test "a folder that moves between two looks isn't taken to be at two paths" {
+  turns = bits("111100000000000000")
+  expect_exact_after("swap b a; write a/a", :swap_a_and_b, turns)
+}
+
+test "a folder isn't taken to be unreadable because the one above it was closed for a moment" {
+  turns = bits("110000000001100")
+  expect_exact_after("chmod 700 a/a", :close_or_open_a, turns)
 }

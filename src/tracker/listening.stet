@@ -2,20 +2,20 @@
 part of tracker
 
 fn Tracker.apply_events(edit self) {
-  var moved = Set<Id>()
+  var disturbed = Set<Id>()
   for event in @events.take_events() {
     @events.pace()
     folder = @folder_by_watch.get(event.id) else continue  // It has left the tree.
-    if event.kind is :watch_ended { moved.add(folder) }    // A watch outlives a move all the same.
+    if event.name.is_empty() { disturbed.add(folder) }
     @apply(folder, event)
   }
 
-  // A watch is set by path. If a folder on that path moved meanwhile, even there and back, the
-  // watch may have landed somewhere else.
-  if moved.is_empty() { return }
-  for id in copy @fresh_watches {
+  // A watch is set by path, and so is access checked. If a folder on that path moved or was closed
+  // off meanwhile, even for a moment, the outcome may have been another entry's.
+  if disturbed.is_empty() { return }
+  for id in copy @reached_by_path {
     if @picture.has(id)
-        and (moved.has(top) or @picture.ancestry(id).any(above => moved.has(above))) {
+        and (disturbed.has(top) or @picture.ancestry(id).any(above => disturbed.has(above))) {
       @mark_own_place(id, @round)
     }
   }

@@ -48,7 +48,8 @@ fn Tracker.note_links(edit self, inode: Inode, links: Int, round: Int) {
 }
 
 // Makes the picture agree with what was seen at a place, or else marks the place again. Returns the
-// folder that has arrived there, if any, since there may be marks inside it.
+// folder that has arrived there, if any, since there may be marks inside it, and the next round has
+// to confirm it.
 fn Tracker.settle(edit self, place: Place, mark: Mark, seen: Sighting) -> Id? {
   if seen is :unsteady {
     @marks.add(place, mark)
@@ -58,7 +59,7 @@ fn Tracker.settle(edit self, place: Place, mark: Mark, seen: Sighting) -> Id? {
   known = @picture.at(place)
   if known is some(id) and @details_if_same(id, seen) is some(details) {
     @picture.update(id, details)
-    if seen is :folder(_, _, _) { @fresh_watches.push(id) }
+    if details.kind is :folder | :unreadable_folder { @reached_by_path.push(id) }
     return none
   }
 
@@ -71,7 +72,13 @@ fn Tracker.settle(edit self, place: Place, mark: Mark, seen: Sighting) -> Id? {
   if known is some(id) { @picture.detach(id) }
   match seen {
     :nothing | :unsteady => {}
-    :leaf(details, _) => @place_leaf(place, details)
+    :leaf(details, _) => {
+      id = @place_leaf(place, details)
+      if details.kind is :unreadable_folder {
+        @reached_by_path.push(id)
+        return id
+      }
+    }
     :folder(details, watch, opened) => {
       if @folder_by_watch.get(watch) is some(id) { return @bring_back(id, place, mark, details) }
       names = disk.names_in(opened) else {
@@ -109,11 +116,12 @@ fn Tracker.is_known_elsewhere(self, seen: Sighting) -> Bool {
 
 // A file that's just like one that went missing is taken to be that one. Nothing would have
 // reported a write to it while it was out of sight, so it counts as edited too.
-fn Tracker.place_leaf(edit self, place: Place, details: Details) {
+fn Tracker.place_leaf(edit self, place: Place, details: Details) -> Id {
   if @picture.detached_like(details) is some(id) and @picture.attach(id, place) {
     @picture.note_write(id)
+    id
   } else {
-    _ = @picture.add(place, details)
+    @picture.add(place, details)
   }
 }
 
@@ -143,7 +151,7 @@ fn Tracker.bring_back(edit self, id: Id, place: Place, mark: Mark, details: Deta
   }
 
   @picture.update(id, details)
-  @fresh_watches.push(id)
+  @reached_by_path.push(id)
   id
 }
 
