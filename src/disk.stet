@@ -1,9 +1,13 @@
 // Looks at what's on the disk, which others may be changing all the while.
 import file_details
 import io
+import system
 import unix { FileInfo, Metadata }
 import ./feed { Feed }
 import ./nodes { Details, Kind }
+
+// Linux takes 4,095, but `Path.inside` adds two that its text doesn't show.
+const max_path_bytes = 4093
 
 pub type Sighting =
   | nothing
@@ -13,6 +17,12 @@ pub type Sighting =
 
 // Whether a failure can come from someone moving, removing or closing off a folder on the way.
 fn is_race(e: io.Error) -> Bool { e.reason is :missing | :not_folder | :link | :denied }
+
+// A link that loops may take a folder's place. It gives the same error as a path that's too long,
+// which trying again won't mend.
+fn is_link_in_the_way(e: io.Error, path: Path) -> Bool {
+  e.reason is :invalid and system.raw_name_bytes("{path}").size <= max_path_bytes
+}
 
 // Opens the folder at `path` below `root`, or `root` itself if the path is empty. Returns none if
 // that isn't the folder that `expected` describes.
@@ -44,7 +54,7 @@ pub fn look(events: Feed, parent: io.Folder, name: Str, path: Path) -> Sighting 
 
     look_at_folder(events, parent, name, path)
   } catch io.Error(e) {
-    if not is_race(e) { fail e }
+    if not is_race(e) and not is_link_in_the_way(e, path) { fail e }
     :unsteady
   }
 }

@@ -46,3 +46,16 @@ test "another folder at the same path isn't opened in its place" {
   io.make_folders("tree/d")
   expect open_folder("tree", "d", details) is none
 }
+
+test "an invalid path is unsteady, as when a link loops, unless it's too long" {
+  events = new_feed()
+  Watch.add.answer_next(:failed(:invalid))
+  expect look_in_tree(events, "d") is :unsteady
+
+  Watch.add.answer_next(:failed(:invalid))
+  long_path = system.any_path("tree{"/n".repeat(2045)}")
+  expect look(events, io.Folder.open_to_read("tree"), "d", long_path) fails io.Error {
+    reason: :invalid,
+    ..,
+  }
+}

@@ -42,6 +42,11 @@ def move(path):
     os.rename(path, any_path())
 
 
+def link(path):
+    """It may loop or lead anywhere in the script's own folders."""
+    os.symlink(random.choice([".", "a", "b", "a/b", os.path.abspath(any_path())]), path)
+
+
 EVERYTHING = [os.mkdir, os.mkdir, write, save, move, move, swap, os.remove, shutil.rmtree]
 
 
@@ -106,4 +111,9 @@ if __name__ == "__main__":
             with contextlib.suppress(OSError):
                 os.makedirs(os.path.join("tree", *path))
         for _ in range(150):
+            race(tool, [swap], 800)
+
+        # A link may take a folder's place just as the watcher follows the path to it.
+        for _ in range(60):
+            race(tool, EVERYTHING + [os.mkdir, link], 800)
             race(tool, [swap], 800)
