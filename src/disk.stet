@@ -15,8 +15,12 @@ pub type Sighting =
   | folder(details: Details, watch: Int, opened: io.Folder)
   | unsteady  // it changed while it was being looked at
 
-// Whether a failure can come from someone moving, removing or closing off a folder on the way.
-fn is_race(e: io.Error) -> Bool { e.reason is :missing | :not_folder | :link | :denied }
+// Whether a failure can come from someone moving, removing or closing off a folder on the way. When
+// `subfolder` meets a link, it looks once more, and may find a folder (`:busy`) or a socket
+// (`:not_file`) there by then.
+fn is_race(e: io.Error) -> Bool {
+  e.reason is :missing | :not_folder | :link | :denied | :busy | :not_file
+}
 
 // A link that loops may take a folder's place. It gives the same error as a path that's too long,
 // which trying again won't mend.

@@ -59,3 +59,10 @@ test "an invalid path is unsteady, as when a link loops, unless it's too long" {
     ..,
   }
 }
+
+test "a folder that's replaced while it's being opened is unsteady" {
+  events = new_feed()
+  parent = io.Folder.open_to_read("tree")
+  Disk.open.answer_next(:failed(each(:busy, :not_file)))
+  expect look(events, parent, "d", "tree/d") is :unsteady
+}
