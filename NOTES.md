@@ -15,6 +15,8 @@
 
 ## Other rules
 - The journal is only in memory. Changes made while no watcher runs are unseen, so a saved one couldn't honor a bookmark anyway.
+- If the state folder comes to be inside the tree while the watcher runs, or the tree inside it, the watcher loses track, and refuses every question until they're apart again.
+- A start removes the markers that a killed watcher left: empty files in the state folder that are named `marker-` and 16 lowercase hex digits. It leaves every other file there.
 - `changes` gives changes or a rescan, even if the bookmark is nonsense or no watcher answers.
 - A bookmark can be used any number of times, by any number of tools. If nothing has changed, the next one is the same.
 - A file is edited if it was written to, even with the same bytes, or if its entry differs. Extended attributes and link counts aren't in an entry, so changing them isn't an edit.

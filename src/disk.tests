@@ -1,12 +1,13 @@
 import system { Disks, FakeDisk }
 import unix { FakeWatch, Watch }
+import ./state_folder { StateFolder }
 
 with Fs, Disk, Disks, FileInfo, FileControl = FakeDisk.new(), Watch = FakeWatch.new()
 
 fn new_feed() -> Feed {
   io.make_folders("tree/d")
   io.make_folders("state")
-  Feed.open("state")
+  Feed.open(StateFolder { path: "state", tree: "tree" })
 }
 
 fn look_in_tree(events: Feed, name: Str) -> Sighting {

@@ -2,13 +2,11 @@
 //
 // Linux keeps one queue, in order, for all the folders that a watcher watches. So a marker needn't
 // be in the tree, and goes in the state folder.
-import codec
 import io
 import system
 import tasks
 import unix { Change, Watch }
-
-const marker_prefix = "marker-"
+import ./state_folder { StateFolder }
 
 // How long the system may stay silent while a marker's event is due.
 const marker_timeout = 10s
@@ -34,24 +32,20 @@ pub Gap is Shown {
 
 pub type Feed {
   watcher: unix.Watcher,
-  state: Path,
+  state: StateFolder,
   state_watch: Int,
   backlog: List<Change> = [],  // the events that have been read, and not yet taken
   steps: Int = 0,
 }
 
-pub fn Feed.open(state: Path) -> Feed {
-  // A watcher that was killed may have left one.
-  for name in io.list_names(state) {
-    if name.starts_with(marker_prefix) { io.remove("{state}/{name}", durable: false) }
-  }
-
+pub fn Feed.open(state: StateFolder) -> Feed {
+  state.remove_old_markers()
   watcher = match Watch.open() {
     :ok(opened) => opened
-    :failed(reason) => fail io.error(state, reason)
+    :failed(reason) => fail io.error(state.path, reason)
   }
 
-  state_watch = add_watch(watcher, state)
+  state_watch = add_watch(watcher, state.path)
   Feed { watcher, state, state_watch }
 }
 
@@ -74,13 +68,13 @@ pub fn Feed.unwatch(self, watch: Int) {
 // Writes a marker file, and reads events until its own comes through. By then, the event of every
 // change that had finished before this call is in the backlog.
 pub fn Feed.sync(edit self) {
-  claim before Feed.read_until(_, _) { io.open_to_write returned _ }
+  claim before Feed.read_until(_, awaited) {
+    last StateFolder.write_marker returned name and name.bytes == awaited
+  }
+
   claim if succeeds { Feed.read_until returned _ }
 
-  name = "{marker_prefix}{codec.hex(Random.bytes(8))}"
-  marker: Path = "{@state}/{name}"
-  _ = io.open_to_write(marker, durable: false)
-  io.remove(marker, durable: false)
+  name = @state.write_marker()
   @read_until(name.bytes)
 }
 
@@ -121,8 +115,8 @@ fn Feed.read_more(edit self) -> Bool {
   match Watch.read(@watcher) {
     :ok(events) => @keep(events)
     :timed_out | :canceled => return false
-    :failed(reason) => fail io.error(@state, reason)
-    :malformed => fail io.error(@state, :other)
+    :failed(reason) => fail io.error(@state.path, reason)
+    :malformed => fail io.error(@state.path, :other)
   }
 
   true

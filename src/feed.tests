@@ -6,7 +6,7 @@ with Fs, Disk, Disks, FileInfo, FileControl = FakeDisk.new(), Watch = FakeWatch.
 fn watched_tree() -> Feed {
   io.make_folders("tree")
   io.make_folders("state")
-  feed = Feed.open("state")
+  feed = Feed.open(StateFolder { path: "state", tree: "tree" })
   _ = feed.watch("tree")
   feed
 }
@@ -51,7 +51,7 @@ test "running out of watches is a gap" {
 }
 
 test "a marker that an earlier watcher left is removed" {
-  Fs.files["state/marker-00"] = []
+  Fs.files["state/marker-0123456789abcdef"] = []
   _ = watched_tree()
   expect io.list_names("state").is_empty()
 }

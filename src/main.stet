@@ -5,12 +5,21 @@ import io
 import ./client
 import ./protocol { Question }
 import ./service
+import ./state_folder { StateFolder }
 import ./watcher
+
+// No other code changes a file.
+claim never uses files except [
+  files.read,
+  StateFolder.lock,
+  StateFolder.write_marker,
+  StateFolder.remove_old_markers,
+]
 
 // Tells what has changed in a folder tree since a bookmark. Each answer is a line of JSON, and the
 // exit code is 3 if it's a demand to rescan.
 data Since {
-  state: cli.File,  // the watcher's own folder, outside the tree
+  state: cli.File,  // the watcher's own folder, apart from the tree
   command: Command,
 }
 

@@ -97,6 +97,7 @@ test "a watcher that can't start says why" with scenarios {
     (arguments, message) = each(
       ("tree --state state", "another watcher is using"),
       ("tree --state tree/d/state", "can't be inside the tree"),
+      ("tree/d --state tree", "can't be inside the state folder"),
       ("missing --state other", "no such file or folder"),
       ("tree/a --state other", "folder"),
     )

@@ -2,13 +2,13 @@
 // to ask or to read holds nobody up.
 import conns { Conns }
 import error
-import io
 import json
 import net
 import sockets { Sockets }
 import tasks
 import unix { Process }
 import ./protocol { Answer, Question, Refusal }
+import ./state_folder { StateFolder }
 import ./watcher { Options, Watcher }
 
 // No command line can hold a bookmark that makes a question this long.
@@ -29,17 +29,10 @@ type Clients {
 
 // Watches the tree and answers clients, until the process is ended.
 pub fn run(options: Options) {
-  if io.is_within(options.state, options.root) {
-    fail error.other("the state folder can't be inside the tree")
-  }
+  claim before net.listen_at(_) { StateFolder.lock returned some(_) }
 
-  _ = io.Folder.open_to_read(options.root)  // A mistyped tree shouldn't leave a state folder.
-  io.make_private_folders(options.state)
-
-  // The system releases the lock however this process ends, so it's never left stale.
-  _lock = io.lock("{options.state}/lock", 0s) catch io.Error { reason: :busy, .. } {
-    fail error.other("another watcher is using {options.state}")
-  }
+  state = StateFolder { path: options.state, tree: options.root }
+  _lock = state.lock() else fail error.other("another watcher is using {options.state}")
 
   // A client that comes during the first walk waits for it.
   listener = net.listen_at(protocol.socket_in(options.state))

@@ -16,6 +16,7 @@ import ./journal { Journal }
 import ./marks { Mark, Marks }
 import ./mounts
 import ./nodes { Details, Id, Inode, Place, top }
+import ./state_folder { StateFolder }
 import ./tree { Tree }
 
 // How many more rounds an answer waits for a moment at which nothing is on the move.
@@ -50,7 +51,7 @@ pub fn Tracker.start(root: Path, state: Path, journal_limit: Size) -> Tracker {
     root,
     root_details: disk.describe_folder(opened),
     mounts: mounts.within(root),
-    events: Feed.open(state),
+    events: Feed.open(StateFolder { path: state, tree: root }),
     picture: Tree.new(journal_limit),
   }
 

@@ -1,3 +1,5 @@
+import file_details
+import io
 import json
 import system { Disks, FakeDisk, FakeLog }
 import unix { FakeWatch, Watch }
@@ -120,4 +122,17 @@ test "folders that were replaced between questions don't fill the journal" {
   }
 
   expect watcher.since(bookmark) == "edited d"
+}
+
+test "if the tree's path comes to lead above the state folder, no marker is written there" {
+  shell.set_up("")
+  io.make_folders("outside/state")
+  file_details.make_symlink("tree", "link")
+  var watcher = Watcher.start(Options { root: "link", state: "outside/state", journal_limit: 9 })
+  bookmark = watcher.bookmark()
+  io.remove("link")
+  file_details.make_symlink("outside", "link")
+  expect watcher.since(bookmark) == unknown_bookmark
+  expect watcher.ask(:list) is :error(refusal) and refusal.reason.contains("inside the tree")
+  expect Log.lines.size == 1 and Log.lines[0].contains("inside the tree")
 }

@@ -7,7 +7,7 @@ import signal
 import socket
 import subprocess
 
-from support import Tool, ask, walk, watcher, write
+from support import PROGRAM, Tool, ask, walk, watcher, write
 
 
 def changes_after(tool, script):
@@ -63,6 +63,30 @@ def asking_leaves_the_tree_alone():
     ask("changes", ask("list")["bookmark"])
     assert (walk(), os.stat("tree").st_ctime_ns) == before
     assert sorted(os.listdir("state")) == ["lock", "socket"]
+
+
+def users_files_are_kept():
+    os.makedirs("p/marker-x")
+    os.chmod("p", 0o700)
+    command = [PROGRAM, "watch", "p/marker-x", "--state", "p"]
+    assert subprocess.run(command, capture_output=True, timeout=60).returncode == 1
+    assert os.listdir("p") == ["marker-x"]
+
+    write("state/marker-genes.csv")
+    write("state/marker-0123456789abcdef", "")
+    with watcher():
+        assert sorted(os.listdir("state")) == ["lock", "marker-genes.csv", "socket"]
+
+
+def state_folder_moved_into_the_tree():
+    with watcher():
+        bookmark = ask("bookmark")["bookmark"]
+        os.rename("state", "tree/state")
+        os.symlink("tree/state", "state")
+        os.utime("tree/state", (0, 0))
+        assert ask("changes", bookmark)["answer"] == "rescan"
+        assert "inside the tree" in ask("list")["reason"]
+        assert os.stat("tree/state").st_mtime == 0
 
 
 def overflow(process):
@@ -125,3 +149,5 @@ with watcher(tree="link") as process:
     path_too_long_to_watch()
     tree_replaced()
     odd_clients()
+users_files_are_kept()
+state_folder_moved_into_the_tree()
