@@ -1,4 +1,5 @@
 import ./client_model { apply, by_path, summary }
+import ./net_model { Item, Snapshot }
 import ./tree { Tree }
 
 fn find(picture: Tree, path: Str) -> Id? { picture.at(try place_of(picture, path)) }
@@ -23,6 +24,8 @@ fn run(edit picture: Tree, script: Str) {
         details = picture.node(id).details
         picture.update(id, Details { ..details, mode: 1 - details.mode })
       }
+      ["save", path] => replace_with_new(edit picture, path)
+      ["bookmark"] => _ = picture.bookmark()
       ["mv", from, to] => move(edit picture, from, to)
       else => expect command.is_blank()
     }
@@ -34,6 +37,16 @@ fn make(edit picture: Tree, path: Str, kind: nodes.Kind) {
   if picture.at(place) is none { _ = picture.add(place, Details { kind }) }
 }
 
+// Puts a copy in an entry's place, with copies of all that was inside it.
+fn replace_with_new(edit picture: Tree, path: Str) {
+  id = find(picture, path) else return
+  originals = snapshot(picture).filter((other, _) => "{other}/".starts_with("{path}/"))
+  _ = picture.remove(id)
+  for inside in originals.keys().sorted() {
+    make(edit picture, inside, originals[inside].details.kind)
+  }
+}
+
 fn move(edit picture: Tree, from: Str, to: Str) {
   id = find(picture, from) else return
   place = place_of(picture, to) else return
@@ -43,15 +56,33 @@ fn move(edit picture: Tree, from: Str, to: Str) {
   expect picture.attach(id, place)
 }
 
-// Returns the answer for what `script` did, having checked that it leads to the current listing.
+// Walks down from the top by name, so it shares nothing with the way that answers get their paths.
+fn snapshot(picture: Tree) -> Snapshot {
+  var found = Snapshot(), left: List<(Id, Text)> = [(nodes.top, "")]
+  while left.pop() is some((folder, prefix)) {
+    for id, node in picture.journal.nodes {
+      if node.place.folder != folder { continue }
+      path = "{prefix}{node.place.name}"
+      found[path] = Item { identity: Int(id), details: node.details, writes: node.writes }
+      left.push((id, "{path}/"))
+    }
+  }
+
+  found
+}
+
+// Returns the answer for what `script` did, having checked that it leads to the current listing,
+// and that it's the net effect.
 fn net_effect(setup: Str, script: Str) -> Text {
   var picture = Tree.new(1000)
   run(edit picture, setup)
   bookmark = picture.bookmark()
   before = by_path(listing(picture.journal))
+  earlier = snapshot(picture)
   run(edit picture, script)
   answer = since(picture.journal, bookmark) else panic("the journal has room")
   expect apply(before, answer) == by_path(listing(picture.journal))
+  expect summary(answer) == net_model.net_effect(earlier, snapshot(picture))
   summary(answer)
 }
 
@@ -73,6 +104,8 @@ test net_effect {
   "mkdir d; new d/a", "mv d e; rm e/a; new e/a"           => "moved d e, edited e/a"
   "mkdir d; new d/a", "mv d/a a; rm d; mkdir d; mv a d/a" => ""
   "mkdir d; new d/a", "mv d e; mkdir d; mv e/a d/a"       => "moved d e, moved d/a d/a, added d"
+  "mkdir d; mkdir d/e; new d/e/a", "save d"               => "edited d/e/a"
+  "new a", "mv a b; bookmark; new c; bookmark; mv b c"    => "moved a c"
   "mkdir d; mkdir d/e", "mv d/e e; mv d e/d"              => "moved d e/d, moved d/e e"
 }
 
@@ -83,21 +116,23 @@ table Spot | path: Str {
   a_b      | "a/b"
   b_a      | "b/a"
   a_a_a    | "a/a/a"
+  a_dot    | "a.a"  // It sorts between a and what's inside a.
 }
 
-type Verb = mkdir | new | write | rm | chmod
-type Step = one(Verb, Spot) | move(Spot, Spot)
+type Verb = mkdir | new | write | rm | chmod | save
+type Step = one(Verb, Spot) | move(Spot, Spot) | bookmark
 
 fn script_of(steps: [Step]) -> Text {
   commands = steps.map(step => match step {
     :one(verb, spot) => "{verb.name} {spot.path}"
     :move(from, to) => "mv {from.path} {to.path}"
+    :bookmark => "bookmark"
   })
 
   commands.join(";")
 }
 
-test "applying an answer to the listing at its bookmark gives the current listing" (
+test "an answer is the net effect, and applying it gives the current listing" (
   before: List<Step>,
   after: List<Step>,
 ) {

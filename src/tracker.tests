@@ -3,6 +3,7 @@ import system { Disks, FakeDisk }
 import unix { FakeWatch, FileInfo, Metadata, Watch }
 import ./changes
 import ./client_model { Listing, apply, by_path, summary }
+import ./net_model { Item, Snapshot }
 import ./shell
 
 with Fs, Disk, Disks, FileInfo, FileControl = FakeDisk.new(), Watch = FakeWatch.new()
@@ -226,8 +227,11 @@ type Steps = List<Step> where it.size <= 24
 const some_tree = "mkdir a; mkdir b; mkdir a/a; write a/b; write a/a/a; write b/a"
 const linked_tree = "{some_tree}; ln a/b c; ln b/a ../outside/a"
 
+// No command names these, so no answer may.
+const untouched = "write quiet; mkdir quiet.d; write quiet.d/quiet"
+
 test "a tool's listing matches the disk, however the tracker lags" (has_links: Bool, steps: Steps) {
-  var tool = Tool.start(if has_links { linked_tree } else { some_tree })
+  var tool = Tool.start("{if has_links { linked_tree } else { some_tree }}; {untouched}")
   for step in steps + [Step.ask] {
     match step {
       :run(first, second) => shell.run("{first.script()}; {second.script()}")
@@ -235,11 +239,51 @@ test "a tool's listing matches the disk, however the tracker lags" (has_links: B
       :look => _ = tool.tracker.examine_marks()
       :keep_up => tool.tracker.keep_up()
       :ask => {
-        _ = tool.ask()
+        expect not tool.ask().contains("quiet")
         expect tool.listing == shell.walk()
       }
     }
   }
+}
+
+// Tells the entries on the disk apart, if it's shown the disk after each command. An inode's number
+// may be used again, but not by the command that frees it.
+type Observer { latest: Snapshot = Map(), count: Int = 0 }
+
+fn Observer.look(edit self) -> Snapshot {
+  known = Map.of(@latest.values(), item => (item.details.inode, item.identity))
+  @latest.clear()
+  for path, details in shell.walk() {
+    @count += 1
+    @latest[path] = Item { identity: known.get(details.inode) else @count, details }
+  }
+
+  @latest
+}
+
+// NOTES.md allows more than the net effect after a swap, and for a folder that can't be read.
+type PlainCommand = one(Verb, Spot) | mv(Spot, Spot)
+type PlainCommands = List<PlainCommand> where it.size <= 16
+
+fn PlainCommand.script(self) -> Text {
+  match self {
+    :one(verb, spot) => Command.one(verb, spot).script()
+    // What leaves the tree is let go, so it's never brought back.
+    :mv(from, to) => "mv {from.path} {if to is :outside { "../outside/b" } else { to.path }}"
+  }
+}
+
+test "a tracker that keeps up gives exactly the net effect" (commands: PlainCommands) {
+  var tool = Tool.start(some_tree), observer = Observer {}
+  before = observer.look()
+  for command in commands {
+    shell.run(command.script())
+    _ = observer.look()
+    tool.tracker.next_round()
+    tool.tracker.keep_up()
+  }
+
+  expect tool.ask() == net_model.net_effect(before, observer.look())
 }
 
 // Runs the next of its scripts after each read of the events. It may also swap two names on either
