@@ -43,6 +43,10 @@ pub fn Details.is_same_inode(self, other: Details) -> Bool {
 // time as they were.
 pub data Node { place: Place, details: Details, writes: Int = 0 }
 
+pub spec fn is_folder(entries: Map<Id, Node>, id: Id) -> Bool {
+  id == top or (entries.get(id) is some(node) and node.details.kind is :folder)
+}
+
 // Returns an entry's path from the top, such as a/b.txt, given a way to find each entry's place.
 pub fn path_of(id: Id, place_of: fn(Id) -> Place) -> Text {
   var names = List<Text>(), at = id

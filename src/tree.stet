@@ -3,18 +3,89 @@
 // The system reports a move in two halves, and the second never comes if the entry has left the
 // tree. In between, the entry is *detached*: it keeps its Id and all that's inside it, but its name
 // is free.
+import ./inodes
 import ./journal { Journal }
 import ./nodes { Details, Id, Inode, Node, Place, top }
 
-// Nearly every inode has one name, but it may have tens of thousands.
-type Names = one(Id) | many(Box<Set<Id>>)
-
 pub type Tree {
   pub readonly journal: Journal,
-  children: Map<Id, Map<Text, Id>>,  // for each folder
-  by_inode: Map<Inode, Names> = Map(),
+  children: Children,  // for each folder
+  by_inode: inodes.Index = inodes.Index.new(),
   detached: Set<Id> = Set(),
-  last_id: Int = 0,
+  last_id: Size = 0,
+}
+  claim every id, _ in @journal.nodes { 1 <= Int(id) <= @last_id }
+  claim every id in @detached { @journal.nodes.has(id) }
+  claim has_every_folder(@children, @journal.nodes)
+  claim has_every_name(@children, @journal.nodes, @detached, [])
+  claim has_only_true_names(@children, @journal.nodes, @detached, [])
+  claim has_every_inode(@by_inode, @journal.nodes)
+
+type Children = Map<Id, Map<Text, Id>>
+
+spec fn has_every_folder(children: Children, entries: Map<Id, Node>) -> Bool {
+  every id: Id { children.has(id) == nodes.is_folder(entries, id) }
+}
+
+spec fn named(children: Children, place: Place) -> Id? {
+  (try children.get(place.folder)).get(place.name)
+}
+
+// Each entry is found by its name, unless it's detached or is about to be removed.
+spec fn has_every_name(
+  children: Children,
+  entries: Map<Id, Node>,
+  detached: Set<Id>,
+  doomed: [Id],
+) -> Bool {
+  every id, node in entries {
+    detached.has(id) or doomed.has(id) or named(children, node.place) == id
+  }
+}
+
+spec fn has_only_true_names(
+  children: Children,
+  entries: Map<Id, Node>,
+  detached: Set<Id>,
+  doomed: [Id],
+) -> Bool {
+  every folder, names in children {
+    every name, id in names {
+      entries.get(id) is some(node)
+        and node.place.folder == folder
+        and node.place.name == name
+        and not detached.has(id)
+        and not doomed.has(id)
+    }
+  }
+}
+
+spec fn has_every_inode(index: inodes.Index, entries: Map<Id, Node>) -> Bool {
+  every inode: Inode {
+    every id: Id {
+      index.has(inode, id) == (entries.get(id) is some(node) and node.details.inode_key() == inode)
+    }
+  }
+}
+
+spec fn is_only_change(before: Map<Id, Node>, after: Map<Id, Node>, id: Id, node: Node) -> Bool {
+  every other: Id {
+    after.get(other) == if other == id { node } else { before.get(other) }
+  }
+}
+
+// Whether the entry was in a folder that has been removed.
+spec fn was_inside(before: Map<Id, Node>, after: Map<Id, Node>, id: Id) -> Bool {
+  before.get(id) is some(node)
+    and before.has(node.place.folder)
+    and not after.has(node.place.folder)
+}
+
+spec fn is_removal(before: Map<Id, Node>, after: Map<Id, Node>, id: Id) -> Bool {
+  every other: Id {
+    after.get(other) == before.get(other)
+      or (not after.has(other) and (other == id or was_inside(before, after, other)))
+  }
 }
 
 pub fn Tree.new(journal_limit: Size) -> Tree {
@@ -25,17 +96,23 @@ pub fn Tree.has(self, id: Id) -> Bool { @journal.nodes.has(id) }
 
 pub fn Tree.node(self, id: Id) -> read Node { @journal.nodes[id] }
 
-pub fn Tree.at(self, place: Place) -> Id? { @children[place.folder].get(place.name) }
+pub fn Tree.at(self, place: Place) -> Id? {
+  claim every id: Id {
+    (result == id) == (@has(id) and @node(id).place == place and not @is_detached(id))
+  }
+
+  @children[place.folder].get(place.name)
+}
 
 pub fn Tree.is_detached(self, id: Id) -> Bool { @detached.has(id) }
 
 // Returns the entries that are names for an inode.
 pub fn Tree.names_of(self, inode: Inode) -> List<Id> {
-  match @by_inode.get(inode) {
-    none => []
-    some(:one(id)) => [id]
-    some(:many(ids)) => ids.keys()
+  claim every id: Id {
+    result.has(id) == (@has(id) and @node(id).details.inode_key() == inode)
   }
+
+  @by_inode.names_of(inode)
 }
 
 pub fn Tree.detached_like(self, details: Details) -> Id? {
@@ -64,78 +141,137 @@ pub fn Tree.path(self, id: Id) -> Text? {
 
 pub fn Tree.add(edit self, place: Place, details: Details) -> Id {
   require @at(place) is none
+  claim result != top and not (old self).has(result)
+  claim is_only_change(old @journal.nodes, @journal.nodes, result, Node { place, details })
+  claim @detached == old @detached
 
   @last_id += 1
   id = Id(@last_id)
   @journal.set(id, Node { place, details })
   @children[place.folder][place.name] = id
-  @index(id)
+  @by_inode.add(details.inode_key(), id)
   if details.kind is :folder { @children[id] = Map() }
   id
 }
 
 pub fn Tree.update(edit self, id: Id, details: Details) {
   require details.is_same_inode(@node(id).details)
+  claim is_only_change(old @journal.nodes, @journal.nodes, id, Node {
+    ..(old self).node(id),
+    details,
+  })
+
+  claim @detached == old @detached
 
   @journal.set(id, Node { ..@node(id), details })
 }
 
 pub fn Tree.note_write(edit self, id: Id) {
+  claim @has(id) and @node(id).writes > (old self).node(id).writes
+  claim is_only_change(old @journal.nodes, @journal.nodes, id, Node {
+    ..(old self).node(id),
+    writes: @node(id).writes,
+  })
+
+  claim @detached == old @detached
+
   node = @node(id)
   @journal.set(id, Node { ..node, writes: node.writes + 1 })
 }
 
 pub fn Tree.detach(edit self, id: Id) {
-  if not @detached.add(id) { return }
-  place = @node(id).place
-  @children[place.folder].swap_remove(place.name)
+  claim every other: Id {
+    @is_detached(other) == (other == id or (old self).is_detached(other))
+  }
+
+  claim identical(@journal, old @journal)
+
+  place = @journal.nodes[id].place
+  if @detached.add(id) { @children[place.folder].swap_remove(place.name) }
 }
 
 // Puts a detached entry at a free place. Returns false if that would put a folder inside itself, as
 // news that's out of date can ask for.
 pub fn Tree.attach(edit self, id: Id, place: Place) -> Bool {
   require @is_detached(id), @at(place) is none
+  claim if result {
+    is_only_change(old @journal.nodes, @journal.nodes, id, Node { ..(old self).node(id), place })
+      and every other: Id {
+        @is_detached(other) == (other != id and (old self).is_detached(other))
+      }
+  } else {
+    identical(self, old self)
+  }
 
   if @ancestry(place.folder).has(id) { return false }
-  @detached.swap_remove(id)
   @journal.set(id, Node { ..@node(id), place })
+  @detached.swap_remove(id)
   @children[place.folder][place.name] = id
   true
 }
 
 // Removes an entry and all that's inside it. Returns the folders among them.
 pub fn Tree.remove(edit self, id: Id) -> List<Id> {
+  claim not @has(id)
+  claim is_removal(old @journal.nodes, @journal.nodes, id)
+  claim every other: Id {
+    @is_detached(other) == (other != id and (old self).is_detached(other))
+  }
+
+  claim every other: Id {
+    result.has(other)
+      == (nodes.is_folder(old @journal.nodes, other) and not nodes.is_folder(@journal.nodes, other))
+  }
+
   @detach(id)
   @detached.swap_remove(id)
 
   var folders = List<Id>(), left: List<Id> = [id]
   while left.pop() is some(next) {
-    @unindex(next)
+    invariant every other, _ in @journal.nodes { 1 <= Int(other) <= @last_id }
+    invariant every other in @detached { @journal.nodes.has(other) }
+    invariant every other in left { @journal.nodes.has(other) and not @detached.has(other) }
+    invariant every j in 0..left.size {
+      every i in 0..j { left[i] != left[j] }
+    }
+
+    invariant left.has(id) or not @journal.nodes.has(id)
+    invariant is_removal(old @journal.nodes, @journal.nodes, id)
+    invariant every other in left {
+      other == id or was_inside(old @journal.nodes, @journal.nodes, other)
+    }
+
+    invariant every other: Id {
+      folders.has(other)
+        == (nodes.is_folder(old @journal.nodes, other)
+          and not nodes.is_folder(@journal.nodes, other))
+    }
+
+    invariant has_every_folder(@children, @journal.nodes)
+    invariant has_every_name(@children, @journal.nodes, @detached, left)
+    invariant has_only_true_names(@children, @journal.nodes, @detached, left)
+    invariant has_every_inode(@by_inode, @journal.nodes)
+
+    spec children = @children
+    spec entries = @journal.nodes
+    spec rest = left
+    prove every other, node in entries {
+      other == next
+        or @detached.has(other)
+        or rest.has(other)
+        or named(children, node.place) == other
+    }
+
+    @by_inode.remove(@journal.nodes[next].details.inode_key(), next)
     @journal.set(next, none)
     inside = @children.swap_remove(next) else continue
     folders.push(next)
-    for _, child in inside { left.push(child) }
+    left.append(inside.values())
+    prove every _, child in inside { left.has(child) }
+    prove every other in rest { left.has(other) }
   }
 
   folders
-}
-
-fn Tree.index(edit self, id: Id) {
-  inode = @node(id).details.inode_key()
-  edit names = @by_inode.get_or_insert(inode, :one(id))
-  match edit names {
-    :one(first) => if first != id { names = :many(Box.of(Set.of([first, id]))) }
-    :many(ids) => _ = ids.add(id)
-  }
-}
-
-fn Tree.unindex(edit self, id: Id) {
-  inode = @node(id).details.inode_key()
-  if edit @by_inode[inode] is :many(ids) and ids.size > 1 {
-    ids.swap_remove(id)
-  } else {
-    @by_inode.swap_remove(inode)
-  }
 }
 
 // Returns the folders that were removed.
