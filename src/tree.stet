@@ -17,8 +17,8 @@ pub type Tree {
   claim every id, _ in @journal.nodes { 1 <= Int(id) <= @last_id }
   claim every id in @detached { @journal.nodes.has(id) }
   claim has_every_folder(@children, @journal.nodes)
-  claim has_every_name(@children, @journal.nodes, @detached, [])
-  claim has_only_true_names(@children, @journal.nodes, @detached, [])
+  claim has_every_name(@children, @journal.nodes, @detached)
+  claim has_only_true_names(@children, @journal.nodes, @detached)
   claim has_every_inode(@by_inode, @journal.nodes)
 
 type Children = Map<Id, Map<Text, Id>>
@@ -31,31 +31,17 @@ spec fn named(children: Children, place: Place) -> Id? {
   (try children.get(place.folder)).get(place.name)
 }
 
-// Each entry is found by its name, unless it's detached or is about to be removed.
-spec fn has_every_name(
-  children: Children,
-  entries: Map<Id, Node>,
-  detached: Set<Id>,
-  doomed: [Id],
-) -> Bool {
-  every id, node in entries {
-    detached.has(id) or doomed.has(id) or named(children, node.place) == id
-  }
+spec fn has_every_name(children: Children, entries: Map<Id, Node>, detached: Set<Id>) -> Bool {
+  every id, node in entries { detached.has(id) or named(children, node.place) == id }
 }
 
-spec fn has_only_true_names(
-  children: Children,
-  entries: Map<Id, Node>,
-  detached: Set<Id>,
-  doomed: [Id],
-) -> Bool {
+spec fn has_only_true_names(children: Children, entries: Map<Id, Node>, detached: Set<Id>) -> Bool {
   every folder, names in children {
     every name, id in names {
       entries.get(id) is some(node)
         and node.place.folder == folder
         and node.place.name == name
         and not detached.has(id)
-        and not doomed.has(id)
     }
   }
 }
@@ -68,7 +54,7 @@ spec fn has_every_inode(index: inodes.Index, entries: Map<Id, Node>) -> Bool {
   }
 }
 
-spec fn is_only_change(before: Map<Id, Node>, after: Map<Id, Node>, id: Id, node: Node) -> Bool {
+spec fn is_only_change(before: Map<Id, Node>, after: Map<Id, Node>, id: Id, node: Node?) -> Bool {
   every other: Id {
     after.get(other) == if other == id { node } else { before.get(other) }
   }
@@ -224,21 +210,20 @@ pub fn Tree.remove(edit self, id: Id) -> List<Id> {
   }
 
   @detach(id)
-  @detached.swap_remove(id)
-
   var folders = List<Id>(), left: List<Id> = [id]
   while left.pop() is some(next) {
-    invariant every other, _ in @journal.nodes { 1 <= Int(other) <= @last_id }
-    invariant every other in @detached { @journal.nodes.has(other) }
-    invariant every other in left { @journal.nodes.has(other) and not @detached.has(other) }
-    invariant every j in 0..left.size {
-      every i in 0..j { left[i] != left[j] }
-    }
-
     invariant left.has(id) or not @journal.nodes.has(id)
     invariant is_removal(old @journal.nodes, @journal.nodes, id)
     invariant every other in left {
-      other == id or was_inside(old @journal.nodes, @journal.nodes, other)
+      other == id
+        or (was_inside(old @journal.nodes, @journal.nodes, other)
+          and not (old @detached).has(other))
+    }
+
+    invariant every other: Id {
+      @detached.has(other)
+        == ((other != id and (old @detached).has(other))
+          or (left.has(other) and @journal.nodes.has(other)))
     }
 
     invariant every other: Id {
@@ -247,31 +232,39 @@ pub fn Tree.remove(edit self, id: Id) -> List<Id> {
           and not nodes.is_folder(@journal.nodes, other))
     }
 
-    invariant has_every_folder(@children, @journal.nodes)
-    invariant has_every_name(@children, @journal.nodes, @detached, left)
-    invariant has_only_true_names(@children, @journal.nodes, @detached, left)
-    invariant has_every_inode(@by_inode, @journal.nodes)
-
-    spec children = @children
-    spec entries = @journal.nodes
-    spec rest = left
-    prove every other, node in entries {
-      other == next
-        or @detached.has(other)
-        or rest.has(other)
-        or named(children, node.place) == other
-    }
-
-    @by_inode.remove(@journal.nodes[next].details.inode_key(), next)
-    @journal.set(next, none)
-    inside = @children.swap_remove(next) else continue
+    inside = @remove_one(next) else continue
     folders.push(next)
-    left.append(inside.values())
-    prove every _, child in inside { left.has(child) }
-    prove every other in rest { left.has(other) }
+    left.append(inside)
   }
 
   folders
+}
+
+// Removes a detached entry. If it's a folder, this detaches what's inside it, and returns that.
+fn Tree.remove_one(edit self, id: Id) -> List<Id>? {
+  require @is_detached(id)
+  claim is_only_change(old @journal.nodes, @journal.nodes, id, none)
+  claim (result is not none) == nodes.is_folder(old @journal.nodes, id)
+  claim if result is some(inside) {
+    every other in inside {
+      @journal.nodes.get(other) is some(node)
+        and node.place.folder == id
+        and not (old @detached).has(other)
+    }
+  }
+
+  claim every other: Id {
+    @detached.has(other)
+      == ((other != id and (old @detached).has(other))
+        or (result is some(inside) and inside.has(other)))
+  }
+
+  @by_inode.remove(@journal.nodes[id].details.inode_key(), id)
+  @journal.set(id, none)
+  @detached.swap_remove(id)
+  inside = (try @children.swap_remove(id)).values()
+  @detached.extend(inside)
+  inside
 }
 
 // Returns the folders that were removed.
