@@ -2,6 +2,7 @@
 import format
 import ./journal { Journal }
 import ./nodes { Details, Id, Node, Place }
+import ./paths
 
 pub data Entry { path: Text, details: format.Flat<Details> }
 
@@ -87,11 +88,11 @@ fn entry_now(history: Journal, id: Id) -> Entry {
 }
 
 fn path_now(history: Journal, id: Id) -> Text {
-  nodes.path_of(id, above => history.nodes[above].place)
+  paths.path_of(id, above => history.nodes[above].place)
 }
 
 fn path_then(history: Journal, earlier: journal.Earlier, id: Id) -> Text {
-  nodes.path_of(id, above => match earlier.get(above) {
+  paths.path_of(id, above => match earlier.get(above) {
     none => history.nodes[above].place
     some(then) => then?.place else panic("a folder existed when what's inside it did")
   })

@@ -16,7 +16,8 @@ pub type Journal {
   pub readonly next: Size = 0,
   spans: Map<Int, Earlier> = Map(),  // by the bookmark that each begins at
   // A copy of `nodes` from when each bookmark was given.
-  listings: ProofOnly<SpecMap<Int, Map<Id, Node>>> = proof_only(SpecMap<Int, Map<Id, Node>>()),
+  pub readonly listings: ProofOnly<SpecMap<Int, Map<Id, Node>>> =
+    proof_only(SpecMap<Int, Map<Id, Node>>()),
 }
   claim @records <= @limit
   claim @records == @spans.values().sum(span => span.size)

@@ -8,9 +8,11 @@ pub type Id = distinct Int
 // The top of the tree. It has no Node, and isn't listed.
 pub const top = Id(0)
 
+pub type Name = Text where not it.is_empty() and not it.has('/')
+
 // A name in a folder. The folder is given by its Id, so moving a folder changes only its own place,
 // however much is inside it.
-pub data Place { folder: Id, name: Text }
+pub data Place { folder: Id, name: Name }
 
 // An unreadable folder is one that this user may not look into, so nothing is listed inside it.
 pub type Kind = file | folder | unreadable_folder | link | pipe | socket | device
@@ -43,19 +45,8 @@ pub fn Details.is_same_inode(self, other: Details) -> Bool {
 // time as they were.
 pub data Node { place: Place, details: Details, writes: Int = 0 }
 
-pub spec fn is_folder(entries: Map<Id, Node>, id: Id) -> Bool {
+pub type Entries = Map<Id, Node>
+
+pub spec fn is_folder(entries: Entries, id: Id) -> Bool {
   id == top or (entries.get(id) is some(node) and node.details.kind is :folder)
-}
-
-// Returns an entry's path from the top, such as a/b.txt, given a way to find each entry's place.
-pub fn path_of(id: Id, place_of: fn(Id) -> Place) -> Text {
-  var names = List<Text>(), at = id
-  while at != top {
-    place = place_of(at)
-    at = place.folder
-    names.push(take place.name)
-  }
-
-  names.reverse()
-  names.join("/")
 }

@@ -3,9 +3,11 @@
 // The system reports a move in two halves, and the second never comes if the entry has left the
 // tree. In between, the entry is *detached*: it keeps its Id and all that's inside it, but its name
 // is free.
+import ./heights
 import ./inodes
 import ./journal { Journal }
-import ./nodes { Details, Id, Inode, Node, Place, top }
+import ./nodes { Details, Entries, Id, Inode, Name, Node, Place, top }
+import ./paths
 
 pub type Tree {
   pub readonly journal: Journal,
@@ -13,6 +15,7 @@ pub type Tree {
   by_inode: inodes.Index = inodes.Index.new(),
   detached: Set<Id> = Set(),
   last_id: Size = 0,
+  order: ProofOnly<List<Id>> = proof_only([]),  // each entry before its folder
 }
   claim every id, _ in @journal.nodes { 1 <= Int(id) <= @last_id }
   claim every id in @detached { @journal.nodes.has(id) }
@@ -21,32 +24,37 @@ pub type Tree {
   claim has_only_true_names(@children, @journal.nodes, @detached)
   claim has_every_inode(@by_inode, @journal.nodes)
 
-type Children = Map<Id, Map<Text, Id>>
+  // No folder is inside itself.
+  claim heights.is_ordered(@journal.nodes, @detached, @order)
+  claim every id in @order { Int(id) <= @last_id }
 
-spec fn has_every_folder(children: Children, entries: Map<Id, Node>) -> Bool {
+  claim every bookmark in 0..@journal.next { paths.is_tree(@journal.listings[bookmark]) }
+
+type Children = Map<Id, Map<Name, Id>>
+
+spec fn has_every_folder(children: Children, entries: Entries) -> Bool {
   every id: Id { children.has(id) == nodes.is_folder(entries, id) }
 }
 
 spec fn named(children: Children, place: Place) -> Id? {
+  opaque
+
   (try children.get(place.folder)).get(place.name)
 }
 
-spec fn has_every_name(children: Children, entries: Map<Id, Node>, detached: Set<Id>) -> Bool {
+spec fn has_every_name(children: Children, entries: Entries, detached: Set<Id>) -> Bool {
   every id, node in entries { detached.has(id) or named(children, node.place) == id }
 }
 
-spec fn has_only_true_names(children: Children, entries: Map<Id, Node>, detached: Set<Id>) -> Bool {
-  every folder, names in children {
-    every name, id in names {
-      entries.get(id) is some(node)
-        and node.place.folder == folder
-        and node.place.name == name
-        and not detached.has(id)
+spec fn has_only_true_names(children: Children, entries: Entries, detached: Set<Id>) -> Bool {
+  every place: Place {
+    if named(children, place) is some(id) {
+      entries.get(id)?.place == place and not detached.has(id)
     }
   }
 }
 
-spec fn has_every_inode(index: inodes.Index, entries: Map<Id, Node>) -> Bool {
+spec fn has_every_inode(index: inodes.Index, entries: Entries) -> Bool {
   every inode: Inode {
     every id: Id {
       index.has(inode, id) == (entries.get(id) is some(node) and node.details.inode_key() == inode)
@@ -54,20 +62,20 @@ spec fn has_every_inode(index: inodes.Index, entries: Map<Id, Node>) -> Bool {
   }
 }
 
-spec fn is_only_change(before: Map<Id, Node>, after: Map<Id, Node>, id: Id, node: Node?) -> Bool {
+spec fn is_only_change(before: Entries, after: Entries, id: Id, node: Node?) -> Bool {
   every other: Id {
     after.get(other) == if other == id { node } else { before.get(other) }
   }
 }
 
 // Whether the entry was in a folder that has been removed.
-spec fn was_inside(before: Map<Id, Node>, after: Map<Id, Node>, id: Id) -> Bool {
+spec fn was_inside(before: Entries, after: Entries, id: Id) -> Bool {
   before.get(id) is some(node)
     and before.has(node.place.folder)
     and not after.has(node.place.folder)
 }
 
-spec fn is_removal(before: Map<Id, Node>, after: Map<Id, Node>, id: Id) -> Bool {
+spec fn is_removal(before: Entries, after: Entries, id: Id) -> Bool {
   every other: Id {
     after.get(other) == before.get(other)
       or (not after.has(other) and (other == id or was_inside(before, after, other)))
@@ -75,7 +83,7 @@ spec fn is_removal(before: Map<Id, Node>, after: Map<Id, Node>, id: Id) -> Bool 
 }
 
 pub fn Tree.new(journal_limit: Size) -> Tree {
-  Tree { journal: Journal.new(journal_limit), children: Map.of_pairs([(top, Map<Text, Id>())]) }
+  Tree { journal: Journal.new(journal_limit), children: Map.of_pairs([(top, Map<Name, Id>())]) }
 }
 
 pub fn Tree.has(self, id: Id) -> Bool { @journal.nodes.has(id) }
@@ -91,6 +99,8 @@ pub fn Tree.at(self, place: Place) -> Id? {
 }
 
 pub fn Tree.is_detached(self, id: Id) -> Bool { @detached.has(id) }
+
+pub fn Tree.is_settled(self) -> Bool { @detached.is_empty() }
 
 // Returns the entries that are names for an inode.
 pub fn Tree.names_of(self, inode: Inode) -> List<Id> {
@@ -109,8 +119,16 @@ pub fn Tree.detached_like(self, details: Details) -> Id? {
 
 // Returns the entry, and then each folder that it's in, short of the top.
 pub fn Tree.ancestry(self, id: Id) -> List<Id> {
+  claim terminates
+  claim (result.first() else top) == id
+  claim heights.is_chain(@journal.nodes, @detached, result, top)
+
   var ids = List<Id>(), at = id
   while at != top {
+    invariant (ids.first() else at) == id
+    invariant heights.is_chain(@journal.nodes, @detached, ids, at)
+    decreases if at == top { 0 } else { @order.size + 1 - heights.height(@order, at) }
+
     ids.push(at)
     if @is_detached(at) { break }
     at = @node(at).place.folder
@@ -122,7 +140,7 @@ pub fn Tree.ancestry(self, id: Id) -> List<Id> {
 // Returns none if the entry is detached, or is inside a folder that is.
 pub fn Tree.path(self, id: Id) -> Text? {
   if @ancestry(id).any(above => @is_detached(above)) { return none }
-  nodes.path_of(id, above => @node(above).place)
+  paths.path_of(id, above => @node(above).place)
 }
 
 pub fn Tree.add(edit self, place: Place, details: Details) -> Id {
@@ -134,9 +152,11 @@ pub fn Tree.add(edit self, place: Place, details: Details) -> Id {
   @last_id += 1
   id = Id(@last_id)
   @journal.set(id, Node { place, details })
-  @children[place.folder][place.name] = id
+  give_name(edit @children, place, id)
   @by_inode.add(details.inode_key(), id)
   if details.kind is :folder { @children[id] = Map() }
+  proof heights.heights_after_joining([id], @order)
+  @order = proof_only([id] + @order)
   id
 }
 
@@ -180,6 +200,7 @@ pub fn Tree.detach(edit self, id: Id) {
 // news that's out of date can ask for.
 pub fn Tree.attach(edit self, id: Id, place: Place) -> Bool {
   require @is_detached(id), @at(place) is none
+  claim result == not (old self).ancestry(place.folder).has(id)
   claim if result {
     is_only_change(old @journal.nodes, @journal.nodes, id, Node { ..(old self).node(id), place })
       and every other: Id {
@@ -189,11 +210,33 @@ pub fn Tree.attach(edit self, id: Id, place: Place) -> Bool {
     identical(self, old self)
   }
 
-  if @ancestry(place.folder).has(id) { return false }
+  above = @ancestry(place.folder)
+  if above.has(id) { return false }
+  proof heights.raising_keeps_order(@journal.nodes, @detached, @order, above)
+  prove place.folder == top
+      or heights.height(@order + above, id) < heights.height(@order + above, place.folder) by {
+    heights.heights_after_joining(@order, above)
+  }
+
+  @order = proof_only(@order + above)
   @journal.set(id, Node { ..@node(id), place })
   @detached.swap_remove(id)
-  @children[place.folder][place.name] = id
+  give_name(edit @children, place, id)
+  prove named(old @children, place) is none
+  prove every other, node in @journal.nodes {
+    other == id or @detached.has(other) or named(old @children, node.place) == other
+  }
+
   true
+}
+
+fn give_name(edit children: Children, place: Place, id: Id) {
+  claim every folder: Id { children.has(folder) == (old children).has(folder) }
+  claim every other: Place {
+    named(children, other) == if other == place { id } else { named(old children, other) }
+  }
+
+  children[place.folder][place.name] = id
 }
 
 // Removes an entry and all that's inside it. Returns the folders among them.
@@ -264,6 +307,10 @@ fn Tree.remove_one(edit self, id: Id) -> List<Id>? {
   @detached.swap_remove(id)
   inside = (try @children.swap_remove(id)).values()
   @detached.extend(inside)
+  prove every name, child in (old @children)[id] {
+    named(old @children, Place { folder: id, name }) == child
+  }
+
   inside
 }
 
@@ -276,7 +323,18 @@ pub fn Tree.remove_detached(edit self, spared: Set<Id>) -> List<Id> {
 
 pub fn Tree.bookmark(edit self) -> Size {
   // The journal still has a detached entry at its old place, which another may have taken.
-  require @detached.is_empty()
+  require @is_settled()
+  claim @is_settled() and @journal.honors(result)
+  claim identical(@journal.nodes, old @journal.nodes)
+    and @journal.listings[result] == @journal.nodes
 
+  proof is_tree_if_settled(self)
   @journal.bookmark()
+}
+
+pub proof fn is_tree_if_settled(picture: Tree) {
+  require picture.is_settled()
+  claim paths.is_tree(picture.journal.nodes)
+
+  heights.paths_lead_to_top(picture.journal.nodes, picture.detached, picture.order)
 }

@@ -1,0 +1,77 @@
+// The paths of entries that are known by Id, and what it takes for them to form a tree.
+import ./nodes { Entries, Id, Node, Place, top }
+
+// Every entry is in a folder, no two have the same place, and each has a path from the top.
+pub spec fn is_tree(entries: Entries) -> Bool {
+  opaque
+
+  not entries.has(top)
+    and (every _, node in entries { nodes.is_folder(entries, node.place.folder) })
+    and (every id, node in entries {
+      every other, its in entries { id == other or node.place != its.place }
+    })
+    and (every id, node in entries {
+      path_in(entries, id) == below(path_in(entries, node.place.folder), node.place.name)
+    })
+}
+
+// An entry's path, such as a/b.txt. The top's is empty.
+pub spec fn path_in(entries: Entries, id: Id) -> [u8] {
+  opaque
+
+  claim if not entries.has(id) { result == [] }
+
+  path_among(SpecMap.of(entries), id)
+}
+
+// Each entry is used only once, so this has a value even if folders are inside each other.
+pub spec fn path_among(unused: SpecMap<Id, Node>, id: Id) -> [u8] {
+  decreases unused.size()
+
+  node = unused.get(id) else return []
+  below(path_among(unused.without(id), node.place.folder), node.place.name)
+}
+
+pub spec fn below(folder: [u8], name: [u8]) -> [u8] {
+  if folder.is_empty() { name } else { folder + ['/'] + name }
+}
+
+// Returns an entry's path, given a way to find each entry's place.
+pub fn path_of(id: Id, place_of: fn(Id) -> Place) -> Text {
+  var names = List<Text>(), at = id
+  while at != top {
+    place = place_of(at)
+    at = place.folder
+    names.push(take place.name)
+  }
+
+  names.reverse()
+  names.join("/")
+}
+
+// No two entries have the same path.
+pub proof fn paths_differ(entries: Entries, a: Id, b: Id) {
+  require is_tree(entries), a == top or entries.has(a), b == top or entries.has(b)
+  require path_in(entries, a) == path_in(entries, b)
+  claim a == b
+  decreases path_in(entries, a).size
+
+  if a != top and b != top {
+    first = entries[a].place
+    second = entries[b].place
+    splits_back(path_in(entries, first.folder), first.name)
+    splits_back(path_in(entries, second.folder), second.name)
+    paths_differ(entries, first.folder, second.folder)
+  }
+}
+
+// What's before a path's last slash, and what's after it.
+pub spec fn split(path: [u8]) -> ([u8], [u8]) {
+  slash = path.find_last_where(byte => byte == '/') else return ([], path)
+  (path[..slash], path[slash + 1..])
+}
+
+pub proof fn splits_back(folder: [u8], name: [u8]) {
+  require not name.has('/')
+  claim split(below(folder, name)) == (folder, name)
+}
