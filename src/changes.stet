@@ -1,8 +1,9 @@
 // Turns the journal's entries, which are known by Id, into listings and changes by path.
 import format
 import ./journal { Journal }
-import ./nodes { Details, Id, Node, Place }
-import ./paths
+import ./nodes { Details, Entries, Id, Node, Place }
+import ./paths { is_tree, path_in }
+import ./tree { Tree }
 
 pub data Entry { path: Text, details: format.Flat<Details> }
 
@@ -18,18 +19,46 @@ pub data Changes {
   edited: List<Entry> = [],
 }
 
-pub fn listing(history: Journal) -> List<Entry> {
+// An Entry, as claims see it.
+pub spec data Line { path: [u8], details: Details }
+
+spec fn line_of(entry: Entry) -> Line {
+  Line { path: entry.path.bytes, details: entry.details.value }
+}
+
+spec fn line_in(entries: Entries, id: Id, node: Node) -> Line {
+  Line { path: path_in(entries, id), details: node.details }
+}
+
+// Whether a listing has each of the entries, and nothing else.
+pub spec fn is_listing(listed: [Entry], entries: Entries) -> Bool {
+  listed.size == entries.size
+    and (every entry in listed {
+      any id, node in entries { line_of(entry) == line_in(entries, id, node) }
+    })
+    and (every id, node in entries {
+      any entry in listed { line_of(entry) == line_in(entries, id, node) }
+    })
+}
+
+pub fn listing(picture: Tree) -> List<Entry> {
+  require picture.is_settled()
+  claim is_listing(result, picture.journal.nodes)
+
+  proof tree.is_tree_if_settled(picture)
+  history = picture.journal
   var entries = history.nodes.map((id, _) => entry_now(history, id))
   entries.sort_by(entry => entry.path[..])
   entries
 }
 
 // Returns the net changes since the bookmark, or none if it isn't honored.
-pub fn since(history: Journal, bookmark: Int) -> Changes? {
-  claim (result is not none) == history.honors(bookmark)
+pub fn since(picture: Tree, bookmark: Int) -> Changes? {
+  require picture.is_settled()
+  claim (result is not none) == picture.journal.honors(bookmark)
 
-  earlier = try history.since(bookmark)
-  net_changes(history, earlier)
+  earlier = try picture.journal.since(bookmark)
+  net_changes(picture.journal, earlier)
 }
 
 fn net_changes(history: Journal, earlier: journal.Earlier) -> Changes {
@@ -88,12 +117,16 @@ fn entry_now(history: Journal, id: Id) -> Entry {
 }
 
 fn path_now(history: Journal, id: Id) -> Text {
-  paths.path_of(id, above => history.nodes[above].place)
+  claim if is_tree(history.nodes) and history.nodes.has(id) {
+    result.bytes == path_in(history.nodes, id)
+  }
+
+  paths.path_of(id, above => history.nodes.get(above)?.place)
 }
 
 fn path_then(history: Journal, earlier: journal.Earlier, id: Id) -> Text {
   paths.path_of(id, above => match earlier.get(above) {
-    none => history.nodes[above].place
-    some(then) => then?.place else panic("a folder existed when what's inside it did")
+    none => history.nodes.get(above)?.place
+    some(then) => then?.place
   })
 }

@@ -1,6 +1,5 @@
 import ./client_model { apply, by_path, summary }
 import ./net_model { Item, Snapshot }
-import ./tree { Tree }
 
 fn find(picture: Tree, path: Str) -> Id? { picture.at(try place_of(picture, path)) }
 
@@ -77,11 +76,11 @@ fn net_effect(setup: Str, script: Str) -> Text {
   var picture = Tree.new(1000)
   run(edit picture, setup)
   bookmark = picture.bookmark()
-  before = by_path(listing(picture.journal))
+  before = by_path(listing(picture))
   earlier = snapshot(picture)
   run(edit picture, script)
-  answer = since(picture.journal, bookmark) else panic("the journal has room")
-  expect apply(before, answer) == by_path(listing(picture.journal))
+  answer = since(picture, bookmark) else panic("the journal has room")
+  expect apply(before, answer) == by_path(listing(picture))
   expect summary(answer) == net_model.net_effect(earlier, snapshot(picture))
   summary(answer)
 }

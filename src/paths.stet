@@ -37,16 +37,61 @@ pub spec fn below(folder: [u8], name: [u8]) -> [u8] {
 }
 
 // Returns an entry's path, given a way to find each entry's place.
-pub fn path_of(id: Id, place_of: fn(Id) -> Place) -> Text {
+pub fn path_of(id: Id, place_of: fn(Id) -> Place?) -> Text {
+  claim every entries: Entries {
+    if is_tree(entries) and entries.has(id) and agrees(entries, place_of) {
+      result.bytes == path_in(entries, id)
+    }
+  }
+
   var names = List<Text>(), at = id
   while at != top {
-    place = place_of(at)
+    invariant every entries: Entries {
+      if is_tree(entries) and entries.has(id) and agrees(entries, place_of) {
+        (at == top or entries.has(at))
+          and path_in(entries, id) == descend(path_in(entries, at), names)
+      }
+    }
+
+    invariant every inner in names { not inner.is_empty() }
+
+    place = place_of(at) else panic("a folder exists while what's inside it does")
+    spec name = place.name
+    prove every entries: Entries {
+      descend(path_in(entries, place.folder), names + [name])
+        == descend(below(path_in(entries, place.folder), name.bytes), names)
+    } by {
+      descends_through_last(path_in(entries, place.folder), names, name)
+    }
+
     at = place.folder
     names.push(take place.name)
   }
 
+  proof descends_to_join(names)
   names.reverse()
   names.join("/")
+}
+
+pub spec fn agrees(entries: Entries, place_of: fn(Id) -> Place?) -> Bool {
+  every id, node in entries { place_of(id) == node.place }
+}
+
+// Goes down from a folder through some names, last first.
+spec fn descend(folder: [u8], names: [Text]) -> [u8] {
+  first = names.first() else return folder
+  below(descend(folder, names[1..]), first.bytes)
+}
+
+proof fn descends_through_last(folder: [u8], names: [Text], last: Text) {
+  claim descend(folder, names + [last]) == descend(below(folder, last.bytes), names)
+}
+
+proof fn descends_to_join(names: [Text]) {
+  require every inner in names { not inner.is_empty() }
+  claim descend([], names) == names.reversed().join("/")
+
+  if not names.is_empty() { descends_to_join(names[1..]) }
 }
 
 // No two entries have the same path.

@@ -12,7 +12,6 @@ import tasks
 import unix { Change }
 import ./disk { Sighting }
 import ./feed { Feed, Gap }
-import ./journal { Journal }
 import ./marks { Mark, Marks }
 import ./mounts
 import ./nodes { Details, Id, Inode, Place, top }
@@ -64,6 +63,7 @@ pub fn Tracker.start(root: Path, state: Path, journal_limit: Size) -> Tracker {
 // bookmark for it. Returns none if entries kept moving out of reach for all of `patience`.
 pub fn Tracker.catch_up(edit self, patience: Duration) -> Size? {
   claim if succeeds { Feed.sync returned _ }
+  claim if succeeds and result is some(bookmark) { @picture.is_at(bookmark) }
 
   @next_round()
   asked = @round
@@ -117,13 +117,13 @@ fn Tracker.forget_detached(edit self) {
 
 // Writing out a large tree takes long enough for the system's queue to overflow. So `write` runs on
 // another thread, while this one goes on reading events.
-pub fn Tracker.read_journal(edit self, write: pure fn(Journal) -> Text) -> Text {
+pub fn Tracker.read_picture(edit self, write: pure fn(Tree) -> Text) -> Text {
   Tracker { events, picture, .. } = edit self
   var text: Text? = none
   tasks.cancel_when_with(
     edit text,
     () => events.read_until_canceled(),
-    (edit written) => { written = cores.compute(() => write(picture.journal)) },
+    (edit written) => { written = cores.compute(() => write(picture)) },
   )
 
   text else panic("nothing cancels the watcher")

@@ -15,7 +15,7 @@ fn Tool.start(setup: Str) -> Tool {
   shell.set_up(setup)
   var tracker = Tracker.start("tree", "state", 1000)
   bookmark = tracker.catch_up(1s) else panic("the tree is quiet")
-  listing = by_path(changes.listing(tracker.picture.journal))
+  listing = by_path(changes.listing(tracker.picture))
   expect listing == shell.walk()
   Tool { tracker, bookmark, listing }
 }
@@ -23,7 +23,7 @@ fn Tool.start(setup: Str) -> Tool {
 // Applies the changes since the tool last asked, and returns them in a few words.
 fn Tool.ask(edit self) -> Text {
   bookmark = @tracker.catch_up(1s) else panic("the tree is quiet")
-  answer = changes.since(@tracker.picture.journal, @bookmark) else panic("the journal has room")
+  answer = changes.since(@tracker.picture, @bookmark) else panic("the journal has room")
   (@bookmark, @listing) = (bookmark, apply(@listing, answer))
   summary(answer)
 }

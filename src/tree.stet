@@ -140,7 +140,7 @@ pub fn Tree.ancestry(self, id: Id) -> List<Id> {
 // Returns none if the entry is detached, or is inside a folder that is.
 pub fn Tree.path(self, id: Id) -> Text? {
   if @ancestry(id).any(above => @is_detached(above)) { return none }
-  paths.path_of(id, above => @node(above).place)
+  paths.path_of(id, above => @journal.nodes.get(above)?.place)
 }
 
 pub fn Tree.add(edit self, place: Place, details: Details) -> Id {
@@ -324,12 +324,15 @@ pub fn Tree.remove_detached(edit self, spared: Set<Id>) -> List<Id> {
 pub fn Tree.bookmark(edit self) -> Size {
   // The journal still has a detached entry at its old place, which another may have taken.
   require @is_settled()
-  claim @is_settled() and @journal.honors(result)
-  claim identical(@journal.nodes, old @journal.nodes)
-    and @journal.listings[result] == @journal.nodes
+  claim @is_at(result) and identical(@journal.nodes, old @journal.nodes)
 
   proof is_tree_if_settled(self)
   @journal.bookmark()
+}
+
+// Whether the bookmark is honored, and stands for the entries as they are now.
+pub spec fn Tree.is_at(self, bookmark: Int) -> Bool {
+  @is_settled() and @journal.honors(bookmark) and @journal.listings[bookmark] == @journal.nodes
 }
 
 pub proof fn is_tree_if_settled(picture: Tree) {

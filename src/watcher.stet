@@ -4,9 +4,9 @@ import format
 import system
 import tasks
 import ./changes
-import ./journal { Journal }
 import ./protocol { Answer, Bookmarked, Changed, Listed, Question }
 import ./tracker { Tracker }
+import ./tree { Tree }
 
 // How long a question waits for entries that keep moving out of reach.
 const patience = 10s
@@ -77,16 +77,16 @@ fn Session.start(options: Options) -> Session {
 }
 
 fn Session.answer(edit self, question: Question) -> Text {
-  claim before Tracker.read_journal(_, _) { last Tracker.catch_up returned some(_) }
+  claim before Tracker.read_picture(_, _) { last Tracker.catch_up returned some(_) }
 
   now = @tracker.catch_up(patience) else return protocol.refuse(question, out_of_reach).line()
   name = copy @name
-  @tracker.read_journal(history => compose(history, name, now, question).line())
+  @tracker.read_picture(picture => compose(picture, name, now, question).line())
 }
 
-fn compose(history: Journal, session: Str, now: Size, question: Question) -> Answer {
+fn compose(picture: Tree, session: Str, now: Size, question: Question) -> Answer {
   claim if question is :changes(given) {
-    if number_in(given, session) is some(then) and history.honors(then) {
+    if number_in(given, session) is some(then) and picture.journal.honors(then) {
       result is :changes(_)
     } else {
       result is :rescan(_)
@@ -96,14 +96,14 @@ fn compose(history: Journal, session: Str, now: Size, question: Question) -> Ans
   bookmark = "{session}-{now}"
   match question {
     :bookmark => :bookmark(Bookmarked { bookmark })
-    :list => :listing(Listed { bookmark, entries: changes.listing(history) })
+    :list => :listing(Listed { bookmark, entries: changes.listing(picture) })
     :changes(given) => {
       number = number_in(given, session)
-      if number is some(then) and changes.since(history, then) is some(net) {
+      if number is some(then) and changes.since(picture, then) is some(net) {
         return :changes(Changed { bookmark, changes: format.Flat(net) })
       }
 
-      was_given = number is some(then) and then < history.next
+      was_given = number is some(then) and then < picture.journal.next
       protocol.refuse(question, if was_given { trimmed_bookmark } else { unknown_bookmark })
     }
   }
