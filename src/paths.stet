@@ -120,3 +120,11 @@ pub proof fn splits_back(folder: [u8], name: [u8]) {
   require not name.has('/')
   claim split(below(folder, name)) == (folder, name)
 }
+
+pub proof fn folder_sorts_first(entries: Entries, id: Id) {
+  require is_tree(entries), entries.has(id)
+  claim path_in(entries, entries[id].place.folder).less(path_in(entries, id))
+
+  folder = path_in(entries, entries[id].place.folder)
+  less_past(folder, path_in(entries, id), folder.size)
+}
