@@ -1,5 +1,5 @@
 // Turns the journal's entries, which are known by Id, into listings and changes by path.
-part changes/net
+part changes/net, changes/applying
 
 import format
 import ./journal { Earlier }
@@ -32,12 +32,16 @@ spec fn line_in(entries: Entries, id: Id, node: Node) -> Line {
   Line { path: path_in(entries, id), details: node.details }
 }
 
+spec fn is_line_of(line: Line, entries: Entries) -> Bool {
+  any id, node in entries { line == line_in(entries, id, node) }
+}
+
 // Whether a listing has each of the entries, and nothing else.
 pub spec fn is_listing(listed: [Entry], entries: Entries) -> Bool {
+  opaque
+
   listed.size == entries.size
-    and (every entry in listed {
-      any id, node in entries { line_of(entry) == line_in(entries, id, node) }
-    })
+    and (every entry in listed { is_line_of(line_of(entry), entries) })
     and (every id, node in entries {
       any entry in listed { line_of(entry) == line_in(entries, id, node) }
     })

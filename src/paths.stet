@@ -128,3 +128,12 @@ pub proof fn folder_sorts_first(entries: Entries, id: Id) {
   folder = path_in(entries, entries[id].place.folder)
   less_past(folder, path_in(entries, id), folder.size)
 }
+
+// Paths don't depend on the order that a Map keeps its entries in.
+pub proof fn order_is_ignored(entries: Entries, same: Entries, id: Id) {
+  require is_tree(entries), is_tree(same), entries == same
+  claim path_in(entries, id) == path_in(same, id)
+  decreases path_in(entries, id).size
+
+  if entries.get(id) is some(node) { order_is_ignored(entries, same, node.place.folder) }
+}

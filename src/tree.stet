@@ -29,6 +29,7 @@ pub type Tree {
   claim every id in @order { Int(id) <= @last_id }
 
   claim every bookmark in 0..@journal.next { paths.is_tree(@journal.listings[bookmark]) }
+  claim every method { @continues(old self) }
 
 type Children = Map<Id, Map<Name, Id>>
 
@@ -328,6 +329,13 @@ pub fn Tree.bookmark(edit self) -> Size {
 
   proof is_tree_if_settled(self)
   @journal.bookmark()
+}
+
+// Whether each bookmark that an earlier picture had given still stands for the same entries.
+pub spec fn Tree.continues(self, earlier: Tree) -> Bool {
+  @journal.next >= earlier.journal.next and every bookmark in 0..earlier.journal.next {
+    identical(@journal.listings[bookmark], earlier.journal.listings[bookmark])
+  }
 }
 
 // Whether the bookmark is honored, and stands for the entries as they are now.

@@ -5,6 +5,8 @@ part of changes
 type Replaced = Map<Id, Id>
 
 pub spec fn is_net_effect(answer: Changes, then: Entries, now: Entries) -> Bool {
+  opaque
+
   any replaced: Replaced { is_net_effect_given(answer, then, now, replaced) }
 }
 
@@ -21,10 +23,11 @@ spec fn is_net_effect_given(
     and has_edits(answer.edited, then, now, replaced)
 }
 
+spec fn earlier_id(id: Id, replaced: Replaced) -> Id { replaced.get(id) else id }
+
 // Whether an entry has the name that it had, in the same folder or one that stands in for it.
 spec fn stays(was: Node, node: Node, replaced: Replaced) -> Bool {
-  was.place.name == node.place.name
-    and was.place.folder == (replaced.get(node.place.folder) else node.place.folder)
+  was.place.name == node.place.name and was.place.folder == earlier_id(node.place.folder, replaced)
 }
 
 // A new entry stands in for a removed one if it has its place and is of its kind.
@@ -69,7 +72,7 @@ spec fn is_added(id: Id, then: Entries, replaced: Replaced) -> Bool {
 
 // A folder has no contents of its own, so one that stands in for another may be no edit at all.
 spec fn is_edited(id: Id, node: Node, then: Entries, replaced: Replaced) -> Bool {
-  was = then.get(replaced.get(id) else id) else return false
+  was = then.get(earlier_id(id, replaced)) else return false
   was.details != node.details
     or if replaced.has(id) { node.details.kind is not :folder } else { was.writes != node.writes }
 }

@@ -1,0 +1,221 @@
+// Rule 1: applying an answer to the listing at its bookmark gives the current listing.
+part of changes
+
+// The three steps of "Applying an answer" in README.md.
+spec fn applied(before: [Entry], answer: Changes) -> [Line] {
+  kept = before.filter(entry => not answer.removed.has(entry.path))
+  carried = kept.map(entry => carry(entry, answer))
+  unedited = carried.filter(line => not is_overwritten(line.path, answer))
+  unedited + (answer.added + answer.edited).map(entry => line_of(entry))
+}
+
+spec fn carry(entry: Entry, answer: Changes) -> Line {
+  Line { path: destination(entry.path.bytes, answer.moved), details: entry.details.value }
+}
+
+spec fn is_overwritten(path: [u8], answer: Changes) -> Bool {
+  any entry in answer.edited { entry.path.bytes == path }
+}
+
+// A move takes along what's inside it, and if several cover a path, the innermost counts.
+spec fn destination(path: [u8], moved: [Move]) -> [u8] {
+  opaque
+
+  decreases path.size
+
+  if path.is_empty() { return [] }
+  if moved.first_where(move => move.from.bytes == path) is some(move) { return move.to.bytes }
+  (folder, name) = paths.split(path)
+  paths.below(destination(folder, moved), name)
+}
+
+spec fn has_same_lines(lines: [Line], listed: [Entry]) -> Bool {
+  opaque
+
+  (every line in lines {
+    any entry in listed { line_of(entry) == line }
+  }) and (every entry in listed { lines.has(line_of(entry)) })
+}
+
+// `first` is the picture when the bookmark was given, and `last` is the picture at any later time.
+pub proof fn answer_leads_to_current_listing(first: Tree, bookmark: Int, last: Tree) {
+  require first.is_at(bookmark), last.is_settled(), last.continues(first)
+  claim if listing(first) returns before
+      and since(last, bookmark) returns some(answer)
+      and listing(last) returns after {
+    has_same_lines(applied(before, answer), after)
+  }
+
+  if listing(first) returns before
+      and since(last, bookmark) returns some(answer)
+      and listing(last) returns after {
+    tree.is_tree_if_settled(first)
+    tree.is_tree_if_settled(last)
+    then = last.journal.listings[bookmark]
+    listing_ignores_order(before, first.journal.nodes, then)
+    net_effect_applies(before, answer, after, then, last.journal.nodes)
+  }
+}
+
+proof fn listing_ignores_order(listed: [Entry], entries: Entries, same: Entries) {
+  require is_tree(entries), is_tree(same), entries == same, is_listing(listed, entries)
+  claim is_listing(listed, same)
+
+  prove every id, node in entries {
+    same.get(id) == node and line_in(entries, id, node) == line_in(same, id, node)
+  } by {
+    paths.order_is_ignored(entries, same, id)
+  }
+}
+
+proof fn net_effect_applies(
+  before: [Entry],
+  answer: Changes,
+  after: [Entry],
+  then: Entries,
+  now: Entries,
+) {
+  require is_tree(then), is_tree(now), is_net_effect(answer, then, now)
+  require is_listing(before, then), is_listing(after, now)
+  claim has_same_lines(applied(before, answer), after)
+
+  prove every replaced: Replaced {
+    if is_net_effect_given(answer, then, now, replaced) {
+      has_same_lines(applied(before, answer), after)
+    }
+  } by {
+    applies_given(before, answer, after, then, now, replaced)
+  }
+}
+
+proof fn applies_given(
+  before: [Entry],
+  answer: Changes,
+  after: [Entry],
+  then: Entries,
+  now: Entries,
+  replaced: Replaced,
+) {
+  require is_tree(then), is_tree(now), is_net_effect_given(answer, then, now, replaced)
+  require is_listing(before, then), is_listing(after, now)
+  claim has_same_lines(applied(before, answer), after)
+
+  prove every entry in before {
+    if not answer.removed.has(entry.path) {
+      is_overwritten(destination(entry.path.bytes, answer.moved), answer)
+        or is_line_of(carry(entry, answer), now)
+    }
+  } by {
+    carried_line_is_current(entry, answer, then, now, replaced)
+  }
+
+  prove every entry in answer.added + answer.edited { is_line_of(line_of(entry), now) }
+  prove every line in applied(before, answer) { is_line_of(line, now) }
+  prove every id, node in now { applied(before, answer).has(line_in(now, id, node)) } by {
+    current_line_is_there(id, before, answer, then, now, replaced)
+  }
+}
+
+proof fn carried_line_is_current(
+  entry: Entry,
+  answer: Changes,
+  then: Entries,
+  now: Entries,
+  replaced: Replaced,
+) {
+  require is_tree(then), is_tree(now), is_net_effect_given(answer, then, now, replaced)
+  require is_line_of(line_of(entry), then), not answer.removed.has(entry.path)
+  claim is_overwritten(carry(entry, answer).path, answer) or is_line_of(carry(entry, answer), now)
+
+  prove every previous, was in then {
+    if line_of(entry) == line_in(then, previous, was) {
+      is_overwritten(carry(entry, answer).path, answer) or is_line_of(carry(entry, answer), now)
+    }
+  } by {
+    prove not is_removed(previous, now, replaced)
+    id = replaced.entry_list().first_where(pair => pair.value == previous)?.key else previous
+    prove now.has(id) and not is_added(id, then, replaced) and earlier_id(id, replaced) == previous
+    lands_at_current_path(id, answer.moved, then, now, replaced)
+    prove if is_edited(id, now[id], then, replaced) {
+      is_overwritten(path_in(now, id), answer)
+    } else {
+      carry(entry, answer) == line_in(now, id, now[id])
+    }
+  }
+}
+
+proof fn current_line_is_there(
+  id: Id,
+  before: [Entry],
+  answer: Changes,
+  then: Entries,
+  now: Entries,
+  replaced: Replaced,
+) {
+  require is_tree(then), is_tree(now), is_net_effect_given(answer, then, now, replaced)
+  require is_listing(before, then), now.has(id)
+  claim applied(before, answer).has(line_in(now, id, now[id]))
+
+  if is_added(id, then, replaced) or is_edited(id, now[id], then, replaced) {
+    prove any entry in answer.added + answer.edited { line_of(entry) == line_in(now, id, now[id]) }
+  } else {
+    previous = earlier_id(id, replaced)
+    lands_at_current_path(id, answer.moved, then, now, replaced)
+    prove then.has(previous) and not is_removed(previous, now, replaced)
+    prove every other, _ in then {
+      if path_in(then, other) == path_in(then, previous) { other == previous }
+    } by {
+      paths.paths_differ(then, other, previous)
+    }
+
+    prove every other, _ in now {
+      if path_in(now, other) == path_in(now, id) { other == id }
+    } by {
+      paths.paths_differ(now, other, id)
+    }
+
+    prove not is_overwritten(path_in(now, id), answer)
+    prove every path in answer.removed { path.bytes != path_in(then, previous) }
+    prove any entry in before {
+      not answer.removed.has(entry.path) and carry(entry, answer) == line_in(now, id, now[id])
+    }
+  }
+}
+
+// The moves take every entry that's kept to where it is now.
+proof fn lands_at_current_path(
+  id: Id,
+  moved: [Move],
+  then: Entries,
+  now: Entries,
+  replaced: Replaced,
+) {
+  require is_tree(then),
+    is_tree(now),
+    has_replacements(replaced, then, now),
+    has_moves(moved, then, now, replaced)
+  require id == nodes.top or (now.has(id) and not is_added(id, then, replaced))
+  claim destination(path_in(then, earlier_id(id, replaced)), moved) == path_in(now, id)
+  decreases path_in(now, id).size
+
+  if id != nodes.top {
+    previous = earlier_id(id, replaced)
+    prove then.has(previous)
+    path = path_in(then, previous)
+    prove every other, _ in then {
+      if path_in(then, other) == path { other == previous }
+    } by {
+      paths.paths_differ(then, other, previous)
+    }
+
+    if is_moved(id, then, now, replaced) {
+      prove moved.first_where(move => move.from.bytes == path) is some(move)
+        and move.to.bytes == path_in(now, id)
+    } else {
+      prove every move in moved { move.from.bytes != path }
+      prove stays(then[previous], now[id], replaced)
+      paths.splits_back(path_in(then, then[previous].place.folder), then[previous].place.name)
+      lands_at_current_path(now[id].place.folder, moved, then, now, replaced)
+    }
+  }
+}
