@@ -40,7 +40,7 @@ spec fn is_line_of(line: Line, entries: Entries) -> Bool {
 pub spec fn is_listing(listed: [Entry], entries: Entries) -> Bool {
   opaque
 
-  listed.size == entries.size
+  listed.all_distinct(entry => entry.path)
     and (every entry in listed { is_line_of(line_of(entry), entries) })
     and (every id, node in entries {
       any entry in listed { line_of(entry) == line_in(entries, id, node) }
@@ -54,6 +54,8 @@ pub fn listing(picture: Tree) -> List<Entry> {
   proof tree.is_tree_if_settled(picture)
   now = picture.journal.nodes
   var entries = now.map((id, _) => entry_in(now, id))
+  proof paths.all_paths_differ(now)
+  prove entries.all_distinct(entry => entry.path)
   entries.sort_by(entry => entry.path[..])
   entries
 }
@@ -99,12 +101,15 @@ fn Comparison.net_changes(self) -> Changes {
 
 data Arrival { id: Id, entry: Entry }
 
+spec fn Comparison.is_arrival(self, arrival: Arrival) -> Bool {
+  @now.get(arrival.id) is some(node)
+    and not @then.has(arrival.id)
+    and line_of(arrival.entry) == line_in(@now, arrival.id, node)
+}
+
 spec fn Comparison.has_arrivals(self, arrived: [Arrival]) -> Bool {
-  (every arrival in arrived {
-    @now.get(arrival.id) is some(node)
-      and not @then.has(arrival.id)
-      and line_of(arrival.entry) == line_in(@now, arrival.id, node)
-  })
+  arrived.all_distinct(arrival => arrival.id)
+    and (every arrival in arrived { @is_arrival(arrival) })
     and (every id, _ in @now {
       @then.has(id) or any arrival in arrived { arrival.id == id }
     })
@@ -115,9 +120,16 @@ fn Comparison.arrivals(self) -> List<Arrival> {
   claim @has_arrivals(result)
   claim result.sorted((a, b) => a.entry.path < b.entry.path)
 
-  var arrived = @earlier.filter_map((id, was) => {
-    if was is none and @now.has(id) { Arrival { id, entry: entry_in(@now, id) } } else { none }
-  })
+  var arrived = List<Arrival>()
+  for id, was in @earlier {
+    invariant arrived.all_distinct(arrival => arrival.id)
+    invariant every arrival in arrived { @is_arrival(arrival) and not _rest.has(arrival.id) }
+    invariant every other, _ in @now {
+      @then.has(other) or _rest.has(other) or any arrival in arrived { arrival.id == other }
+    }
+
+    if was is none { arrived.push(Arrival { id, entry: entry_in(@now, id) }) }
+  }
 
   arrived.sort_by(arrival => arrival.entry.path[..])
   arrived
@@ -195,6 +207,8 @@ fn Comparison.removals(self, gone: Map<Place, Id>, replaced: ProofOnly<Replaced>
   claim has_removals(result, @then, @now, replaced)
 
   var removed = gone.map((_, id) => @path_then(id))
+  proof paths.all_paths_differ(@then)
+  prove removed.all_distinct(path => path)
   removed.sort()
   removed
 }
@@ -203,11 +217,15 @@ fn Comparison.moves(self, replaced: Replaced) -> List<Move> {
   proved require has_replacements(replaced, @then, @now)
   claim has_moves(result, @then, @now, replaced)
 
+  proof paths.all_paths_differ(@then)
   var moved = List<Move>()
   for id, was in @earlier {
+    invariant moved.all_distinct(move => move.from)
     invariant every move in moved {
       any other, _ in @then {
-        is_moved(other, @then, @now, replaced) and is_move_of(move, other, @then, @now)
+        not _rest.has(other)
+          and is_moved(other, @then, @now, replaced)
+          and is_move_of(move, other, @then, @now)
       }
     }
 
@@ -232,8 +250,14 @@ fn Comparison.additions(self, take arrived: List<Arrival>, replaced: Replaced) -
   proved require @has_arrivals(arrived)
   claim has_additions(result, @then, @now, replaced)
 
+  proof paths.all_paths_differ(@now)
   var added = List<Entry>()
   for at, arrival in take arrived {
+    invariant added.all_distinct(entry => entry.path)
+    invariant every entry in added {
+      any done in 0..at { entry.path == (old arrived)[done].entry.path }
+    }
+
     invariant every entry in added {
       any id, node in @now {
         is_added(id, @then, replaced) and line_of(entry) == line_in(@now, id, node)
@@ -254,11 +278,15 @@ fn Comparison.edits(self, replaced: Replaced) -> List<Entry> {
   proved require has_replacements(replaced, @then, @now)
   claim has_edits(result, @then, @now, replaced)
 
+  proof paths.all_paths_differ(@now)
   var edited = List<Entry>()
   for id, was in @earlier {
+    invariant edited.all_distinct(entry => entry.path)
     invariant every entry in edited {
       any other, node in @now {
-        is_edited(other, node, @then, replaced) and line_of(entry) == line_in(@now, other, node)
+        not _rest.has(other)
+          and is_edited(other, node, @then, replaced)
+          and line_of(entry) == line_in(@now, other, node)
       }
     }
 

@@ -110,6 +110,21 @@ pub proof fn paths_differ(entries: Entries, a: Id, b: Id) {
   }
 }
 
+pub proof fn all_paths_differ(entries: Entries) {
+  require is_tree(entries)
+  claim every a, _ in entries {
+    every b, _ in entries { a == b or path_in(entries, a) != path_in(entries, b) }
+  }
+
+  prove every a, _ in entries {
+    every b, _ in entries {
+      if path_in(entries, a) == path_in(entries, b) { a == b }
+    }
+  } by {
+    paths_differ(entries, a, b)
+  }
+}
+
 // What's before a path's last slash, and what's after it.
 pub spec fn split(path: [u8]) -> ([u8], [u8]) {
   slash = path.find_last_where(byte => byte == '/') else return ([], path)

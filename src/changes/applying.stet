@@ -32,9 +32,11 @@ spec fn destination(path: [u8], moved: [Move]) -> [u8] {
 spec fn has_same_lines(lines: [Line], listed: [Entry]) -> Bool {
   opaque
 
-  (every line in lines {
-    any entry in listed { line_of(entry) == line }
-  }) and (every entry in listed { lines.has(line_of(entry)) })
+  lines.all_distinct(line => line.path)
+    and (every line in lines {
+      any entry in listed { line_of(entry) == line }
+    })
+    and (every entry in listed { lines.has(line_of(entry)) })
 }
 
 // `first` is the picture when the bookmark was given, and `last` is the picture at any later time.
@@ -114,6 +116,8 @@ proof fn applies_given(
   prove every id, node in now { applied(before, answer).has(line_in(now, id, node)) } by {
     current_line_is_there(id, before, answer, then, now, replaced)
   }
+
+  no_path_is_taken_twice(before, answer, then, now, replaced)
 }
 
 proof fn carried_line_is_current(
@@ -127,19 +131,14 @@ proof fn carried_line_is_current(
   require is_line_of(line_of(entry), then), not answer.removed.has(entry.path)
   claim is_overwritten(carry(entry, answer).path, answer) or is_line_of(carry(entry, answer), now)
 
-  prove every previous, was in then {
-    if line_of(entry) == line_in(then, previous, was) {
-      is_overwritten(carry(entry, answer).path, answer) or is_line_of(carry(entry, answer), now)
-    }
-  } by {
-    prove not is_removed(previous, now, replaced)
-    id = replaced.entry_list().first_where(pair => pair.value == previous)?.key else previous
-    prove now.has(id) and not is_added(id, then, replaced) and earlier_id(id, replaced) == previous
-    lands_at_current_path(id, answer.moved, then, now, replaced)
-    prove if is_edited(id, now[id], then, replaced) {
-      is_overwritten(path_in(now, id), answer)
-    } else {
-      carry(entry, answer) == line_in(now, id, now[id])
+  kept_line_has_an_entry(entry, answer, then, now, replaced)
+  prove every id, node in now {
+    if is_carried_to(entry, id, answer, then, now, replaced) {
+      if is_edited(id, node, then, replaced) {
+        is_overwritten(path_in(now, id), answer)
+      } else {
+        carry(entry, answer) == line_in(now, id, node)
+      }
     }
   }
 }
@@ -179,6 +178,93 @@ proof fn current_line_is_there(
     prove any entry in before {
       not answer.removed.has(entry.path) and carry(entry, answer) == line_in(now, id, now[id])
     }
+  }
+}
+
+proof fn no_path_is_taken_twice(
+  before: [Entry],
+  answer: Changes,
+  then: Entries,
+  now: Entries,
+  replaced: Replaced,
+) {
+  require is_tree(then),
+    is_tree(now),
+    is_net_effect_given(answer, then, now, replaced),
+    is_listing(before, then)
+  claim applied(before, answer).all_distinct(line => line.path)
+
+  kept = before.filter(entry => not answer.removed.has(entry.path))
+  carried = kept.map(entry => carry(entry, answer))
+  unedited = carried.filter(line => not is_overwritten(line.path, answer))
+  fresh = (answer.added + answer.edited).map(entry => line_of(entry))
+  paths.all_paths_differ(now)
+  prove every entry in kept {
+    any id, _ in now { is_carried_to(entry, id, answer, then, now, replaced) }
+  } by {
+    kept_line_has_an_entry(entry, answer, then, now, replaced)
+  }
+
+  prove kept.all_distinct(entry => entry.path)
+  prove every a in kept {
+    every b in kept {
+      a.path == b.path or carry(a, answer).path != carry(b, answer).path
+    }
+  }
+
+  prove carried.all_distinct(line => line.path)
+  prove unedited.all_distinct(line => line.path)
+  prove every a in answer.added {
+    every b in answer.edited { a.path != b.path }
+  }
+
+  prove (answer.added + answer.edited).all_distinct(entry => entry.path)
+  prove fresh.all_distinct(line => line.path)
+  prove every entry in kept {
+    every added in answer.added { carry(entry, answer).path != added.path.bytes }
+  }
+
+  prove every a in unedited {
+    every b in fresh { a.path != b.path }
+  }
+}
+
+// Whether a line of the earlier listing is that of the entry `id`, or of the one it stands in for.
+spec fn is_carried_to(
+  entry: Entry,
+  id: Id,
+  answer: Changes,
+  then: Entries,
+  now: Entries,
+  replaced: Replaced,
+) -> Bool {
+  previous = earlier_id(id, replaced)
+  then.get(previous) is some(was)
+    and line_of(entry) == line_in(then, previous, was)
+    and carry(entry, answer).path == path_in(now, id)
+}
+
+proof fn kept_line_has_an_entry(
+  entry: Entry,
+  answer: Changes,
+  then: Entries,
+  now: Entries,
+  replaced: Replaced,
+) {
+  require is_tree(then), is_tree(now), is_net_effect_given(answer, then, now, replaced)
+  require is_line_of(line_of(entry), then), not answer.removed.has(entry.path)
+  claim any id, _ in now { is_carried_to(entry, id, answer, then, now, replaced) }
+
+  prove every previous, was in then {
+    if line_of(entry) == line_in(then, previous, was) {
+      any id, _ in now { is_carried_to(entry, id, answer, then, now, replaced) }
+    }
+  } by {
+    prove not is_removed(previous, now, replaced)
+    id = replaced.entry_list().first_where(pair => pair.value == previous)?.key else previous
+    prove now.has(id) and not is_added(id, then, replaced) and earlier_id(id, replaced) == previous
+    lands_at_current_path(id, answer.moved, then, now, replaced)
+    prove is_carried_to(entry, id, answer, then, now, replaced)
   }
 }
 

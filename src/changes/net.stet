@@ -80,11 +80,12 @@ spec fn is_edited(id: Id, node: Node, then: Entries, replaced: Replaced) -> Bool
 spec fn has_removals(removed: [Text], then: Entries, now: Entries, replaced: Replaced) -> Bool {
   opaque
 
-  (every path in removed {
-    any id, _ in then {
-      is_removed(id, now, replaced) and path.bytes == path_in(then, id)
-    }
-  })
+  removed.all_distinct(path => path)
+    and (every path in removed {
+      any id, _ in then {
+        is_removed(id, now, replaced) and path.bytes == path_in(then, id)
+      }
+    })
     and (every id, _ in then {
       not is_removed(id, now, replaced) or any path in removed { path.bytes == path_in(then, id) }
     })
@@ -97,11 +98,12 @@ spec fn is_move_of(move: Move, id: Id, then: Entries, now: Entries) -> Bool {
 spec fn has_moves(moved: [Move], then: Entries, now: Entries, replaced: Replaced) -> Bool {
   opaque
 
-  (every move in moved {
-    any id, _ in then {
-      is_moved(id, then, now, replaced) and is_move_of(move, id, then, now)
-    }
-  })
+  moved.all_distinct(move => move.from)
+    and (every move in moved {
+      any id, _ in then {
+        is_moved(id, then, now, replaced) and is_move_of(move, id, then, now)
+      }
+    })
     and (every id, _ in then {
       not is_moved(id, then, now, replaced) or any move in moved { is_move_of(move, id, then, now) }
     })
@@ -110,11 +112,12 @@ spec fn has_moves(moved: [Move], then: Entries, now: Entries, replaced: Replaced
 spec fn has_additions(added: [Entry], then: Entries, now: Entries, replaced: Replaced) -> Bool {
   opaque
 
-  (every entry in added {
-    any id, node in now {
-      is_added(id, then, replaced) and line_of(entry) == line_in(now, id, node)
-    }
-  })
+  added.all_distinct(entry => entry.path)
+    and (every entry in added {
+      any id, node in now {
+        is_added(id, then, replaced) and line_of(entry) == line_in(now, id, node)
+      }
+    })
     and (every id, node in now {
       not is_added(id, then, replaced)
         or any entry in added { line_of(entry) == line_in(now, id, node) }
@@ -124,11 +127,12 @@ spec fn has_additions(added: [Entry], then: Entries, now: Entries, replaced: Rep
 spec fn has_edits(edited: [Entry], then: Entries, now: Entries, replaced: Replaced) -> Bool {
   opaque
 
-  (every entry in edited {
-    any id, node in now {
-      is_edited(id, node, then, replaced) and line_of(entry) == line_in(now, id, node)
-    }
-  })
+  edited.all_distinct(entry => entry.path)
+    and (every entry in edited {
+      any id, node in now {
+        is_edited(id, node, then, replaced) and line_of(entry) == line_in(now, id, node)
+      }
+    })
     and (every id, node in now {
       not is_edited(id, node, then, replaced)
         or any entry in edited { line_of(entry) == line_in(now, id, node) }
