@@ -129,6 +129,11 @@ fn Feed.keep(edit self, events: [Change]) {
 
 // Empties the backlog, and returns the tree's events in order.
 pub fn Feed.take_events(edit self) -> List<Change> {
+  claim fails == (old @backlog).any(event => event.kind is :events_lost)
+  claim if succeeds {
+    result == (old @backlog).filter(event => event.id != @state_watch)
+  }
+
   var events = replace(edit @backlog, [])
   if events.any(event => event.kind is :events_lost) { fail Gap.overflow }
   events.retain(event => event.id != @state_watch)

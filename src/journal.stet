@@ -30,6 +30,13 @@ pub type Journal {
     bookmark + 1 == @next or not @spans[bookmark].is_empty()
   }
 
+  // A record is kept only for an entry that differs between its span's two ends.
+  claim every bookmark in @oldest..@next {
+    every id, node in @spans[bookmark] {
+      node != (if bookmark + 1 == @next { @nodes } else { @listings[bookmark + 1] }).get(id)
+    }
+  }
+
   // Undoing a span leads back to the listing at its bookmark.
   claim every bookmark in @oldest..@next {
     every id: Id {
@@ -73,6 +80,7 @@ pub fn Journal.set(edit self, id: Id, take node: Node?) {
 
   // No bookmark is dropped while there's room, and then only the oldest is.
   claim if old @records < @limit { @oldest == old @oldest }
+  claim if @oldest != old @oldest { old @needs_record(id) and old node != (old @nodes).get(id) }
   claim old @oldest <= @oldest <= old @oldest + 1
 
   if @nodes.get(id) == node { return }
@@ -95,6 +103,11 @@ pub fn Journal.set(edit self, id: Id, take node: Node?) {
     @records -= dropped.size
     @oldest += 1
   }
+}
+
+// Whether a change to the entry takes more room.
+spec fn Journal.needs_record(self, id: Id) -> Bool {
+  @oldest < @next and not @spans[@next - 1].has(id)
 }
 
 // Returns how the entries that differ now were at the bookmark, or none if it isn't honored.

@@ -22,6 +22,7 @@ pub data Options { root: Path, state: Path, journal_limit: Size }
 // A stretch of time in which no change was missed. Its bookmarks begin with its random name, so no
 // other session, even in a later process, takes them for its own.
 type Session { name: Text, tracker: Tracker }
+  claim @name.size == 24
 
 pub type Watcher { options: Options, session: Session? }
 
@@ -34,6 +35,8 @@ pub fn Watcher.start(options: Options) -> Watcher {
 
 // Waits until the system has events, or the task is canceled. Call `keep_up` after it.
 pub fn Watcher.wait(edit self) {
+  claim if Tracker.wait failed _ { @session is none }
+
   if edit @session is some(session) {
     session.tracker.wait() catch e { @lose_track("{e}") }
   } else {
@@ -42,12 +45,17 @@ pub fn Watcher.wait(edit self) {
 }
 
 pub fn Watcher.keep_up(edit self) {
+  claim if Tracker.keep_up failed _ { @session is none }
+
   edit session = @session else return
   session.tracker.keep_up() catch e { @lose_track("{e}") }
 }
 
 // Returns the answer as a line of JSON.
 pub fn Watcher.answer(edit self, question: Question) -> Text {
+  // A session that has failed is never kept.
+  claim after Session.answer(_, _) failed _ { @session is none or Session.start returned _ }
+
   if edit @session is some(session) {
     _ = { return session.answer(question) } catch e { @lose_track("{e}") }
   }
@@ -77,7 +85,9 @@ fn Session.start(options: Options) -> Session {
 }
 
 fn Session.answer(edit self, question: Question) -> Text {
-  claim before Tracker.read_picture(_, _) { last Tracker.catch_up returned some(_) }
+  claim before Tracker.read_picture(tracker, _) {
+    last Tracker.catch_up returned some(bookmark) and tracker.picture.is_at(bookmark)
+  }
 
   now = @tracker.catch_up(patience) else return protocol.refuse(question, out_of_reach).line()
   name = copy @name
@@ -93,7 +103,25 @@ fn compose(picture: Tree, session: Str, now: Size, question: Question) -> Answer
     }
   }
 
-  bookmark = "{session}-{now}"
+  claim (question is :list) == (result is :listing(_))
+  claim (question is :bookmark) == (result is :bookmark(_))
+  claim match result {
+    :bookmark(given) => number_in(given.bookmark, session) == now
+    :listing(listed) => number_in(listed.bookmark, session) == now
+      and changes.is_listing(listed.entries, picture.journal.nodes)
+    :changes(changed) => number_in(changed.bookmark, session) == now
+      and question is :changes(given)
+      and number_in(given, session) is some(then)
+      and picture.journal.honors(then)
+      and changes.is_net_effect(
+        changed.changes.value,
+        picture.journal.listings[then],
+        picture.journal.nodes,
+      )
+    :rescan(_) | :error(_) => true
+  }
+
+  bookmark = bookmark_for(session, now)
   match question {
     :bookmark => :bookmark(Bookmarked { bookmark })
     :list => :listing(Listed { bookmark, entries: changes.listing(picture) })
@@ -107,6 +135,18 @@ fn compose(picture: Tree, session: Str, now: Size, question: Question) -> Answer
       protocol.refuse(question, if was_given { trimmed_bookmark } else { unknown_bookmark })
     }
   }
+}
+
+fn bookmark_for(session: Str, number: Size) -> Text {
+  claim number_in(result, session) == number
+
+  "{session}-{number}"
+}
+
+// Sessions' names are all of one length, so none takes another's bookmark for its own.
+pub proof fn sessions_are_told_apart(session: Str, other: Str, number: Size) {
+  require session.size == other.size, session != other
+  claim number_in(bookmark_for(session, number), other) is none
 }
 
 // Returns none if the bookmark is another session's, or isn't one at all.
