@@ -88,15 +88,12 @@ fn Comparison.net_changes(self) -> Changes {
   arrived = @arrivals()
   var gone = @departures()
   replaced = @match_up(arrived, edit gone)
-  answer = Changes {
+  Changes {
     removed: @removals(gone, proof_only(replaced)),
     moved: @moves(replaced),
     added: @additions(arrived, replaced),
     edited: @edits(replaced),
   }
-
-  prove is_net_effect_given(answer, @then, @now, replaced)
-  answer
 }
 
 data Arrival { id: Id, entry: Entry }

@@ -50,14 +50,6 @@ pub spec fn is_chain(entries: Entries, detached: Set<Id>, ids: [Id], end: Id) ->
 pub proof fn raising_keeps_order(entries: Entries, detached: Set<Id>, order: [Id], above: [Id]) {
   require is_ordered(entries, detached, order), is_chain(entries, detached, above, top)
   claim is_ordered(entries, detached, order + above)
-
-  heights_after_joining(order, above)
-  prove every id in above {
-    outside(entries, detached, id) == top
-      or height(above, id) < height(above, outside(entries, detached, id))
-  } by {
-    prove outside(entries, detached, id) == (above.get(height(above, id) + 1) else top)
-  }
 }
 
 // With nothing detached, each entry's path is its folder's and its own name.

@@ -53,8 +53,6 @@ pub fn path_of(id: Id, place_of: fn(Id) -> Place?) -> Text {
       }
     }
 
-    invariant every inner in names { not inner.is_empty() }
-
     place = place_of(at) else panic("a folder exists while what's inside it does")
     spec name = place.name
     prove every entries: Entries {

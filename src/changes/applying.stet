@@ -90,6 +90,7 @@ proof fn net_effect_applies(
   }
 }
 
+// Each line that results is a current one, each current one results, and none is there twice.
 proof fn applies_given(
   before: [Entry],
   answer: Changes,
@@ -111,8 +112,6 @@ proof fn applies_given(
     carried_line_is_current(entry, answer, then, now, replaced)
   }
 
-  prove every entry in answer.added + answer.edited { is_line_of(line_of(entry), now) }
-  prove every line in applied(before, answer) { is_line_of(line, now) }
   prove every id, node in now { applied(before, answer).has(line_in(now, id, node)) } by {
     current_line_is_there(id, before, answer, then, now, replaced)
   }
@@ -132,15 +131,6 @@ proof fn carried_line_is_current(
   claim is_overwritten(carry(entry, answer).path, answer) or is_line_of(carry(entry, answer), now)
 
   kept_line_has_an_entry(entry, answer, then, now, replaced)
-  prove every id, node in now {
-    if is_carried_to(entry, id, answer, then, now, replaced) {
-      if is_edited(id, node, then, replaced) {
-        is_overwritten(path_in(now, id), answer)
-      } else {
-        carry(entry, answer) == line_in(now, id, node)
-      }
-    }
-  }
 }
 
 proof fn current_line_is_there(
@@ -160,19 +150,8 @@ proof fn current_line_is_there(
   } else {
     previous = earlier_id(id, replaced)
     lands_at_current_path(id, answer.moved, then, now, replaced)
-    prove then.has(previous) and not is_removed(previous, now, replaced)
-    prove every other, _ in then {
-      if path_in(then, other) == path_in(then, previous) { other == previous }
-    } by {
-      paths.paths_differ(then, other, previous)
-    }
-
-    prove every other, _ in now {
-      if path_in(now, other) == path_in(now, id) { other == id }
-    } by {
-      paths.paths_differ(now, other, id)
-    }
-
+    paths.all_paths_differ(then)
+    paths.all_paths_differ(now)
     prove not is_overwritten(path_in(now, id), answer)
     prove every path in answer.removed { path.bytes != path_in(then, previous) }
     prove any entry in before {
@@ -195,9 +174,6 @@ proof fn no_path_is_taken_twice(
   claim applied(before, answer).all_distinct(line => line.path)
 
   kept = before.filter(entry => not answer.removed.has(entry.path))
-  carried = kept.map(entry => carry(entry, answer))
-  unedited = carried.filter(line => not is_overwritten(line.path, answer))
-  fresh = (answer.added + answer.edited).map(entry => line_of(entry))
   paths.all_paths_differ(now)
   prove every entry in kept {
     any id, _ in now { is_carried_to(entry, id, answer, then, now, replaced) }
@@ -212,20 +188,9 @@ proof fn no_path_is_taken_twice(
     }
   }
 
-  prove carried.all_distinct(line => line.path)
-  prove unedited.all_distinct(line => line.path)
-  prove every a in answer.added {
-    every b in answer.edited { a.path != b.path }
-  }
-
   prove (answer.added + answer.edited).all_distinct(entry => entry.path)
-  prove fresh.all_distinct(line => line.path)
   prove every entry in kept {
     every added in answer.added { carry(entry, answer).path != added.path.bytes }
-  }
-
-  prove every a in unedited {
-    every b in fresh { a.path != b.path }
   }
 }
 
@@ -260,11 +225,8 @@ proof fn kept_line_has_an_entry(
       any id, _ in now { is_carried_to(entry, id, answer, then, now, replaced) }
     }
   } by {
-    prove not is_removed(previous, now, replaced)
     id = replaced.entry_list().first_where(pair => pair.value == previous)?.key else previous
-    prove now.has(id) and not is_added(id, then, replaced) and earlier_id(id, replaced) == previous
     lands_at_current_path(id, answer.moved, then, now, replaced)
-    prove is_carried_to(entry, id, answer, then, now, replaced)
   }
 }
 
@@ -286,18 +248,9 @@ proof fn lands_at_current_path(
 
   if id != nodes.top {
     previous = earlier_id(id, replaced)
-    prove then.has(previous)
     path = path_in(then, previous)
-    prove every other, _ in then {
-      if path_in(then, other) == path { other == previous }
-    } by {
-      paths.paths_differ(then, other, previous)
-    }
-
-    if is_moved(id, then, now, replaced) {
-      prove moved.first_where(move => move.from.bytes == path) is some(move)
-        and move.to.bytes == path_in(now, id)
-    } else {
+    paths.all_paths_differ(then)
+    if not is_moved(id, then, now, replaced) {
       prove every move in moved { move.from.bytes != path }
       prove stays(then[previous], now[id], replaced)
       paths.splits_back(path_in(then, then[previous].place.folder), then[previous].place.name)
