@@ -3,6 +3,8 @@
 // The system reports a move in two halves, and the second never comes if the entry has left the
 // tree. In between, the entry is *detached*: it keeps its Id and all that's inside it, but its name
 // is free.
+part tree/terms
+
 import ./heights
 import ./inodes
 import ./journal { Journal }
@@ -17,6 +19,7 @@ pub type Tree {
   last_id: Size = 0,
   order: ProofOnly<List<Id>> = proof_only([]),  // each entry before its folder
 }
+  // The names, the index of inodes and the journal's entries agree.
   claim every id, _ in @journal.nodes { 1 <= Int(id) <= @last_id }
   claim every id in @detached { @journal.nodes.has(id) }
   claim has_every_folder(@children, @journal.nodes)
@@ -28,60 +31,11 @@ pub type Tree {
   claim heights.is_ordered(@journal.nodes, @detached, @order)
   claim every id in @order { Int(id) <= @last_id }
 
+  // Each bookmark stands for a whole tree, and always for the same one.
   claim every bookmark in 0..@journal.next { paths.is_tree(@journal.listings[bookmark]) }
   claim every method { @continues(old self) }
 
 type Children = Map<Id, Map<Name, Id>>
-
-spec fn has_every_folder(children: Children, entries: Entries) -> Bool {
-  every id: Id { children.has(id) == nodes.is_folder(entries, id) }
-}
-
-spec fn named(children: Children, place: Place) -> Id? {
-  opaque
-
-  (try children.get(place.folder)).get(place.name)
-}
-
-spec fn has_every_name(children: Children, entries: Entries, detached: Set<Id>) -> Bool {
-  every id, node in entries { detached.has(id) or named(children, node.place) == id }
-}
-
-spec fn has_only_true_names(children: Children, entries: Entries, detached: Set<Id>) -> Bool {
-  every place: Place {
-    if named(children, place) is some(id) {
-      entries.get(id)?.place == place and not detached.has(id)
-    }
-  }
-}
-
-spec fn has_every_inode(index: inodes.Index, entries: Entries) -> Bool {
-  every inode: Inode {
-    every id: Id {
-      index.has(inode, id) == (entries.get(id) is some(node) and node.details.inode_key() == inode)
-    }
-  }
-}
-
-spec fn is_only_change(before: Entries, after: Entries, id: Id, node: Node?) -> Bool {
-  every other: Id {
-    after.get(other) == if other == id { node } else { before.get(other) }
-  }
-}
-
-// Whether the entry was in a folder that has been removed.
-spec fn was_inside(before: Entries, after: Entries, id: Id) -> Bool {
-  before.get(id) is some(node)
-    and before.has(node.place.folder)
-    and not after.has(node.place.folder)
-}
-
-spec fn is_removal(before: Entries, after: Entries, id: Id) -> Bool {
-  every other: Id {
-    after.get(other) == before.get(other)
-      or (not after.has(other) and (other == id or was_inside(before, after, other)))
-  }
-}
 
 pub fn Tree.new(journal_limit: Size) -> Tree {
   Tree { journal: Journal.new(journal_limit), children: Map.of_pairs([(top, Map<Name, Id>())]) }
@@ -329,23 +283,4 @@ pub fn Tree.bookmark(edit self) -> Size {
 
   proof is_tree_if_settled(self)
   @journal.bookmark()
-}
-
-// Whether each bookmark that an earlier picture had given still stands for the same entries.
-pub spec fn Tree.continues(self, earlier: Tree) -> Bool {
-  @journal.next >= earlier.journal.next and every bookmark in 0..earlier.journal.next {
-    identical(@journal.listings[bookmark], earlier.journal.listings[bookmark])
-  }
-}
-
-// Whether the bookmark is honored, and stands for the entries as they are now.
-pub spec fn Tree.is_at(self, bookmark: Int) -> Bool {
-  @is_settled() and @journal.honors(bookmark) and @journal.listings[bookmark] == @journal.nodes
-}
-
-pub proof fn is_tree_if_settled(picture: Tree) {
-  require picture.is_settled()
-  claim paths.is_tree(picture.journal.nodes)
-
-  heights.paths_lead_to_top(picture.journal.nodes, picture.detached, picture.order)
 }
