@@ -35,6 +35,9 @@ pub type Tree {
   claim every bookmark in 0..@journal.next { paths.is_tree(@journal.listings[bookmark]) }
   claim every method { @continues(old self) }
 
+  // No Id is used again, so a new entry is never taken for one that moved.
+  claim every method { @last_id >= old @last_id }
+
 type Children = Map<Id, Map<Name, Id>>
 
 pub fn Tree.new(journal_limit: Size) -> Tree {
@@ -100,7 +103,7 @@ pub fn Tree.path(self, id: Id) -> Text? {
 
 pub fn Tree.add(edit self, place: Place, details: Details) -> Id {
   require @at(place) is none
-  claim result != top and not (old self).has(result)
+  claim Int(result) > old @last_id and not (old self).has(result)
   claim is_only_change(old @journal.nodes, @journal.nodes, result, Node { place, details })
   claim @detached == old @detached
 
