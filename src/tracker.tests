@@ -441,3 +441,67 @@ test "a folder isn't taken to be unreadable because the one above it was closed 
   turns = bits("110000000001100")
   expect_exact_after("chmod 700 a/a", :close_or_open_a, turns)
 }
+
+// Keeps the tree from ever being calm, with a new file that can't be looked at. It also keeps some
+// paths out of reach for a number of rounds, and runs a script in the first.
+type Storm { hidden: List<Text>, rounds: Int, script: Text = "" }
+
+Storm is Watch {
+  forward open, add, add_tree, remove, close
+
+  fn read(edit self, watcher: unix.Watcher) -> Watch.read {
+    events = Watch.read(watcher)
+    Fs.denied = []
+    shell.run("{replace(edit @script, "")}; write noise")
+    @rounds -= 1
+    Fs.denied = ["tree/noise"] + if @rounds >= 0 { @hidden } else { [] }
+    events
+  }
+}
+
+// An answer stops waiting for later changes after `calm_rounds`, so these are around that time.
+type HiddenRounds = Int where calm_rounds - 2 <= it <= calm_rounds + 2
+
+fn expect_complete_in_storm(setup: Str, script: Str, take storm: Storm) {
+  var tool = Tool.start(setup)
+  shell.run(script)
+  with Watch = take storm { _ = tool.ask() }
+  Fs.denied = []
+  shell.run("rm noise")
+  expect tool.listing == shell.walk()
+}
+
+test "what was finished before a question is in its answer, however busy the tree is" (
+  has_links: Bool,
+  before: Commands,
+  hidden: Spot,
+  rounds: HiddenRounds,
+) {
+  script = before.map(command => command.script()).join("; ")
+  storm = Storm { hidden: ["tree/{hidden.path}"], rounds }
+  expect_complete_in_storm(if has_links { linked_tree } else { some_tree }, script, storm)
+}
+
+test "an answer waits for an earlier change that's out of reach, whatever leads to it" {
+  (setup, script, hidden, during) = each(
+    ("", "mkdir d; write d/a", "d", ""),
+    ("", "mkdir d; write d/a", "d/a", ""),
+    ("write a; ln a ../outside/a", "write ../outside/a", "a", ""),
+    ("mkdir a; write a/f; mkdir ../outside/a", "swap a ../outside/a", "a", ""),
+    ("write a", "write a", "a b", "mv a b"),
+    ("write a", "write a", "a b", "write b; mv a b"),
+  )
+
+  hidden_paths = hidden.words().map(path => "tree/{path}")
+  storm = Storm { hidden: hidden_paths, rounds: calm_rounds + each(0..3), script: during }
+  expect_complete_in_storm(setup, script, storm)
+}
+
+test "an answer waits for what's inside a folder that was found late" {
+  var tool = Tool.start("")
+  shell.run("mkdir d; write d/a")
+  Watch.add.answer_next(:ok(tool.tracker.watch_by_folder[top]))
+  Watch.add.answer_next(:failed(:missing))
+  Fs.denied = ["tree/d/a"]
+  expect tool.tracker.catch_up(0s) is none
+}
