@@ -1,4 +1,5 @@
 import file_details
+import sim
 import system { Disks, FakeDisk }
 import unix { FakeWatch, FileInfo, Metadata, Watch }
 import ./changes
@@ -98,6 +99,75 @@ test "a write to a file that's swapped out and back is an edit" {
   Watch.emit(tool.tracker.watch_by_folder[top], :written, false, 0, "b")
   shell.run("swap a b")
   expect tool.ask() == "edited a, edited b"
+}
+
+test "a write to a file that's swapped with a new one and back is an edit" {
+  var tool = Tool.start("write a")
+  shell.run("write b; swap a b")
+  Watch.emit(tool.tracker.watch_by_folder[top], :written, false, 0, "b")
+  shell.run("swap a b")
+  expect tool.ask() == "added b, edited a"
+}
+
+test "a file that's still open has its new size" {
+  var tool = Tool.start("write log")
+  log = io.open_to_write("tree/log")
+  _ = tool.ask()
+  log.add("more")
+  expect tool.ask() == "edited log" and tool.listing["log"].size == log.size()
+}
+
+test "a link that's replaced by one with the same inode, size and time is an edit" {
+  sim.set_max_delay(0ms)  // So both links are made within one tick of the clock.
+  var tool = Tool.start("")
+  file_details.make_symlink("a", "tree/link")
+  _ = tool.ask()
+  before = tool.listing["link"]
+  io.remove("tree/link")
+  file_details.make_symlink("b", "tree/link")
+  expect tool.ask() == "edited link" and tool.listing["link"] == before
+}
+
+test "a file that's changed through a new name is looked at under its old one too" {
+  var tool = Tool.start("write a")
+  shell.run("ln a b; chmod 600 b")
+
+  // The fake disk may report these under the old name, but Linux reports only the new one.
+  tool.tracker.events.sync()
+  _ = tool.tracker.events.take_events()
+  Watch.emit(tool.tracker.watch_by_folder[top], :created, false, 0, "b")
+  expect tool.ask() == "added b, edited a"
+}
+
+test "a new owner is an edit" {
+  var tool = Tool.start("write a")
+  file_details.chown("tree/a", 1001, 1002)
+  expect tool.ask() == "edited a"
+  expect tool.listing["a"] is Details { user: 1001, group: 1002, .. }
+}
+
+test "a folder whose watch has ended is watched again" {
+  var tool = Tool.start("mkdir d")
+  folder = tool.tracker.picture.at(Place { folder: top, name: "d" }) else panic("it's there")
+  watch = tool.tracker.watch_by_folder[folder]
+  Watch.emit(watch, :watch_ended, false, 0, "")
+  tool.tracker.events.sync()
+  tool.tracker.events.unwatch(watch)
+  expect tool.ask() == ""
+  shell.run("write d/a")
+  expect tool.ask() == "added d/a"
+}
+
+test "the system's queue is emptied while a long backlog is worked through" {
+  var tool = Tool.start("")
+  for number in 0..2500 {
+    Watch.emit(tool.tracker.watch_by_folder[top], :removed, false, 0, "{number}")
+  }
+
+  tool.tracker.events.sync()
+  reads = Watch.read.calls.size
+  tool.tracker.apply_events()
+  expect Watch.read.calls.size == reads + 2
 }
 
 test "a folder that has left the tree isn't watched any more" {
@@ -369,6 +439,14 @@ test "a folder can be closed off between being watched and being listed" {
   with Watch = Meddler { scripts, swaps } { _ = tool.ask() }
   _ = tool.ask()
   expect tool.listing == shell.walk()
+}
+
+test "a folder that seemed unreadable while one above it changed is looked at before the answer" {
+  var tool = Tool.start("mkdir a")
+  shell.run("mkdir a/d; write a/d/f")
+  FileInfo.check_access.answer_next(:failed(:denied))
+  scripts: List<Text> = ["chmod 755 {each("a", "../tree")}"]
+  with Watch = Meddler { scripts, swaps: [] } { expect tool.ask() == "added a/d, added a/d/f" }
 }
 
 type Twist = swap_a_and_b | close_or_open_a
