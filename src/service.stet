@@ -52,6 +52,8 @@ pub fn run(options: Options) {
 }
 
 fn Clients.handle(edit self, take event: conns.Event<Int>, edit watching: Watcher) {
+  claim before Conns.add(_, _, _) { may_ask returned true }
+
   match take event {
     :accepted(connection, _) => {
       @count += 1
@@ -83,6 +85,12 @@ fn Clients.finish(edit self, client: Int) {
 
 // An answer names files that other users may have no right to see.
 fn may_ask(connection: net.Conn) -> Bool {
+  claim if result {
+    any Sockets.peer_credentials(_) returned :known(peer) {
+      peer.user == 0 or any Process.user() returned own { peer.user == own }
+    }
+  }
+
   Sockets.peer_credentials(connection) is :known(peer) and is_trusted(peer.user, Process.user())
 }
 
