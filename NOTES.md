@@ -3,7 +3,7 @@
 ## Open questions
 - The spec doesn't say what the journal's size limit counts. Here it counts records, and a record is one entry that changed between one bookmark and the next. A name has at most 255 bytes, so that bounds the memory too.
 - The spec says that a short-lived file "appears in neither list of changes". That's read as: it's in no list of the answer that spans its life, nor of the answers before and after.
-- The spec doesn't say where the marker file goes. It goes in the watcher's own state folder, so the watched tree is never written to and may be read-only.
+- The spec doesn't say where the marker file goes. It goes in the watcher's own state folder, so the watched tree is never written to and may be read-only. To be sure of that, a tree inside the state folder is refused, as a state folder inside the tree is.
 
 ## Rules that must always hold
 1. If I apply an answer to the listing at its bookmark, I get the current listing.
