@@ -34,6 +34,7 @@ fn StateFolder.check_apart(self) {
 // Makes the folder if it's missing, and locks it. Returns none if another watcher has the lock. The
 // system releases it however this process ends, so it's never left stale.
 pub fn StateFolder.lock(self) -> io.Lock? {
+  claim never uses files except [files.read, io.make_private_folders, io.lock]
   claim before io.make_private_folders(_, _) { StateFolder.check_apart returned _ }
   claim before io.lock(_, _, _) { StateFolder.check_apart returned _ }
 
@@ -45,6 +46,7 @@ pub fn StateFolder.lock(self) -> io.Lock? {
 
 // Makes a file with a new name and removes it again, for the sake of its events. Returns the name.
 pub fn StateFolder.write_marker(self) -> Text {
+  claim never uses files except [files.read, io.create_new, io.remove]
   claim before io.create_new(_, _) { StateFolder.check_apart returned _ }
   claim before io.remove(removed, _) { io.create_new(removed, _) returned _ }
   claim if succeeds { io.create_new returned _ }
@@ -59,6 +61,7 @@ pub fn StateFolder.write_marker(self) -> Text {
 
 // A watcher that was killed may have left a marker. The folder may hold the user's own files too.
 pub fn StateFolder.remove_old_markers(self) {
+  claim never uses files except [files.read, io.remove]
   claim before io.remove(_, _) { StateFolder.check_apart returned _ }
   claim before io.remove(removed, _) { last is_empty_file(removed) returned true }
 
@@ -76,5 +79,11 @@ fn is_marker_name(name: Str) -> Bool {
 }
 
 fn is_empty_file(path: Path) -> Bool {
+  claim if succeeds and result {
+    any file_details.metadata(asked, follows) returned some(found) {
+      identical(asked, path) and not follows and found.kind is :file and found.size == 0
+    }
+  }
+
   file_details.metadata(path, false) is some(found) and found.kind is :file and found.size == 0
 }
