@@ -3,11 +3,10 @@
 import json
 import mmap
 import os
-import signal
 import socket
 import subprocess
 
-from support import PROGRAM, Tool, ask, walk, watcher, write
+from support import PROGRAM, Tool, ask, link_open_file, paused, walk, watcher, write
 
 
 def changes_after(tool, script):
@@ -46,6 +45,22 @@ def net_effects():
         tool.update()
         memory[0:1] = b"9"
     assert changes_after(tool, "") == "edited e/x"
+
+
+def writes_through_a_name_that_is_gone():
+    """Linux reports none of these writes."""
+    tool = Tool()
+    with open("tree/first", "ab", buffering=0) as file:
+        assert changes_after(tool, "ln first second") == "added first, added second"
+        assert changes_after(tool, "rm first") == "removed first"
+        file.write(b"more")
+        assert changes_after(tool, "") == "edited second"
+
+    with open(os.open("tree", os.O_TMPFILE | os.O_WRONLY), "ab", buffering=0) as file:
+        link_open_file(file.fileno(), "tree/draft")
+        assert changes_after(tool, "mv draft final") == "added final"
+        file.write(b"more")
+        assert changes_after(tool, "") == "edited final"
 
 
 def odd_folder_names():
@@ -93,12 +108,10 @@ def overflow(process):
     bookmark = ask("bookmark")["bookmark"]
     with open("/proc/sys/fs/inotify/max_queued_events") as setting:
         room = int(setting.read())
-    process.send_signal(signal.SIGSTOP)
-    os.waitpid(process.pid, os.WUNTRACED)
-    for number in range(room + 1):
-        os.utime(("tree/g", "tree/p")[number % 2])  # Linux merges events that are the same.
-    write("tree/unreported")
-    process.send_signal(signal.SIGCONT)
+    with paused(process):
+        for number in range(room + 1):
+            os.utime(("tree/g", "tree/p")[number % 2])  # Linux merges events that are the same.
+        write("tree/unreported")
 
     assert ask("changes", bookmark)["answer"] == "rescan"
     Tool().check()
@@ -143,6 +156,7 @@ os.mkdir("tree")
 os.symlink("tree", "link")
 with watcher(tree="link") as process:
     net_effects()
+    writes_through_a_name_that_is_gone()
     odd_folder_names()
     asking_leaves_the_tree_alone()
     overflow(process)

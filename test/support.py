@@ -2,6 +2,7 @@
 import contextlib
 import json
 import os
+import signal
 import stat
 import subprocess
 
@@ -21,6 +22,15 @@ def watcher(*options, tree="tree"):
         process.kill()
         process.wait()
         print(process.stderr.read(), end="")
+
+
+@contextlib.contextmanager
+def paused(process):
+    """The watcher gets no turn meanwhile, so the events are out of date when it reads them."""
+    process.send_signal(signal.SIGSTOP)
+    os.waitpid(process.pid, os.WUNTRACED)
+    yield
+    process.send_signal(signal.SIGCONT)
 
 
 def ask(*question):
@@ -110,3 +120,8 @@ def walk():
 def write(path, text="x"):
     with open(path, "a") as file:
         file.write(text)
+
+
+def link_open_file(descriptor, path):
+    """Given a src_dir_fd, Python calls linkat, which can follow the link in /proc."""
+    os.link(f"/proc/self/fd/{descriptor}", path, src_dir_fd=descriptor)
