@@ -11,6 +11,8 @@ pub data Mark {
   doubted_in: Int? = none,
   // Where the entry came from, if it was moved here while another may have had this name.
   came_from: Place? = none,
+  // Whether the name is new, and no writer has closed it yet.
+  is_unclosed: Bool = false,
 }
 
 // The disk runs ahead of the events, so if they disagree, the event that explains it is probably
@@ -26,10 +28,18 @@ pub fn Marks.has(self, place: Place) -> Bool {
   @by_folder.get(place.folder) is some(names) and names.has(place.name)
 }
 
-// Marks a place. If it's marked already, it keeps its doubt, and the older of the two rounds.
+// Marks a place. If it's marked already, it keeps its doubt, the older of the two rounds, and what
+// either says of writers.
 pub fn Marks.add(edit self, place: Place, mark: Mark) {
   edit had = @by_folder.get_or_insert(place.folder, Map()).get_or_insert(place.name, mark)
   had.round = min(had.round, mark.round)
+  had.is_unclosed = had.is_unclosed or mark.is_unclosed
+}
+
+// Marks a place whose file a writer has closed.
+pub fn Marks.add_closed(edit self, place: Place, round: Int) {
+  @add(place, Mark { round })
+  @by_folder[place.folder][place.name].is_unclosed = false
 }
 
 // Unmarks a place, and returns its mark.

@@ -2,7 +2,7 @@
 //
 // Events say which entry is which, and which names to look at. The disk says what's there. The rule
 // that ties them together: wherever the picture differs from the disk, that name is marked, or an
-// event for it is on its way.
+// event for it is on its way, or its entry is one that's looked at for every question.
 part tracker/listening, tracker/looking
 
 import cores
@@ -38,7 +38,8 @@ pub type Tracker {
   folder_by_watch: Map<Int, Id> = Map(),
   watch_by_folder: Map<Id, Int> = Map(),
   departures: Map<Int, Departure> = Map(),  // by the number that both halves carry
-  linked: Set<Inode> = Set(),               // the files that have several names
+  silent: Set<Inode> = Set(),               // the files that can change with no event
+  unclosed: Set<Id> = Set(),                // the new files that no writer has closed yet
   // the folders that were watched or found unreadable in this round
   reached_by_path: List<Id> = [],
 }
@@ -69,7 +70,7 @@ pub fn Tracker.catch_up(edit self, patience: Duration) -> Size? {
   asked = @round
   if @events.watch(@root) != @watch_by_folder[top] { fail Gap.top_replaced }
   if mounts.within(@root) != @mounts { fail Gap.remounted }
-  @mark_linked()
+  @mark_unreported()
 
   var give_up_at: MonotonicTime? = none
   loop {
@@ -113,6 +114,9 @@ pub fn Tracker.keep_up(edit self) {
 fn Tracker.forget_detached(edit self) {
   on_the_move = Set.of(@departures.filter_map((_, departure) => departure.id))
   @forget(@picture.remove_detached(on_the_move))
+
+  // Waiting until most of them are gone spreads the cost.
+  if @unclosed.size > 2 * @picture.journal.nodes.size { @unclosed.retain(id => @picture.has(id)) }
 }
 
 // Writing out a large tree takes long enough for the system's queue to overflow. So `write` runs on
@@ -148,13 +152,18 @@ fn Tracker.mark_own_place(edit self, id: Id, round: Int) {
   }
 }
 
-// A change is reported only under the name that it was made by, which may be outside the tree. So
-// a file with several names is looked at for every question.
-fn Tracker.mark_linked(edit self) {
-  for inode in @linked.keys() {
+// A change is reported only under the name that it was made by, which may be outside the tree, or
+// gone. So a file that has had several names is looked at for every question. So is a new one that
+// no writer has closed, since it may have been linked into place by a program that has it open.
+fn Tracker.mark_unreported(edit self) {
+  for inode in @silent.keys() {
     names = @picture.names_of(inode)
-    if names.is_empty() { @linked.swap_remove(inode) }
+    if names.is_empty() { @silent.swap_remove(inode) }
     for id in names { @mark_own_place(id, @round) }
+  }
+
+  for id in @unclosed.keys() {
+    if @picture.has(id) { @mark_own_place(id, @round) } else { @unclosed.swap_remove(id) }
   }
 }
 

@@ -139,6 +139,38 @@ test "a file that's changed through a new name is looked at under its old one to
   expect tool.ask() == "added b, edited a"
 }
 
+test "a file that has had several names is looked at for every question" {
+  var tool = Tool.start("write a; ln a b")
+  shell.run("rm b")
+  expect tool.ask() == "removed b"
+  shell.run("write a")
+  tool.tracker.events.sync()
+  _ = tool.tracker.events.take_events()  // As if it was written through b, which has no events.
+  expect tool.ask() == "edited a"
+}
+
+test "a new file isn't looked at for every question once its writer has closed it" {
+  var tool = Tool.start("write old; ln old older")
+  shell.run("rm old; rm older")
+  log = io.open_to_write("tree/log")
+  if each(true, false) { _ = tool.ask() }
+  shell.run("mv log done")
+  _ = take log
+  _ = tool.ask()
+  tool.tracker.mark_unreported()
+  expect tool.tracker.marks.is_empty()
+}
+
+test "files that were never closed are forgotten once they're gone, even if nobody asks" {
+  var tool = Tool.start("")
+  for script in ["write ../outside/a; ln ../outside/a a", "rm a"] {
+    shell.run(script)
+    tool.tracker.next_round()
+    tool.tracker.keep_up()
+    expect tool.tracker.unclosed.size == tool.tracker.picture.journal.nodes.size
+  }
+}
+
 test "a new owner is an edit" {
   var tool = Tool.start("write a")
   file_details.chown("tree/a", 1001, 1002)

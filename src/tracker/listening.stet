@@ -39,8 +39,12 @@ fn Tracker.apply(edit self, folder: Id, event: Change) {
 
       @marks.add(place, Mark { round: @round })
     }
-    :closed_after_write | :metadata_changed => @marks.add(place, Mark { round: @round })
-    :created => @mark_afresh(place, Mark { round: @round })
+    :closed_after_write => {
+      if known is some(id) { @unclosed.swap_remove(id) }
+      @marks.add_closed(place, @round)
+    }
+    :metadata_changed => @marks.add(place, Mark { round: @round })
+    :created => @mark_afresh(place, Mark { round: @round, is_unclosed: true })
     :removed => {
       if known is some(id) { @forget(@picture.remove(id)) }
       _ = @marks.remove(place)
@@ -72,7 +76,7 @@ fn Tracker.arrive(edit self, place: Place, move_id: Int) {
   departure =
     @departures.swap_remove(move_id) else return @mark_afresh(place, Mark { round: @round })
   came_from = if may_be_taken { departure.from } else { none }
-  @mark_afresh(place, Mark { round: departure.mark.round, came_from })
+  @mark_afresh(place, Mark { ..departure.mark, doubted_in: none, came_from })
 
   // If the entry can't be put here, the mark finds what was.
   id = departure.id else return

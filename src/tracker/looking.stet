@@ -41,10 +41,16 @@ fn Tracker.on_disk(self, path: Str) -> Path {
 
 fn Tracker.note_links(edit self, inode: Inode, links: Int, round: Int) {
   if links <= 1 {
-    @linked.swap_remove(inode)
-  } else if @linked.add(inode) {
+    // The number has passed to another file.
+    if @silent.has(inode) and @picture.names_of(inode).is_empty() { @silent.swap_remove(inode) }
+  } else if @silent.add(inode) {
     for id in @picture.names_of(inode) { @mark_own_place(id, round) }
   }
+}
+
+// Applies what the events said about a name's writers, now that its entry is known.
+fn Tracker.note_writers(edit self, id: Id, mark: Mark) {
+  if mark.is_unclosed and @picture.node(id).details.kind is :file { @unclosed.add(id) }
 }
 
 // Makes the picture agree with what was seen at a place, or else marks the place again. Returns the
@@ -59,6 +65,7 @@ fn Tracker.settle(edit self, place: Place, mark: Mark, seen: Sighting) -> Id? {
   known = @picture.at(place)
   if known is some(id) and @details_if_same(id, seen) is some(details) {
     @picture.update(id, details)
+    @note_writers(id, mark)
     if details.kind is :folder | :unreadable_folder { @reached_by_path.push(id) }
     return none
   }
@@ -74,6 +81,7 @@ fn Tracker.settle(edit self, place: Place, mark: Mark, seen: Sighting) -> Id? {
     :nothing | :unsteady => {}
     :leaf(details, _) => {
       id = @place_leaf(place, details)
+      @note_writers(id, mark)
       if details.kind is :unreadable_folder {
         @reached_by_path.push(id)
         return id
