@@ -63,6 +63,15 @@ def writes_through_a_name_that_is_gone():
         assert changes_after(tool, "") == "edited final"
 
 
+def write_to_a_pipe():
+    """It sets the pipe's time, and newer kernels don't report it."""
+    with open("tree/p", "r+b", buffering=0) as pipe:
+        os.utime("tree/p", (0, 0))
+        tool = Tool()
+        pipe.write(b"x")
+        assert changes_after(tool, "") == "edited p"
+
+
 def odd_folder_names():
     tool = Tool()
     for name in ["a\\b", "...", " ", "-x", "\t", "é", "\udcff" * 255]:
@@ -157,6 +166,7 @@ os.symlink("tree", "link")
 with watcher(tree="link") as process:
     net_effects()
     writes_through_a_name_that_is_gone()
+    write_to_a_pipe()
     odd_folder_names()
     asking_leaves_the_tree_alone()
     overflow(process)
