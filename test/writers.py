@@ -1,5 +1,5 @@
 #!/usr/bin/env python3
-"""Programs hold files open and write to them, while the files' names come and go."""
+"""Programs hold files and pipes open and write to them, while their names come and go."""
 import contextlib
 import os
 import random
@@ -19,6 +19,12 @@ def create():
 
 def create_unnamed():
     held.append(os.open(random.choice(["tree", "."]), os.O_TMPFILE | os.O_WRONLY))
+
+
+def create_pipe():
+    path = any_path()
+    os.mkfifo(path)
+    held.append(os.open(path, os.O_RDWR))
 
 
 def name():
@@ -41,7 +47,7 @@ def remove():
     os.remove(any_path())
 
 
-COMMANDS = [create, create_unnamed, name, name, write, write, write, close, close, move, remove]
+COMMANDS = [create, create_unnamed, create_pipe, move, remove] + [name, close] * 3 + [write] * 4
 
 os.makedirs("tree/d")
 with watcher() as process:
