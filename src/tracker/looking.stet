@@ -20,7 +20,7 @@ fn Tracker.examine_marks(edit self) -> Bool {
       place = Place { folder, name }
       full_path = @on_disk(path_in(path, name))
       seen = disk.look(@events, opened, name, full_path)
-      if seen is :leaf(details, links) { @note_links(details.inode_key(), links, mark.round) }
+      if seen is :leaf(details, links) { @note_if_silent(details, links, mark.round) }
       if @settle(place, mark, seen) is some(found) {
         left.push(found)
         has_found_folders = true
@@ -39,12 +39,14 @@ fn Tracker.on_disk(self, path: Str) -> Path {
   @root.inside(path) else panic("a path is made of names from the system")
 }
 
-fn Tracker.note_links(edit self, inode: Inode, links: Int, round: Int) {
-  if links <= 1 {
-    // The number has passed to another file.
-    if @silent.has(inode) and @picture.names_of(inode).is_empty() { @silent.swap_remove(inode) }
-  } else if @silent.add(inode) {
+// A write to a pipe or a device sets its time, and newer kernels don't report it.
+fn Tracker.note_if_silent(edit self, details: Details, links: Int, round: Int) {
+  inode = details.inode_key()
+  if links > 1 or details.kind is :pipe | :device {
+    if not @silent.add(inode) { return }
     for id in @picture.names_of(inode) { @mark_own_place(id, round) }
+  } else if @silent.has(inode) and @picture.names_of(inode).is_empty() {
+    @silent.swap_remove(inode)  // The number has passed to another file.
   }
 }
 
