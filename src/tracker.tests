@@ -93,6 +93,13 @@ test "a write that leaves the size and the time as they were is an edit" {
   expect tool.ask() == "edited a, edited b"
 }
 
+test "such a write through a name that hasn't been looked at yet is an edit of the others" {
+  var tool = Tool.start("write a")
+  shell.run("ln a b")
+  Watch.emit(tool.tracker.watch_by_folder[top], :written, false, 0, "b")
+  expect tool.ask() == "added b, edited a"
+}
+
 test "a write to a file that's swapped out and back is an edit" {
   var tool = Tool.start("write a; write b")
   shell.run("swap a b")
