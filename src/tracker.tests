@@ -355,6 +355,30 @@ test "a tool's listing matches the disk, however the tracker lags" (has_links: B
   }
 }
 
+type LinkStep = link | rename | write | read_events | look | keep_up | ask
+type LinkSteps = List<LinkStep> where it.size <= 16
+
+test "a file is edited just if it was written through any of its names" (steps: LinkSteps) {
+  var tool = Tool.start("write a"), newest = "a", was_written = false
+  for number, step in steps + [LinkStep.ask] {
+    match step {
+      :link | :rename => {
+        shell.run("{if step is :link or newest == "a" { "ln" } else { "mv" }} {newest} {number}")
+        newest = "{number}"
+      }
+      :write => {
+        // It leaves the size and the time as they were.
+        Watch.emit(tool.tracker.watch_by_folder[top], :written, false, 0, newest)
+        was_written = true
+      }
+      :read_events => tool.tracker.next_round()
+      :look => _ = tool.tracker.examine_marks()
+      :keep_up => tool.tracker.keep_up()
+      :ask => expect tool.ask().contains("edited a") == replace(edit was_written, false)
+    }
+  }
+}
+
 // Tells the entries on the disk apart, if it's shown the disk after each command. An inode's number
 // may be used again, but not by the command that frees it.
 type Observer { latest: Snapshot = Map(), count: Int = 0 }
