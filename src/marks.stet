@@ -13,6 +13,8 @@ pub data Mark {
   came_from: Place? = none,
   // Whether the name is new, and no writer has closed it yet.
   is_unclosed: Bool = false,
+  // Whether it was written to before the picture had an entry for it.
+  was_written: Bool = false,
 }
 
 // The disk runs ahead of the events, so if they disagree, the event that explains it is probably
@@ -34,6 +36,7 @@ pub fn Marks.add(edit self, place: Place, mark: Mark) {
   edit had = @by_folder.get_or_insert(place.folder, Map()).get_or_insert(place.name, mark)
   had.round = min(had.round, mark.round)
   had.is_unclosed = had.is_unclosed or mark.is_unclosed
+  had.was_written = had.was_written or mark.was_written
 }
 
 // Marks a place whose file a writer has closed.

@@ -31,13 +31,8 @@ fn Tracker.apply(edit self, folder: Id, event: Change) {
   known = @picture.at(place)
   match event.kind {
     :written => {
-      if known is some(id) {
-        for name in @picture.names_of(@picture.node(id).details.inode_key()) {
-          @picture.note_write(name)
-        }
-      }
-
-      @marks.add(place, Mark { round: @round })
+      if known is some(id) { @note_write_through(id) }
+      @marks.add(place, Mark { round: @round, was_written: known is none })
     }
     :closed_after_write => {
       if known is some(id) { @unclosed.swap_remove(id) }
@@ -60,6 +55,11 @@ fn Tracker.apply(edit self, folder: Id, event: Change) {
     :moved_here => @arrive(place, event.move_id)
     :watch_ended | :events_lost | :unreadable => panic("such an event has no name")
   }
+}
+
+// A write through one of a file's names is a write to all of them.
+fn Tracker.note_write_through(edit self, id: Id) {
+  for name in @picture.names_of(@picture.node(id).details.inode_key()) { @picture.note_write(name) }
 }
 
 fn Tracker.arrive(edit self, place: Place, move_id: Int) {

@@ -53,6 +53,7 @@ fn Tracker.note_if_silent(edit self, details: Details, links: Int, round: Int) {
 // Applies what the events said about a name's writers, now that its entry is known.
 fn Tracker.note_writers(edit self, id: Id, mark: Mark) {
   if mark.is_unclosed and @picture.node(id).details.kind is :file { @unclosed.add(id) }
+  if mark.was_written { @note_write_through(id) }
 }
 
 // Makes the picture agree with what was seen at a place, or else marks the place again. Returns the
