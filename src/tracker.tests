@@ -116,6 +116,12 @@ test "a write to a file that's swapped with a new one and back is an edit" {
   expect tool.ask() == "added b, edited a"
 }
 
+test "setting a folder's time, which Linux reports as a write, is no change" {
+  var tool = Tool.start("mkdir d; chmod {each("755", "000")} d")
+  Watch.emit(tool.tracker.watch_by_folder[top], :written, true, 0, "d")
+  expect tool.ask() == "" and tool.tracker.picture.journal.records == 0
+}
+
 test "a file that's still open has its new size" {
   var tool = Tool.start("write log")
   log = io.open_to_write("tree/log")
