@@ -17,6 +17,8 @@ pub data Place { folder: Id, name: Name }
 // An unreadable folder is one that this user may not look into, so nothing is listed inside it.
 pub type Kind = file | folder | unreadable_folder | link | pipe | socket | device
 
+pub fn Kind.has_contents(self) -> Bool { self is not :folder | :unreadable_folder }
+
 // What a listing says about an entry.
 pub data Details {
   kind: Kind,

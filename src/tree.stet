@@ -27,6 +27,9 @@ pub type Tree {
   claim has_only_true_names(@children, @journal.nodes, @detached)
   claim has_every_inode(@by_inode, @journal.nodes)
 
+  // A folder is never written to, so it's edited only if its entry differs.
+  claim every _, node in @journal.nodes { node.details.kind.has_contents() or node.writes == 0 }
+
   // No folder is inside itself.
   claim heights.is_ordered(@journal.nodes, @detached, @order)
   claim every id in @order { Int(id) <= @last_id }
