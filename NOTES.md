@@ -21,7 +21,7 @@
 - A bookmark can be used any number of times, by any number of tools. If nothing has changed, the next one is the same.
 - A file is edited if it was written to, even with the same bytes, or if its entry differs. Extended attributes and link counts aren't in an entry, so changing them isn't an edit.
 - An entry that takes the place of a removed one of the same kind is an edit, as when an editor saves by renaming. If the kinds differ, it's a removal and an addition.
-- Changing what's in a folder doesn't edit the folder.
+- Changing what's in a folder doesn't edit the folder, and nor does setting its time.
 - When a folder becomes unreadable, it and its contents are removed, and an `unreadable_folder` is added.
 - A file that moves where the watcher can't follow it, as into a folder made an instant before, or by swapping two names in one step, is reported as moved and edited, or as removed and added. One that's quickly renamed back and forth may be reported as edited.
 - A move's `from` and `to` can be the same, if its folder moved away and it was put back.

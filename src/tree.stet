@@ -133,8 +133,10 @@ pub fn Tree.update(edit self, id: Id, details: Details) {
   @journal.set(id, Node { ..@node(id), details })
 }
 
+// It does nothing to a folder, though the system reports setting a folder's time as a write.
 pub fn Tree.note_write(edit self, id: Id) {
-  claim @has(id) and @node(id).writes > (old self).node(id).writes
+  claim @has(id)
+  claim (@node(id).writes > (old self).node(id).writes) == @node(id).details.kind.has_contents()
   claim is_only_change(old @journal.nodes, @journal.nodes, id, Node {
     ..(old self).node(id),
     writes: @node(id).writes,
@@ -143,7 +145,7 @@ pub fn Tree.note_write(edit self, id: Id) {
   claim @detached == old @detached
 
   node = @node(id)
-  @journal.set(id, Node { ..node, writes: node.writes + 1 })
+  if node.details.kind.has_contents() { @journal.set(id, Node { ..node, writes: node.writes + 1 }) }
 }
 
 pub fn Tree.detach(edit self, id: Id) {
