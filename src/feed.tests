@@ -61,3 +61,11 @@ test "a backlog that keeps growing is a gap" {
   feed.backlog = List.filled(max_backlog + 1, Change { id: 9, kind: :written })
   expect feed.sync() fails Gap.overflow
 }
+
+test "the user's own writes in the state folder don't fill the backlog" {
+  var feed = watched_tree()
+  feed.backlog = List.filled(max_backlog, Change { id: 9, kind: :written })
+  Watch.read.answer_next(:ok([Change { id: feed.state_watch, kind: :written, name: "log".bytes }]))
+  feed.sync()
+  expect feed.take_events().size == max_backlog
+}
