@@ -37,6 +37,8 @@ pub type Feed {
   backlog: List<Change> = [],  // the events that have been read, and not yet taken
   steps: Int = 0,
 }
+  // What goes on in the state folder takes no room, so it can't cost anyone a bookmark.
+  claim every event in @backlog { event.id != @state_watch }
 
 pub fn Feed.open(state: StateFolder) -> Feed {
   state.remove_old_markers()
