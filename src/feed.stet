@@ -34,7 +34,7 @@ pub type Feed {
   watcher: unix.Watcher,
   state: StateFolder,
   state_watch: Int,
-  backlog: List<Change> = [],  // the events that have been read, and not yet taken
+  backlog: List<Change> = [],  // the tree's events that have been read, and not yet taken
   steps: Int = 0,
 }
   // What goes on in the state folder takes no room, so it can't cost anyone a bookmark.
@@ -103,9 +103,9 @@ pub fn Feed.pace(edit self) {
   if @steps % steps_between_reads == 0 { @sync() }
 }
 
-// Waits until the backlog has one of the tree's events, or the task is canceled.
+// Waits until the backlog has an event, or the task is canceled.
 pub fn Feed.wait(edit self) {
-  while @backlog.all(event => event.id == @state_watch) and @read_more() {}
+  while @backlog.is_empty() and @read_more() {}
 }
 
 pub fn Feed.read_until_canceled(edit self) {
@@ -125,19 +125,20 @@ fn Feed.read_more(edit self) -> Bool {
 }
 
 fn Feed.keep(edit self, events: [Change]) {
+  claim if succeeds {
+    @backlog == old @backlog + events.filter(event => event.id != @state_watch)
+  }
+
   if @backlog.size > max_backlog { fail Gap.overflow }
-  @backlog.extend(events)
+  @backlog.append(events.filter(event => event.id != @state_watch))
 }
 
 // Empties the backlog, and returns the tree's events in order.
 pub fn Feed.take_events(edit self) -> List<Change> {
   claim fails == (old @backlog).any(event => event.kind is :events_lost)
-  claim if succeeds {
-    result == (old @backlog).filter(event => event.id != @state_watch)
-  }
+  claim if succeeds { result == old @backlog }
 
-  var events = replace(edit @backlog, [])
+  events = replace(edit @backlog, [])
   if events.any(event => event.kind is :events_lost) { fail Gap.overflow }
-  events.retain(event => event.id != @state_watch)
   events
 }
