@@ -302,6 +302,15 @@ test "a new mount is a gap, if it's in the tree" {
   expect tool.ask() fails Gap.remounted
 }
 
+test "a mount that was looked at is a gap, even if it's gone before the question" {
+  var tool = Tool.start("")
+  shell.run("mkdir d")
+  with FileInfo, Watch = BindMount.of("outside") {
+    tool.tracker.events.sync()
+    expect tool.tracker.keep_up() fails Gap.remounted
+  }
+}
+
 test "there's no bookmark while an earlier change can't be looked at, and nothing is lost" {
   var tool = Tool.start("mkdir d")
   shell.run("write d/a")
