@@ -4,6 +4,13 @@ part of tracker
 // Looks at every marked name that can be reached, and at all that's in the new folders among them.
 // Returns true if there were any of those.
 fn Tracker.examine_marks(edit self) -> Bool {
+  // What was seen may have been another disk's, so it's kept only if the mounts are as they were.
+  claim if succeeds {
+    after disk.look(_, _, _, _) returned _ {
+      any mounts.within(_) returned table { table == old @mounts }
+    }
+  }
+
   var left = @marks.folders(), has_found_folders = false
   while left.pop() is some(folder) {
     oldest = @marks.oldest_in(folder) else continue
