@@ -69,7 +69,7 @@ pub fn Tracker.catch_up(edit self, patience: Duration) -> Size? {
   @next_round()
   asked = @round
   if @events.watch(@root) != @watch_by_folder[top] { fail Gap.top_replaced }
-  if mounts.within(@root) != @mounts { fail Gap.remounted }
+  @check_mounts()
   @mark_unreported()
 
   var give_up_at: MonotonicTime? = none
@@ -138,6 +138,14 @@ fn Tracker.next_round(edit self) {
   @round += 1
   @apply_events()
   @reached_by_path.clear()
+}
+
+fn Tracker.check_mounts(self) {
+  claim if succeeds {
+    any mounts.within(_) returned table { table == @mounts }
+  }
+
+  if mounts.within(@root) != @mounts { fail Gap.remounted }
 }
 
 // A mark inside a detached folder doesn't count, since it may never be in the tree again.

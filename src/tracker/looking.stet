@@ -11,7 +11,7 @@ fn Tracker.examine_marks(edit self) -> Bool {
     }
   }
 
-  var left = @marks.folders(), has_found_folders = false
+  var left = @marks.folders(), has_looked = false, has_found_folders = false
   while left.pop() is some(folder) {
     oldest = @marks.oldest_in(folder) else continue
     path = @picture.path(folder) else continue
@@ -27,6 +27,7 @@ fn Tracker.examine_marks(edit self) -> Bool {
       place = Place { folder, name }
       full_path = @on_disk(path_in(path, name))
       seen = disk.look(@events, opened, name, full_path)
+      has_looked = true
       if seen is :leaf(details, links) { @note_if_silent(details, links, mark.round) }
       if @settle(place, mark, seen) is some(found) {
         left.push(found)
@@ -35,6 +36,7 @@ fn Tracker.examine_marks(edit self) -> Bool {
     }
   }
 
+  if has_looked { @check_mounts() }
   has_found_folders
 }
 
