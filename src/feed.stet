@@ -85,6 +85,8 @@ fn Feed.read_until(edit self, marker: [u8]) {
     any Watch.read(_) returned :ok(events) { events.any(event => event.name == marker) }
   }
 
+  claim if succeeds { has_kept_all() }
+
   loop {
     :ok(events) =
       tasks.limit_waits(marker_timeout, () => Watch.read(@watcher)) else fail Gap.no_marker
@@ -114,6 +116,8 @@ pub fn Feed.read_until_canceled(edit self) {
 
 // Returns false if the task was canceled, which loses no event.
 fn Feed.read_more(edit self) -> Bool {
+  claim if succeeds { has_kept_all() }
+
   match Watch.read(@watcher) {
     :ok(events) => @keep(events)
     :timed_out | :canceled => return false
@@ -122,6 +126,10 @@ fn Feed.read_more(edit self) -> Bool {
   }
 
   true
+}
+
+spec fn has_kept_all() -> Bool {
+  after Watch.read(_) returned :ok(events) { Feed.keep(_, events) returned _ }
 }
 
 fn Feed.keep(edit self, events: [Change]) {

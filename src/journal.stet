@@ -21,6 +21,7 @@ pub type Journal {
 }
   claim @records <= @limit
   claim @records == @spans.values().sum(span => span.size)
+  claim every method { @limit == old @limit }
   claim @oldest <= @next
   claim every bookmark: Int { @spans.has(bookmark) == (@oldest <= bookmark < @next) }
   claim every bookmark: Int { @listings.has(bookmark) == (0 <= bookmark < @next) }
@@ -53,7 +54,11 @@ spec fn undo(earlier: Earlier, later: Map<Id, Node>, id: Id) -> Node? {
   if earlier.has(id) { earlier[id] } else { later.get(id) }
 }
 
-pub fn Journal.new(limit: Size) -> Journal { Journal { limit } }
+pub fn Journal.new(limit: Size) -> Journal {
+  claim result.limit == limit
+
+  Journal { limit }
+}
 
 pub fn Journal.honors(self, bookmark: Int) -> Bool { @oldest <= bookmark < @next }
 

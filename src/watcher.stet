@@ -55,6 +55,9 @@ pub fn Watcher.keep_up(edit self) {
 pub fn Watcher.answer(edit self, question: Question) -> Text {
   // A session that has failed is never kept.
   claim after Session.answer(_, _) failed _ { @session is none or Session.start returned _ }
+  claim before Session.start(_) {
+    not (Session.answer failed _) or Watcher.lose_track returned _
+  }
 
   if edit @session is some(session) {
     _ = { return session.answer(question) } catch e { @lose_track("{e}") }
@@ -73,6 +76,8 @@ pub fn Watcher.answer(edit self, question: Question) -> Text {
 }
 
 fn Watcher.lose_track(edit self, reason: Str) {
+  claim @session is none
+
   Log.line("since: lost track, so every bookmark needs a rescan: {system.unquoted_line(reason)}")
   @session = none
 }
@@ -87,6 +92,13 @@ fn Session.start(options: Options) -> Session {
 fn Session.answer(edit self, question: Question) -> Text {
   claim before Tracker.read_picture(tracker, _) {
     last Tracker.catch_up returned some(bookmark) and tracker.picture.is_at(bookmark)
+  }
+
+  claim before compose(_, session, number, asked) {
+    last Tracker.catch_up returned some(bookmark)
+      and number == bookmark
+      and session == old @name
+      and asked == question
   }
 
   now = @tracker.catch_up(patience) else return protocol.refuse(question, out_of_reach).line()
