@@ -1,13 +1,10 @@
 # Notes
 
 ## Open questions
-- The spec doesn't say what the journal's size limit counts. Here it counts records, and a record is one entry that changed between one bookmark and the next. A name has at most 255 bytes, so that bounds the memory too.
-- The spec says that a short-lived file "appears in neither list of changes". That's read as: it's in no list of the answer that spans its life, nor of the answers before and after.
-- The spec doesn't say where the marker file goes. It goes in the watcher's own state folder, so the watched tree is never written to and may be read-only. To be sure of that, a tree inside the state folder is refused, as a state folder inside the tree is.
 - Must rules 1 and 2 hold for writes that Linux doesn't report to a folder's watch? Here they don't: after `ln tree/a elsewhere; echo >> elsewhere`, the answer is that nothing changed. README.md's Limits has the list. A watch on every file would catch those through links, but takes one of `fs.inotify.max_user_watches` for each. Looking at every file for each question would catch any that change an entry, but is the walk that this program is meant to save.
 - Should closing a file that was open for writing count as an edit? Here it doesn't, so a write through a memory map can be missed. If it did, a database that was only opened would be reported as edited.
 - Should one folder whose path is too long to watch stop the whole tree from being answered? Here it does, so anyone who can write in the tree can force rescans. It could be listed as an `unreadable_folder` instead.
-- Should a client check who answers it, and give up on a watcher that's stopped? Here it believes whoever listens in the state folder, so that has to be where no other user can make or replace it. It waits without limit, since a first walk can take any time.
+- Should a client give up on a watcher that's stopped? Here it waits without limit, since a first walk can take any time.
 
 ## Rules that must always hold
 1. If I apply an answer to the listing at its bookmark, I get the current listing.
@@ -18,6 +15,11 @@
 6. The watcher never changes my tree.
 
 ## Other rules
+- The journal's limit counts records, and a record is one entry that changed between one bookmark and the next. A name has at most 255 bytes, so that bounds the memory too.
+- A short-lived file is in no list of the answer that spans its life, nor of the answers before and after.
+- The marker goes in the state folder, which is apart from the tree. So the tree is never written to, and may be read-only.
+- A client believes whoever listens in the state folder.
+- A file with very many names may be slow.
 - The journal is only in memory. Changes made while no watcher runs are unseen, so a saved one couldn't honor a bookmark anyway.
 - If the state folder comes to be inside the tree while the watcher runs, or the tree inside it, the watcher loses track, and refuses every question until they're apart again.
 - A start removes the markers that a killed watcher left: empty files in the state folder that are named `marker-` and 16 lowercase hex digits. It leaves every other file there.
