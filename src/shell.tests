@@ -31,6 +31,7 @@ fn run_one(words: [Str]) {
   match words {
     ["mkdir", path] => file_details.make_folder(at(path), 0o755, durable: false)
     ["write", path] => io.open_to_write(at(path), durable: false).add("x")
+    ["open", path] => _ = io.open_to_write(at(path), durable: false)
     ["save", path] => io.save(at(path), "saved", durable: false)
     ["rm", path] => io.remove_tree(at(path), durable: false)
     ["mv", from, to] => io.rename(at(from), at(to), durable: false)

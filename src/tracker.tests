@@ -39,25 +39,29 @@ fn net_effect(setup: Str, script: Str) -> Text {
 }
 
 test net_effect {
-  "write a", "mv a b; mv b a"                          => ""
-  "write a; write b", "mv a t; mv b a; mv t b"         => "moved a b, moved b a"
-  "write a", "mv a b; mv b c; mv c d; mv d e; mv e f"  => "moved a f"
-  "mkdir d", "write d/a; mv d/a b; rm b"               => ""
-  "write a", "mv a b; write b; mv b c"                 => "moved a c, edited c"
-  "write a", "save a"                                  => "edited a"
-  "write a", "chmod 600 a"                             => "edited a"
-  "mkdir d; write d/a", "write d/a; mv d e; write e/b" => "moved d e, added e/b, edited e/a"
-  "", "mkdir d; mkdir d/e; write d/e/a"                => "added d, added d/e, added d/e/a"
+  "write a", "mv a b; mv b a"                            => ""
+  "write a; write b", "mv a t; mv b a; mv t b"           => "moved a b, moved b a"
+  "write a", "mv a b; mv b c; mv c d; mv d e; mv e f"    => "moved a f"
+  "mkdir d", "write d/a; mv d/a b; rm b"                 => ""
+  "write a", "mv a b; write b; mv b c"                   => "moved a c, edited c"
+  "write a", "save a"                                    => "edited a"
+  "write a", "chmod 600 a"                               => "edited a"
+  "mkdir d; write d/a", "write d/a; mv d e; write e/b"   => "moved d e, added e/b, edited e/a"
+  "", "mkdir d; mkdir d/e; write d/e/a"                  => "added d, added d/e, added d/e/a"
   "mkdir d; write d/a", "mv d ../outside/d; write ../outside/d/b" => "removed d, removed d/a"
   "mkdir ../outside/d; write ../outside/d/a", "mv ../outside/d d" => "added d, added d/a"
-  "mkdir d; write d/a", "mkdir new; mv d new/d"        => "moved d new/d, added new"
-  "write a", "mkdir new; mv a new/a"                   => "moved a new/a, added new, edited new/a"
-  "write a", "mkdir new; mv a new/a; write new/a"      => "removed a, added new, added new/a"
-  "mkdir d; mkdir e; write d/a", "swap d e"            => "moved d e, moved e d"
-  "write a; ln a b", "write a; rm a"                   => "removed a, edited b"
-  "write a", "ln a b; write b"                         => "added b, edited a"
-  "write a; ln a ../outside/a", "write ../outside/a"   => "edited a"
-  "write a; ln a b", "chmod 600 b"                     => "edited a, edited b"
+  "mkdir d; write d/a", "mkdir new; mv d new/d"          => "moved d new/d, added new"
+  "write a", "mkdir new; mv a new/a"                     => "moved a new/a, added new, edited new/a"
+  "write a", "mkdir new; mv a new/a; write new/a"        => "removed a, added new, added new/a"
+  "mkdir d; mkdir e; write d/a", "swap d e"              => "moved d e, moved e d"
+  "write a; ln a b", "write a; rm a"                     => "removed a, edited b"
+  "write a", "ln a b; write b"                           => "added b, edited a"
+  "write a; ln a ../outside/a", "write ../outside/a"     => "edited a"
+  "write a", "open a"                                    => "edited a"
+  "write a; ln a b", "open b"                            => "edited a, edited b"
+  "write a; ln a b", "mkdir new; mv a new/a; open new/a" => "moved a new/a, added new, edited b, edited new/a"
+  "write a", "open t; rm t"                              => ""
+  "write a; ln a b", "chmod 600 b"                       => "edited a, edited b"
 }
 
 test "a folder that can't be read is listed as such, until it can" {

@@ -6,17 +6,7 @@ import os
 import socket
 import subprocess
 
-from support import PROGRAM, Tool, ask, link_open_file, paused, walk, watcher, write
-
-
-def changes_after(tool, script):
-    subprocess.run(["sh", "-ec", script], cwd="tree", check=True)
-    answer = tool.update()
-    tool.check()
-    words = [f"removed {path}" for path in answer["removed"]]
-    words += [f"moved {move['from']} {move['to']}" for move in answer["moved"]]
-    words += [f"{key} {entry['path']}" for key in ("added", "edited") for entry in answer[key]]
-    return ", ".join(words)
+from support import PROGRAM, Tool, ask, changes_after, link_open_file, paused, walk, watcher, write
 
 
 def net_effects():

@@ -2,6 +2,7 @@
 import contextlib
 import json
 import os
+import shutil
 import signal
 import stat
 import subprocess
@@ -22,6 +23,15 @@ def watcher(*options, tree="tree"):
         process.kill()
         process.wait()
         print(process.stderr.read(), end="")
+
+
+@contextlib.contextmanager
+def small_tree():
+    os.mkdir("tree")
+    write("tree/a", "one\n")
+    write("tree/db", "\0" * 8192)
+    yield
+    shutil.rmtree("tree")
 
 
 @contextlib.contextmanager
@@ -89,6 +99,16 @@ class Tool:
             paths = sorted(self.listing.keys() | actual.keys())
             pairs = [(path, self.listing.get(path), actual.get(path)) for path in paths]
             raise AssertionError([pair for pair in pairs if pair[1] != pair[2]][:5])
+
+
+def changes_after(tool, script):
+    subprocess.run(["sh", "-ec", script], cwd="tree", check=True)
+    answer = tool.update()
+    tool.check()
+    words = [f"removed {path}" for path in answer["removed"]]
+    words += [f"moved {move['from']} {move['to']}" for move in answer["moved"]]
+    words += [f"{key} {entry['path']}" for key in ("added", "edited") for entry in answer[key]]
+    return ", ".join(words)
 
 
 def walk():
