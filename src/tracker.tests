@@ -374,10 +374,12 @@ test "a tool's listing matches the disk, however the tracker lags" (has_links: B
   }
 }
 
-type LinkStep = link | rename | write | read_events | look | keep_up | ask
+type LinkStep = link | rename | write | close | read_events | look | keep_up | ask
 type LinkSteps = List<LinkStep> where it.size <= 16
 
-test "a file is edited just if it was written through any of its names" (steps: LinkSteps) {
+test "a file is edited just if it was written or closed through any of its names" (
+  steps: LinkSteps,
+) {
   var tool = Tool.start("write a"), newest = "a", was_written = false
   for number, step in steps + [LinkStep.ask] {
     match step {
@@ -385,15 +387,55 @@ test "a file is edited just if it was written through any of its names" (steps: 
         shell.run("{if step is :link or newest == "a" { "ln" } else { "mv" }} {newest} {number}")
         newest = "{number}"
       }
-      :write => {
+      :write | :close => {
         // It leaves the size and the time as they were.
-        Watch.emit(tool.tracker.watch_by_folder[top], :written, false, 0, newest)
+        kind: unix.ChangeKind = if step is :write { :written } else { :closed_after_write }
+        Watch.emit(tool.tracker.watch_by_folder[top], kind, false, 0, newest)
         was_written = true
       }
       :read_events => tool.tracker.next_round()
       :look => _ = tool.tracker.examine_marks()
       :keep_up => tool.tracker.keep_up()
       :ask => expect tool.ask().contains("edited a") == replace(edit was_written, false)
+    }
+  }
+}
+
+type FileName = a | b | c
+
+type CloseStep =
+  | close(FileName)
+  | rm(FileName)
+  | two(PairVerb, FileName, FileName)
+  | read_events
+  | look
+  | keep_up
+  | ask
+
+type CloseSteps = List<CloseStep> where it.size <= 12
+
+test "a file that a writer has closed is copied under each name that it has" (steps: CloseSteps) {
+  var tool = Tool.start("write a; write b; write c; ln a a2; ln b b2; ln c c2"), closed = Set<Int>()
+  for step in steps + [CloseStep.ask] {
+    match step {
+      :close(file) => if shell.walk().get(file.name) is some(details) {
+        Watch.emit(tool.tracker.watch_by_folder[top], :closed_after_write, false, 0, file.name)
+        closed.add(details.inode)
+      }
+      :rm(file) => shell.run("rm {file.name}")
+      :two(verb, first, second) => shell.run("{verb.name} {first.name} {second.name}")
+      :read_events => tool.tracker.next_round()
+      :look => _ = tool.tracker.examine_marks()
+      :keep_up => tool.tracker.keep_up()
+      :ask => {
+        answer = tool.ask().split_text(", ").map(part => "{part}")
+        for path, details in shell.walk() {
+          is_copied = answer.has("edited {path}") or answer.has("added {path}")
+          expect is_copied or not closed.has(details.inode)
+        }
+
+        closed.clear()
+      }
     }
   }
 }
