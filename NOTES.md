@@ -1,8 +1,8 @@
 # Notes
 
 ## Open questions
+- Must rule 7 hold for a close that Linux doesn't tie to a file that the watcher knows? Here it doesn't. A close through a name that's gone, or isn't in a watched folder, has no event. And `ln a b; : >> b; rm b` has the same events as a short-lived `b`, so it's missed if the watcher didn't look at `b` in time. Even a recheck finds those only if the size or the time changed. Comparing each file's change time would find more, but would make a new link or attribute an edit.
 - Must rules 1 and 2 hold for writes that Linux doesn't report to a folder's watch? Here they don't: after `ln tree/a elsewhere; echo >> elsewhere`, the answer is that nothing changed. README.md's Limits has the list. A watch on every file would catch those through links, but takes one of `fs.inotify.max_user_watches` for each. Looking at every file for each question would catch any that change an entry, but is the walk that this program is meant to save.
-- Should closing a file that was open for writing count as an edit? Here it doesn't, so a write through a memory map can be missed. If it did, a database that was only opened would be reported as edited.
 - Should one folder whose path is too long to watch stop the whole tree from being answered? Here it does, so anyone who can write in the tree can force rescans. It could be listed as an `unreadable_folder` instead.
 - Should a client give up on a watcher that's stopped? Here it waits without limit, since a first walk can take any time.
 
@@ -13,6 +13,7 @@
 4. I'm told only the net effect: five renames are one move, and a file that came and went isn't mentioned.
 5. The journal never outgrows its limit, and my bookmark isn't dropped while there's room for it.
 6. The watcher never changes my tree.
+7. A file that was closed after being open for writing since my bookmark is reported, if it's still there.
 
 ## Other rules
 - The journal's limit counts records, and a record is one entry that changed between one bookmark and the next. A name has at most 255 bytes, so that bounds the memory too.
@@ -25,11 +26,11 @@
 - A start removes the markers that a killed watcher left: empty files in the state folder that are named `marker-` and 16 lowercase hex digits. It leaves every other file there.
 - `changes` gives changes or a rescan, even if the bookmark is nonsense or no watcher answers.
 - A bookmark can be used any number of times, by any number of tools. If nothing has changed, the next one is the same.
-- A file is edited if it was written to, even with the same bytes, or if its entry differs. Extended attributes and link counts aren't in an entry, so changing them isn't an edit.
+- A file is edited if it was written to, even with the same bytes, or if its entry differs. Closing a file that was open for writing counts as a write to it, under each of its names, even if nothing was written. Reading is no edit. Extended attributes and link counts aren't in an entry, so changing them isn't an edit.
 - An entry that takes the place of a removed one of the same kind is an edit, as when an editor saves by renaming. If the kinds differ, it's a removal and an addition.
 - Changing what's in a folder doesn't edit the folder, and nor does setting its time.
 - When a folder becomes unreadable, it and its contents are removed, and an `unreadable_folder` is added.
-- A file that moves where the watcher can't follow it, as into a folder made an instant before, or by swapping two names in one step, is reported as moved and edited, or as removed and added. One that's quickly renamed back and forth may be reported as edited.
+- A file that moves where the watcher can't follow it, as into a folder made an instant before, or by swapping two names in one step, is reported as moved and edited, or as removed and added. One that's quickly renamed back and forth may be reported as edited, and so may one that it displaced. Such an edit counts under the file's other names too.
 - A move's `from` and `to` can be the same, if its folder moved away and it was put back.
 - A change that's made during a question is in that answer or the next. An entry that's moving at that moment may be removed in one and added in the next.
 - If an earlier change stays out of reach for 10 s, that question is refused, and the bookmarks stay good.

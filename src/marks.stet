@@ -1,7 +1,7 @@
 // The names that have to be looked at on the disk, because an event said that they changed.
 //
 // Time is counted in rounds. Each sync with the system's events begins a new one.
-import ./nodes { Id, Place }
+import ./nodes { Id, Inode, Place }
 
 pub data Mark {
   // When the oldest change that it stands for was heard of. An answer waits for the marks that are
@@ -11,6 +11,8 @@ pub data Mark {
   doubted_in: Int? = none,
   // Where the entry came from, if it was moved here while another may have had this name.
   came_from: Place? = none,
+  // The file that had this name then, if it was known.
+  displaced: Inode? = none,
   // Whether the name is new, and no writer has closed it yet.
   is_unclosed: Bool = false,
   // Whether it was written to before the picture had an entry for it.
@@ -39,9 +41,8 @@ pub fn Marks.add(edit self, place: Place, mark: Mark) {
   had.was_written = had.was_written or mark.was_written
 }
 
-// Marks a place whose file a writer has closed.
-pub fn Marks.add_closed(edit self, place: Place, round: Int) {
-  @add(place, Mark { round })
+// Notes that a writer has closed the file at a marked place.
+pub fn Marks.note_closed(edit self, place: Place) {
   @by_folder[place.folder][place.name].is_unclosed = false
 }
 

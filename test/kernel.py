@@ -18,7 +18,8 @@ def net_effects():
         ("echo 2 > t; mv t f", "edited f"),
         ("touch -r f ../time; echo 3 > f; touch -r ../time f", "edited f"),
         ("touch -m d", ""),
-        ("cat f > /dev/null; : >> f", ""),
+        ("cat f > /dev/null", ""),
+        (": >> f", "edited f"),
         ("mv d e; echo 2 >> e/x", "moved d e, edited e/x"),
         ("rm f; echo 3 > g; touch -r ../time g", "removed f, added g"),  # It may get f's inode.
         ("ln g h", "added h"),

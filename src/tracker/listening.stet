@@ -30,13 +30,11 @@ fn Tracker.apply(edit self, folder: Id, event: Change) {
   place = Place { folder, name: system.decode_file_name(event.name) }
   known = @picture.at(place)
   match event.kind {
-    :written => {
-      if known is some(id) { @note_write_through(id) }
-      @marks.add(place, Mark { round: @round, was_written: known is none })
-    }
+    :written => @note_write_at(place)
     :closed_after_write => {
+      @note_write_at(place)  // It's all that's reported of a write through a memory map.
       if known is some(id) { @unclosed.swap_remove(id) }
-      @marks.add_closed(place, @round)
+      @marks.note_closed(place)
     }
     :metadata_changed => @marks.add(place, Mark { round: @round })
     :created => @mark_afresh(place, Mark { round: @round, is_unclosed: true })
@@ -57,13 +55,22 @@ fn Tracker.apply(edit self, folder: Id, event: Change) {
   }
 }
 
-// A write through one of a file's names is a write to all of them.
-fn Tracker.note_write_through(edit self, id: Id) {
-  for name in @picture.names_of(@picture.node(id).details.inode_key()) { @picture.note_write(name) }
+fn Tracker.note_write_at(edit self, place: Place) {
+  known = @picture.at(place)
+  if known is some(id) { @note_write_to(@inode_of(id)) }
+  @marks.add(place, Mark { round: @round, was_written: known is none })
 }
+
+// A write through one of a file's names is a write to all of them.
+fn Tracker.note_write_to(edit self, inode: Inode) {
+  for name in @picture.names_of(inode) { @picture.note_write(name) }
+}
+
+fn Tracker.inode_of(self, id: Id) -> Inode { @picture.node(id).details.inode_key() }
 
 fn Tracker.arrive(edit self, place: Place, move_id: Int) {
   may_be_taken = @picture.at(place) is not none or @marks.has(place)
+  displaced = @picture.at(place).map(id => @inode_of(id))
   if @picture.at(place) is some(replaced) {
     // A folder that was only swapped out can be known again by its watch.
     if @watch_by_folder.has(replaced) {
@@ -76,15 +83,17 @@ fn Tracker.arrive(edit self, place: Place, move_id: Int) {
   departure =
     @departures.swap_remove(move_id) else return @mark_afresh(place, Mark { round: @round })
   came_from = if may_be_taken { departure.from } else { none }
-  @mark_afresh(place, Mark { ..departure.mark, doubted_in: none, came_from })
+  @mark_afresh(place, Mark { ..departure.mark, doubted_in: none, came_from, displaced })
+
+  // A swap of two names is reported just like a move onto the other name and straight back. If it
+  // was a swap, each file is really at the other's name, and a write there would be missed.
+  may_be_swap = departure.mark.came_from == place
+  if may_be_swap and departure.mark.displaced is some(inode) { @note_write_to(inode) }
 
   // If the entry can't be put here, the mark finds what was.
   id = departure.id else return
   if not @picture.is_detached(id) or not @picture.attach(id, place) { return }
-
-  // A swap of two names is reported just like a move onto the other name and straight back. If it
-  // was a swap, the file is really at the other name, and a write there would be missed.
-  if departure.mark.came_from == place and not @watch_by_folder.has(id) { @picture.note_write(id) }
+  if may_be_swap { @note_write_to(@inode_of(id)) }
 }
 
 // Marks a name that has passed to another entry, which explains any doubt about it.

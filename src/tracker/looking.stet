@@ -62,7 +62,7 @@ fn Tracker.note_if_silent(edit self, details: Details, links: Int, round: Int) {
 // Applies what the events said about a name's writers, now that its entry is known.
 fn Tracker.note_writers(edit self, id: Id, mark: Mark) {
   if mark.is_unclosed and @picture.node(id).details.kind is :file { @unclosed.add(id) }
-  if mark.was_written { @note_write_through(id) }
+  if mark.was_written { @note_write_to(@inode_of(id)) }
 }
 
 // Makes the picture agree with what was seen at a place, or else marks the place again. Returns the
@@ -138,7 +138,7 @@ fn Tracker.is_known_elsewhere(self, seen: Sighting) -> Bool {
 // reported a write to it while it was out of sight, so it counts as edited too.
 fn Tracker.place_leaf(edit self, place: Place, details: Details) -> Id {
   if @picture.detached_like(details) is some(id) and @picture.attach(id, place) {
-    @picture.note_write(id)
+    @note_write_to(details.inode_key())
     id
   } else {
     @picture.add(place, details)
