@@ -2,7 +2,8 @@
 import json
 import tasks
 import server/scenarios {
-  CommandResult, HostProcess, becomes_true, remove_file, run_command, start_command, write_file,
+  CommandResult, HostProcess, becomes_true, main_host, remove_file, run_command, start_command,
+  write_file,
 }
 import ./client_model { summary }
 import ./protocol { Answer }
@@ -88,6 +89,18 @@ test "the journal keeps to the limit that it's given" with scenarios {
     expect changes_since(bookmark) == "added x"
     write_file("tree/y", "")
     expect answer_to("changes {bookmark}", exit_code: 3) is :rescan(_)
+  })
+}
+
+test "any question can have the tree rechecked, and every bookmark gains by it" with scenarios {
+  with_tree(() => {
+    _ = start_watcher()
+    bookmark = new_bookmark()
+    main_host().edit_disk(disk => { disk.files["tree/d/b"] = [] })  // This isn't reported.
+    expect changes_since(bookmark) == ""
+    _ = answer_to("{each("bookmark", "list", "changes {bookmark}")} --recheck")
+    expect changes_since(bookmark) == "edited d/b"
+    expect run_command("watch tree --recheck --state state").exit_code == 2
   })
 }
 

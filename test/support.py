@@ -82,8 +82,8 @@ class Tool:
         self.bookmark = answer["bookmark"]
         self.listing = {entry["path"]: details(entry) for entry in answer["entries"]}
 
-    def update(self):
-        answer = ask("changes", self.bookmark)
+    def update(self, *options):
+        answer = ask("changes", self.bookmark, *options)
         assert answer["answer"] == "changes", answer
         self.bookmark = answer["bookmark"]
         self.listing = carry(self.listing, answer)
@@ -105,6 +105,10 @@ def changes_after(tool, script):
     subprocess.run(["sh", "-ec", script], cwd="tree", check=True)
     answer = tool.update()
     tool.check()
+    return summary(answer)
+
+
+def summary(answer):
     words = [f"removed {path}" for path in answer["removed"]]
     words += [f"moved {move['from']} {move['to']}" for move in answer["moved"]]
     words += [f"{key} {entry['path']}" for key in ("added", "edited") for entry in answer[key]]

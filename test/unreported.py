@@ -3,7 +3,7 @@
 import mmap
 import os
 
-from support import Tool, changes_after, small_tree, watcher
+from support import Tool, ask, changes_after, small_tree, summary, watcher, write
 
 
 def write_through_a_memory_map():
@@ -26,5 +26,33 @@ def close_without_a_write():
         assert tool.listing == before
 
 
+def write_through_a_new_link():
+    with small_tree(), watcher():
+        tool = Tool()
+        before = tool.bookmark
+        os.link("tree/a", "elsewhere")
+        write("elsewhere", "two\n")
+        os.remove("elsewhere")
+        answer = tool.update("--recheck")
+        assert summary(answer) == "edited a" and tool.listing["a"]["size"] == 8, answer
+        assert ask("changes", before) == answer
+        assert Tool().listing == tool.listing
+
+        again = tool.update("--recheck")
+        assert summary(again) == "" and again["bookmark"] == answer["bookmark"], again
+
+
+def recheck_takes_no_room():
+    with small_tree():
+        for number in range(1000):
+            write(f"tree/{number}")
+        with watcher("--journal-limit", "2"):
+            tool = Tool()
+            os.rename("tree/a", "tree/c")
+            assert summary(tool.update("--recheck")) == "moved a c"
+
+
 write_through_a_memory_map()
 close_without_a_write()
+write_through_a_new_link()
+recheck_takes_no_room()
