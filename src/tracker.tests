@@ -29,6 +29,14 @@ fn Tool.ask(edit self) -> Text {
   summary(answer)
 }
 
+fn Tool.recheck(edit self) -> Text { @ask() }
+
+// As if Linux had reported none of the changes that the tracker hasn't heard of yet.
+fn Tool.miss_events(edit self) {
+  @tracker.events.sync()
+  _ = @tracker.events.take_events()
+}
+
 // The tracker gets no turn while the script runs, so all of its events are out of date.
 fn net_effect(setup: Str, script: Str) -> Text {
   var tool = Tool.start(setup)
@@ -519,6 +527,47 @@ test "changes that are made during a question are in that answer or the next" (
   for command in before { shell.run(command.script()) }
   with Watch = Meddler { scripts: during.map(command => command.script()), swaps } {
     _ = tool.ask()
+  }
+
+  _ = tool.ask()
+  expect tool.listing == shell.walk()
+}
+
+type DeafStep = run(Command, Command) | miss_events | read_events | keep_up | recheck
+type DeafSteps = List<DeafStep> where it.size <= 16
+
+test "after a recheck the listing matches the disk, whatever wasn't reported" (
+  has_links: Bool,
+  steps: DeafSteps,
+) {
+  var tool = Tool.start("{if has_links { linked_tree } else { some_tree }}; {untouched}")
+  for step in steps + [DeafStep.miss_events, DeafStep.recheck] {
+    match step {
+      :run(first, second) => shell.run("{first.script()}; {second.script()}")
+      :miss_events => tool.miss_events()
+      :read_events => tool.tracker.next_round()
+      :keep_up => tool.tracker.keep_up()
+      :recheck => {
+        expect not tool.recheck().contains("quiet")
+        expect tool.listing == shell.walk()
+      }
+    }
+  }
+
+  bookmark = tool.bookmark
+  expect tool.recheck() == "" and tool.bookmark == bookmark
+}
+
+test "a recheck misses nothing, though the tree changes while it runs" (
+  unreported: Commands,
+  during: Commands,
+  swaps: List<Bool>,
+) {
+  var tool = Tool.start(some_tree)
+  for command in unreported { shell.run(command.script()) }
+  tool.miss_events()
+  with Watch = Meddler { scripts: during.map(command => command.script()), swaps } {
+    _ = tool.recheck()
   }
 
   _ = tool.ask()
