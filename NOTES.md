@@ -2,18 +2,18 @@
 
 ## Open questions
 - Must rule 7 hold for a close that Linux doesn't tie to a file that the watcher knows? Here it doesn't. A close through a name that's gone, or isn't in a watched folder, has no event. And `ln a b; : >> b; rm b` has the same events as a short-lived `b`, so it's missed if the watcher didn't look at `b` in time. Even a recheck finds those only if the size or the time changed. Comparing each file's change time would find more, but would make a new link or attribute an edit.
-- Must rules 1 and 2 hold for writes that Linux doesn't report to a folder's watch? Here they don't: after `ln tree/a elsewhere; echo >> elsewhere`, the answer is that nothing changed. README.md's Limits has the list. A watch on every file would catch those through links, but takes one of `fs.inotify.max_user_watches` for each. Looking at every file for each question would catch any that change an entry, but is the walk that this program is meant to save.
 - Should one folder whose path is too long to watch stop the whole tree from being answered? Here it does, so anyone who can write in the tree can force rescans. It could be listed as an `unreadable_folder` instead.
 - Should a client give up on a watcher that's stopped? Here it waits without limit, since a first walk can take any time.
 
 ## Rules that must always hold
-1. If I apply an answer to the listing at its bookmark, I get the current listing.
-2. Whatever I finished changing before I asked is in the answer.
+1. If I apply an answer to the listing at its bookmark, I get the current listing. The exception is a change that Linux doesn't report, as README.md's Limits lists, until a question has `--recheck`.
+2. Whatever I finished changing before I asked is in the answer, with the same exception.
 3. If my bookmark can't be honored, I'm told to rescan. I never get part of an answer.
 4. I'm told only the net effect: five renames are one move, and a file that came and went isn't mentioned.
 5. The journal never outgrows its limit, and my bookmark isn't dropped while there's room for it.
 6. The watcher never changes my tree.
 7. A file that was closed after being open for writing since my bookmark is reported, if it's still there.
+8. After a question with `--recheck`, my listing matches the disk, whatever Linux failed to report.
 
 ## Other rules
 - The journal's limit counts records, and a record is one entry that changed between one bookmark and the next. A name has at most 255 bytes, so that bounds the memory too.
@@ -34,5 +34,6 @@
 - A move's `from` and `to` can be the same, if its folder moved away and it was put back.
 - A change that's made during a question is in that answer or the next. An entry that's moving at that moment may be removed in one and added in the next.
 - If an earlier change stays out of reach for 10 s, that question is refused, and the bookmarks stay good.
+- A move that only a recheck finds may be reported as a removal and an addition. Other clients wait while a recheck runs.
 - After losing track, the watcher logs why, and walks the tree again at the next `bookmark` or `list`.
 - 256 clients are served at once, and more wait. One that's silent for 10 minutes is dropped.

@@ -2,7 +2,7 @@
 import error
 import json { Json }
 import net
-import ./protocol { Question }
+import ./protocol { Request }
 
 table Outcome | exit_code: u8 {
   bookmark    | 0
@@ -18,16 +18,16 @@ pub data Reply { line: List<u8>, exit_code: u8 }
 
 // Returns the watcher's whole answer, or else a refusal. Nothing is passed on until all of it has
 // arrived, so a watcher that dies halfway can't leave a tool with part of one.
-pub fn ask(state: Path, question: Question) -> Reply {
-  exchange(state, question) catch e {
-    line = protocol.refuse(question, "no answer from the watcher: {e}").line().into_bytes()
+pub fn ask(state: Path, request: Request) -> Reply {
+  exchange(state, request) catch e {
+    line = protocol.refuse(request.question, "no answer from the watcher: {e}").line().into_bytes()
     whole_reply(line) else panic("a refusal is an answer")
   }
 }
 
-fn exchange(state: Path, question: Question) -> Reply {
+fn exchange(state: Path, request: Request) -> Reply {
   connection = net.connect_at(protocol.socket_in(state))
-  connection.add(json.encode(question) + "\n")
+  connection.add(request.line())
   var received = List<u8>()
   while connection.next() is some(chunk) { received.extend(chunk) }
   whole_reply(received) else fail error.other("it hung up")

@@ -84,6 +84,25 @@ pub fn names_in(folder: io.Folder) -> List<Text>? {
   }
 }
 
+// Like `names_in`, but reads a few names at a time, since a huge folder takes long enough for the
+// system's queue of events to overflow. Returns false in place of none.
+pub fn for_each_name<E>(folder: io.Folder, visit: fn(Text) fails E) -> Bool {
+  var is_start = true
+  loop {
+    match FileInfo.read_names(folder.handle, replace(edit is_start, false)) {
+      :ok(entries) => {
+        if entries.is_empty() { return true }
+        for entry in entries { visit(system.decode_file_name(entry.name)) }
+      }
+      :failed(reason) => {
+        e = folder.error("", reason)
+        if is_race(e) { return false }
+        fail e
+      }
+    }
+  }
+}
+
 fn is_at(details: Details, path: Path) -> Bool {
   there = file_details.metadata(path, false) catch e {
     if not is_race(e) { fail e }

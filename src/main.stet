@@ -1,9 +1,9 @@
 // since watch TREE --state DIR [--journal-limit N]
-// since bookmark | list | changes BOOKMARK --state DIR
+// since bookmark | list | changes BOOKMARK --state DIR [--recheck]
 import cli
 import io
 import ./client
-import ./protocol { Question }
+import ./protocol { Question, Request }
 import ./service
 import ./state_folder { StateFolder }
 import ./watcher
@@ -25,16 +25,21 @@ data Since {
 
 type Command =
   | watch(tree: cli.File, Watch)  // watch a tree, and answer the other commands
-  | bookmark                      // get a bookmark
-  | list                          // get a bookmark, and the listing at it
-  | changes(bookmark: Text)       // get the net changes since a bookmark, and a new one
+  | bookmark(Ask)                 // get a bookmark
+  | list(Ask)                     // get a bookmark, and the listing at it
+  | changes(bookmark: Text, Ask)  // get the net changes since a bookmark, and a new one
 
 data Watch {
   journal_limit: Size = 1_000_000,  // the most changed entries to remember
 }
 
+data Ask {
+  recheck: Bool,  // first compare the whole tree with the disk, for what Linux doesn't report
+}
+
 Since is cli.Cli { state as "-s --state DIR", command as "COMMAND" }
 Watch is cli.Cli { journal_limit as "--journal-limit N" }
+Ask is cli.Cli
 
 fn main() -> u8 {
   Since { state, command } = cli.read<Since>("since") catch e { return cli.report(e) }
@@ -44,14 +49,14 @@ fn main() -> u8 {
       service.run(options) catch e { return io.report(1, "since: {e}") }
       0
     }
-    :bookmark => ask(state.path(), :bookmark)
-    :list => ask(state.path(), :list)
-    :changes(bookmark) => ask(state.path(), :changes(bookmark))
+    :bookmark(options) => ask(state.path(), :bookmark, options)
+    :list(options) => ask(state.path(), :list, options)
+    :changes(bookmark, options) => ask(state.path(), :changes(bookmark), options)
   }
 }
 
-fn ask(state: Path, question: Question) -> u8 {
-  reply = client.ask(state, question)
+fn ask(state: Path, question: Question, options: Ask) -> u8 {
+  reply = client.ask(state, Request { question, is_recheck: options.recheck })
   io.write_stdout(reply.line) catch e { return io.report(1, "since: the answer was lost: {e}") }
   reply.exit_code
 }

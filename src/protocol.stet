@@ -7,6 +7,28 @@ pub type Question = bookmark | list | changes(Text)
 
 pub Question is Json
 
+// `is_recheck` has the watcher compare the whole tree with the disk first.
+pub data Request { question: Question, is_recheck: Bool = false }
+
+// A recheck wraps its question, so a watcher that's too old to know of it refuses it.
+data Recheck is Json { recheck: Question }
+
+pub fn Request.line(self) -> Text {
+  if @is_recheck {
+    json.encode(Recheck { recheck: @question }) + "\n"
+  } else {
+    json.encode(@question) + "\n"
+  }
+}
+
+pub fn request_in(line: [u8]) -> Request? {
+  text = try line.utf8()
+  if json.try_decode<Question>(text) is some(question) { return Request { question } }
+  Request { question: (try json.try_decode<Recheck>(text)).recheck, is_recheck: true }
+}
+
+test "a request reads back" (request: Request) { expect request_in(request.line()) == request }
+
 pub type Answer =
   | bookmark(Bookmarked)
   | listing(Listed)

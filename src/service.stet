@@ -2,12 +2,11 @@
 // to ask or to read holds nobody up.
 import conns { Conns }
 import error
-import json
 import net
 import sockets { Sockets }
 import tasks
 import unix { Process }
-import ./protocol { Answer, Question, Refusal }
+import ./protocol { Answer, Refusal }
 import ./state_folder { StateFolder }
 import ./watcher { Options, Watcher }
 
@@ -63,8 +62,8 @@ fn Clients.handle(edit self, take event: conns.Event<Int>, edit watching: Watche
       edit received = @unfinished.get(client) else return  // It has had its answer.
       received.extend(bytes)
       if not bytes.has('\n') and received.size <= max_question_bytes { return }
-      line = match question_in(received) {
-        some(question) => watching.answer(question)
+      line = match protocol.request_in(received) {
+        some(request) => watching.answer(request)
         none => Answer.error(Refusal { reason: "that isn't a question" }).line()
       }
 
@@ -76,8 +75,6 @@ fn Clients.handle(edit self, take event: conns.Event<Int>, edit watching: Watche
     :writable(_) => {}
   }
 }
-
-fn question_in(bytes: [u8]) -> Question? { json.try_decode<Question>(try bytes.utf8()) }
 
 fn Clients.finish(edit self, client: Int) {
   if @unfinished.swap_remove(client) is not none { @connections.close(client) }

@@ -3,7 +3,7 @@
 // Events say which entry is which, and which names to look at. The disk says what's there. The rule
 // that ties them together: wherever the picture differs from the disk, that name is marked, or an
 // event for it is on its way, or its entry is one that's looked at for every question.
-part tracker/listening, tracker/looking
+part tracker/listening, tracker/looking, tracker/rechecking
 
 import cores
 import io
@@ -66,6 +66,12 @@ pub fn Tracker.catch_up(edit self, patience: Duration) -> Size? {
   claim if succeeds { Feed.sync returned _ }
   claim if succeeds and result is some(bookmark) { @picture.is_at(bookmark) }
 
+  if @come_up_to_date(patience) { @picture.bookmark() } else { none }
+}
+
+fn Tracker.come_up_to_date(edit self, patience: Duration) -> Bool {
+  claim if succeeds { Feed.sync returned _ }
+
   @next_round()
   asked = @round
   if @events.watch(@root) != @watch_by_folder[top] { fail Gap.top_replaced }
@@ -80,7 +86,7 @@ pub fn Tracker.catch_up(edit self, patience: Duration) -> Size? {
     if @round - asked >= calm_rounds {
       if not (oldest is some(round) and round <= asked) { break }
       deadline = give_up_at else (Clock.monotonic() + patience)
-      if Clock.monotonic() >= deadline { return none }
+      if Clock.monotonic() >= deadline { return false }
       give_up_at = deadline
     }
 
@@ -89,7 +95,7 @@ pub fn Tracker.catch_up(edit self, patience: Duration) -> Size? {
 
   @departures.clear()
   @forget_detached()
-  @picture.bookmark()
+  true
 }
 
 // Waits until the system has events, or the task is canceled.

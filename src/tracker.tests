@@ -29,7 +29,12 @@ fn Tool.ask(edit self) -> Text {
   summary(answer)
 }
 
-fn Tool.recheck(edit self) -> Text { @ask() }
+type Batch = Int where 1 <= it <= 40
+
+fn Tool.recheck(edit self, batch: Batch = 40) -> Text {
+  expect @tracker.recheck(1s, batch)
+  @ask()
+}
 
 // As if Linux had reported none of the changes that the tracker hasn't heard of yet.
 fn Tool.miss_events(edit self) {
@@ -539,6 +544,7 @@ type DeafSteps = List<DeafStep> where it.size <= 16
 test "after a recheck the listing matches the disk, whatever wasn't reported" (
   has_links: Bool,
   steps: DeafSteps,
+  batch: Batch,
 ) {
   var tool = Tool.start("{if has_links { linked_tree } else { some_tree }}; {untouched}")
   for step in steps + [DeafStep.miss_events, DeafStep.recheck] {
@@ -548,7 +554,7 @@ test "after a recheck the listing matches the disk, whatever wasn't reported" (
       :read_events => tool.tracker.next_round()
       :keep_up => tool.tracker.keep_up()
       :recheck => {
-        expect not tool.recheck().contains("quiet")
+        expect not tool.recheck(batch).contains("quiet")
         expect tool.listing == shell.walk()
       }
     }
@@ -562,16 +568,50 @@ test "a recheck misses nothing, though the tree changes while it runs" (
   unreported: Commands,
   during: Commands,
   swaps: List<Bool>,
+  batch: Batch,
 ) {
   var tool = Tool.start(some_tree)
   for command in unreported { shell.run(command.script()) }
   tool.miss_events()
   with Watch = Meddler { scripts: during.map(command => command.script()), swaps } {
-    _ = tool.recheck()
+    _ = tool.recheck(batch)
   }
 
   _ = tool.ask()
   expect tool.listing == shell.walk()
+}
+
+test "a recheck finds that a folder was closed off, though the one above it has moved" {
+  var tool = Tool.start(some_tree)
+  shell.run("chmod 600 a/a")
+  tool.miss_events()
+  with Watch = Meddler { scripts: [], swaps: bits("101000010") } { _ = tool.recheck(2) }
+  _ = tool.ask()
+  expect tool.listing == shell.walk()
+}
+
+test "a rename during a recheck is one move, and takes one record" {
+  shell.set_up("mkdir d; write d/a; write b")
+  var tracker = Tracker.start("tree", "state", 1)
+  bookmark = tracker.catch_up(1s) else panic("the tree is quiet")
+  (from, to) = each(("d", "e"), ("d/a", "c"), ("b", "d/c"))
+  scripts = [Text("mv {from} {to}")] + List.filled(each(0..8), Text(""))
+  with Watch = Meddler { scripts, swaps: [] } { expect tracker.recheck(1s, 1) }
+  expect tracker.catch_up(1s) is not none
+  expect changes.since(tracker.picture, bookmark).map(answer => summary(answer))
+    == "moved {from} {to}"
+}
+
+test "a recheck isn't finished while a folder can't be listed" {
+  var tool = Tool.start("write a")
+  shell.run("write b")
+  tool.miss_events()
+  FileInfo.read_names.answer_next(:failed(:denied))
+  expect not tool.tracker.recheck(0s)
+  FileInfo.read_names.answer_next(:failed(:denied))
+  expect tool.recheck() == "added b"
+  FileInfo.read_names.answer_next(:failed(:other))
+  expect tool.tracker.recheck(1s) fails io.Error { reason: :other, .. }
 }
 
 test "a watch that lands on the wrong folder doesn't mix the two up" {

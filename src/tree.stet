@@ -59,6 +59,9 @@ pub fn Tree.at(self, place: Place) -> Id? {
   @children[place.folder].get(place.name)
 }
 
+// Returns the entries that are directly inside a folder.
+pub fn Tree.inside(self, folder: Id) -> List<Id> { @children[folder].values() }
+
 pub fn Tree.is_detached(self, id: Id) -> Bool { @detached.has(id) }
 
 pub fn Tree.is_settled(self) -> Bool { @detached.is_empty() }

@@ -4,7 +4,7 @@ import format
 import system
 import tasks
 import ./changes
-import ./protocol { Answer, Bookmarked, Changed, Listed, Question }
+import ./protocol { Answer, Bookmarked, Changed, Listed, Question, Request }
 import ./tracker { Tracker }
 import ./tree { Tree }
 
@@ -52,7 +52,7 @@ pub fn Watcher.keep_up(edit self) {
 }
 
 // Returns the answer as a line of JSON.
-pub fn Watcher.answer(edit self, question: Question) -> Text {
+pub fn Watcher.answer(edit self, request: Request) -> Text {
   // A session that has failed is never kept.
   claim after Session.answer(_, _) failed _ { @session is none or Session.start returned _ }
   claim before Session.start(_) {
@@ -60,14 +60,15 @@ pub fn Watcher.answer(edit self, question: Question) -> Text {
   }
 
   if edit @session is some(session) {
-    _ = { return session.answer(question) } catch e { @lose_track("{e}") }
+    _ = { return session.answer(request) } catch e { @lose_track("{e}") }
   }
 
   // No bookmark is left to honor, so the tree is walked again only when someone wants a new one.
+  question = request.question
   if question is :changes(_) { return protocol.refuse(question, unknown_bookmark).line() }
   {
     var session = Session.start(@options)
-    line = session.answer(question)
+    line = session.answer(Request { question })  // A walk needs no recheck.
     @session = session
     line
   } catch e {
@@ -89,7 +90,11 @@ fn Session.start(options: Options) -> Session {
   }
 }
 
-fn Session.answer(edit self, question: Question) -> Text {
+fn Session.answer(edit self, request: Request) -> Text {
+  claim before Tracker.catch_up(_, _) {
+    if request.is_recheck { Tracker.recheck returned true } else { Tracker.recheck never called }
+  }
+
   claim before Tracker.read_picture(tracker, _) {
     last Tracker.catch_up returned some(bookmark) and tracker.picture.is_at(bookmark)
   }
@@ -98,7 +103,12 @@ fn Session.answer(edit self, question: Question) -> Text {
     last Tracker.catch_up returned some(bookmark)
       and number == bookmark
       and session == old @name
-      and asked == question
+      and asked == request.question
+  }
+
+  question = request.question
+  if request.is_recheck and not @tracker.recheck(patience) {
+    return protocol.refuse(question, out_of_reach).line()
   }
 
   now = @tracker.catch_up(patience) else return protocol.refuse(question, out_of_reach).line()

@@ -15,7 +15,9 @@ fn started(setup: Str = "", journal_limit: Size = 100) -> Watcher {
   Watcher.start(Options { root: "tree", state: "state", journal_limit })
 }
 
-fn Watcher.ask(edit self, question: Question) -> Answer { json.decode<Answer>(@answer(question)) }
+fn Watcher.ask(edit self, question: Question) -> Answer {
+  json.decode<Answer>(@answer(Request { question }))
+}
 
 fn Watcher.bookmark(edit self) -> Text {
   :bookmark(given) = @ask(:bookmark) else panic("there's no bookmark")

@@ -34,6 +34,10 @@ with contextlib.ExitStack() as stack:
         tool = Tool()
     tool.check()
 
+    with timed("changes, with a recheck"):
+        answer = ask("changes", tool.bookmark, "--recheck")
+    assert counts(answer) == [0, 0, 0, 0] and answer["bookmark"] == tool.bookmark
+
     os.rename("tree/big", "tree/moved")
     with timed("changes, after one move"):
         answer = ask("changes", tool.bookmark)

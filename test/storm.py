@@ -72,7 +72,7 @@ def race(tool, commands, count):
     while any(worker.is_alive() for worker in workers):
         name = f"done-{random.random()}"
         write("tree/" + name)
-        tool.update()
+        tool.update(*random.choice([[], [], ["--recheck"]]))
         assert name in tool.listing, "a change that was made before the question is missing"
         os.remove("tree/" + name)
     tool.update()

@@ -15,12 +15,7 @@ fn Tracker.examine_marks(edit self) -> Bool {
   while left.pop() is some(folder) {
     oldest = @marks.oldest_in(folder) else continue
     path = @picture.path(folder) else continue
-    expected = if folder == top { @root_details } else { @picture.node(folder).details }
-    opened = disk.open_folder(@root, path, expected) else {
-      @mark_own_place(folder, oldest)
-      continue
-    }
-
+    opened = @open_folder(folder, path, oldest) else continue
     for name, mark in @marks.take_folder(folder) {
       if not @watch_by_folder.has(folder) { break }  // An earlier name led to its removal.
       @events.pace()
@@ -38,6 +33,14 @@ fn Tracker.examine_marks(edit self) -> Bool {
 
   if has_looked { @check_mounts() }
   has_found_folders
+}
+
+// If the folder isn't at its path on the disk, this marks its name and returns none.
+fn Tracker.open_folder(edit self, folder: Id, path: Str, round: Int) -> io.Folder? {
+  expected = if folder == top { @root_details } else { @picture.node(folder).details }
+  opened = disk.open_folder(@root, path, expected)
+  if opened is none { @mark_own_place(folder, round) }
+  opened
 }
 
 fn path_in(folder: Str, name: Str) -> Text {
