@@ -115,16 +115,25 @@ def summary(answer):
     return ", ".join(words)
 
 
+def statuses(folder):
+    """It goes by a handle, since an entry's own path may be too long."""
+    handle = os.open(folder, os.O_RDONLY)
+    try:
+        return [(name, os.lstat(name, dir_fd=handle)) for name in os.listdir(handle)]
+    finally:
+        os.close(handle)
+
+
 def walk():
     listing, left = {}, [("tree", "")]
     while left:
         on_disk, folder = left.pop()
-        for found in os.scandir(on_disk):
-            status = found.stat(follow_symlinks=False)
+        for found, status in statuses(on_disk):
+            path = f"{on_disk}/{found}"
             # Python spells a byte that isn't UTF-8 as U+DC00 plus the byte.
             name = "".join(
                 chr(ord(c) - 0xDC00 + 0x10FE00) if "\udc80" <= c <= "\udcff" else c
-                for c in found.name
+                for c in found
             )
             entry = listing[folder + name] = {
                 "kind": KINDS[stat.S_IFMT(status.st_mode)],
@@ -134,8 +143,10 @@ def walk():
                 "device": status.st_dev,
                 "inode": status.st_ino,
             }
-            if entry["kind"] == "folder":
-                left.append((found.path, folder + name + "/"))
+            if entry["kind"] == "folder" and len(os.fsencode(path)) > 4093:
+                entry["kind"] = "unreadable_folder"
+            elif entry["kind"] == "folder":
+                left.append((path, folder + name + "/"))
             else:
                 entry.update(size=status.st_size, modified=str(status.st_mtime_ns))
     return listing

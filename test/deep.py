@@ -1,0 +1,53 @@
+#!/usr/bin/env python3
+"""Folders whose paths are too long to watch."""
+import os
+
+from support import Tool, changes_after, small_tree, summary, watcher
+
+NAME = "d" * 200
+
+
+def nested(depth, top=NAME):
+    """Returns the paths of folders that are each inside the one before."""
+    return [top + f"/{NAME}" * level for level in range(depth)]
+
+
+def nest(names):
+    """Makes each folder inside the one before, and a file in the last."""
+    folder = os.open("tree", os.O_RDONLY)
+    for name in names:
+        os.mkdir(name, dir_fd=folder)
+        folder = os.open(name, os.O_RDONLY, dir_fd=folder)
+    os.mknod("file", dir_fd=folder)
+
+
+def kinds(tool):
+    return {path: entry["kind"] for path, entry in tool.listing.items()}
+
+
+def one_deep_folder():
+    files = {"a": "file", "db": "file"}
+    with small_tree(), watcher():
+        tool = Tool()
+        nest([NAME] * 25)
+        added = [f"added {path}" for path in nested(21)]
+        assert changes_after(tool, "echo two >> a") == ", ".join(added + ["edited a"])
+        deep = files | dict.fromkeys(nested(20), "folder") | {nested(21)[-1]: "unreadable_folder"}
+        assert kinds(tool) == deep and summary(tool.update("--recheck")) == ""
+
+        file = nested(6, "near")[-1] + "/file"
+        changes_after(tool, f"mv {nested(20)[-1]} near")
+        near = dict.fromkeys(nested(19) + nested(6, "near"), "folder")
+        assert kinds(tool) == files | near | {file: "file"}
+        assert changes_after(tool, f"echo more >> {file}") == f"edited {file}"
+
+        changes_after(tool, f"mv near {nested(20)[-1]}")
+        assert kinds(tool) == deep
+
+    with small_tree():
+        nest([NAME] * 25)
+        with watcher():
+            assert kinds(Tool()) == deep
+
+
+one_deep_folder()
