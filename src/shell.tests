@@ -6,6 +6,9 @@ import unix { Metadata }
 import ./client_model { Listing }
 import ./nodes { Details }
 
+// What's left of README.md's limit on a path, after "tree/".
+pub const usual_room = 4093 - 5
+
 fn at(path: Str) -> Path { system.any_path("tree/{path}") }
 
 pub fn set_mount_table(lines: Str) {
@@ -42,11 +45,16 @@ fn run_one(words: [Str]) {
   }
 }
 
-pub fn walk() -> Listing {
+// A folder whose path below the tree has more than `room` bytes counts as unreadable.
+pub fn walk(room: Int = usual_room) -> Listing {
   var listing = Listing(), left: List<Text> = io.list_names("tree")
   while left.pop() is some(path) {
     found = file_details.metadata(at(path), false) else panic("it was just listed")
     listing[path] = describe(found)
+    if listing[path].kind is :folder and path.size > room {
+      listing[path].kind = :unreadable_folder
+    }
+
     if listing[path].kind is :folder {
       left.append(io.list_names(at(path)).map(name => "{path}/{name}"))
     }

@@ -12,12 +12,16 @@ with Fs, Disk, Disks, FileInfo, FileControl = FakeDisk.new(), Watch = FakeWatch.
 // A tool that keeps a listing up to date.
 type Tool { tracker: Tracker, bookmark: Int, listing: Listing }
 
-fn Tool.start(setup: Str) -> Tool {
+// Slashes pad the tree's path, so that only `room` bytes of the limit are left for what's below it.
+fn padded_root(room: Int) -> Path { system.any_path("tree{"/".repeat(4089 - room)}") }
+
+fn Tool.start(setup: Str, room: Int = shell.usual_room) -> Tool {
   shell.set_up(setup)
-  var tracker = Tracker.start("tree", "state", 1000)
+  root: Path = if room == shell.usual_room { "tree" } else { padded_root(room) }
+  var tracker = Tracker.start(root, "state", 1000)
   bookmark = tracker.catch_up(1s) else panic("the tree is quiet")
   listing = by_path(changes.listing(tracker.picture))
-  expect listing == shell.walk()
+  expect listing == shell.walk(room)
   Tool { tracker, bookmark, listing }
 }
 
@@ -371,20 +375,45 @@ const linked_tree = "{some_tree}; ln a/b c; ln b/a ../outside/a"
 // No command names these, so no answer may.
 const untouched = "write quiet; mkdir quiet.d; write quiet.d/quiet"
 
+fn Tool.take_step(edit self, step: Step) {
+  match step {
+    :run(first, second) => shell.run("{first.script()}; {second.script()}")
+    :read_events => @tracker.next_round()
+    :look => _ = @tracker.examine_marks()
+    :keep_up => @tracker.keep_up()
+    :ask => expect not @ask().contains("quiet")
+  }
+}
+
 test "a tool's listing matches the disk, however the tracker lags" (has_links: Bool, steps: Steps) {
   var tool = Tool.start("{if has_links { linked_tree } else { some_tree }}; {untouched}")
   for step in steps + [Step.ask] {
-    match step {
-      :run(first, second) => shell.run("{first.script()}; {second.script()}")
-      :read_events => tool.tracker.next_round()
-      :look => _ = tool.tracker.examine_marks()
-      :keep_up => tool.tracker.keep_up()
-      :ask => {
-        expect not tool.ask().contains("quiet")
-        expect tool.listing == shell.walk()
-      }
-    }
+    tool.take_step(step)
+    if step is :ask { expect tool.listing == shell.walk() }
   }
+}
+
+const deep_tree = "{some_tree}; mkdir a/a/d; mkdir a/a/d/d; mkdir b/ddd; write b/ddd/f"
+
+// The paths here have odd sizes. The fake refuses a watch exactly at the limit, though Linux takes
+// it, so test/deep.py tries that.
+table Room     | bytes: Int {
+  one_level    | 2
+  two_levels   | 4
+  three_levels | 6
+}
+
+test "only the folders over the limit are unreadable, however they got there" (
+  room: Room,
+  steps: Steps,
+) {
+  var tool = Tool.start(deep_tree, room.bytes)
+  for step in steps + [Step.ask] {
+    tool.take_step(step)
+    if step is :ask { expect tool.listing == shell.walk(room.bytes) }
+  }
+
+  expect tool.recheck() == ""
 }
 
 type LinkStep = link | rename | write | close | read_events | look | keep_up | ask
@@ -612,6 +641,22 @@ test "a recheck isn't finished while a folder can't be listed" {
   expect tool.recheck() == "added b"
   FileInfo.read_names.answer_next(:failed(:other))
   expect tool.tracker.recheck(1s) fails io.Error { reason: :other, .. }
+}
+
+test "folders can cross the limit during a question" (
+  room: Room,
+  before: Commands,
+  during: Commands,
+  swaps: List<Bool>,
+) {
+  var tool = Tool.start(deep_tree, room.bytes)
+  for command in before { shell.run(command.script()) }
+  with Watch = Meddler { scripts: during.map(command => command.script()), swaps } {
+    _ = tool.ask()
+  }
+
+  _ = tool.ask()
+  expect tool.listing == shell.walk(room.bytes)
 }
 
 test "a watch that lands on the wrong folder doesn't mix the two up" {

@@ -50,4 +50,24 @@ def one_deep_folder():
             assert kinds(Tool()) == deep
 
 
+def any_length_near_the_limit():
+    """The tree's path may be spelled in any way, and one with a link or .. is longer than it looks."""
+    os.makedirs("a-long-way-round")
+    os.symlink("a-long-way-round/../tree", "link")
+    os.symlink(os.path.abspath("tree"), "abs")
+    for spelling in ["tree", "tree/", "link", "abs", f"../{os.path.basename(os.getcwd())}/tree"]:
+        with small_tree(), watcher(tree=spelling):
+            tool = Tool()
+            nest(["top"] + [NAME] * 19 + ["\udcff" * 100, "é" * 50])
+            top = "top"
+            for size in [*range(4, 100), *range(100, 0, -3)]:
+                os.rename(f"tree/{top}", f"tree/{'t' * size}")
+                top = "t" * size
+                tool.update()
+                assert tool.listing == Tool().listing and summary(tool.update("--recheck")) == ""
+                if spelling in ("tree", "tree/", "link"):
+                    tool.check()
+
+
 one_deep_folder()
+any_length_near_the_limit()
