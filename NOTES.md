@@ -2,7 +2,6 @@
 
 ## Open questions
 - Must rule 7 hold for a close that Linux doesn't tie to a file that the watcher knows? Here it doesn't. A close through a name that's gone, or isn't in a watched folder, has no event. And `ln a b; : >> b; rm b` has the same events as a short-lived `b`, so it's missed if the watcher didn't look at `b` in time. Even a recheck finds those only if the size or the time changed. Comparing each file's change time would find more, but would make a new link or attribute an edit.
-- Should one folder whose path is too long to watch stop the whole tree from being answered? Here it does, so anyone who can write in the tree can force rescans. It could be listed as an `unreadable_folder` instead.
 - Should a client give up on a watcher that's stopped? Here it waits without limit, since a first walk can take any time.
 
 ## Rules that must always hold
@@ -14,6 +13,7 @@
 6. The watcher never changes my tree.
 7. A file that was closed after being open for writing since my bookmark is reported, if it's still there.
 8. After a question with `--recheck`, my listing matches the disk, whatever Linux failed to report.
+9. Neither a deep folder nor a recheck costs me a bookmark that the journal has room for.
 
 ## Other rules
 - The journal's limit counts records, and a record is one entry that changed between one bookmark and the next. A name has at most 255 bytes, so that bounds the memory too.
@@ -30,6 +30,7 @@
 - An entry that takes the place of a removed one of the same kind is an edit, as when an editor saves by renaming. If the kinds differ, it's a removal and an addition.
 - Changing what's in a folder doesn't edit the folder, and nor does setting its time.
 - When a folder becomes unreadable, it and its contents are removed, and an `unreadable_folder` is added.
+- A folder that a move takes over the limit on a path's length becomes unreadable at once, and one that a move brings within it becomes readable.
 - A file that moves where the watcher can't follow it, as into a folder made an instant before, or by swapping two names in one step, is reported as moved and edited, or as removed and added. One that's quickly renamed back and forth may be reported as edited, and so may one that it displaced. Such an edit counts under the file's other names too.
 - A move's `from` and `to` can be the same, if its folder moved away and it was put back.
 - A change that's made during a question is in that answer or the next. An entry that's moving at that moment may be removed in one and added in the next.

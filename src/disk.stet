@@ -1,4 +1,5 @@
 // Looks at what's on the disk, which others may be changing all the while.
+import codec
 import file_details
 import io
 import system
@@ -22,11 +23,27 @@ fn is_race(e: io.Error) -> Bool {
   e.reason is :missing | :not_folder | :link | :denied | :busy | :not_file
 }
 
-// A link that loops may take a folder's place. It gives the same error as a path that's too long,
-// which trying again won't mend.
-fn is_link_in_the_way(e: io.Error, path: Path) -> Bool {
-  e.reason is :invalid and system.raw_name_bytes("{path}").size <= max_path_bytes
+// Returns the most bytes that a folder's path below `root` can have.
+//
+// If `root` has a link or `..` in it, the runtime may give Linux a longer spelling of it. So this
+// tries paths, of names that nobody can have made, until one isn't refused for its length.
+pub fn room_below(root: Path) -> Int {
+  names = "{codec.hex(Random.bytes(8))}/".repeat(max_path_bytes)
+  var room = max_path_bytes - size_in_bytes("{inside(root, "n")}") + 1
+  while room > 0 {
+    tried = inside(root, "{names.first_bytes(room - 1)}n")
+    if FileInfo.check_access(tried, :read) is not :failed(:invalid) { break }
+    room -= 1
+  }
+
+  room
 }
+
+pub fn inside(root: Path, path: Str) -> Path {
+  root.inside(path) else panic("a path is made of names from the system")
+}
+
+pub fn size_in_bytes(path: Str) -> Int { system.raw_name_bytes(path).size }
 
 // Opens the folder at `path` below `root`, or `root` itself if the path is empty. Returns none if
 // that isn't the folder that `expected` describes.
@@ -46,11 +63,13 @@ pub fn describe_folder(folder: io.Folder) -> Details {
 }
 
 // Looks at one name in an open folder, without following a link. If it's a folder, this starts
-// watching it. `path` is another way to the same name, since a watch can't be set by a handle.
-pub fn look(events: Feed, parent: io.Folder, name: Str, path: Path) -> Sighting {
+// watching it. `full_path` is another way to the same name, since a watch can't be set by a handle.
+// It's none if it's too long, which makes a folder unreadable.
+pub fn look(events: Feed, parent: io.Folder, name: Str, full_path: Path?) -> Sighting {
   {
     found = file_details.metadata_in(parent, name) else return :nothing
     if found.kind is not :folder { return :leaf(details_of(found, kind_of(found)), found.links) }
+    path = full_path else return :leaf(details_of(found, :unreadable_folder), 1)
     if is_denied(path, :read) or is_denied(path, :execute) {
       details = details_of(found, :unreadable_folder)
       return if is_at(details, path) { :leaf(details, 1) } else { :unsteady }
@@ -58,7 +77,8 @@ pub fn look(events: Feed, parent: io.Folder, name: Str, path: Path) -> Sighting 
 
     look_at_folder(events, parent, name, path)
   } catch io.Error(e) {
-    if not is_race(e) and not is_link_in_the_way(e, path) { fail e }
+    // A link that loops may take a folder's place, which makes its path invalid.
+    if not is_race(e) and e.reason is not :invalid { fail e }
     :unsteady
   }
 }

@@ -48,17 +48,25 @@ test "another folder at the same path isn't opened in its place" {
   expect open_folder("tree", "d", details) is none
 }
 
-test "an invalid path is unsteady, as when a link loops, unless it's too long" {
+test "an invalid path is unsteady, as when a link loops" {
   events = new_feed()
   Watch.add.answer_next(:failed(:invalid))
   expect look_in_tree(events, "d") is :unsteady
+}
 
-  Watch.add.answer_next(:failed(:invalid))
-  long_path = system.any_path("tree{"/n".repeat(2045)}")
-  expect look(events, io.Folder.open_to_read("tree"), "d", long_path) fails io.Error {
-    reason: :invalid,
-    ..,
-  }
+test "a folder whose path is too long is unreadable, and isn't watched" {
+  events = new_feed()
+  watches = Watch.add.calls.size
+  seen = look(events, io.Folder.open_to_read("tree"), "d", none)
+  expect seen is :leaf(Details { kind: :unreadable_folder, .. }, 1)
+  expect Watch.add.calls.size == watches
+}
+
+test "the room below the tree is what's left of the limit, or less if the system refuses that" {
+  io.make_folders("tree")
+  expect room_below("tree") == 4088 and room_below("tree/") == 4088
+  FileInfo.check_access.answer_next(:failed(:invalid))
+  expect room_below("tree") == 4087
 }
 
 test "a folder that's replaced while it's being opened is unsteady" {

@@ -3,7 +3,7 @@
 // Events say which entry is which, and which names to look at. The disk says what's there. The rule
 // that ties them together: wherever the picture differs from the disk, that name is marked, or an
 // event for it is on its way, or its entry is one that's looked at for every question.
-part tracker/listening, tracker/looking, tracker/rechecking
+part tracker/depth, tracker/listening, tracker/looking, tracker/rechecking
 
 import cores
 import io
@@ -14,7 +14,7 @@ import ./disk { Sighting }
 import ./feed { Feed, Gap }
 import ./marks { Mark, Marks }
 import ./mounts
-import ./nodes { Details, Id, Inode, Place, top }
+import ./nodes { Details, Id, Inode, Node, Place, top }
 import ./state_folder { StateFolder }
 import ./tree { Tree }
 
@@ -30,6 +30,7 @@ data Departure { id: Id?, from: Place, mark: Mark, at: MonotonicTime }
 pub type Tracker {
   root: Path,
   root_details: Details,
+  room: Int,  // the most bytes that a folder's path below the top can have
   mounts: List<List<u8>>,
   events: Feed,
   pub readonly picture: Tree,
@@ -40,6 +41,9 @@ pub type Tracker {
   departures: Map<Int, Departure> = Map(),  // by the number that both halves carry
   silent: Set<Inode> = Set(),               // the files that can change with no event
   unclosed: Set<Id> = Set(),                // the new files that no writer has closed yet
+  // For a folder, a bound on how many bytes the folders inside it add to its path. It spares most
+  // moves a search for those that have crossed the limit.
+  reach: Map<Id, Int> = Map(),
   // the folders that were watched or found unreadable in this round
   reached_by_path: List<Id> = [],
 }
@@ -50,6 +54,7 @@ pub fn Tracker.start(root: Path, state: Path, journal_limit: Size) -> Tracker {
   var tracker = Tracker {
     root,
     root_details: disk.describe_folder(opened),
+    room: disk.room_below(root),
     mounts: mounts.within(root),
     events: Feed.open(StateFolder { path: state, tree: root }),
     picture: Tree.new(journal_limit),
@@ -195,6 +200,7 @@ fn Tracker.forget(edit self, folders: [Id]) {
   for folder in folders {
     watch = @watch_by_folder.swap_remove(folder) else panic("every folder is watched")
     @folder_by_watch.swap_remove(watch)
+    @reach.swap_remove(folder)
     _ = @marks.take_folder(folder)
     @events.unwatch(watch)
     @events.pace()

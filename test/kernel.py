@@ -120,12 +120,10 @@ def overflow(process):
 
 
 def path_too_long_to_watch():
-    bookmark = ask("bookmark")["bookmark"]
-    subprocess.run(["mkdir", "-p", "tree/deep/" + ("n" * 200 + "/") * 25], check=True)
-    assert ask("changes", bookmark)["answer"] == "rescan"
-    assert ask("list")["answer"] == "error"
-    subprocess.run(["rm", "-r", "tree/deep"], check=True)
+    tool = Tool()
+    changes_after(tool, "mkdir -p deep/" + ("n" * 200 + "/") * 25)
     Tool().check()
+    changes_after(tool, "rm -r deep")
 
 
 def tree_replaced():

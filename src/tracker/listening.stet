@@ -94,6 +94,7 @@ fn Tracker.arrive(edit self, place: Place, move_id: Int) {
   id = departure.id else return
   if not @picture.is_detached(id) or not @picture.attach(id, place) { return }
   if may_be_swap { @note_write_to(@inode_of(id)) }
+  @note_placed(id, @round)
 }
 
 // Marks a name that has passed to another entry, which explains any doubt about it.

@@ -38,17 +38,22 @@ fn Tracker.examine_marks(edit self) -> Bool {
 // If the folder isn't at its path on the disk, this marks its name and returns none.
 fn Tracker.open_folder(edit self, folder: Id, path: Str, round: Int) -> io.Folder? {
   expected = if folder == top { @root_details } else { @picture.node(folder).details }
-  opened = disk.open_folder(@root, path, expected)
+  opened = @open_at(path, expected)
   if opened is none { @mark_own_place(folder, round) }
   opened
+}
+
+fn Tracker.open_at(self, path: Str, expected: Details) -> io.Folder? {
+  if path.is_empty() or @fits(path) { disk.open_folder(@root, path, expected) } else { none }
 }
 
 fn path_in(folder: Str, name: Str) -> Text {
   if folder.is_empty() { name } else { "{folder}/{name}" }
 }
 
-fn Tracker.on_disk(self, path: Str) -> Path {
-  @root.inside(path) else panic("a path is made of names from the system")
+// Returns none if the path is over the limit.
+fn Tracker.on_disk(self, path: Str) -> Path? {
+  if @fits(path) { disk.inside(@root, path) } else { none }
 }
 
 // A write to a pipe or a device sets its time, and newer kernels don't report it.
@@ -99,6 +104,7 @@ fn Tracker.settle(edit self, place: Place, mark: Mark, seen: Sighting) -> Id? {
       @note_writers(id, mark)
       if details.kind is :unreadable_folder {
         @reached_by_path.push(id)
+        @note_placed(id, mark.round)
         return id
       }
     }
@@ -112,6 +118,7 @@ fn Tracker.settle(edit self, place: Place, mark: Mark, seen: Sighting) -> Id? {
 
       id = @picture.add(place, details)
       @enter(id, watch, names, mark.round)
+      @note_placed(id, mark.round)
       return id
     }
   }
@@ -175,6 +182,7 @@ fn Tracker.bring_back(edit self, id: Id, place: Place, mark: Mark, details: Deta
 
   @picture.update(id, details)
   @reached_by_path.push(id)
+  @note_placed(id, mark.round)
   id
 }
 
@@ -183,6 +191,6 @@ fn Tracker.bring_back(edit self, id: Id, place: Place, mark: Mark, details: Deta
 fn Tracker.is_at_two_paths(self, id: Id, place: Place, details: Details) -> Bool {
   @picture.path(id) is some(old_path)
     and @picture.path(place.folder) is some(parent)
-    and disk.open_folder(@root, old_path, details) is not none
+    and @open_at(old_path, details) is not none
     and mounts.separate(@root, old_path, path_in(parent, place.name))
 }
