@@ -104,6 +104,33 @@ test "any question can have the tree rechecked, and every bookmark gains by it" 
   })
 }
 
+test "a question to a stopped watcher is refused after ten minutes" with scenarios {
+  with_tree(() => {
+    watching = start_watcher()
+    bookmark = new_bookmark()
+    watching.signal(:stop)
+    write_file("tree/c", "")
+    asking = start_command("changes {bookmark} --state state")
+    expect asking.wait_for_exit(599s) is none and asking.wait_for_exit(2s) == 3
+    expect asking.stdout().contains("timed out")
+
+    watching.signal(:cont)
+    expect changes_since(bookmark) == "added c"
+  })
+}
+
+test "a timeout is a whole number of seconds, from 1 up" with scenarios {
+  with_tree(() => {
+    _ = start_watcher()
+    for wrong in ["0", "-1", "soon", "1.5", "1s"] {
+      expect run_command("list --timeout {wrong} --state state").exit_code == 2
+    }
+
+    expect run_command("watch tree --timeout 1 --state other").exit_code == 2
+    expect answer_to("bookmark --timeout {each(1, Int.max_value())}") is :bookmark(_)
+  })
+}
+
 test "a watcher that can't start says why" with scenarios {
   with_tree(() => {
     _ = start_watcher()
