@@ -1,5 +1,6 @@
 // These tests run the real main, as a watcher and as its clients, on a simulated machine.
 import json
+import net
 import tasks
 import server/scenarios {
   CommandResult, HostProcess, becomes_true, main_host, remove_file, run_command, start_command,
@@ -117,6 +118,53 @@ test "a question to a stopped watcher is refused after ten minutes" with scenari
     watching.signal(:cont)
     expect changes_since(bookmark) == "added c"
   })
+}
+
+type Pause = Int where 0 <= it <= 3  // in units of 0.7 s
+type Pauses = List<Pause> where it.size <= 4
+
+const slow_answer = "\{\"answer\":\"bookmark\",\"bookmark\":\"b\"\}\n"
+
+// Sends a byte of its answer after each pause, then perhaps the rest, and never hangs up.
+fn slow_watcher(pauses: Pauses, finishes: Bool) -> u8 {
+  {
+    listener = net.listen_at("state/socket")
+    :ok(client) = listener.next_client() else return 1
+    for at, pause in pauses {
+      _ = tasks.sleep(700ms * pause)
+      client.add(slow_answer.bytes[at..at + 1])
+    }
+
+    if finishes { client.add(slow_answer.bytes[pauses.size..]) }
+    _ = tasks.sleep(forever)
+  } catch _ {
+    return 1  // The client has gone.
+  }
+
+  0
+}
+
+test "a question ends in time, with all of its answer or none" (pauses: Pauses, finishes: Bool)
+    with scenarios {
+  scenarios.run(
+    main,
+    autostart: false,
+    files: [("state/lock", "")],
+    other_programs: _ => slow_watcher(pauses, finishes),
+    () => {
+      _ = start_command("", program: "slow")
+      _ = tasks.sleep(100ms)
+      asking = start_command("bookmark --timeout 2 --state state")
+      exit_code = asking.wait_for_exit(2.2s)
+      if finishes and 700ms * pauses.sum() < 2s {
+        expect exit_code == 0 and asking.stdout() == slow_answer
+      } else {
+        expect exit_code == 1
+          and json.decode<Answer>(asking.stdout()) is :error(refusal)
+          and refusal.reason.contains("timed out")
+      }
+    },
+  )
 }
 
 test "a timeout is a whole number of seconds, from 1 up" with scenarios {
