@@ -2,7 +2,6 @@
 
 ## Open questions
 - Must rule 7 hold for a close that Linux doesn't tie to a file that the watcher knows? Here it doesn't. A close through a name that's gone, or isn't in a watched folder, has no event. And `ln a b; : >> b; rm b` has the same events as a short-lived `b`, so it's missed if the watcher didn't look at `b` in time. Even a recheck finds those only if the size or the time changed. Comparing each file's change time would find more, but would make a new link or attribute an edit.
-- Should a client give up on a watcher that's stopped? Here it waits without limit, since a first walk can take any time.
 
 ## Rules that must always hold
 1. If I apply an answer to the listing at its bookmark, I get the current listing. The exception is a change that Linux doesn't report, as README.md's Limits lists, until a question has `--recheck`.
@@ -13,7 +12,7 @@
 6. The watcher never changes my tree.
 7. A file that was closed after being open for writing since my bookmark is reported, if it's still there.
 8. After a question with `--recheck`, my listing matches the disk, whatever Linux failed to report.
-9. Neither a deep folder nor a recheck costs me a bookmark that the journal has room for.
+9. Neither a deep folder, a recheck nor a timeout costs me a bookmark that the journal has room for.
 
 ## Other rules
 - The journal's limit counts records, and a record is one entry that changed between one bookmark and the next. A name has at most 255 bytes, so that bounds the memory too.

@@ -2,6 +2,7 @@
 import error
 import json { Json }
 import net
+import tasks
 import ./protocol { Request }
 
 table Outcome | exit_code: u8 {
@@ -18,18 +19,20 @@ pub data Reply { line: List<u8>, exit_code: u8 }
 
 // Returns the watcher's whole answer, or else a refusal. Nothing is passed on until all of it has
 // arrived, so a watcher that dies halfway can't leave a tool with part of one.
-pub fn ask(state: Path, request: Request) -> Reply {
-  exchange(state, request) catch e {
-    line = protocol.refuse(request.question, "no answer from the watcher: {e}").line().into_bytes()
-    whole_reply(line) else panic("a refusal is an answer")
+pub fn ask(state: Path, request: Request, timeout: Duration) -> Reply {
+  tasks.limit_waits(timeout, () => exchange(state, request)) catch e {
+    why = if e.cause is :timed_out { "it timed out after {timeout.seconds()} s" } else { "{e}" }
+    refusal = protocol.refuse(request.question, "no answer from the watcher: {why}")
+    whole_reply(refusal.line().into_bytes()) else panic("a refusal is an answer")
   }
 }
 
 fn exchange(state: Path, request: Request) -> Reply {
-  connection = net.connect_at(protocol.socket_in(state))
+  // If the watcher's queue of clients is full, `connect_at` would give up after 10 s.
+  connection = net.connect_within(net.socket_at(protocol.socket_in(state)), 0, forever)
   connection.add(request.line())
   var received = List<u8>()
-  while connection.next() is some(chunk) { received.extend(chunk) }
+  while not received.ends_with("\n") and connection.next() is some(chunk) { received.extend(chunk) }
   whole_reply(received) else fail error.other("it hung up")
 }
 

@@ -1,5 +1,5 @@
 // since watch TREE --state DIR [--journal-limit N]
-// since bookmark | list | changes BOOKMARK --state DIR [--recheck]
+// since bookmark | list | changes BOOKMARK --state DIR [--recheck] [--timeout SECONDS]
 import cli
 import io
 import ./client
@@ -35,11 +35,14 @@ data Watch {
 
 data Ask {
   recheck: Bool,  // first compare the whole tree with the disk, for what Linux doesn't report
+  timeout: Seconds = 600,  // how long to wait for the whole answer
 }
+
+type Seconds = Int where it >= 1
 
 Since is cli.Cli { state as "-s --state DIR", command as "COMMAND" }
 Watch is cli.Cli { journal_limit as "--journal-limit N" }
-Ask is cli.Cli
+Ask is cli.Cli { timeout as "--timeout SECONDS" }
 
 fn main() -> u8 {
   Since { state, command } = cli.read<Since>("since") catch e { return cli.report(e) }
@@ -56,7 +59,8 @@ fn main() -> u8 {
 }
 
 fn ask(state: Path, question: Question, options: Ask) -> u8 {
-  reply = client.ask(state, Request { question, is_recheck: options.recheck })
+  request = Request { question, is_recheck: options.recheck }
+  reply = client.ask(state, request, Duration.from_seconds(options.timeout))
   io.write_stdout(reply.line) catch e { return io.report(1, "since: the answer was lost: {e}") }
   reply.exit_code
 }

@@ -1,5 +1,7 @@
 #!/usr/bin/env python3
 """Questions to a watcher that gets no turn."""
+import os
+import socket
 import time
 
 from support import Tool, ask, changes_after, paused, small_tree, watcher, write
@@ -18,4 +20,19 @@ def questions_time_out():
         assert changes_after(tool, "") == "edited a"
 
 
+def no_room_for_another_client():
+    """Abandoned questions fill a stopped watcher's queue. One try at connecting takes 10 s."""
+    with socket.socket(socket.AF_UNIX) as listener, socket.socket(socket.AF_UNIX) as earlier:
+        os.remove("state/socket")
+        listener.bind("state/socket")
+        listener.listen(0)
+        earlier.connect("state/socket")
+        for seconds in 1, 11:
+            start = time.monotonic()
+            answer = ask("list", "--timeout", str(seconds))
+            assert seconds <= time.monotonic() - start <= seconds + 2
+            assert "timed out" in answer["reason"], answer
+
+
 questions_time_out()
+no_room_for_another_client()
