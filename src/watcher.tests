@@ -77,6 +77,14 @@ test "after lost events, old bookmarks get a rescan and new ones work" {
   expect Log.lines.size == 1 and Log.lines[0].contains("overflowed")
 }
 
+test "a long stop in the wait for a marker costs no bookmark" {
+  var watcher = started()
+  bookmark = watcher.bookmark()
+  shell.run("write a")
+  Watch.read.answer_next(:timed_out)  // Its time is up before it has looked.
+  expect watcher.since(bookmark) == "added a"
+}
+
 test "while a folder can't be watched, nothing is answered" {
   var watcher = started()
   bookmark = watcher.bookmark()
