@@ -567,6 +567,36 @@ test "changes that are made during a question are in that answer or the next" (
   expect tool.listing == shell.walk()
 }
 
+// The process may be stopped for an hour just before each read, which then has no time left.
+type Stopper { stops: List<Bool> }
+
+Stopper is Watch {
+  forward open, add, add_tree, remove, close
+
+  fn read(edit self, watcher: unix.Watcher) -> Watch.read {
+    if @stops.pop() != true { return Watch.read(watcher) }
+    sim.block_core(1h)
+    :timed_out
+  }
+}
+
+type Stops = List<Bool> where it.size <= 8
+
+test "a tracker that's stopped now and then keeps its bookmarks" (
+  commands: Commands,
+  stops: Stops,
+) {
+  var tool = Tool.start(some_tree)
+  with Watch = Stopper { stops } {
+    for command in commands {
+      shell.run(command.script())
+      _ = tool.ask()
+    }
+  }
+
+  expect tool.listing == shell.walk()
+}
+
 type DeafStep = run(Command, Command) | miss_events | read_events | keep_up | recheck
 type DeafSteps = List<DeafStep> where it.size <= 16
 
