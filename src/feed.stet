@@ -8,8 +8,9 @@ import tasks
 import unix { Change, Watch }
 import ./state_folder { StateFolder }
 
-// How long the system may stay silent while a marker's event is due.
-const marker_timeout = 10s
+// How many waits of a second the system may stay silent for while a marker's event is due. One long
+// wait wouldn't do, since its time runs on while this process is stopped.
+const marker_waits = 10
 
 const steps_between_reads = 1024
 
@@ -87,9 +88,15 @@ fn Feed.read_until(edit self, marker: [u8]) {
 
   claim if succeeds { has_kept_all() }
 
+  var silent_waits = 0
   loop {
-    :ok(events) =
-      tasks.limit_waits(marker_timeout, () => Watch.read(@watcher)) else fail Gap.no_marker
+    :ok(events) = tasks.limit_waits(1s, () => Watch.read(@watcher)) else {
+      silent_waits += 1
+      if silent_waits == marker_waits { fail Gap.no_marker }
+      continue
+    }
+
+    silent_waits = 0
     @keep(events)
     if events.any(event => event.name == marker) { return }
 
