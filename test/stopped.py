@@ -20,6 +20,17 @@ def questions_time_out():
         assert changes_after(tool, "") == "edited a"
 
 
+def abandoned_question_takes_no_room():
+    """A bookmark between the two writes would make two records of them."""
+    with small_tree(), watcher("--journal-limit", "1") as process:
+        tool = Tool()
+        with paused(process):
+            write("tree/a", "two\n")
+            assert ask("bookmark", "--timeout", "1")["answer"] == "error"
+        time.sleep(1)
+        assert changes_after(tool, "echo three >> a") == "edited a"
+
+
 def no_room_for_another_client():
     """Abandoned questions fill a stopped watcher's queue. One try at connecting takes 10 s."""
     with socket.socket(socket.AF_UNIX) as listener, socket.socket(socket.AF_UNIX) as earlier:
@@ -35,4 +46,5 @@ def no_room_for_another_client():
 
 
 questions_time_out()
+abandoned_question_takes_no_room()
 no_room_for_another_client()
