@@ -120,6 +120,23 @@ test "a question to a stopped watcher is refused after ten minutes" with scenari
   })
 }
 
+test "a question that timed out before it was read leaves no trace" with scenarios {
+  with_tree(() => {
+    watching = start_watcher("--journal-limit 1")
+    bookmark = new_bookmark()
+    watching.signal(:stop)
+    write_file("tree/c", "")
+    main_host().edit_disk(disk => { disk.files["tree/d/b"] = [] })  // A recheck would find this.
+    question = "{each("bookmark", "list", "changes {bookmark}")} {each("", "--recheck")}"
+    expect run_command("{question} --timeout 1 --state state").stdout.contains("timed out")
+
+    watching.signal(:cont)
+    _ = tasks.sleep(1s)
+    write_file("tree/c", "333")
+    expect changes_since(bookmark) == "added c"
+  })
+}
+
 type Pause = Int where 0 <= it <= 3  // in units of 0.7 s
 type Pauses = List<Pause> where it.size <= 4
 
