@@ -35,5 +35,6 @@
 - A change that's made during a question is in that answer or the next. An entry that's moving at that moment may be removed in one and added in the next.
 - If an earlier change stays out of reach for 10 s, that question is refused, and the bookmarks stay good.
 - A move that only a recheck finds may be reported as a removal and an addition. Other clients wait while a recheck runs.
+- A question that times out before the watcher has read it is dropped. One that it has read is carried out, with any recheck, and its bookmark counts in the journal like any other.
 - After losing track, the watcher logs why, and walks the tree again at the next `bookmark` or `list`.
 - 256 clients are served at once, and more wait. One that's silent for 10 minutes is dropped.

@@ -1,7 +1,7 @@
 // Puts one question to a running watcher.
 import error
 import json { Json }
-import net
+import net { Net }
 import tasks
 import ./protocol { Request }
 
@@ -31,6 +31,13 @@ fn exchange(state: Path, request: Request) -> Reply {
   // If the watcher's queue of clients is full, `connect_at` would give up after 10 s.
   connection = net.connect_within(net.socket_at(protocol.socket_in(state)), 0, forever)
   connection.add(request.line())
+  receive(connection) catch e {
+    _ = Net.write_some(connection, protocol.withdrawal)  // It fails if the watcher has gone.
+    fail e
+  }
+}
+
+fn receive(connection: net.Conn) -> Reply {
   var received = List<u8>()
   while not received.ends_with("\n") and connection.next() is some(chunk) { received.extend(chunk) }
   whole_reply(received) else fail error.other("it hung up")

@@ -21,6 +21,10 @@ pub fn Request.line(self) -> Text {
   }
 }
 
+// A client that gives up sends this after its request. A watcher that has yet to read the request
+// then finds none, so it makes no walk and no bookmark for nobody.
+pub const withdrawal = "never mind\n"
+
 pub fn request_in(line: [u8]) -> Request? {
   text = try line.utf8()
   if json.try_decode<Question>(text) is some(question) { return Request { question } }
@@ -28,6 +32,10 @@ pub fn request_in(line: [u8]) -> Request? {
 }
 
 test "a request reads back" (request: Request) { expect request_in(request.line()) == request }
+
+test "a withdrawn request isn't one" (request: Request) {
+  expect request_in(request.line() + withdrawal) is none
+}
 
 pub type Answer =
   | bookmark(Bookmarked)
