@@ -1,7 +1,7 @@
 # Notes
 
 ## Open questions
-- Must rule 7 hold for a close that Linux doesn't tie to a file that the watcher knows? Here it doesn't. A close through a name that's gone, or isn't in a watched folder, has no event. And `ln a b; : >> b; rm b` has the same events as a short-lived `b`, so it's missed if the watcher didn't look at `b` in time. Even a recheck finds those only if the size or the time changed. Comparing each file's change time would find more, but would make a new link or attribute an edit.
+None.
 
 ## Rules that must always hold
 1. If I apply an answer to the listing at its bookmark, I get the current listing. The exception is a change that Linux doesn't report, as README.md's Limits lists, until a question has `--recheck`.
@@ -10,9 +10,12 @@
 4. I'm told only the net effect: five renames are one move, and a file that came and went isn't mentioned.
 5. The journal never outgrows its limit, and my bookmark isn't dropped while there's room for it.
 6. The watcher never changes my tree.
-7. A file that was closed after being open for writing since my bookmark is reported, if it's still there.
-8. After a question with `--recheck`, my listing matches the disk, whatever Linux failed to report.
+7. A file that was closed after being open for writing since my bookmark is reported, if it's still there. The exception is a close that Linux doesn't tie to a file that the watcher knows: one through a name that's gone, excluded or not in a watched folder, or through a new name that was removed before the watcher looked at it.
+8. After a question with `--recheck`, my listing matches the disk, whatever Linux failed to report. The exception is a file's contents: a recheck compares only entries, so it misses an unreported write or close that left the size and the time as they were.
 9. Neither a deep folder, a recheck nor a timeout costs me a bookmark that the journal has room for.
+10. An excluded entry is outside the tree, in every rule but the one on where the state folder may be. Applying an answer to my listing gives just what a walk would find if it skipped the excluded entries, however things were moved.
+11. Nothing that happens inside an excluded folder is reported, or costs me a bookmark, unless it changes an included entry too.
+12. A file that was excluded for a while since my bookmark, and is included now, is reported as added or edited, if it could have been written unseen.
 
 ## Other rules
 - The journal's limit counts records, and a record is one entry that changed between one bookmark and the next. A name has at most 255 bytes, so that bounds the memory too.
@@ -38,3 +41,7 @@
 - A question that times out before the watcher has read it is dropped. One that it has read is carried out, with any recheck, and its bookmark counts in the journal like any other.
 - After losing track, the watcher logs why, and walks the tree again at the next `bookmark` or `list`.
 - 256 clients are served at once, and more wait. One that's silent for 10 minutes is dropped.
+- A line of `--exclude-from`'s file ends at a line feed. Spaces and a carriage return are part of its pattern. A second `--exclude-from` is a wrong command line.
+- A pattern is split at each `/` before anything else, so `a\/b` is wrong. A last part that's `**` is the same as `*`.
+- An entry that goes into an excluded folder and comes back before the watcher has let it go, about 0.1 s after hearing of it, may be reported as moved, as if it had been outside the tree. A file is then edited too.
+- While the watcher can't tell where a folder is, as after a swap, it goes by the path that the events give. What would be excluded there may be reported as edited, or as removed and added.
