@@ -1,0 +1,76 @@
+// One part of a pattern, such as `*.o`, which is matched against one name.
+
+// A code point, or the negative of a byte that isn't UTF-8.
+pub type Character = Int
+
+pub type Token = any_run | any_one | plain(Character)
+
+pub table Flaw | reason: LogLine {
+  empty_part   | "a name is missing"
+  dots         | "a part is . or .."
+  bracket      | "a [ needs a \\ before it"
+  lone_escape  | "a part ends in a lone \\"
+}
+
+pub fn characters(bytes: [u8]) -> List<Character> {
+  var found = List<Character>(), at = 0
+  found.reserve(bytes.size)
+  while at < bytes.size {
+    if bytes.decode_char(at) is some((char, size)) {
+      found.push(Int(char))
+      at += size
+    } else {
+      found.push(-Int(bytes[at]))
+      at += 1
+    }
+  }
+
+  found
+}
+
+pub fn parse(part: [u8]) -> List<Token> {
+  if part.is_empty() { fail Flaw.empty_part }
+  if part == "." or part == ".." { fail Flaw.dots }
+
+  var tokens = List<Token>(), is_escaped = false
+  for character in characters(part) {
+    if replace(edit is_escaped, false) {
+      tokens.push(:plain(character))
+      continue
+    }
+
+    match character {
+      '\\' => is_escaped = true
+      '[' => fail Flaw.bracket
+      '*' => tokens.push(:any_run)
+      '?' => tokens.push(:any_one)
+      else => tokens.push(:plain(character))
+    }
+  }
+
+  if is_escaped { fail Flaw.lone_escape }
+  tokens
+}
+
+// After a mismatch, only the latest `*` need take another character, since it can make up for
+// whatever an earlier one might have taken. So no pattern is slow for its many stars.
+pub fn matches(tokens: [Token], name: [Character]) -> Bool {
+  var next = 0, at = 0
+  var retry: (Int, Int)? = none  // the token after the latest `*`, and where that `*` ends
+  while at < name.size {
+    if next < tokens.size and tokens[next] is :any_run {
+      next += 1
+      retry = (next, at)
+    } else if next < tokens.size and tokens[next].takes(name[at]) {
+      (next, at) = (next + 1, at + 1)
+    } else {
+      (after_run, run_end) = retry else return false
+      (next, at) = (after_run, run_end + 1)
+      retry = (next, at)
+    }
+  }
+
+  tokens[next..].all(token => token is :any_run)
+}
+
+fn Token.takes(self, character: Character) -> Bool { self is not :plain(own) or own == character }
