@@ -3,7 +3,7 @@ import codec
 import file_details
 import io
 import system
-import unix { FileInfo, Metadata }
+import unix { Entry, FileInfo, Metadata }
 import ./feed { Feed }
 import ./nodes { Details, Kind }
 
@@ -11,7 +11,7 @@ import ./nodes { Details, Kind }
 const max_path_bytes = 4093
 
 pub type Sighting =
-  | nothing
+  | nothing                             // or an excluded entry
   | leaf(details: Details, links: Int)  // anything that has no entries of its own
   | folder(details: Details, watch: Int, opened: io.Folder)
   | unsteady  // it changed while it was being looked at
@@ -64,10 +64,18 @@ pub fn describe_folder(folder: io.Folder) -> Details {
 
 // Looks at one name in an open folder, without following a link. If it's a folder, this starts
 // watching it. `full_path` is another way to the same name, since a watch can't be set by a handle.
-// It's none if it's too long, which makes a folder unreadable.
-pub fn look(events: Feed, parent: io.Folder, name: Str, full_path: Path?) -> Sighting {
+// It's none if it's too long, which makes a folder unreadable. `is_excluded` is told whether the
+// entry is a folder.
+pub fn look(
+  events: Feed,
+  parent: io.Folder,
+  name: Str,
+  full_path: Path?,
+  is_excluded: pure fn(Bool) -> Bool,
+) -> Sighting {
   {
     found = file_details.metadata_in(parent, name) else return :nothing
+    if is_excluded(found.kind is :folder) { return :nothing }
     if found.kind is not :folder { return :leaf(details_of(found, kind_of(found)), found.links) }
     path = full_path else return :leaf(details_of(found, :unreadable_folder), 1)
     if is_denied(path, :read) or is_denied(path, :execute) {
@@ -96,23 +104,35 @@ fn look_at_folder(events: Feed, parent: io.Folder, name: Str, path: Path) -> Sig
   :folder(details, watch, opened)
 }
 
+// Returns a folder's entries, sorted by name.
+pub fn list(folder: io.Folder) -> List<Entry> {
+  match take FileInfo.read_folder(folder.handle) {
+    :ok(entries) => {
+      var sorted = entries
+      sorted.sort_by(entry => entry.name[..])
+      sorted
+    }
+    :failed(reason) => fail folder.error("", reason)
+  }
+}
+
 // Returns none if the folder has been removed or closed off since it was opened.
-pub fn names_in(folder: io.Folder) -> List<Text>? {
-  folder.list_names() catch e {
+pub fn entries_in(folder: io.Folder) -> List<Entry>? {
+  list(folder) catch e {
     if not is_race(e) { fail e }
     none
   }
 }
 
-// Like `names_in`, but reads a few names at a time, since a huge folder takes long enough for the
+// Like `entries_in`, but reads a few names at a time, since a huge folder takes long enough for the
 // system's queue of events to overflow. Returns false in place of none.
-pub fn for_each_name<E>(folder: io.Folder, visit: fn(Text) fails E) -> Bool {
+pub fn for_each_entry<E>(folder: io.Folder, visit: fn(Entry) fails E) -> Bool {
   var is_start = true
   loop {
     match FileInfo.read_names(folder.handle, replace(edit is_start, false)) {
       :ok(entries) => {
         if entries.is_empty() { return true }
-        for entry in entries { visit(system.decode_file_name(entry.name)) }
+        for entry in entries { visit(entry) }
       }
       :failed(reason) => {
         e = folder.error("", reason)

@@ -11,7 +11,7 @@ fn new_feed() -> Feed {
 }
 
 fn look_in_tree(events: Feed, name: Str) -> Sighting {
-  look(events, io.Folder.open_to_read("tree"), name, "tree/{name}")
+  look(events, io.Folder.open_to_read("tree"), name, "tree/{name}", _ => false)
 }
 
 test "a file has a size, and a link isn't followed" {
@@ -57,7 +57,7 @@ test "an invalid path is unsteady, as when a link loops" {
 test "a folder whose path is too long is unreadable, and isn't watched" {
   events = new_feed()
   watches = Watch.add.calls.size
-  seen = look(events, io.Folder.open_to_read("tree"), "d", none)
+  seen = look(events, io.Folder.open_to_read("tree"), "d", none, _ => false)
   expect seen is :leaf(Details { kind: :unreadable_folder, .. }, 1)
   expect Watch.add.calls.size == watches
 }
@@ -73,5 +73,5 @@ test "a folder that's replaced while it's being opened is unsteady" {
   events = new_feed()
   parent = io.Folder.open_to_read("tree")
   Disk.open.answer_next(:failed(each(:busy, :not_file)))
-  expect look(events, parent, "d", "tree/d") is :unsteady
+  expect look(events, parent, "d", "tree/d", _ => false) is :unsteady
 }

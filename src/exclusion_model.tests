@@ -3,7 +3,8 @@
 // Whether the entry is excluded, or is inside a folder that is.
 pub fn is_excluded(patterns: [Text], path: Str, is_folder: Bool) -> Bool {
   if path.cut_last('/') is (folder, some(_)) and is_excluded(patterns, folder, true) { return true }
-  last = patterns.last_where(pattern => matches(pattern.strip_prefix("!") else pattern, path, is_folder))
+  last =
+    patterns.last_where(pattern => matches(pattern.strip_prefix("!") else pattern, path, is_folder))
   last is some(pattern) and not pattern.starts_with("!")
 }
 
@@ -35,11 +36,11 @@ pub fn name_matches(part: [Char], name: [Char]) -> Bool {
 
 // Patterns for tests to generate, about entries that are named a, b or c.
 table Part | text: Str {
-  a | "a"
-  b | "b"
-  c | "c"
-  star | "*"
-  stars | "**"
+  a        | "a"
+  b        | "b"
+  c        | "c"
+  star     | "*"
+  stars    | "**"
 }
 
 type Parts = List<Part> where 1 <= it.size <= 4
@@ -49,7 +50,8 @@ pub type Rules = List<Rule> where it.size <= 4
 
 pub fn spell(rules: Rules) -> List<Text> {
   rules.map(rule => {
-    start = "{if rule.is_negated { "!" } else { "" }}{if rule.has_leading_slash { "/" } else { "" }}"
+    start =
+      "{if rule.is_negated { "!" } else { "" }}{if rule.has_leading_slash { "/" } else { "" }}"
     path = rule.parts.map(part => part.text).join("/")
     "{start}{path}{if rule.needs_folder { "/" } else { "" }}"
   })

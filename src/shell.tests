@@ -4,6 +4,7 @@ import io
 import system
 import unix { Metadata }
 import ./client_model { Listing }
+import ./exclusion_model
 import ./nodes { Details }
 
 // What's left of README.md's limit on a path, after "tree/".
@@ -46,10 +47,11 @@ fn run_one(words: [Str]) {
 }
 
 // A folder whose path below the tree has more than `room` bytes counts as unreadable.
-pub fn walk(room: Int = usual_room) -> Listing {
+pub fn walk(room: Int = usual_room, patterns: [Text] = []) -> Listing {
   var listing = Listing(), left: List<Text> = io.list_names("tree")
   while left.pop() is some(path) {
     found = file_details.metadata(at(path), false) else panic("it was just listed")
+    if exclusion_model.is_excluded(patterns, path, found.kind is :folder) { continue }
     listing[path] = describe(found)
     if listing[path].kind is :folder and path.size > room {
       listing[path].kind = :unreadable_folder

@@ -3,7 +3,7 @@
 // Events say which entry is which, and which names to look at. The disk says what's there. The rule
 // that ties them together: wherever the picture differs from the disk, that name is marked, or an
 // event for it is on its way, or its entry is one that's looked at for every question.
-part tracker/depth, tracker/listening, tracker/looking, tracker/rechecking
+part tracker/depth, tracker/excluding, tracker/listening, tracker/looking, tracker/rechecking
 
 import cores
 import io
@@ -15,6 +15,7 @@ import ./feed { Feed, Gap }
 import ./marks { Mark, Marks }
 import ./mounts
 import ./nodes { Details, Id, Inode, Node, Place, top }
+import ./patterns { Patterns, Scope }
 import ./state_folder { StateFolder }
 import ./tree { Tree }
 
@@ -31,6 +32,7 @@ pub type Tracker {
   root: Path,
   root_details: Details,
   room: Int,  // the most bytes that a folder's path below the top can have
+  patterns: Patterns,
   mounts: List<List<u8>>,
   events: Feed,
   pub readonly picture: Tree,
@@ -38,6 +40,7 @@ pub type Tracker {
   round: Int = 0,
   folder_by_watch: Map<Int, Id> = Map(),
   watch_by_folder: Map<Id, Int> = Map(),
+  scopes: Map<Id, Scope> = Map(),           // for each watched folder, if there are patterns
   departures: Map<Int, Departure> = Map(),  // by the number that both halves carry
   silent: Set<Inode> = Set(),               // the files that can change with no event
   unclosed: Set<Id> = Set(),                // the new files that no writer has closed yet
@@ -49,19 +52,25 @@ pub type Tracker {
 }
 
 // Starts watching the top. The first `catch_up` walks the rest.
-pub fn Tracker.start(root: Path, state: Path, journal_limit: Size) -> Tracker {
+pub fn Tracker.start(
+  root: Path,
+  state: Path,
+  journal_limit: Size,
+  patterns: Patterns = Patterns.new(),
+) -> Tracker {
   opened = io.Folder.open_to_read(root)
   var tracker = Tracker {
     root,
     root_details: disk.describe_folder(opened),
     room: disk.room_below(root),
+    patterns,
     mounts: mounts.within(root),
     events: Feed.open(StateFolder { path: state, tree: root }),
     picture: Tree.new(journal_limit),
   }
 
   watch = tracker.events.watch(root)
-  tracker.enter(top, watch, opened.list_names(), 0)
+  tracker.enter(top, watch, disk.list(opened), 0)
   tracker
 }
 
@@ -186,13 +195,14 @@ fn Tracker.mark_unreported(edit self) {
   }
 }
 
-// Marks every name in a new folder. They're listed after its watch is set, so none can arrive
-// unseen.
-fn Tracker.enter(edit self, folder: Id, watch: Int, names: [Text], round: Int) {
+// Marks every included name in a new folder. They're listed after its watch is set, so none can
+// arrive unseen.
+fn Tracker.enter(edit self, folder: Id, watch: Int, entries: [unix.Entry], round: Int) {
   @folder_by_watch[watch] = folder
   @watch_by_folder[folder] = watch
   @reached_by_path.push(folder)
-  for name in names { @marks.add(Place { folder, name }, Mark { round }) }
+  if not @patterns.is_empty() { @scopes[folder] = @scope_at_place(folder) }
+  for entry in entries { @mark_listed(folder, entry, round) }
 }
 
 // Stops following the folders that have been removed from the picture.
@@ -200,6 +210,7 @@ fn Tracker.forget(edit self, folders: [Id]) {
   for folder in folders {
     watch = @watch_by_folder.swap_remove(folder) else panic("every folder is watched")
     @folder_by_watch.swap_remove(watch)
+    @scopes.swap_remove(folder)
     @reach.swap_remove(folder)
     _ = @marks.take_folder(folder)
     @events.unwatch(watch)

@@ -10,19 +10,19 @@ import ./shell
 with Fs, Disk, Disks, FileInfo, FileControl = FakeDisk.new(), Watch = FakeWatch.new()
 
 // A tool that keeps a listing up to date.
-type Tool { tracker: Tracker, bookmark: Int, listing: Listing }
+type Tool { tracker: Tracker, bookmark: Int, listing: Listing, patterns: List<Text> }
 
 // Slashes pad the tree's path, so that only `room` bytes of the limit are left for what's below it.
 fn padded_root(room: Int) -> Path { system.any_path("tree{"/".repeat(4089 - room)}") }
 
-fn Tool.start(setup: Str, room: Int = shell.usual_room) -> Tool {
+fn Tool.start(setup: Str, room: Int = shell.usual_room, patterns: [Text] = []) -> Tool {
   shell.set_up(setup)
   root: Path = if room == shell.usual_room { "tree" } else { padded_root(room) }
-  var tracker = Tracker.start(root, "state", 1000)
+  var tracker = Tracker.start(root, "state", 1000, Patterns.of(patterns))
   bookmark = tracker.catch_up(1s) else panic("the tree is quiet")
   listing = by_path(changes.listing(tracker.picture))
-  expect listing == shell.walk(room)
-  Tool { tracker, bookmark, listing }
+  expect listing == shell.walk(room, patterns)
+  Tool { tracker, bookmark, listing, patterns: copy patterns }
 }
 
 // Applies the changes since the tool last asked, and returns them in a few words.
@@ -870,4 +870,74 @@ test "an answer waits for what's inside a folder that was found late" {
   Watch.add.answer_next(:failed(:missing))
   Fs.denied = ["tree/d/a"]
   expect tool.tracker.catch_up(0s) is none
+}
+
+fn Tool.excluding(patterns: Str, setup: Str) -> Tool {
+  Tool.start(setup, patterns: patterns.words().map(word => Text(word)))
+}
+
+// The listing is a walk's that skips what's excluded, and just its folders and the top are watched.
+fn Tool.expect_exact(self, room: Int = shell.usual_room) {
+  expect @listing == shell.walk(room, @patterns)
+  folders = @listing.count((_, details) => details.kind is :folder)
+  expect @tracker.folder_by_watch.size == 1 + folders and @tracker.scopes.size <= 1 + folders
+}
+
+// The answer has to be the same whether or not the tracker gets a turn after each command.
+fn effect_excluding(patterns: Str, setup: Str, script: Str) -> Text {
+  var tool = Tool.excluding(patterns, setup)
+  keeps_up = each(false, true)
+  for command in script.split(';') {
+    shell.run(command)
+    if keeps_up {
+      tool.tracker.next_round()
+      tool.tracker.keep_up()
+    }
+  }
+
+  answer = tool.ask()
+  tool.expect_exact()
+  expect tool.recheck() == ""
+  answer
+}
+
+test effect_excluding {
+  "*.o", "write a.o", "write a.o; write b.o; chmod 600 a.o; mv b.o c.o; rm a.o" => ""
+  "*.o", "", "mkdir d; write d/a.o; write d/a.c"                      => "added d, added d/a.c"
+  "*.tmp", "write a", "write a.tmp; mv a.tmp a"                       => "edited a"
+  "*.tmp", "write a", "write a.tmp; swap a a.tmp"                     => "edited a"
+  "*.tmp", "write a", "write a.tmp; swap a.tmp a"                     => "edited a"
+  "*.tmp", "write a", "mv a a.tmp; open a.tmp; mv a.tmp a"            => "edited a"
+  "*.tmp", "write a", "mv a a.tmp; mv a.tmp b"                        => "removed a, added b"
+  "*.tmp", "write a; ln a a.tmp", "write a.tmp"                       => "edited a"
+  "old/", "mkdir d; write d/f", "mv d old; write old/g"               => "removed d, removed d/f"
+  "old/", "mkdir d; write d/f", "mv d old; open old/f; mv old d"      => "edited d/f"
+  "old/ *.o", "mkdir old; write old/f; write old/f.o", "mv old new"   => "added new, added new/f"
+  "old/", "mkdir old; write a; write old/b", "mv a old/a; mv old/b b" => "removed a, added b"
+  "old/", "mkdir old; write a", "mv a old/a; open old/a; mv old/a a"  => "edited a"
+  "old/", "mkdir old", "chmod 000 old"                                => ""
+  "out/", "write out", "rm out; mkdir out; write out/f"               => "removed out"
+  "out/", "mkdir out", "rm out; write out"                            => "added out"
+  "out/", "write out", "write out; mv out a; mkdir out"               => "moved out a, edited a"
+  "out/", "write out; mkdir d", "swap d out"                          => "removed d, moved out d"
+  "* !*/ !*.c", "", "mkdir d; write d/a.c; write d/a.h; write e"      => "added d, added d/a.c"
+}
+
+test "an excluded folder isn't looked at, watched or listed, even by a recheck" {
+  shell.set_up("mkdir build; mkdir build/d; write build/d/f")
+  Fs.denied = ["tree/build"]  // A look would never come to an end.
+  var tracker = Tracker.start("tree", "state", 1000, Patterns.of([each("build", "build/")]))
+  expect tracker.catch_up(0s) is some(bookmark)
+    and tracker.recheck(0s)
+    and tracker.catch_up(0s) == bookmark
+  expect Watch.add.calls.all(call => not "{call.args.path}".contains("build"))
+}
+
+test "an entry is excluded even if the listing doesn't give its kind" {
+  shell.set_up("mkdir out; write a.o; write keep")
+  names = ["out", "a.o", "keep"].map(name => unix.Entry { name: copy name.bytes, kind: :unknown })
+  FileInfo.read_folder.answer_next(:ok(names))
+  var tracker = Tracker.start("tree", "state", 1000, Patterns.of(["out/", "keep/", "*.o"]))
+  expect tracker.catch_up(1s) is not none
+  expect changes.listing(tracker.picture).map(entry => entry.path) == ["keep"]
 }

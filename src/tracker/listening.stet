@@ -28,6 +28,11 @@ fn Tracker.apply(edit self, folder: Id, event: Change) {
   }
 
   place = Place { folder, name: system.decode_file_name(event.name) }
+  if @excludes(place, event.is_folder) {
+    if event.kind is :moved_here { @drop_departure(event.move_id) }
+    return
+  }
+
   known = @picture.at(place)
   match event.kind {
     :written => @note_write_at(place)
@@ -90,9 +95,11 @@ fn Tracker.arrive(edit self, place: Place, move_id: Int) {
   may_be_swap = departure.mark.came_from == place
   if may_be_swap and departure.mark.displaced is some(inode) { @note_write_to(inode) }
 
-  // If the entry can't be put here, the mark finds what was.
+  // If the entry can't be put here, the mark finds what was. After a swap, it may not even be of
+  // the kind that the event gave.
   id = departure.id else return
-  if not @picture.is_detached(id) or not @picture.attach(id, place) { return }
+  if not @picture.is_detached(id) or @excludes_as(id, place) { return }
+  if not @picture.attach(id, place) { return }
   if may_be_swap { @note_write_to(@inode_of(id)) }
   @note_placed(id, @round)
 }

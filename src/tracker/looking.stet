@@ -6,7 +6,7 @@ part of tracker
 fn Tracker.examine_marks(edit self) -> Bool {
   // What was seen may have been another disk's, so it's kept only if the mounts are as they were.
   claim if succeeds {
-    after disk.look(_, _, _, _) returned _ {
+    after disk.look(_, _, _, _, _) returned _ {
       any mounts.within(_) returned table { table == old @mounts }
     }
   }
@@ -21,7 +21,7 @@ fn Tracker.examine_marks(edit self) -> Bool {
       @events.pace()
       place = Place { folder, name }
       full_path = @on_disk(path_in(path, name))
-      seen = disk.look(@events, opened, name, full_path)
+      seen = disk.look(@events, opened, name, full_path, is_folder => @excludes(place, is_folder))
       has_looked = true
       if seen is :leaf(details, links) { @note_if_silent(details, links, mark.round) }
       if @settle(place, mark, seen) is some(found) {
@@ -110,14 +110,14 @@ fn Tracker.settle(edit self, place: Place, mark: Mark, seen: Sighting) -> Id? {
     }
     :folder(details, watch, opened) => {
       if @folder_by_watch.get(watch) is some(id) { return @bring_back(id, place, mark, details) }
-      names = disk.names_in(opened) else {
+      entries = disk.entries_in(opened) else {
         @events.unwatch(watch)
         @marks.add(place, mark)
         return none
       }
 
       id = @picture.add(place, details)
-      @enter(id, watch, names, mark.round)
+      @enter(id, watch, entries, mark.round)
       @note_placed(id, mark.round)
       return id
     }

@@ -5,8 +5,8 @@ part of tracker
 // events. So it follows them after each batch of folders and names.
 data Progress { batch: Int, steps: Int = 0 }
 
-// Marks every name that's in the picture or on the disk, so the next `catch_up` finds whatever
-// differs. Returns false if a folder kept out of reach for all of `patience`.
+// Marks every included name that's in the picture or on the disk, so the next `catch_up` finds
+// whatever differs. Returns false if a folder kept out of reach for all of `patience`.
 pub fn Tracker.recheck(edit self, patience: Duration, batch: Int = 4096) -> Bool {
   var left = @watch_by_folder.keys(), progress = Progress { batch }
   var give_up_at: MonotonicTime? = none
@@ -43,12 +43,8 @@ fn Tracker.mark_contents(edit self, folder: Id, edit progress: Progress) -> Bool
   opened = @open_folder(folder, path, @round) else return false
 
   // A sync comes between listing a name and looking at it, so a rename isn't taken for a new entry.
-  disk.for_each_name(opened, name => {
-    place = Place { folder, name }
-    if @watch_by_folder.has(folder) and @picture.at(place) is none {
-      @marks.add(place, Mark { round: @round })
-    }
-
+  disk.for_each_entry(opened, entry => {
+    if @watch_by_folder.has(folder) { @mark_listed(folder, entry, @round) }
     @take_step(edit progress)
   })
 }

@@ -1,0 +1,33 @@
+// Keeps the excluded entries out of the picture. Nothing about them is stored, and an excluded
+// folder has no watch, so what goes on inside it is never heard of.
+part of tracker
+
+fn Tracker.excludes(self, place: Place, is_folder: Bool) -> Bool {
+  not @patterns.is_empty() and @patterns.excludes(@scopes[place.folder], place.name, is_folder)
+}
+
+// Whether an entry of the picture would be excluded at a place.
+fn Tracker.excludes_as(self, id: Id, place: Place) -> Bool {
+  @excludes(place, not @picture.node(id).details.kind.has_contents())
+}
+
+// Returns the scope that a folder has at its present place.
+fn Tracker.scope_at_place(self, folder: Id) -> Scope {
+  if folder == top { return @patterns.top }
+  place = @picture.node(folder).place
+  @patterns.enter(@scopes[place.folder], place.name)
+}
+
+// Marks a name from a folder's listing, if it's included and the picture lacks it. Going by the
+// listing's kind spares an excluded folder even a look, which a dead mount would fail or hold up.
+fn Tracker.mark_listed(edit self, folder: Id, entry: unix.Entry, round: Int) {
+  place = Place { folder, name: system.decode_file_name(entry.name) }
+  if entry.kind is not :unknown and @excludes(place, entry.kind is :folder) { return }
+  if @picture.at(place) is none { @marks.add(place, Mark { round }) }
+}
+
+// Removes the entry that has been moved to an excluded name.
+fn Tracker.drop_departure(edit self, move_id: Int) {
+  departure = @departures.swap_remove(move_id) else return
+  if departure.id is some(id) and @picture.is_detached(id) { @forget(@picture.remove(id)) }
+}
