@@ -2,7 +2,8 @@
 //
 // Events say which entry is which, and which names to look at. The disk says what's there. The rule
 // that ties them together: wherever the picture differs from the disk, that name is marked, or an
-// event for it is on its way, or its entry is one that's looked at for every question.
+// event for it is on its way, or its entry is one that's looked at for every question, or a move
+// has changed what's excluded in its folder, which is yet to be listed again.
 part tracker/depth, tracker/excluding, tracker/listening, tracker/looking, tracker/rechecking
 
 import cores
@@ -40,7 +41,9 @@ pub type Tracker {
   round: Int = 0,
   folder_by_watch: Map<Int, Id> = Map(),
   watch_by_folder: Map<Id, Int> = Map(),
-  scopes: Map<Id, Scope> = Map(),           // for each watched folder, if there are patterns
+  scopes: Map<Id, Scope> = Map(),  // for each watched folder, if there are patterns
+  // the folders to list again since their scope has changed, each with the round of that move
+  rescoped: Map<Id, Int> = Map(),
   departures: Map<Int, Departure> = Map(),  // by the number that both halves carry
   silent: Set<Inode> = Set(),               // the files that can change with no event
   unclosed: Set<Id> = Set(),                // the new files that no writer has closed yet
@@ -120,7 +123,7 @@ pub fn Tracker.wait(edit self) { @events.wait() }
 pub fn Tracker.keep_up(edit self) {
   @apply_events()
   _ = @examine_marks()
-  if not @marks.is_empty() or not @reached_by_path.is_empty() {
+  if not @marks.is_empty() or not @rescoped.is_empty() or not @reached_by_path.is_empty() {
     @next_round()
     _ = @examine_marks()
   }
@@ -168,10 +171,12 @@ fn Tracker.check_mounts(self) {
   if mounts.within(@root) != @mounts { fail Gap.remounted }
 }
 
-// A mark inside a detached folder doesn't count, since it may never be in the tree again.
+// A mark inside a detached folder doesn't count, since it may never be in the tree again. A
+// folder that's to be listed again counts as a mark.
 fn Tracker.oldest_mark(self) -> Int? {
   in_tree = @marks.folders().filter(folder => @picture.path(folder) is not none)
-  in_tree.filter_map(folder => @marks.oldest_in(folder)).min()
+  unlisted = @rescoped.filter_map((folder, round) => @picture.path(folder).map(_ => round))
+  (in_tree.filter_map(folder => @marks.oldest_in(folder)) + unlisted).min()
 }
 
 fn Tracker.mark_own_place(edit self, id: Id, round: Int) {
@@ -211,6 +216,7 @@ fn Tracker.forget(edit self, folders: [Id]) {
     watch = @watch_by_folder.swap_remove(folder) else panic("every folder is watched")
     @folder_by_watch.swap_remove(watch)
     @scopes.swap_remove(folder)
+    @rescoped.swap_remove(folder)
     @reach.swap_remove(folder)
     _ = @marks.take_folder(folder)
     @events.unwatch(watch)

@@ -4,6 +4,7 @@ import system { Disks, FakeDisk }
 import unix { FakeWatch, FileInfo, Metadata, Watch }
 import ./changes
 import ./client_model { Listing, apply, by_path, summary }
+import ./exclusion_model { Rules }
 import ./net_model { Item, Snapshot }
 import ./shell
 
@@ -484,12 +485,12 @@ test "a file that a writer has closed is copied under each name that it has" (st
 
 // Tells the entries on the disk apart, if it's shown the disk after each command. An inode's number
 // may be used again, but not by the command that frees it.
-type Observer { latest: Snapshot = Map(), count: Int = 0 }
+type Observer { latest: Snapshot = Map(), count: Int = 0, patterns: List<Text> = [] }
 
 fn Observer.look(edit self) -> Snapshot {
   known = Map.of(@latest.values(), item => (item.details.inode, item.identity))
   @latest.clear()
-  for path, details in shell.walk() {
+  for path, details in shell.walk(patterns: @patterns) {
     @count += 1
     @latest[path] = Item { identity: known.get(details.inode) else @count, details }
   }
@@ -940,4 +941,133 @@ test "an entry is excluded even if the listing doesn't give its kind" {
   var tracker = Tracker.start("tree", "state", 1000, Patterns.of(["out/", "keep/", "*.o"]))
   expect tracker.catch_up(1s) is not none
   expect changes.listing(tracker.picture).map(entry => entry.path) == ["keep"]
+}
+
+fn effect_of_moving(patterns: Str, script: Str) -> Text {
+  effect_excluding(patterns, "mkdir lib; write lib/a; mkdir lib/gen; write lib/gen/x", script)
+}
+
+test effect_of_moving {
+  "/src/gen/", "mv lib src"                              => "removed lib/gen, removed lib/gen/x, moved lib src"
+  "/lib/gen/", "mv lib src"                              => "moved lib src, added src/gen, added src/gen/x"
+  "/lib/gen/ /src/gen/", "mv lib src"                    => "moved lib src"
+  "/src/gen/", "mv lib src; open src/gen/x; mv src lib"  => "edited lib/gen/x"
+  "/src/gen/", "mv lib src; mv src/gen/x b"              => "removed lib/gen, removed lib/gen/x, moved lib src, added b"
+  "/lib/gen/", "mv lib src; write src/gen/y; mv src lib" => ""
+  "src/**/x", "mv lib src"                               => "removed lib/gen/x, moved lib src"
+  "x !src/**/x", "mv lib src"                            => "moved lib src, added src/gen/x"
+  "/new/*/a /lib/gen/x", "mkdir new; mv lib new/lib"     => "removed lib/a, moved lib new/lib, added new, added new/lib/gen/x"
+}
+
+test "what a move has brought in is followed from then on" {
+  var tool = Tool.excluding("/src/gen/", "mkdir src; mkdir src/gen; write src/gen/x")
+  shell.run("mv src pkg")
+  _ = tool.ask()
+  shell.run("write pkg/gen/x")
+  expect tool.ask() == "edited pkg/gen/x"
+}
+
+test "a move that can't change what's excluded lists no folder" {
+  var tool = Tool.excluding("*.o build/ /src/gen/", "mkdir lib; mkdir lib/gen")
+  shell.run("mv lib pkg")
+  expect tool.ask() == "moved lib pkg" and FileInfo.read_names never called
+}
+
+test "an answer waits until a folder that has moved can be listed" {
+  var tool = Tool.excluding("/lib/a", "mkdir lib; write lib/a")
+  shell.run("mv lib src")
+  for _ in 0..=calm_rounds { FileInfo.read_names.answer_next(:failed(:denied)) }
+  expect tool.tracker.catch_up(0s) is none
+  expect tool.ask() == "moved lib src, added src/a"
+}
+
+// Most generated rules exclude nearly everything, so these are tried too. Under each, many of the
+// commands' moves change what's excluded.
+table Policy | patterns: Str {
+  one_path   | "/a/a"
+  one_folder | "/b/a/ /c/b"
+  by_kind    | "b/ !/b"
+  files_only | "a !a/"
+  below_one  | "b/**/a"
+  taken_back | "*/a !/a/a/ !c/**/a"
+  pairs      | "**/a/a c/"
+}
+
+fn patterns_for(policy: Policy?, rules: Rules) -> List<Text> {
+  chosen = policy else return exclusion_model.spell(rules)
+  chosen.patterns.words().map(word => Text(word))
+}
+
+test "a listing is a walk's that skips what's excluded, however the tracker lags" (
+  policy: Policy?,
+  rules: Rules,
+  has_links: Bool,
+  steps: Steps,
+) {
+  setup = "{if has_links { linked_tree } else { some_tree }}; {untouched}"
+  var tool = Tool.start(setup, patterns: patterns_for(policy, rules))
+  for step in steps + [Step.ask] {
+    tool.take_step(step)
+    if step is :ask { tool.expect_exact() }
+  }
+}
+
+test "what's excluded can change during a question or a recheck, near the limit on depth" (
+  policy: Policy?,
+  rules: Rules,
+  room: Room,
+  is_recheck: Bool,
+  before: Commands,
+  during: Commands,
+  swaps: List<Bool>,
+  batch: Batch,
+) {
+  var tool = Tool.start(deep_tree, room.bytes, patterns_for(policy, rules))
+  for command in before { shell.run(command.script()) }
+  if is_recheck { tool.miss_events() }
+  with Watch = Meddler { scripts: during.map(command => command.script()), swaps } {
+    _ = if is_recheck { tool.recheck(batch) } else { tool.ask() }
+  }
+
+  // Even an answer that was made amid changes has nothing that's excluded.
+  expect tool.listing.all((path, details) => {
+    not exclusion_model.is_excluded(tool.patterns, path, not details.kind.has_contents())
+  })
+
+  _ = tool.ask()
+  tool.expect_exact(room.bytes)
+}
+
+test "what a move brought in before a question is in its answer, however busy the tree is" (
+  policy: Policy,
+  before: Commands,
+  hidden: Spot,
+  rounds: HiddenRounds,
+) {
+  var tool = Tool.excluding(policy.patterns, some_tree)
+  for command in before { shell.run(command.script()) }
+  with Watch = Storm { hidden: ["tree/{hidden.path}"], rounds } { _ = tool.ask() }
+  Fs.denied = []
+  shell.run("rm noise")
+  tool.expect_exact()
+}
+
+test "a tracker that keeps up gives exactly the net effect on what's included" (
+  policy: Policy?,
+  rules: Rules,
+  commands: PlainCommands,
+) {
+  var tool = Tool.start(some_tree, patterns: patterns_for(policy, rules))
+  var observer = Observer { patterns: tool.patterns }
+  before = observer.look()
+  for command in commands {
+    shell.run(command.script())
+    _ = observer.look()
+    tool.tracker.next_round()
+    tool.tracker.keep_up()
+    _ = tasks.sleep(departure_grace)
+    tool.tracker.keep_up()
+  }
+
+  expect tool.ask() == net_model.net_effect(before, observer.look())
 }

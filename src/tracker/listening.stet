@@ -101,6 +101,7 @@ fn Tracker.arrive(edit self, place: Place, move_id: Int) {
   if not @picture.is_detached(id) or @excludes_as(id, place) { return }
   if not @picture.attach(id, place) { return }
   if may_be_swap { @note_write_to(@inode_of(id)) }
+  @rescope(id, @round)
   @note_placed(id, @round)
 }
 

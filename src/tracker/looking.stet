@@ -31,6 +31,7 @@ fn Tracker.examine_marks(edit self) -> Bool {
     }
   }
 
+  @list_rescoped()
   if has_looked { @check_mounts() }
   has_found_folders
 }
@@ -182,6 +183,7 @@ fn Tracker.bring_back(edit self, id: Id, place: Place, mark: Mark, details: Deta
 
   @picture.update(id, details)
   @reached_by_path.push(id)
+  @rescope(id, mark.round)
   @note_placed(id, mark.round)
   id
 }
