@@ -143,6 +143,21 @@ pub fn for_each_entry<E>(folder: io.Folder, visit: fn(Entry) fails E) -> Bool {
   }
 }
 
+// Whether the listing of its folder shows that the entry at a path below `root` isn't a folder.
+// Unlike a look, this doesn't touch what's mounted there, which may be dead.
+pub fn is_listed_as_leaf(root: Path, names: [Text]) -> Bool {
+  name = system.raw_name_bytes(names[names.size - 1])
+  parent = names[..names.size - 1].join("/")
+  {
+    top = io.Folder.open_to_read(root)
+    opened = if parent.is_empty() { top } else { top.subfolder(parent) }
+    list(opened).any(entry => entry.name == name and entry.kind is not :folder | :unknown)
+  } catch e {
+    if not is_race(e) and e.reason is not :invalid { fail e }  // Its path may be too long.
+    false
+  }
+}
+
 fn is_at(details: Details, path: Path) -> Bool {
   there = file_details.metadata(path, false) catch e {
     if not is_race(e) { fail e }

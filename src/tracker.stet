@@ -67,7 +67,7 @@ pub fn Tracker.start(
     root_details: disk.describe_folder(opened),
     room: disk.room_below(root),
     patterns,
-    mounts: mounts.within(root),
+    mounts: mounts.within(root, patterns),
     events: Feed.open(StateFolder { path: state, tree: root }),
     picture: Tree.new(journal_limit),
   }
@@ -165,10 +165,10 @@ fn Tracker.next_round(edit self) {
 
 fn Tracker.check_mounts(self) {
   claim if succeeds {
-    any mounts.within(_) returned table { table == @mounts }
+    any mounts.within(_, _) returned table { table == @mounts }
   }
 
-  if mounts.within(@root) != @mounts { fail Gap.remounted }
+  if mounts.within(@root, @patterns) != @mounts { fail Gap.remounted }
 }
 
 // A mark inside a detached folder doesn't count, since it may never be in the tree again. A

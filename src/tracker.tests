@@ -1071,3 +1071,38 @@ test "a tracker that keeps up gives exactly the net effect on what's included" (
 
   expect tool.ask() == net_model.net_effect(before, observer.look())
 }
+
+fn mount_at(path: Str) {
+  shell.set_mount_table("2 1 8:1 / /here/tree{path} rw - ext4 disk rw\n")
+}
+
+const mount_points =
+  "mkdir skip; mkdir skip/d; mkdir d; mkdir d/skip; mkdir e; write e/skip; write a.o"
+
+test "a mount on an excluded entry, or inside one, is no gap" {
+  var tool = Tool.excluding("skip/ *.o", mount_points)
+  Fs.denied = ["tree/skip"]
+  mount_at(each("/skip", "/skip/d", "/d/skip", "/a.o"))
+  expect tool.ask() == ""
+
+  shell.run("mv d moved")
+  mount_at("/moved/skip")
+  expect tool.ask() == "moved d moved"
+  shell.set_mount_table("")
+  expect tool.ask() == ""
+}
+
+test "a mount on an included entry is a gap, even a file with an excluded folder's name" {
+  var tool = Tool.excluding(each("skip/", "* !*/ !skip"), mount_points)
+  mount_at(each("", "/d", "/e/skip"))
+  expect tool.ask() fails Gap.remounted
+}
+
+test "a mount that a move brings in is a gap" {
+  var tool = Tool.excluding("/d/skip", mount_points)
+  mount_at("/d/skip")
+  expect tool.ask() == ""
+  shell.run("mv d moved")
+  mount_at("/moved/skip")
+  expect tool.ask() fails Gap.remounted
+}

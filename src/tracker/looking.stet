@@ -7,7 +7,7 @@ fn Tracker.examine_marks(edit self) -> Bool {
   // What was seen may have been another disk's, so it's kept only if the mounts are as they were.
   claim if succeeds {
     after disk.look(_, _, _, _, _) returned _ {
-      any mounts.within(_) returned table { table == old @mounts }
+      any mounts.within(_, _) returned table { table == old @mounts }
     }
   }
 
