@@ -1,8 +1,10 @@
-// since watch TREE --state DIR [--journal-limit N]
+// since watch TREE --state DIR [--journal-limit N] [--exclude PATTERN]... [--exclude-from FILE]
 // since bookmark | list | changes BOOKMARK --state DIR [--recheck] [--timeout SECONDS]
 import cli
 import io
+import system
 import ./client
+import ./patterns { Patterns }
 import ./protocol { Question, Request }
 import ./service
 import ./state_folder { StateFolder }
@@ -31,7 +33,12 @@ type Command =
 
 data Watch {
   journal_limit: Size = 1_000_000,  // the most changed entries to remember
+  exclude: List<cli.AnyText>,  // leave out what matches, or with a leading ! take it back in
+  exclude_from: OneFile,  // a file with a pattern on each line, which come before the others
 }
+
+// A plain option would let a second file silently take the first one's place.
+type OneFile = List<cli.File> where it.size <= 1, "can only be given once"
 
 data Ask {
   recheck: Bool,  // first compare the whole tree with the disk, for what Linux doesn't report
@@ -41,21 +48,52 @@ data Ask {
 type Seconds = Int where it >= 1
 
 Since is cli.Cli { state as "-s --state DIR", command as "COMMAND" }
-Watch is cli.Cli { journal_limit as "--journal-limit N" }
+
+Watch is cli.Cli {
+  journal_limit as "--journal-limit N",
+  exclude as "--exclude PATTERN",
+  exclude_from as "--exclude-from FILE"
+}
+
 Ask is cli.Cli { timeout as "--timeout SECONDS" }
 
 fn main() -> u8 {
   Since { state, command } = cli.read<Since>("since") catch e { return cli.report(e) }
   match command {
-    :watch(tree, Watch { journal_limit }) => {
-      options = watcher.Options { root: tree.path(), state: state.path(), journal_limit }
-      service.run(options) catch e { return io.report(1, "since: {e}") }
-      0
-    }
+    :watch(tree, options) => watch(tree.path(), state.path(), options)
     :bookmark(options) => ask(state.path(), :bookmark, options)
     :list(options) => ask(state.path(), :list, options)
     :changes(bookmark, options) => ask(state.path(), :changes(bookmark), options)
   }
+}
+
+fn watch(root: Path, state: Path, options: Watch) -> u8 {
+  texts = pattern_texts(options) catch e { return io.report(1, "since: {e}") }
+  patterns = Patterns.of(texts) catch e { return io.report(2, "since: {e}") }
+  service.run(watcher.Options {
+    root,
+    state,
+    journal_limit: options.journal_limit,
+    patterns,
+  }) catch e {
+    return io.report(1, "since: {e}")
+  }
+
+  0
+}
+
+fn pattern_texts(options: Watch) -> List<Text> {
+  var texts = List<Text>()
+  for file in options.exclude_from {
+    contents = io.reader(file.path()).read_all()  // It may be a pipe.
+    for line in contents.split('\n') {
+      if not line.is_empty() and not line.starts_with("#") {
+        texts.push(system.decode_file_name(line))
+      }
+    }
+  }
+
+  texts + options.exclude.map(pattern => pattern.text())
 }
 
 fn ask(state: Path, question: Question, options: Ask) -> u8 {

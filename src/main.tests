@@ -212,3 +212,47 @@ test "a watcher that can't start says why" with scenarios {
     expect run_command("watch tree --state other --journal-limit -1").exit_code == 2
   })
 }
+
+fn listed_paths(options: Str = "") -> List<Text> {
+  :listing(listed) = answer_to("list {options}") else panic("there's no listing")
+  listed.entries.map(entry => entry.path)
+}
+
+test "patterns count in their order, after those of a file that's read once" with scenarios {
+  with_tree(() => {
+    for name in ["#a", "a.o", "keep.o", "-x"] { write_file("tree/{name}", "") }
+    write_file("rules", "#a\n\n*.o\n/d")
+    _ = start_watcher(
+      "--exclude !keep.o --exclude !a --exclude-from rules --exclude a --exclude -x"
+    )
+    expect listed_paths() == ["#a", "keep.o"]
+    write_file("rules", "")
+    expect listed_paths("--recheck") == ["#a", "keep.o"]
+
+    // They outlast a walk after the watcher has lost track.
+    bookmark = new_bookmark()
+    write_file("/proc/self/mountinfo", "2 1 8:1 / /here/tree rw - ext4 disk rw\n")
+    expect answer_to("changes {bookmark}", exit_code: 3) is :rescan(_)
+    expect listed_paths() == ["#a", "keep.o"]
+  })
+}
+
+test "a watcher doesn't start with patterns that it can't use" with scenarios {
+  with_tree(() => {
+    write_file("rules", "*.o\n*.[ch]\n")
+    write_file("fine", "*.o\n")
+    (arguments, exit_code, message) = each(
+      ("--exclude=", 2, "''"),
+      ("--exclude a --exclude a//b", 2, "'a//b'"),
+      ("--exclude-from rules", 2, "'*.[ch]'"),
+      ("--exclude-from fine --exclude-from fine", 2, "once"),
+      ("--exclude-from missing", 1, "missing"),
+      ("--exclude-from tree", 1, "folder"),
+    )
+
+    result = run_command("watch tree --state state {arguments}")
+    expect result.exit_code == exit_code and result.stderr.contains(message)
+    expect scenarios.read_file("state/lock") is none
+    expect run_command("list --exclude a --state state").exit_code == 2
+  })
+}

@@ -4,6 +4,7 @@ import format
 import system
 import tasks
 import ./changes
+import ./patterns { Patterns }
 import ./protocol { Answer, Bookmarked, Changed, Listed, Question, Request }
 import ./tracker { Tracker }
 import ./tree { Tree }
@@ -17,7 +18,12 @@ const unknown_bookmark =
 const trimmed_bookmark = "the journal has been trimmed since the bookmark"
 const out_of_reach = "part of the tree kept moving, or access to it was denied"
 
-pub data Options { root: Path, state: Path, journal_limit: Size }
+pub data Options {
+  root: Path,
+  state: Path,
+  journal_limit: Size,
+  patterns: Patterns = Patterns.new(),
+}
 
 // A stretch of time in which no change was missed. Its bookmarks begin with its random name, so no
 // other session, even in a later process, takes them for its own.
@@ -86,7 +92,7 @@ fn Watcher.lose_track(edit self, reason: Str) {
 fn Session.start(options: Options) -> Session {
   Session {
     name: codec.hex(Random.bytes(12)),
-    tracker: Tracker.start(options.root, options.state, options.journal_limit),
+    tracker: Tracker.start(options.root, options.state, options.journal_limit, options.patterns),
   }
 }
 
