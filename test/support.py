@@ -2,6 +2,7 @@
 import contextlib
 import json
 import os
+import re
 import shutil
 import signal
 import stat
@@ -76,7 +77,8 @@ def carry(by_path, answer):
 class Tool:
     """Keeps a listing up to date."""
 
-    def __init__(self):
+    def __init__(self, patterns=()):
+        self.patterns = patterns
         answer = ask("list")
         assert answer["answer"] == "listing", answer
         self.bookmark = answer["bookmark"]
@@ -94,7 +96,7 @@ class Tool:
         return answer
 
     def check(self):
-        actual = walk()
+        actual = walk(self.patterns)
         if self.listing != actual:
             paths = sorted(self.listing.keys() | actual.keys())
             pairs = [(path, self.listing.get(path), actual.get(path)) for path in paths]
@@ -124,7 +126,35 @@ def statuses(folder):
         os.close(handle)
 
 
-def walk():
+def matches(pattern, path, is_folder):
+    if pattern.endswith("/"):
+        return is_folder and matches(pattern[:-1], path, True)
+    wildcards = {"**/": "([^/]+/)*", "*": "[^/]*", "?": "[^/]"}
+    whole = pattern.lstrip("/") if "/" in pattern else "**/" + pattern
+    pieces = re.findall(r"(?<![^/])\*\*/|\\.|.", whole, re.DOTALL)
+    return re.fullmatch("".join(wildcards.get(p) or re.escape(p[-1]) for p in pieces), path)
+
+
+def is_excluded(patterns, path, is_folder):
+    found = [p for p in patterns if matches(p.removeprefix("!"), path, is_folder)]
+    return bool(found) and not found[-1].startswith("!")
+
+
+def excluding(patterns):
+    return [word for pattern in patterns for word in ("--exclude", pattern)]
+
+
+def watch_count(process):
+    """It includes the tree's top and the state folder."""
+    count = 0
+    for descriptor in os.listdir(f"/proc/{process.pid}/fdinfo"):
+        with contextlib.suppress(FileNotFoundError):  # A client's connection may be closing.
+            with open(f"/proc/{process.pid}/fdinfo/{descriptor}") as lines:
+                count += sum(line.startswith("inotify wd:") for line in lines)
+    return count
+
+
+def walk(patterns=()):
     listing, left = {}, [("tree", "")]
     while left:
         on_disk, folder = left.pop()
@@ -135,6 +165,8 @@ def walk():
                 chr(ord(c) - 0xDC00 + 0x10FE00) if "\udc80" <= c <= "\udcff" else c
                 for c in found
             )
+            if is_excluded(patterns, folder + name, stat.S_ISDIR(status.st_mode)):
+                continue
             entry = listing[folder + name] = {
                 "kind": KINDS[stat.S_IFMT(status.st_mode)],
                 "mode": stat.S_IMODE(status.st_mode),
