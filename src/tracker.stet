@@ -115,8 +115,12 @@ fn Tracker.come_up_to_date(edit self, patience: Duration) -> Bool {
   true
 }
 
-// Waits until the system has events, or the task is canceled.
-pub fn Tracker.wait(edit self) { @events.wait() }
+// Waits until the system has events, or the task is canceled. If an entry may have been moved into
+// an excluded folder, which no event says, it waits only until that can be let go.
+pub fn Tracker.wait(edit self) {
+  if @patterns.is_empty() or @picture.is_settled() { return @events.wait() }
+  tasks.limit_waits(departure_grace, () => @events.wait())
+}
 
 // Deals with the events that `wait` has read. The sooner a new folder is watched, the fewer moves
 // into it go unreported.

@@ -39,7 +39,7 @@ pub fn Watcher.start(options: Options) -> Watcher {
   Watcher { options, session }
 }
 
-// Waits until the system has events, or the task is canceled. Call `keep_up` after it.
+// Waits until there's something to keep up with, or the task is canceled. Call `keep_up` after it.
 pub fn Watcher.wait(edit self) {
   claim if Tracker.wait failed _ { @session is none }
 

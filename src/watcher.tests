@@ -146,3 +146,20 @@ test "if the tree's path comes to lead above the state folder, no marker is writ
   expect watcher.ask(:list) is :error(refusal) and refusal.reason.contains("inside the tree")
   expect Log.lines.size == 1 and Log.lines[0].contains("inside the tree")
 }
+
+test "a folder that's moved into an excluded one is let go, even if nothing else happens" {
+  shell.set_up("mkdir skip; mkdir d; mkdir d/e; write d/f")
+  patterns = Patterns.of(["skip/"])
+  var watcher = Watcher.start(Options { root: "tree", state: "state", journal_limit: 9, patterns })
+  bookmark = watcher.bookmark()
+  shell.run("mv d skip/d")
+  for _ in 0..2 {
+    watcher.wait()
+    watcher.keep_up()
+  }
+
+  expect Watch.remove.calls.size == 2
+  shell.run("mv skip/d back")
+  expect watcher.since(bookmark)
+    == "removed d, removed d/e, removed d/f, added back, added back/e, added back/f"
+}

@@ -4,6 +4,7 @@ import contextlib
 import os
 import shutil
 import subprocess
+import time
 
 from support import (
     PROGRAM, Tool, ask, changes_after, excluding, paused, summary, watch_count, watcher, write,
@@ -102,6 +103,18 @@ def only_folders(pause):
         assert tool.listing["out"]["kind"] == "link" and tool.listing["a"]["size"] == 8
 
 
+def a_folder_moved_into_an_excluded_one_loses_its_watches():
+    with watching("skip/", "skip/f d/e/f") as (tool, process):
+        shell("mv d skip/d")
+        deadline = time.monotonic() + 30
+        while watch_count(process) > 2:
+            assert time.monotonic() < deadline
+            time.sleep(0.01)
+        assert changes_after(tool, "mv skip/d/e e") == (
+            "removed d, removed d/e, removed d/e/f, added e, added e/f"
+        )
+
+
 def patterns_from_a_file():
     write("rules", "#a\n\n*.o\n")
     with watching("!keep.o", "#a a.o keep.o", "--exclude-from", "rules"):
@@ -145,6 +158,7 @@ for pause in contextlib.nullcontext, paused:
     a_move_changes_what_is_excluded(pause)
     moves_to_and_from_excluded_names(pause)
     only_folders(pause)
+a_folder_moved_into_an_excluded_one_loses_its_watches()
 patterns_from_a_file()
 odd_bytes_from_a_pipe()
 refusals()
