@@ -14,7 +14,8 @@ pub type Sighting =
   | nothing                             // or an excluded entry
   | leaf(details: Details, links: Int)  // anything that has no entries of its own
   | folder(details: Details, watch: Int, opened: io.Folder)
-  | unsteady  // it changed while it was being looked at
+  | unsteady            // it changed while it was being looked at
+  | astray(watch: Int)  // the same, but a watch had been set, which may be on any folder
 
 // Whether a failure can come from someone moving, removing or closing off a folder on the way. When
 // `subfolder` meets a link, it looks once more, and may find a folder (`:busy`) or a socket
@@ -100,7 +101,7 @@ fn look_at_folder(events: Feed, parent: io.Folder, name: Str, path: Path) -> Sig
   opened = parent.subfolder(name)
   details = describe_folder(opened)
   watch = events.watch(path)
-  if not is_at(details, path) { return :unsteady }
+  if not is_at(details, path) { return :astray(watch) }
   :folder(details, watch, opened)
 }
 
@@ -160,7 +161,7 @@ pub fn is_listed_as_leaf(root: Path, names: [Text]) -> Bool {
 
 fn is_at(details: Details, path: Path) -> Bool {
   there = file_details.metadata(path, false) catch e {
-    if not is_race(e) { fail e }
+    if not is_race(e) and e.reason is not :invalid { fail e }
     none
   }
 

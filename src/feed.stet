@@ -65,7 +65,10 @@ fn add_watch(watcher: unix.Watcher, folder: Path) -> Int {
 }
 
 pub fn Feed.unwatch(self, watch: Int) {
-  _ = Watch.remove(@watcher, watch)  // It fails if the folder is gone, which ended the watch.
+  claim before Watch.remove(_, removed) { removed != @state_watch }
+
+  if watch == @state_watch { return }  // A link can lead a watch to the state folder.
+  _ = Watch.remove(@watcher, watch)    // It fails if the folder is gone, which ended the watch.
 }
 
 // Writes a marker file, and reads events until its own comes through. By then, the event of every

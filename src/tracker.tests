@@ -882,6 +882,12 @@ fn Tool.expect_exact(self, room: Int = shell.usual_room) {
   expect @listing == shell.walk(room, @patterns)
   folders = @listing.count((_, details) => details.kind is :folder)
   expect @tracker.folder_by_watch.size == 1 + folders and @tracker.scopes.size <= 1 + folders
+  for call in Watch.add.calls {
+    if call.result is :ok(watch) and call.args.path.text() != "state" {
+      expect @tracker.folder_by_watch.has(watch)
+        or Watch.remove.calls.any(removal => removal.args.id == watch)
+    }
+  }
 }
 
 // The answer has to be the same whether or not the tracker gets a turn after each command.
@@ -1105,4 +1111,23 @@ test "a mount that a move brings in is a gap" {
   shell.run("mv d moved")
   mount_at("/moved/skip")
   expect tool.ask() fails Gap.remounted
+}
+
+test "a watch that lands on an excluded folder is removed" {
+  var tool = Tool.excluding("/b/", "mkdir b")
+  shell.run("mkdir a")
+  with Watch = Meddler { scripts: [], swaps: each(bits("11"), bits("10"), bits("01")) } {
+    _ = tool.ask()
+  }
+
+  _ = tool.ask()
+  tool.expect_exact()
+}
+
+test "a watch that lands on the state folder doesn't end the markers" {
+  var tool = Tool.start("")
+  shell.run("mkdir d")
+  state_watch = tool.tracker.events.watch("state")
+  tool.tracker.drop_stray_watch(:astray(state_watch))
+  expect tool.ask() == "added d"
 }

@@ -28,12 +28,22 @@ fn Tracker.examine_marks(edit self) -> Bool {
         left.push(found)
         has_found_folders = true
       }
+
+      @drop_stray_watch(seen)
     }
   }
 
   @list_rescoped()
   if has_looked { @check_mounts() }
   has_found_folders
+}
+
+// A look may have watched a folder that the picture didn't take. That one may be excluded, or come
+// to be, and its events would then fill the system's queue.
+fn Tracker.drop_stray_watch(self, seen: Sighting) {
+  if seen is :folder(_, watch, _) | :astray(watch) and not @folder_by_watch.has(watch) {
+    @events.unwatch(watch)
+  }
 }
 
 // If the folder isn't at its path on the disk, this marks its name and returns none.
@@ -78,7 +88,7 @@ fn Tracker.note_writers(edit self, id: Id, mark: Mark) {
 // folder that has arrived there, if any, since there may be marks inside it, and the next round has
 // to confirm it.
 fn Tracker.settle(edit self, place: Place, mark: Mark, seen: Sighting) -> Id? {
-  if seen is :unsteady {
+  if seen is :unsteady | :astray(_) {
     @marks.add(place, mark)
     return none
   }
@@ -99,7 +109,7 @@ fn Tracker.settle(edit self, place: Place, mark: Mark, seen: Sighting) -> Id? {
 
   if known is some(id) { @picture.detach(id) }
   match seen {
-    :nothing | :unsteady => {}
+    :nothing | :unsteady | :astray(_) => {}
     :leaf(details, _) => {
       id = @place_leaf(place, details)
       @note_writers(id, mark)
@@ -112,7 +122,6 @@ fn Tracker.settle(edit self, place: Place, mark: Mark, seen: Sighting) -> Id? {
     :folder(details, watch, opened) => {
       if @folder_by_watch.get(watch) is some(id) { return @bring_back(id, place, mark, details) }
       entries = disk.entries_in(opened) else {
-        @events.unwatch(watch)
         @marks.add(place, mark)
         return none
       }
