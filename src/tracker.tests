@@ -1116,10 +1116,8 @@ test "a mount that a move brings in is a gap" {
 test "a watch that lands on an excluded folder is removed" {
   var tool = Tool.excluding("/b/", "mkdir b")
   shell.run("mkdir a")
-  with Watch = Meddler { scripts: [], swaps: each(bits("11"), bits("10"), bits("01")) } {
-    _ = tool.ask()
-  }
-
+  swaps = bits(each("1100", "1000", "0100"))  // The last two are around the top's watch.
+  with Watch = Meddler { scripts: [], swaps } { _ = tool.ask() }
   _ = tool.ask()
   tool.expect_exact()
 }
