@@ -55,6 +55,9 @@ pub fn parse(part: [u8]) -> List<Token> {
 // After a mismatch, only the latest `*` need take another character, since it can make up for
 // whatever an earlier one might have taken. So no pattern is slow for its many stars.
 pub fn matches(tokens: [Token], name: [Character]) -> Bool {
+  // Most names fail here, which spares a pattern such as `*.o` a search.
+  if tokens.last() is some(:plain(last)) and name.last() != last { return false }
+
   var next = 0, at = 0
   var retry: (Int, Int)? = none  // the token after the latest `*`, and where that `*` ends
   while at < name.size {
