@@ -52,15 +52,45 @@ pub fn parse(part: [u8]) -> List<Token> {
   tokens
 }
 
+// Whether the tokens from `next` on stand for the characters from `at` on.
+pub spec fn fits(tokens: [Token], name: [Character], next: Int, at: Int) -> Bool {
+  decreases tokens.size - next
+
+  token = tokens.get(next) else return at == name.size
+  match token {
+    :any_run => any end in at..=name.size { fits(tokens, name, next + 1, end) }
+    :any_one => at < name.size and fits(tokens, name, next + 1, at + 1)
+    :plain(own) => name.get(at) == own and fits(tokens, name, next + 1, at + 1)
+  }
+}
+
 // After a mismatch, only the latest `*` need take another character, since it can make up for
 // whatever an earlier one might have taken. So no pattern is slow for its many stars.
 pub fn matches(tokens: [Token], name: [Character]) -> Bool {
+  claim result == fits(tokens, name, 0, 0)
+
   // Most names fail here, which spares a pattern such as `*.o` a search.
-  if tokens.last() is some(:plain(last)) and name.last() != last { return false }
+  if tokens.last() is some(:plain(last)) and name.last() != last {
+    proof ends_alike(tokens, name, 0, 0)
+    return false
+  }
 
   var next = 0, at = 0
   var retry: (Int, Int)? = none  // the token after the latest `*`, and where that `*` ends
   while at < name.size {
+    invariant 0 <= next <= tokens.size and 0 <= at <= name.size
+    invariant if retry is some((after_run, run_end)) {
+      0 <= after_run <= next and 0 <= run_end <= at
+    }
+
+    invariant fits(tokens, name, 0, 0)
+      == (fits(tokens, name, next, at)
+        or (retry is some((after_run, run_end)) and fits_later(tokens, name, after_run, run_end)))
+    invariant if retry is some((after_run, run_end))
+        and fits_later(tokens, name, after_run, run_end) {
+      fits_later(tokens, name, next, at)
+    }
+
     if next < tokens.size and tokens[next] is :any_run {
       next += 1
       retry = (next, at)
@@ -73,7 +103,41 @@ pub fn matches(tokens: [Token], name: [Character]) -> Bool {
     }
   }
 
+  proof only_stars_fit_nothing(tokens, name, next)
   tokens[next..].all(token => token is :any_run)
 }
 
 fn Token.takes(self, character: Character) -> Bool { self is not :plain(own) or own == character }
+
+spec fn fits_later(tokens: [Token], name: [Character], next: Int, at: Int) -> Bool {
+  any later in at + 1..=name.size { fits(tokens, name, next, later) }
+}
+
+proof fn only_stars_fit_nothing(tokens: [Token], name: [Character], next: Int) {
+  require 0 <= next <= tokens.size
+  claim fits(tokens, name, next, name.size)
+    == every at in next..tokens.size { tokens[at] is :any_run }
+  decreases tokens.size - next
+
+  if next < tokens.size { only_stars_fit_nothing(tokens, name, next + 1) }
+}
+
+proof fn ends_alike(tokens: [Token], name: [Character], next: Int, at: Int) {
+  require 0 <= next < tokens.size
+  claim if tokens.last() is some(:plain(last)) and fits(tokens, name, next, at) {
+    name.last() == last
+  }
+
+  decreases tokens.size - next
+
+  if next + 1 < tokens.size {
+    ends_alike(tokens, name, next + 1, at + 1)
+    prove every end in at..=name.size {
+      if tokens.last() is some(:plain(last)) and fits(tokens, name, next + 1, end) {
+        name.last() == last
+      }
+    } by {
+      ends_alike(tokens, name, next + 1, end)
+    }
+  }
+}
