@@ -74,6 +74,8 @@ pub fn look(
   full_path: Path?,
   is_excluded: pure fn(Bool) -> Bool,
 ) -> Sighting {
+  claim if is_excluded(true) { Feed.watch never called }
+
   {
     found = file_details.metadata_in(parent, name) else return :nothing
     if is_excluded(found.kind is :folder) { return :nothing }

@@ -2,6 +2,8 @@
 //
 // A path is matched a folder at a time, so an entry is judged by its name and its folder's scope.
 // If a move leaves a folder's scope as it was, the same entries are excluded all the way down.
+part patterns/meaning
+
 import system
 import ./wildcards { Character, Flaw, Token }
 
@@ -23,6 +25,14 @@ pub type Patterns {
   everywhere: Scope = Set(),
   pub readonly top: Scope = Set(),
 }
+  claim is_scope(@top, @everywhere, @all, [])
+  claim every step: Step {
+    @everywhere.has(step)
+      == (step.part == 0
+        and @all.get(step.pattern) is some(pattern)
+        and pattern.parts.first() is some(first)
+        and first.is_deep)
+  }
 
 pub data WrongPattern { text: Text, flaw: Flaw }
 
@@ -71,6 +81,11 @@ pub fn Patterns.is_empty(self) -> Bool { @all.is_empty() }
 
 // Whether an entry is excluded, given the scope of the included folder that it's in.
 pub fn Patterns.excludes(self, scope: Scope, name: Str, is_folder: Bool) -> Bool {
+  claim every folders: [[Character]] {
+    if @is_scope_of(scope, folders) { result == @rule_out(folders, characters_of(name), is_folder) }
+  }
+
+  proof matches_are_steps(self, scope, is_folder)
   if scope.is_empty() and @everywhere.is_empty() { return false }
   characters = characters_of(name)
   last =
@@ -81,6 +96,13 @@ pub fn Patterns.excludes(self, scope: Scope, name: Str, is_folder: Bool) -> Bool
 
 // Returns the last pattern that ends with one of the steps and matches the entry, or else -1.
 fn Patterns.last_match(self, steps: Scope, name: [Character], is_folder: Bool) -> Int {
+  claim every step in steps {
+    not @ends_at(step, name, is_folder) or step.pattern <= result
+  }
+
+  claim result == -1
+    or any step in steps { step.pattern == result and @ends_at(step, name, is_folder) }
+
   var last = -1
   for step in steps {
     Pattern { parts, needs_folder, .. } = @all[step.pattern]
@@ -96,6 +118,11 @@ fn Patterns.last_match(self, steps: Scope, name: [Character], is_folder: Bool) -
 
 // Returns a folder's scope, given that of the folder that it's in.
 pub fn Patterns.enter(self, outer: Scope, name: Str) -> Scope {
+  claim every folders: [[Character]] {
+    if @is_scope_of(outer, folders) { @is_scope_of(result, folders + [characters_of(name)]) }
+  }
+
+  proof steps_follow(self, outer)
   var inner = Scope()
   if outer.is_empty() and @everywhere.is_empty() { return inner }
   characters = characters_of(name)
@@ -105,7 +132,20 @@ pub fn Patterns.enter(self, outer: Scope, name: Str) -> Scope {
 }
 
 fn Patterns.advance(self, steps: Scope, folder: [Character], edit inner: Scope) {
+  claim every next: Step {
+    inner.has(next) == ((old inner).has(next) or @follows(steps, folder, next))
+  }
+
   for step in steps {
+    invariant every next: Step {
+      inner.has(next)
+        == ((old inner).has(next)
+          or (@waits_at(next) and steps.has(next) and not _rest.has(next))
+          or (@moves_on_to(next, folder)
+            and steps.has(next.before())
+            and not _rest.has(next.before())))
+    }
+
     parts = @all[step.pattern].parts
     if step.part > 0 and parts[step.part].is_deep { inner.add(step) }
     if step.part + 1 < parts.size and wildcards.matches(parts[step.part].tokens, folder) {
