@@ -1129,3 +1129,28 @@ test "a watch that lands on the state folder doesn't end the markers" {
   tool.tracker.drop_stray_watch(:astray(state_watch))
   expect tool.ask() == "added d"
 }
+
+fn Command.script_in(self, folder: Str) -> Text {
+  words = @script().words().map(word => Text(word))
+  first_path = if self is :chmod(_, _) { 2 } else { 1 }
+  (words[..first_path] + words[first_path..].map(path => "{folder}/{path}")).join(" ")
+}
+
+test "nothing that happens inside an excluded folder is heard of, or changes the bookmark" (
+  commands: Commands,
+  was_included: Bool,
+) {
+  var tool = Tool.excluding("/src/gen/", "mkdir src; mkdir src/gen; mkdir src/gen/a; write src/f")
+  if was_included {
+    for script in ["mv src lib", "mv lib src"] {
+      shell.run(script)
+      _ = tool.ask()
+    }
+  }
+
+  bookmark = tool.bookmark
+  for command in commands { shell.run(command.script_in("src/gen/a")) }
+  tool.tracker.events.sync()
+  expect tool.tracker.events.take_events().all(event => event.name.is_empty())
+  expect tool.recheck() == "" and tool.bookmark == bookmark
+}

@@ -115,6 +115,16 @@ def a_folder_moved_into_an_excluded_one_loses_its_watches():
         )
 
 
+def a_move_can_change_much():
+    files = " ".join(f"a/{folder}/{file}.{'co'[file % 2]}" for folder in range(500) for file in range(100))
+    with watching("b/**/*.o", files) as (tool, _):
+        for script, counts in ("mv a b", [25000, 1, 0, 0]), ("mv b a", [0, 1, 25000, 0]):
+            shell(script)
+            answer = tool.update()
+            assert [len(answer[key]) for key in ("removed", "moved", "added", "edited")] == counts
+            tool.check()
+
+
 def patterns_from_a_file():
     write("rules", "#a\n\n*.o\n")
     with watching("!keep.o", "#a a.o keep.o", "--exclude-from", "rules"):
@@ -159,6 +169,7 @@ for pause in contextlib.nullcontext, paused:
     moves_to_and_from_excluded_names(pause)
     only_folders(pause)
 a_folder_moved_into_an_excluded_one_loses_its_watches()
+a_move_can_change_much()
 patterns_from_a_file()
 odd_bytes_from_a_pipe()
 refusals()
