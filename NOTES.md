@@ -44,5 +44,5 @@ None.
 - A line of `--exclude-from`'s file ends at a line feed. Spaces and a carriage return are part of its pattern. A second `--exclude-from` is a wrong command line.
 - A pattern is split at each `/` before anything else, so `a\/b` is wrong. A last part that's `**` is the same as `*`.
 - An entry that goes into an excluded folder and comes back before the watcher has let it go, about 0.1 s after hearing of it, may be reported as moved, as if it had been outside the tree. A file is then edited too.
-- While the watcher can't tell where a folder is, as after a swap, it goes by the path that the events give. What would be excluded there may be reported as edited, or as removed and added.
+- While the watcher can't tell where a folder is, as after a swap or a move into a folder made an instant before, it goes by the path that the events give. What would be excluded there may be reported as edited, or as removed and added.
 - A move that takes a mount from an excluded path to an included one, or the other way, demands a rescan, as one into or out of the tree does.
