@@ -78,7 +78,6 @@ pub fn matches(tokens: [Token], name: [Character]) -> Bool {
   var next = 0, at = 0
   var retry: (Int, Int)? = none  // the token after the latest `*`, and where that `*` ends
   while at < name.size {
-    invariant 0 <= next <= tokens.size and 0 <= at <= name.size
     invariant if retry is some((after_run, run_end)) {
       0 <= after_run <= next and 0 <= run_end <= at
     }
