@@ -16,6 +16,9 @@ None.
 10. An excluded entry is outside the tree, in every rule but the one on where the state folder may be. Applying an answer to my listing gives just what a walk would find if it skipped the excluded entries, however things were moved.
 11. Nothing that happens inside an excluded folder is reported, or costs me a bookmark, unless it changes an included entry too.
 12. A file that was excluded for a while since my bookmark, and is included now, is reported as added or edited, if it could have been written unseen.
+13. An answer with `--under` names no path outside that folder, even as one end of a move.
+14. Other tools are told just what they would be if I had asked without `--under`.
+15. With `--under`, the rules above hold of what's inside that folder. So applying an answer to `list --under` at its bookmark gives the current `list --under`, whatever moved in or out.
 
 ## Other rules
 - The journal's limit counts records, and a record is one entry that changed between one bookmark and the next. A name has at most 255 bytes, so that bounds the memory too.
@@ -46,3 +49,7 @@ None.
 - An entry that goes into an excluded folder and comes back before the watcher has let it go, about 0.1 s after hearing of it, may be reported as moved, as if it had been outside the tree. A file is then edited too.
 - While the watcher can't tell where a folder is, as after a swap or a move into a folder made an instant before, it goes by the path that the events give. What would be excluded there may be reported as edited, or as removed and added.
 - A move that takes a mount from an excluded path to an included one, or the other way, demands a rescan, as one into or out of the tree does.
+- With `--under`, the answer is the net effect on the folder as if it were a tree of its own. A move out of it is a removal, and a move into it is an addition, each with everything inside. An entry that moves in to the place of one of its kind that has left or been removed is an edit. One that left and came back is reported as if it had stayed inside.
+- `--under` means whichever folder has that path, at the bookmark and now. If the folder or one above it moves away, its contents are removed, and those of a folder that comes to have the path are added, or are edits as above.
+- The word after `--under` is its PATH, even if it begins with a dash.
+- A watcher that's too old to know of `--under` answers such a question with an error, and never with the whole tree.
