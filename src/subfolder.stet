@@ -1,0 +1,28 @@
+// The one folder that a question is about. It's known only by its path, so it needn't exist, and it
+// may be another folder now than at a bookmark.
+
+// The prefix is what the paths inside it begin with, such as docs/sub/.
+pub type Subfolder { pub readonly prefix: Text }
+  claim @prefix.size > 1 and @prefix.ends_with("/")
+
+pub Subfolder is Shown {
+  fn text(self) -> Text { @prefix }
+}
+
+// The path is spelled as file names are, with any byte that isn't UTF-8 escaped.
+pub Subfolder is FromText {
+  fn read(text: Str) -> Subfolder? {
+    path = text.trim_suffix("/")
+    if path.is_empty() or path.split('/').any(name => name is "" | "." | "..") { return none }
+    Subfolder { prefix: "{path}/" }
+  }
+}
+
+// Whether a path is inside the folder, at any depth.
+pub fn Subfolder.holds(self, path: Str) -> Bool { path.starts_with(@prefix) }
+
+// Whether a folder at this path may have entries that are inside this one. That's so if it's above
+// this one, is this one, or is inside it.
+pub fn Subfolder.overlaps(self, path: Str) -> Bool {
+  @holds(path) or (@prefix.starts_with(path) and @prefix.get(path.size) == '/')
+}
