@@ -1,10 +1,11 @@
 // Turns the journal's entries, which are known by Id, into listings and changes by path.
-part changes/comparing, changes/net, changes/applying, changes/lemmas
+part changes/comparing, changes/narrowing, changes/net, changes/applying, changes/lemmas
 
 import format
 import ./journal { Earlier }
-import ./nodes { Details, Entries, Id, Node, Place }
+import ./nodes { Details, Entries, Id, Node, Place, top }
 import ./paths { is_tree, path_in }
+import ./subfolder { Subfolder }
 import ./tree { Tree }
 
 pub data Entry { path: Text, details: format.Flat<Details> }

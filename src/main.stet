@@ -1,5 +1,6 @@
 // since watch TREE --state DIR [--journal-limit N] [--exclude PATTERN]... [--exclude-from FILE]
 // since bookmark | list | changes BOOKMARK --state DIR [--recheck] [--timeout SECONDS]
+// list also takes [--under PATH]
 import cli
 import io
 import system
@@ -8,7 +9,11 @@ import ./patterns { Patterns }
 import ./protocol { Question, Request }
 import ./service
 import ./state_folder { StateFolder }
+import ./subfolder { Subfolder }
 import ./watcher
+
+const wrong_path: LogLine =
+  "--under has to be a path below the tree, with no leading / and no part that's empty, . or .."
 
 // No other code changes a file.
 claim never uses files except [
@@ -28,7 +33,7 @@ data Since {
 type Command =
   | watch(tree: cli.File, Watch)  // watch a tree, and answer the other commands
   | bookmark(Ask)                 // get a bookmark
-  | list(Ask)                     // get a bookmark, and the listing at it
+  | list(Ask, Narrow)             // get a bookmark, and the listing at it
   | changes(bookmark: Text, Ask)  // get the net changes since a bookmark, and a new one
 
 data Watch {
@@ -47,6 +52,12 @@ data Ask {
 
 type Seconds = Int where it >= 1
 
+data Narrow {
+  under: OnePath,  // only what's inside this one folder of the tree, such as docs/sub
+}
+
+type OnePath = List<cli.AnyText> where it.size <= 1, "can only be given once"
+
 Since is cli.Cli { state as "-s --state DIR", command as "COMMAND" }
 
 Watch is cli.Cli {
@@ -56,13 +67,14 @@ Watch is cli.Cli {
 }
 
 Ask is cli.Cli { timeout as "--timeout SECONDS" }
+Narrow is cli.Cli { under as "--under PATH" }
 
 fn main() -> u8 {
   Since { state, command } = cli.read<Since>("since") catch e { return cli.report(e) }
   match command {
     :watch(tree, options) => watch(tree.path(), state.path(), options)
     :bookmark(options) => ask(state.path(), :bookmark, options)
-    :list(options) => ask(state.path(), :list, options)
+    :list(options, narrow) => ask(state.path(), :list, options, narrow.under.first()?.text())
     :changes(bookmark, options) => ask(state.path(), :changes(bookmark), options)
   }
 }
@@ -96,8 +108,12 @@ fn pattern_texts(options: Watch) -> List<Text> {
   texts + options.exclude.map(pattern => pattern.text())
 }
 
-fn ask(state: Path, question: Question, options: Ask) -> u8 {
-  request = Request { question, is_recheck: options.recheck }
+fn ask(state: Path, question: Question, options: Ask, under: Text? = none) -> u8 {
+  var request = Request { question, is_recheck: options.recheck }
+  if under is some(path) {
+    request.under = Subfolder.read(path) else return cli.report(cli.invalid("since", wrong_path))
+  }
+
   reply = client.ask(state, request, Duration.from_seconds(options.timeout))
   io.write_stdout(reply.line) catch e { return io.report(1, "since: the answer was lost: {e}") }
   reply.exit_code

@@ -256,3 +256,35 @@ test "a watcher doesn't start with patterns that it can't use" with scenarios {
     expect run_command("list --exclude a --state state").exit_code == 2
   })
 }
+
+test "a listing can be of one folder, even straight after the watcher lost track" with scenarios {
+  with_tree(() => {
+    for path in ["d/e/f", "d2/g", "-x/h"] { write_file("tree/{path}", "") }
+    _ = start_watcher()
+    if each(false, true) {
+      write_file("/proc/self/mountinfo", "2 1 8:1 / /here/tree rw - ext4 disk rw\n")
+    }
+
+    expect listed_paths("--under d {each("", "--recheck")}") == ["d/b", "d/e", "d/e/f"]
+    expect listed_paths("--under d/e/") == ["d/e/f"] and listed_paths("--under -x") == ["-x/h"]
+    for path in ["a", "a/b", "missing", "d*", "e"] { expect listed_paths("--under {path}") == [] }
+  })
+}
+
+test "--under takes one path below the tree, and only where there are entries to name"
+    with scenarios {
+  with_tree(() => {
+    _ = start_watcher()
+    for command in [
+      "list --under=",
+      "list --under /d",
+      "list --under d/../a",
+      "list --under d --under d",
+      "bookmark --under d",
+      "watch tree --under d",
+    ] {
+      result = run_command("{command} --state state")
+      expect result.exit_code == 2 and result.stdout == "" and result.stderr.contains("--under")
+    }
+  })
+}

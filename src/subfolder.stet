@@ -3,7 +3,11 @@
 
 // The prefix is what the paths inside it begin with, such as docs/sub/.
 pub type Subfolder { pub readonly prefix: Text }
-  claim @prefix.size > 1 and @prefix.ends_with("/")
+  claim @prefix.strip_suffix("/") is some(path) and is_below_top(path)
+
+fn is_below_top(path: Str) -> Bool {
+  not path.is_empty() and not path.split('/').any(name => name is "" | "." | "..")
+}
 
 pub Subfolder is Shown {
   fn text(self) -> Text { @prefix }
@@ -13,8 +17,7 @@ pub Subfolder is Shown {
 pub Subfolder is FromText {
   fn read(text: Str) -> Subfolder? {
     path = text.trim_suffix("/")
-    if path.is_empty() or path.split('/').any(name => name is "" | "." | "..") { return none }
-    Subfolder { prefix: "{path}/" }
+    if is_below_top(path) { Subfolder { prefix: "{path}/" } } else { none }
   }
 }
 

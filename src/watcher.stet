@@ -6,6 +6,7 @@ import tasks
 import ./changes
 import ./patterns { Patterns }
 import ./protocol { Answer, Bookmarked, Changed, Listed, Question, Request }
+import ./subfolder { Subfolder }
 import ./tracker { Tracker }
 import ./tree { Tree }
 
@@ -74,7 +75,7 @@ pub fn Watcher.answer(edit self, request: Request) -> Text {
   if question is :changes(_) { return protocol.refuse(question, unknown_bookmark).line() }
   {
     var session = Session.start(@options)
-    line = session.answer(Request { question })  // A walk needs no recheck.
+    line = session.answer(Request { ..request, is_recheck: false })  // A walk needs no recheck.
     @session = session
     line
   } catch e {
@@ -105,11 +106,12 @@ fn Session.answer(edit self, request: Request) -> Text {
     last Tracker.catch_up returned some(bookmark) and tracker.picture.is_at(bookmark)
   }
 
-  claim before compose(_, session, number, asked) {
+  claim before compose(_, session, number, asked, under) {
     last Tracker.catch_up returned some(bookmark)
       and number == bookmark
       and session == old @name
       and asked == request.question
+      and under == request.under
   }
 
   question = request.question
@@ -119,10 +121,16 @@ fn Session.answer(edit self, request: Request) -> Text {
 
   now = @tracker.catch_up(patience) else return protocol.refuse(question, out_of_reach).line()
   name = copy @name
-  @tracker.read_picture(picture => compose(picture, name, now, question).line())
+  @tracker.read_picture(picture => compose(picture, name, now, question, request.under).line())
 }
 
-fn compose(picture: Tree, session: Str, now: Size, question: Question) -> Answer {
+fn compose(
+  picture: Tree,
+  session: Str,
+  now: Size,
+  question: Question,
+  under: Subfolder?,
+) -> Answer {
   claim if question is :changes(given) {
     if number_in(given, session) is some(then) and picture.journal.honors(then) {
       result is :changes(_)
@@ -152,7 +160,14 @@ fn compose(picture: Tree, session: Str, now: Size, question: Question) -> Answer
   bookmark = bookmark_for(session, now)
   match question {
     :bookmark => :bookmark(Bookmarked { bookmark })
-    :list => :listing(Listed { bookmark, entries: changes.listing(picture) })
+    :list => {
+      entries = match under {
+        some(folder) => changes.listing_under(picture, folder)
+        none => changes.listing(picture)
+      }
+
+      :listing(Listed { bookmark, entries })
+    }
     :changes(given) => {
       number = number_in(given, session)
       if number is some(then) and changes.since(picture, then) is some(net) {
