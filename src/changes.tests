@@ -138,3 +138,73 @@ test "an answer is the net effect, and applying it gives the current listing" (
   setup = "mkdir a; mkdir b; mkdir a/a; new a/b; new a/a/a; {script_of(before)}"
   _ = net_effect(setup, script_of(after))
 }
+
+// What's inside a folder, as a tree of its own.
+fn contents(whole: Snapshot, path: Str) -> Snapshot {
+  var inside = Snapshot()
+  for other, item in whole {
+    if other.strip_prefix("{path}/") is some(rest) { inside[rest] = item }
+  }
+
+  inside
+}
+
+fn checked_listing(picture: Tree, path: Str, folder: Subfolder) -> client_model.Listing {
+  listed = listing_under(picture, folder)
+  expect listed == listing(picture).filter(entry => entry.path.starts_with("{path}/"))
+  by_path(listed)
+}
+
+// Like `net_effect`, for the folder at `path`.
+fn net_effect_under(path: Str, setup: Str, script: Str) -> Text {
+  folder = Subfolder.read(path) else panic("it's a path")
+  var picture = Tree.new(1000)
+  run(edit picture, setup)
+  bookmark = picture.bookmark()
+  before = checked_listing(picture, path, folder)
+  earlier = contents(snapshot(picture), path)
+  run(edit picture, script)
+  answer = since_under(picture, bookmark, folder) else panic("the journal has room")
+  expect apply(before, answer) == checked_listing(picture, path, folder)
+  expect summary(answer).replace(" {path}/", " ")
+    == net_model.net_effect(earlier, contents(snapshot(picture), path))
+  summary(answer)
+}
+
+fn under_d(script: Str) -> Text {
+  net_effect_under("d", "mkdir d; new d/a; mkdir d/s; new d/s/b; mkdir o; new o/a; new f", script)
+}
+
+test under_d {
+  "write f; mv o p; chmod d"                => ""
+  "mv d/s d/t; write d/t/b"                 => "moved d/s d/t, edited d/t/b"
+  "mv d/s s"                                => "removed d/s, removed d/s/b"
+  "mv o d/o"                                => "added d/o, added d/o/a"
+  "mv d/s s; mv s/b d/b"                    => "removed d/s, moved d/s/b d/b"
+  "mv d/a o/b; mv o d/o"                    => "moved d/a d/o/b, added d/o, added d/o/a"
+  "mv f d/a"                                => "edited d/a"
+  "mv d/a a; new d/a"                       => "edited d/a"
+  "mv d/s s; bookmark; write s/b; mv s d/s" => "edited d/s/b"
+  "mv d e"                                  => "removed d/a, removed d/s, removed d/s/b"
+  "mv d e; mv o d"                          => "removed d/s, removed d/s/b, edited d/a"
+  "mv d e; mkdir d; mv e/a d/a; mv e/s d/s" => ""
+  "mv d e; mv e/s d"                        => "removed d/a, removed d/s, moved d/s/b d/b"
+  "rm d/s; mv d e; mkdir d; mv e d/e"       => "removed d/s, removed d/s/b, moved d/a d/e/a, added d/e"
+}
+
+test "a move above the folder empties or fills it" {
+  setup = "mkdir a; mkdir a/b; mkdir a/b/c; new a/b/c/f; new a/g"
+  expect net_effect_under("a/b/c", setup, "mv a x") == "removed a/b/c/f"
+  expect net_effect_under("x/b/c", setup, "mv a x") == "added x/b/c/f"
+  expect net_effect_under("a/a/b", setup, "mv a x; mkdir a; mv x a/a")
+    == "added a/a/b/c, added a/a/b/c/f"
+}
+
+test "an answer about one folder is the net effect there, and leads to its current listing" (
+  under: Spot,
+  before: List<Step>,
+  after: List<Step>,
+) {
+  setup = "mkdir a; mkdir b; mkdir a/a; mkdir a/a/a; new a/a/a/a; new a/b; mkdir b/a; new b/a/a"
+  _ = net_effect_under(under.path, "{setup}; {script_of(before)}", script_of(after))
+}
