@@ -1,6 +1,6 @@
 // since watch TREE --state DIR [--journal-limit N] [--exclude PATTERN]... [--exclude-from FILE]
 // since bookmark | list | changes BOOKMARK --state DIR [--recheck] [--timeout SECONDS]
-// list also takes [--under PATH]
+// list and changes also take [--under PATH]
 import cli
 import io
 import system
@@ -31,10 +31,10 @@ data Since {
 }
 
 type Command =
-  | watch(tree: cli.File, Watch)  // watch a tree, and answer the other commands
-  | bookmark(Ask)                 // get a bookmark
-  | list(Ask, Narrow)             // get a bookmark, and the listing at it
-  | changes(bookmark: Text, Ask)  // get the net changes since a bookmark, and a new one
+  | watch(tree: cli.File, Watch)          // watch a tree, and answer the other commands
+  | bookmark(Ask)                         // get a bookmark
+  | list(Ask, Narrow)                     // get a bookmark, and the listing at it
+  | changes(bookmark: Text, Ask, Narrow)  // get the net changes since a bookmark, and a new one
 
 data Watch {
   journal_limit: Size = 1_000_000,  // the most changed entries to remember
@@ -58,6 +58,8 @@ data Narrow {
 
 type OnePath = List<cli.AnyText> where it.size <= 1, "can only be given once"
 
+fn Narrow.path(self) -> Text? { @under.first()?.text() }
+
 Since is cli.Cli { state as "-s --state DIR", command as "COMMAND" }
 
 Watch is cli.Cli {
@@ -74,8 +76,9 @@ fn main() -> u8 {
   match command {
     :watch(tree, options) => watch(tree.path(), state.path(), options)
     :bookmark(options) => ask(state.path(), :bookmark, options)
-    :list(options, narrow) => ask(state.path(), :list, options, narrow.under.first()?.text())
-    :changes(bookmark, options) => ask(state.path(), :changes(bookmark), options)
+    :list(options, narrow) => ask(state.path(), :list, options, narrow.path())
+    :changes(bookmark, options, narrow) =>
+      ask(state.path(), :changes(bookmark), options, narrow.path())
   }
 }
 

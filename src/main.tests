@@ -280,11 +280,32 @@ test "--under takes one path below the tree, and only where there are entries to
       "list --under /d",
       "list --under d/../a",
       "list --under d --under d",
+      "changes b --under .",
+      "changes b --under d --under a",
       "bookmark --under d",
       "watch tree --under d",
     ] {
       result = run_command("{command} --state state")
       expect result.exit_code == 2 and result.stdout == "" and result.stderr.contains("--under")
     }
+  })
+}
+
+test "tools that ask about their own folders at once are told only of those" with scenarios {
+  with_tree(() => {
+    for tool in 0..3 { write_file("tree/{tool}/kept", "") }
+    _ = start_watcher()
+    start = new_bookmark()
+    tasks.each_index(
+      3,
+      tool => for turn in 0..2 {
+        bookmark = new_bookmark()
+        write_file("tree/{tool}/{turn}", "")
+        expect changes_since("{bookmark} --under {tool}") == "added {tool}/{turn}"
+      },
+    )
+
+    expect changes_since(start)
+      == "added 0/0, added 0/1, added 1/0, added 1/1, added 2/0, added 2/1"
   })
 }

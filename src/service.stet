@@ -10,8 +10,8 @@ import ./protocol { Answer, Refusal }
 import ./state_folder { StateFolder }
 import ./watcher { Options, Watcher }
 
-// No command line can hold a bookmark that makes a question this long.
-const max_question_bytes = 1 << 20
+// No command line can hold a bookmark and a path that make a question this long.
+const max_question_bytes = 2 << 20
 
 const limits = conns.Limits {
   max_unsent_bytes: 0,  // A client is sent one answer, which may be of any size.

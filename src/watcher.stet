@@ -3,7 +3,7 @@ import codec
 import format
 import system
 import tasks
-import ./changes
+import ./changes { Changes, Entry }
 import ./patterns { Patterns }
 import ./protocol { Answer, Bookmarked, Changed, Listed, Question, Request }
 import ./subfolder { Subfolder }
@@ -160,17 +160,10 @@ fn compose(
   bookmark = bookmark_for(session, now)
   match question {
     :bookmark => :bookmark(Bookmarked { bookmark })
-    :list => {
-      entries = match under {
-        some(folder) => changes.listing_under(picture, folder)
-        none => changes.listing(picture)
-      }
-
-      :listing(Listed { bookmark, entries })
-    }
+    :list => :listing(Listed { bookmark, entries: listing(picture, under) })
     :changes(given) => {
       number = number_in(given, session)
-      if number is some(then) and changes.since(picture, then) is some(net) {
+      if number is some(then) and changes_since(picture, then, under) is some(net) {
         return :changes(Changed { bookmark, changes: format.Flat(net) })
       }
 
@@ -178,6 +171,16 @@ fn compose(
       protocol.refuse(question, if was_given { trimmed_bookmark } else { unknown_bookmark })
     }
   }
+}
+
+fn listing(picture: Tree, under: Subfolder?) -> List<Entry> {
+  folder = under else return changes.listing(picture)
+  changes.listing_under(picture, folder)
+}
+
+fn changes_since(picture: Tree, bookmark: Int, under: Subfolder?) -> Changes? {
+  folder = under else return changes.since(picture, bookmark)
+  changes.since_under(picture, bookmark, folder)
 }
 
 fn bookmark_for(session: Str, number: Size) -> Text {

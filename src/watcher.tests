@@ -163,3 +163,40 @@ test "a folder that's moved into an excluded one is let go, even if nothing else
   expect watcher.since(bookmark)
     == "removed d, removed d/e, removed d/f, added back, added back/e, added back/f"
 }
+
+type Turn { file: Digit, since: Digit, is_narrow: Bool, is_list: Bool, is_recheck: Bool }
+type Digit = Int where 0 <= it <= 3
+type Turns = List<Turn> where it.size <= 6
+
+// Returns each answer in a few words: its bookmark or its reason, and what an ordinary turn is
+// told.
+fn answers_in(turns: Turns, under: Subfolder?) -> List<Text> {
+  shell.run("rm d; rm 0; rm 1")
+  var watcher = started("mkdir d", journal_limit: 2), answers = List<Text>()
+  session = watcher.bookmark().trim_suffix("-0")
+  for turn in turns {
+    shell.run("write {["0", "1", "d/2", "d/3"][turn.file]}")
+    line = watcher.answer(Request {
+      question: if turn.is_list { :list } else { :changes("{session}-{turn.since}") },
+      is_recheck: turn.is_recheck,
+      under: if turn.is_narrow { under } else { none },
+    })
+
+    (bookmark, told) = match json.decode<Answer>(line) {
+      :listing(listed) => (listed.bookmark, listed.entries.map(entry => entry.path).join(", "))
+      :changes(changed) => (changed.bookmark, summary(changed.changes.value))
+      :rescan(refusal) => (refusal.reason, "")
+      else => panic("it's no answer to that question")
+    }
+
+    answers.push("{bookmark.trim_prefix(session)} {if turn.is_narrow { "" } else { told }}")
+  }
+
+  answers
+}
+
+test "asking about one folder changes no bookmark, no rescan and nobody else's answer" (
+  turns: Turns,
+) {
+  expect answers_in(turns, Subfolder.read("d")) == answers_in(turns, none)
+}
