@@ -33,6 +33,10 @@ with contextlib.ExitStack() as stack:
     with timed("list"):
         tool = Tool()
     tool.check()
+    with timed("list, of a folder that has it all"):
+        assert len(ask("list", "--under", "big")["entries"]) == entries - 1
+    with timed("list, of a small folder"):
+        assert len(ask("list", "--under", "big/0")["entries"]) == 100
 
     with timed("changes, with a recheck"):
         answer = ask("changes", tool.bookmark, "--recheck")
@@ -42,6 +46,11 @@ with contextlib.ExitStack() as stack:
     with timed("changes, after one move"):
         answer = ask("changes", tool.bookmark)
     assert counts(answer) == [0, 1, 0, 0]
+    for under, expected in ("big", [entries - 1, 0, 0, 0]), ("moved/0", [0, 0, 100, 0]):
+        with timed(f"changes under {under}, after one move"):
+            answer = ask("changes", tool.bookmark, "--under", under)
+        assert counts(answer) == expected
+    after_move = answer["bookmark"]
 
     # The pause after each batch keeps a watcher that's short of CPU time from an overflow.
     for folder in range(FOLDERS):
@@ -53,6 +62,10 @@ with contextlib.ExitStack() as stack:
         answer = tool.update()
     assert counts(answer) == [0, 1 + FOLDERS * 100, 0, 0], counts(answer)
     tool.check()
+    for under, renamed in ("moved", FOLDERS * 100), ("moved/0", 100):
+        with timed(f"changes under {under}, after renaming every file"):
+            answer = ask("changes", after_move, "--under", under)
+        assert counts(answer) == [0, renamed, 0, 0]
 
     os.rename("tree/moved", "gone")
     with timed("changes, after everything has left"):

@@ -75,17 +75,18 @@ def carry(by_path, answer):
 
 
 class Tool:
-    """Keeps a listing up to date."""
+    """Keeps a listing up to date, of the whole tree or of the folder `under`."""
 
-    def __init__(self, patterns=()):
+    def __init__(self, patterns=(), under=None):
         self.patterns = patterns
-        answer = ask("list")
+        self.prefix, self.narrow = (under + "/", ["--under", under]) if under else ("", [])
+        answer = ask("list", *self.narrow)
         assert answer["answer"] == "listing", answer
         self.bookmark = answer["bookmark"]
         self.listing = {entry["path"]: details(entry) for entry in answer["entries"]}
 
     def update(self, *options):
-        answer = ask("changes", self.bookmark, *options)
+        answer = ask("changes", self.bookmark, *self.narrow, *options)
         assert answer["answer"] == "changes", answer
         self.bookmark = answer["bookmark"]
         self.listing = carry(self.listing, answer)
@@ -96,7 +97,7 @@ class Tool:
         return answer
 
     def check(self):
-        actual = walk(self.patterns)
+        actual = {p: entry for p, entry in walk(self.patterns).items() if p.startswith(self.prefix)}
         if self.listing != actual:
             paths = sorted(self.listing.keys() | actual.keys())
             pairs = [(path, self.listing.get(path), actual.get(path)) for path in paths]
