@@ -1,12 +1,17 @@
 // The one folder that a question is about. It's known only by its path, so it needn't exist, and it
 // may be another folder now than at a bookmark.
+import ./nodes { Name }
+import ./paths { below }
 
 // The prefix is what the paths inside it begin with, such as docs/sub/.
 pub type Subfolder { pub readonly prefix: Text }
+  claim @prefix.size > 1 and @prefix[0] != '/' and @prefix[@prefix.size - 1] == '/'
   claim @prefix.strip_suffix("/") is some(path) and is_below_top(path)
 
 fn is_below_top(path: Str) -> Bool {
-  not path.is_empty() and not path.split('/').any(name => name is "" | "." | "..")
+  not path.is_empty()
+    and not path.starts_with("/")
+    and not path.split('/').any(name => name is "" | "." | "..")
 }
 
 pub Subfolder is Shown {
@@ -21,11 +26,38 @@ pub Subfolder is FromText {
   }
 }
 
+pub spec fn Subfolder.has_inside(self, path: [u8]) -> Bool { @prefix.bytes.is_prefix_of(path) }
+
+pub spec fn Subfolder.is_near(self, path: [u8]) -> Bool {
+  @has_inside(path) or (path + ['/']).is_prefix_of(@prefix.bytes)
+}
+
 // Whether a path is inside the folder, at any depth.
-pub fn Subfolder.holds(self, path: Str) -> Bool { path.starts_with(@prefix) }
+pub fn Subfolder.holds(self, path: Str) -> Bool {
+  claim result == @has_inside(path.bytes)
+
+  path.starts_with(@prefix)
+}
 
 // Whether a folder at this path may have entries that are inside this one. That's so if it's above
 // this one, is this one, or is inside it.
 pub fn Subfolder.overlaps(self, path: Str) -> Bool {
+  claim result == @is_near(path.bytes)
+
   @holds(path) or (@prefix.starts_with(path) and @prefix.get(path.size) == '/')
+}
+
+// Where a name in the folder at `path` is, given where that folder is.
+pub proof fn step_down(folder: Subfolder, path: [u8], name: Name) {
+  claim if folder.has_inside(path) {
+    folder.has_inside(below(path, name))
+  } else if folder.has_inside(below(path, name)) {
+    path + ['/'] == folder.prefix.bytes and below(path, name) == folder.prefix.bytes + name.bytes
+  }
+
+  claim if folder.is_near(below(path, name)) and not path.is_empty() { folder.is_near(path) }
+
+  last = folder.prefix.size - 1
+  prove if folder.has_inside(below(path, name)) { below(path, name)[last] == '/' }
+  prove if folder.has_inside(below(path, name)) { not path.is_empty() and last <= path.size }
 }

@@ -60,17 +60,21 @@ pub fn Tree.at(self, place: Place) -> Id? {
 }
 
 // Returns the entries that are directly inside a folder.
-pub fn Tree.inside(self, folder: Id) -> List<Id> { @children[folder].values() }
-
-// Returns some entries, and what's inside each folder among them that `enters` picks, and so on
-// down.
-pub fn Tree.reach(self, take left: List<Id>, enters: fn(Id) -> Bool) -> Set<Id> {
-  var reached = Set<Id>()
-  while left.pop() is some(id) {
-    if reached.add(id) and @children.has(id) and enters(id) { left.append(@inside(id)) }
+pub fn Tree.inside(self, folder: Id) -> List<Id> {
+  claim every id: Id {
+    result.has(id) == (@journal.nodes.get(id)?.place.folder == folder and not @is_detached(id))
   }
 
-  reached
+  names = @children[folder]
+  prove every name, child in names { named(@children, Place { folder, name }) == child }
+
+  names.values()
+}
+
+pub fn Tree.is_folder(self, id: Id) -> Bool {
+  claim result == nodes.is_folder(@journal.nodes, id)
+
+  @children.has(id)
 }
 
 pub fn Tree.is_detached(self, id: Id) -> Bool { @detached.has(id) }

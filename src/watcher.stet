@@ -143,17 +143,27 @@ fn compose(
   claim (question is :bookmark) == (result is :bookmark(_))
   claim match result {
     :bookmark(given) => number_in(given.bookmark, session) == now
-    :listing(listed) => number_in(listed.bookmark, session) == now
-      and changes.is_listing(listed.entries, picture.journal.nodes)
+    :listing(listed) => number_in(listed.bookmark, session) == now and match under {
+      none => changes.is_listing(listed.entries, picture.journal.nodes)
+      some(folder) => changes.is_listing_under(listed.entries, picture.journal.nodes, folder)
+    }
     :changes(changed) => number_in(changed.bookmark, session) == now
       and question is :changes(given)
       and number_in(given, session) is some(then)
       and picture.journal.honors(then)
-      and changes.is_net_effect(
-        changed.changes.value,
-        picture.journal.listings[then],
-        picture.journal.nodes,
-      )
+      and match under {
+        none => changes.is_net_effect(
+          changed.changes.value,
+          picture.journal.listings[then],
+          picture.journal.nodes,
+        )
+        some(folder) => changes.is_net_effect_under(
+          changed.changes.value,
+          picture.journal.listings[then],
+          picture.journal.nodes,
+          folder,
+        ) and changes.names_nothing_outside(changed.changes.value, folder)
+      }
     :rescan(_) | :error(_) => true
   }
 
