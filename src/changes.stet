@@ -1,6 +1,6 @@
 // Turns the journal's entries, which are known by Id, into listings and changes by path.
 part changes/comparing, changes/net, changes/applying, changes/lemmas
-part changes/narrowing, changes/contents, changes/narrowing_lemmas
+part changes/narrowing, changes/contents, changes/narrowing_lemmas, changes/applying_under
 
 import format
 import ./journal { Earlier }
