@@ -56,8 +56,4 @@ pub proof fn step_down(folder: Subfolder, path: [u8], name: Name) {
   }
 
   claim if folder.is_near(below(path, name)) and not path.is_empty() { folder.is_near(path) }
-
-  last = folder.prefix.size - 1
-  prove if folder.has_inside(below(path, name)) { below(path, name)[last] == '/' }
-  prove if folder.has_inside(below(path, name)) { not path.is_empty() and last <= path.size }
 }

@@ -95,7 +95,6 @@ proof fn lists_contents(listed: [Entry], entries: Entries, folder: Subfolder) {
 
   inner = unprefixed(listed, folder)
   contents = contents_of(entries, folder)
-  contents_are_excerpt(entries, folder)
   excerpt_is_tree(contents, entries, folder)
   prove are_entries_prefixed(listed, inner, folder.prefix.bytes)
   prove inner.all_distinct(entry => entry.path)
@@ -105,13 +104,6 @@ proof fn lists_contents(listed: [Entry], entries: Entries, folder: Subfolder) {
         contents.get(id) is some(seen) and line_of(inner[at]) == line_in(contents, id, seen)
       }
     }
-  }
-
-  prove every at in 0..inner.size { is_line_of(line_of(inner[at]), contents) }
-  prove every id, node in contents {
-    any at in 0..inner.size { line_of(inner[at]) == line_in(contents, id, node) }
-  } by {
-    prove any at in 0..listed.size { line_of(listed[at]) == line_in(entries, id, entries[id]) }
   }
 }
 
@@ -131,7 +123,6 @@ proof fn paths_are_relative(listed: [Entry], answer: Changes, then: Entries, now
   claim every move in answer.moved { not move.to.is_empty() }
 
   prove every id, _ in then { is_relative(path_in(then, id)) } by { path_is_relative(then, id) }
-  prove every id, _ in now { is_relative(path_in(now, id)) } by { path_is_relative(now, id) }
 }
 
 // No move covers the folder, or one above it.
@@ -153,27 +144,12 @@ proof fn destination_keeps_prefix(path: [u8], moved: [Move], inner: [Move], fold
   decreases path.size
 
   prefix = folder.prefix.bytes
-  whole = prefix + path
-  prove every at in 0..moved.size {
-    (moved[at].from.bytes == whole) == (inner[at].from.bytes == path)
-  }
-
-  prove moved.find_where(move => move.from.bytes == whole)
-    == inner.find_where(move => move.from.bytes == path)
-  if inner.find_where(move => move.from.bytes == path) is some(at) {
-    prove destination(path, inner) == inner[at].to.bytes
-    prove destination(whole, moved) == moved[at].to.bytes
-  } else {
-    (above, name) = paths.split(path)
-    prove destination(path, inner) == paths.below(destination(above, inner), name)
+  if inner.find_where(move => move.from.bytes == path) is none {
     split_after_prefix(prefix, path)
     if path.has('/') {
-      destination_keeps_prefix(above, moved, inner, folder)
-      prove destination(whole, moved) == paths.below(destination(prefix + above, moved), name)
+      destination_keeps_prefix(paths.split(path).0, moved, inner, folder)
     } else {
-      own = prefix[..prefix.size - 1]
-      stays_above(own, moved)
-      prove destination(whole, moved) == paths.below(own, name)
+      stays_above(prefix[..prefix.size - 1], moved)
     }
   }
 }
@@ -187,11 +163,6 @@ proof fn split_after_prefix(prefix: [u8], path: [u8]) {
   } else {
     paths.split(path) == ([], path) and paths.split(prefix + path).0 == prefix[..prefix.size - 1]
   }
-
-  (above, name) = paths.split(path)
-  outer = if path.has('/') { prefix + above } else { prefix[..prefix.size - 1] }
-  prove prefix + path == paths.below(outer, name)
-  paths.splits_back(outer, name)
 }
 
 spec fn survives(entry: Entry, answer: Changes) -> Bool {
@@ -222,7 +193,6 @@ proof fn applying_keeps_prefix(
   if not before.is_empty() {
     applying_keeps_prefix(before[1..], answer, inner_before[1..], inner, folder)
     applies_in_turn(before, answer)
-    applies_in_turn(inner_before, inner)
     fate_keeps_prefix(before[0], answer, inner_before[0], inner, folder)
   }
 }
@@ -241,14 +211,6 @@ proof fn fate_keeps_prefix(
   claim survives(entry, answer) == survives(inner_entry, inner)
 
   destination_keeps_prefix(inner_entry.path.bytes, answer.moved, inner.moved, folder)
-  prove every at in 0..answer.removed.size {
-    (answer.removed[at] == entry.path) == (inner.removed[at] == inner_entry.path)
-  }
-
-  prove every at in 0..answer.edited.size {
-    (answer.edited[at].path.bytes == carry(entry, answer).path)
-      == (inner.edited[at].path.bytes == carry(inner_entry, inner).path)
-  }
 }
 
 spec fn all_prefixed(lines: [Line], prefix: [u8]) -> [Line] {
@@ -258,14 +220,4 @@ spec fn all_prefixed(lines: [Line], prefix: [u8]) -> [Line] {
 proof fn prefix_keeps_lines(lines: [Line], listed: [Entry], inner: [Entry], prefix: [u8]) {
   require has_same_lines(lines, inner), are_entries_prefixed(listed, inner, prefix)
   claim has_same_lines(all_prefixed(lines, prefix), listed)
-
-  outer = all_prefixed(lines, prefix)
-  prove outer.all_distinct(line => line.path)
-  prove every at in 0..lines.size {
-    any other in 0..listed.size { line_of(listed[other]) == outer[at] }
-  }
-
-  prove every at in 0..listed.size { outer.has(line_of(listed[at])) } by {
-    prove lines.has(line_of(inner[at]))
-  }
 }

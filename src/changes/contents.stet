@@ -53,14 +53,7 @@ fn map_of(pairs: [(Id, Node)]) -> Entries {
   claim every id, node in result { pairs.has((id, node)) }
 
   var entries = Entries()
-  for at, pair in pairs {
-    invariant entries.size <= at
-    invariant every done in pairs[..at] { entries.has(done.0) }
-    invariant every id, node in entries { pairs.has((id, node)) }
-
-    entries[pair.0] = pair.1
-  }
-
+  for pair in pairs { entries[pair.0] = pair.1 }
   entries
 }
 

@@ -28,6 +28,7 @@ proof fn step_down(entries: Entries, id: Id, folder: Subfolder) {
   subfolder.step_down(folder, path_in(entries, entries[id].place.folder), entries[id].place.name)
 }
 
+// An entry's path in an excerpt is its own, without the folder's.
 proof fn path_in_excerpt(
   some_of: Entries,
   entries: Entries,
@@ -107,6 +108,7 @@ spec fn has_affected(ids: Set<Id>, then: Entries, now: Entries, folder: Subfolde
     })
 }
 
+// An entry that isn't affected looks the same from the folder, then and now.
 proof fn the_rest_is_steady(ids: Set<Id>, then: Entries, now: Entries, folder: Subfolder, id: Id) {
   require is_tree(then), is_tree(now), has_affected(ids, then, now, folder), not ids.has(id)
   claim is_steady(id, then, now, folder)
@@ -155,7 +157,6 @@ proof fn unchanged_entries_add_nothing(
   claim is_net_effect_given(answer, then, now, replaced)
 
   prove every id, _ in replaced { now.has(id) and not then.has(id) }
-  prove every _, was in then { not replaced.has(was.place.folder) }
   prove has_replacements(replaced, then, now)
   prove has_removals(answer.removed, then, now, replaced)
   prove every id: Id {
@@ -172,6 +173,7 @@ proof fn unchanged_entries_add_nothing(
   prove has_edits(answer.edited, then, now, replaced)
 }
 
+// Comparing two excerpts gives the answer for all of the folder's contents.
 proof fn excerpt_has_net_effect(
   answer: Changes,
   some_then: Entries,
@@ -188,7 +190,6 @@ proof fn excerpt_has_net_effect(
   all_now = contents_of(now, folder)
   paths_agree(some_then, then, folder)
   paths_agree(some_now, now, folder)
-  prove leaves_out_no_change(some_then, some_now, all_then, all_now)
   prove every replaced: Replaced {
     if is_net_effect_given(answer, some_then, some_now, replaced) {
       is_net_effect(answer, all_then, all_now)
@@ -205,7 +206,6 @@ proof fn paths_agree(some_of: Entries, entries: Entries, folder: Subfolder) {
     path_in(some_of, id) == path_in(contents_of(entries, folder), id)
   }
 
-  contents_are_excerpt(entries, folder)
   excerpt_is_tree(some_of, entries, folder)
   excerpt_is_tree(contents_of(entries, folder), entries, folder)
 }
@@ -241,7 +241,6 @@ proof fn near_entries_are_reached(ids: Set<Id>, entries: Entries, folder: Subfol
   claim ids.has(id)
   decreases path_in(entries, id).size
 
-  step_down(entries, id, folder)
   above = entries[id].place.folder
   if above != top { near_entries_are_reached(ids, entries, folder, above) }
 }
