@@ -38,3 +38,45 @@ These are as the ticket, README.md or NOTES.md has them, but could hurt a user. 
 - 400 clients at once beside one that never reads, a timeout, a watcher killed during an answer, and a full output.
 
 A state folder with a name of 101 bytes, or one given as `@state`, is refused at the start with a message about the socket. Mounts, network disks and other users weren't tried.
+
+## 2027-01-07, a second look (d6f86cb)
+Four more bugs. All were seen with `stet build`'s program, with 4 cores and the default queue of 16,384 events, on ext4 unless tmpfs is named. The three above weren't tried again.
+
+### Bugs
+**1. A write by Linux's asynchronous I/O is missed, with no rescan, and Limits doesn't say so.** Databases and virtual machines often write this way, and keep the file open for months.
+- Input: with a file `tree/db` of 8,192 bytes, take a bookmark. Open the file for writing, and write 4,096 bytes at offset 8,192 by `io_submit` with `IOCB_CMD_PWRITE`. Wait for it by `io_getevents`, call `fsync`, and keep the file open. A second later, ask `changes`.
+- Right answer: `edited`: `db`, with size 12,288. Rules 1 and 2 in NOTES.md except only what README.md's Limits lists, and this is an ordinary write, on a local disk, to a file with one name and no memory map. The owner may prefer to add it to Limits, and to the advice on when to use `--recheck`.
+- It did: name nothing and give the same bookmark, with `O_DIRECT` or without. `list` gave the old size and time. A recheck found the write, and the close was reported.
+
+**2. Files that came and went leave memory behind at each bookmark, far beyond the journal's limit.**
+- Input: on tmpfs, with a file `tree/log`, run `since watch tree --state state --journal-limit 30000`. Then repeat, as a build might: make `tree/build` with 20,000 empty files, wait 0.1 s, remove that folder, add a byte to `log`, and take a bookmark.
+- Right answer: memory stays level, since each round leaves one record. SPEC.md trims the journal to a size limit, and NOTES.md says that the limit bounds the memory too. A journal with 29,000 records of plain edits took 8 MB in all.
+- It did: grow by 2.7 MB a round, with no sign of stopping: 284 MB resident after 100 rounds, and 1,098 MB after 400. That's for a tree of one file, and about 400 records. At that rate, it would pass 24 GB with under a third of the limit used.
+- Without the edit it stayed at 14 MB, and without the short-lived files at 3 MB.
+
+**3. Emptying an excluded trash folder costs every tool its bookmark.**
+- Input: `tree/big` has 800 folders of 1,000 empty files, and `tree/.trash` is empty. Watch with `--exclude .trash/`, and take a bookmark. Run `mv tree/big tree/.trash/big; rm -rf tree/.trash/big`, with nothing else going on in the tree. Then ask `changes`.
+- Right answer: 800,801 paths in `removed`, which the default journal has room for. By rule 11, nothing that happens inside an excluded folder costs a bookmark, and README.md says that its contents have no events. That's the answer if the `rm` comes 3 s after the `mv`, or if `tree/big` is removed where it is.
+- It did: log `lost track … the queue of events overflowed`, and demand a rescan, 3 times of 3.
+- On tmpfs, 300,000 files were enough, and 100,000 weren't. There it also happened after a rename to an excluded name, and after a move out of the tree. On ext4, 300,000 weren't enough.
+
+**4. On a busy tree, a question can itself cost every tool its bookmark.** Both inputs are extreme. In each, one process makes one-byte writes to two files in the top folder, by turns.
+- Input: the tree has a chain of 2,000 folders, `0/a/a/…`, and about 50,000 writes a second. Ask `changes B`, and then `changes B --recheck`.
+- Right answer: the two files, both times. By rule 9, neither a deep folder nor a recheck costs a bookmark.
+- It did: answer the first, and on the recheck lose track with `the queue of events overflowed`, 4 times of 4. With 20,000 writes a second, or chains of 500, it was right.
+- A plain `changes` did the same, 3 times of 4, at about 100,000 writes a second, on a tmpfs tree of a million files that each had a second name outside it (`cp -al tree snap` before the start). Without the second names it kept up with that load, even through a recheck.
+
+### For the owner to decide
+Each was tried.
+- **The journal fills sooner than an answer's size suggests.** With `--journal-limit 1000`, appending to 600 files gives 600 edits, but `sed -i` on the same 600 demands a rescan. NOTES.md calls a record one entry that changed, and such a save one edit. Making 1,500 files and removing them again also demands a rescan, though nothing differs from the bookmark.
+- **If the socket is removed, as by a cleaner of old files, the watcher runs on and nobody can reach it.** Questions get "connection refused", and a new `watch` gets "another watcher is using state", until the old one is killed.
+
+### Also tried, with nothing wrong
+- About 37,000 questions, a tenth with `--recheck`, while two processes kept moving folders into each other and into new ones. Before each, a file was written with its size and time kept, and it was in that answer every time.
+- About 19,000 questions while files were being saved by renaming, also with the temporary names excluded. No saved file was ever missing, or listed at half its size.
+- A listing of 2.3 GB, which took 13 s, with a peak of 7.4 GB in the watcher. A watcher stopped for over 10 minutes with two questions waiting under `--timeout 3600`. Losing track 1,200 times, which leaked nothing. A hangup under `nohup`.
+- A folder above the tree that can be entered but not read, by root without its power to override modes. A tree of `.` or `..`. A chain of 2,100 folders with only 256 descriptors. Two watchers, each with its state folder in the other's tree.
+- A state folder with the user's own `lock` and `socket` files, with `lock` linked into the tree, or reached through a dangling link or `..`. Nothing was overwritten, or made in the tree.
+- The largest times and sizes on tmpfs, the largest `--timeout`, and a tree and a state folder whose names aren't UTF-8.
+
+Mounts, network disks and other users still weren't tried.
