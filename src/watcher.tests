@@ -200,3 +200,36 @@ test "asking about one folder changes no bookmark, no rescan and nobody else's a
 ) {
   expect answers_in(turns, Subfolder.read("d")) == answers_in(turns, none)
 }
+
+// Returns an answer about one folder in a few words.
+fn Watcher.ask_under(edit self, path: Str, question: Question) -> Text {
+  match json.decode<Answer>(@answer(Request { question, under: Subfolder.read(path) })) {
+    :listing(listed) => listed.entries.map(entry => entry.path).join(", ")
+    :changes(changed) => summary(changed.changes.value)
+    :rescan(refusal) => "rescan: {refusal.reason}"
+    :error(refusal) => "error: {refusal.reason}"
+    :bookmark(_) => panic("it's no answer to that question")
+  }
+}
+
+test "a question about a folder that can't be read is refused, until it can" {
+  var watcher = started("mkdir docs; write docs/a; mkdir docs/sub; write docs/sub/b; write top")
+  first = watcher.bookmark()
+  shell.run("chmod {each("000", "300", "600")} docs")
+  for path in ["docs", "docs/sub", "docs/missing"] {
+    rescan = watcher.ask_under(path, :changes(first))
+    expect rescan.starts_with("rescan") and rescan.contains("unreadable")
+    expect not rescan.contains("docs")
+    expect watcher.ask_under(path, :list) == rescan.replace("rescan: ", "error: ")
+  }
+
+  for path in ["missing", "doc", "docs2", "top/a"] { expect watcher.ask_under(path, :list) == "" }
+  expect watcher.since(first)
+    == "removed docs, removed docs/a, removed docs/sub, removed docs/sub/b, added docs"
+
+  second = watcher.bookmark()
+  shell.run("chmod 755 docs")
+  expect watcher.ask_under("docs", :changes(first)) == "edited docs/a, edited docs/sub/b"
+  expect watcher.ask_under("docs", :changes(second))
+    == "added docs/a, added docs/sub, added docs/sub/b"
+}

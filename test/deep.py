@@ -2,7 +2,7 @@
 """Folders whose paths are too long to watch."""
 import os
 
-from support import Tool, changes_after, small_tree, summary, watcher
+from support import Tool, ask, changes_after, small_tree, summary, watcher
 
 NAME = "d" * 200
 
@@ -50,6 +50,16 @@ def one_deep_folder():
             assert kinds(Tool()) == deep
 
 
+def asking_about_a_deep_folder():
+    with small_tree(), watcher():
+        start = ask("bookmark")["bookmark"]
+        nest([NAME] * 21)
+        *_, readable, too_deep = nested(21)
+        assert ask("list", "--under", too_deep)["answer"] == "error"
+        assert ask("changes", start, "--under", too_deep)["answer"] == "rescan"
+        assert kinds(Tool(under=readable)) == {too_deep: "unreadable_folder"}
+
+
 def any_length_near_the_limit():
     """The tree's path may be spelled in any way, and one with a link or .. is longer than it looks."""
     os.makedirs("a-long-way-round")
@@ -70,4 +80,5 @@ def any_length_near_the_limit():
 
 
 one_deep_folder()
+asking_about_a_deep_folder()
 any_length_near_the_limit()

@@ -1,5 +1,6 @@
 """Runs the built program, $PROGRAM, on the folder "tree", and plays a tool that uses it."""
 import contextlib
+import ctypes
 import json
 import os
 import re
@@ -12,10 +13,18 @@ PROGRAM = os.environ["PROGRAM"]
 KINDS = {stat.S_IFREG: "file", stat.S_IFDIR: "folder", stat.S_IFLNK: "link", stat.S_IFIFO: "pipe"}
 
 
+def obey_modes():
+    """Takes from root's next program its power to override modes."""
+    drop_from_bounding_set, override, read_and_search = 24, 1, 2
+    if os.geteuid() == 0:
+        for power in override, read_and_search:
+            assert ctypes.CDLL(None).prctl(drop_from_bounding_set, power, 0, 0, 0) == 0
+
+
 @contextlib.contextmanager
-def watcher(*options, tree="tree"):
+def watcher(*options, tree="tree", prepare=None):
     command = [PROGRAM, "watch", tree, "--state", "state", *options]
-    process = subprocess.Popen(command, stderr=subprocess.PIPE, text=True)
+    process = subprocess.Popen(command, stderr=subprocess.PIPE, text=True, preexec_fn=prepare)
     try:
         line = process.stderr.readline()
         assert "watching" in line, line

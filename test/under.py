@@ -5,7 +5,7 @@ import os
 import shutil
 import subprocess
 
-from support import PROGRAM, Tool, ask, changes_after, paused, summary, watcher, write
+from support import PROGRAM, Tool, ask, changes_after, obey_modes, paused, summary, watcher, write
 
 os.umask(0o022)
 
@@ -15,7 +15,7 @@ def watching(*options):
     for path in "docs/a", "docs/sub/b", "docs2/c", "src/docs/d", "top":
         os.makedirs(os.path.dirname(f"tree/{path}"), exist_ok=True)
         write(f"tree/{path}", "one\n")
-    with watcher(*options) as process:
+    with watcher(*options, prepare=obey_modes) as process:
         yield ask("bookmark")["bookmark"], process
     shutil.rmtree("tree")
 
@@ -70,6 +70,32 @@ def no_folder_is_there():
             assert listed(path) == [], path
     with watching("--exclude", "sub/"):
         assert listed("docs/sub") == []
+
+
+def an_unreadable_folder():
+    with watching() as (start, _):
+        shell("chmod 0 docs")
+        for path in "docs", "docs/sub", "docs/missing":
+            for question, refusal in (["changes", start], "rescan"), (["list"], "error"):
+                answer = ask(*question, "--under", path)
+                assert answer["answer"] == refusal and "unreadable" in answer["reason"], answer
+        assert listed("missing") == []
+        whole = ask("changes", start)
+        assert whole["removed"] == ["docs", "docs/a", "docs/sub", "docs/sub/b"]
+        assert [(e["path"], e["kind"]) for e in whole["added"]] == [("docs", "unreadable_folder")]
+
+        shell("chmod 755 docs")
+        again = ask("changes", start, "--under", "docs")
+        assert again["removed"] == again["moved"] == again["added"] == [], again
+        assert summary(ask("changes", whole["bookmark"], "--under", "docs")) == (
+            "added docs/a, added docs/sub, added docs/sub/b"
+        )
+
+        shell("chmod 0 docs/sub")
+        inside = ask("changes", start, "--under", "docs")
+        assert inside["removed"] == ["docs/sub", "docs/sub/b"]
+        assert [(e["path"], e["kind"]) for e in inside["added"]] == [("docs/sub", "unreadable_folder")]
+        shell("chmod 755 docs/sub")
 
 
 def odd_names():
@@ -130,6 +156,7 @@ a_listing()
 changes_inside_and_outside()
 bookmarks_belong_to_the_whole_tree()
 no_folder_is_there()
+an_unreadable_folder()
 odd_names()
 a_recheck_covers_the_whole_tree()
 refusals()
