@@ -28,8 +28,12 @@ pub Subfolder is FromText {
 
 pub spec fn Subfolder.has_inside(self, path: [u8]) -> Bool { @prefix.bytes.is_prefix_of(path) }
 
+pub spec fn Subfolder.is_at_or_below(self, path: [u8]) -> Bool {
+  (path + ['/']).is_prefix_of(@prefix.bytes)
+}
+
 pub spec fn Subfolder.is_near(self, path: [u8]) -> Bool {
-  @has_inside(path) or (path + ['/']).is_prefix_of(@prefix.bytes)
+  @has_inside(path) or @is_at_or_below(path)
 }
 
 // Whether a path is inside the folder, at any depth.

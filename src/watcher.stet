@@ -131,6 +131,11 @@ fn compose(
   question: Question,
   under: Subfolder?,
 ) -> Answer {
+  // A folder never looks empty because it can't be read.
+  claim if result is :listing(_) | :changes(_) and under is some(folder) {
+    not changes.is_hidden(picture.journal.nodes, folder)
+  }
+
   claim if question is :changes(given) {
     if number_in(given, session) is some(then) and picture.journal.honors(then) {
       result is :changes(_)

@@ -15,6 +15,15 @@ pub spec fn is_listing_under(listed: [Entry], entries: Entries, folder: Subfolde
     })
 }
 
+// Whether what's inside the folder is unknown, since it or a folder above it can't be read.
+pub spec fn is_hidden(entries: Entries, folder: Subfolder) -> Bool {
+  opaque
+
+  any id, node in entries {
+    node.details.kind is :unreadable_folder and folder.is_at_or_below(path_in(entries, id))
+  }
+}
+
 // How an entry is in a tree whose top is the folder, or none if it's outside.
 spec fn seen_in(entries: Entries, id: Id, folder: Subfolder) -> Node? {
   node = try entries.get(id)
