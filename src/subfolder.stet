@@ -51,6 +51,23 @@ pub fn Subfolder.overlaps(self, path: Str) -> Bool {
   @holds(path) or (@prefix.starts_with(path) and @prefix.get(path.size) == '/')
 }
 
+// Returns the name that begins at a position in the prefix, or none at its end.
+pub fn Subfolder.name_from(self, start: Size) -> Name? {
+  require start <= @prefix.size
+  claim (result is none) == (start == @prefix.size)
+  claim if result is some(name) { @has_name_at(start, name) }
+
+  end = start + try @prefix.bytes[start..].find('/')
+  Name(@prefix[start..end])
+}
+
+pub spec fn Subfolder.has_name_at(self, start: Int, name: [u8]) -> Bool {
+  0 <= start
+    and start + name.size < @prefix.size
+    and @prefix.bytes[start..start + name.size] == name
+    and @prefix.bytes[start + name.size] == '/'
+}
+
 // Where a name in the folder at `path` is, given where that folder is.
 pub proof fn step_down(folder: Subfolder, path: [u8], name: Name) {
   claim if folder.has_inside(path) {

@@ -18,6 +18,7 @@ const unknown_bookmark =
 
 const trimmed_bookmark = "the journal has been trimmed since the bookmark"
 const out_of_reach = "part of the tree kept moving, or access to it was denied"
+const unreadable = "the folder that was asked about, or one above it, is unreadable"
 
 pub data Options {
   root: Path,
@@ -132,20 +133,20 @@ fn compose(
   under: Subfolder?,
 ) -> Answer {
   // A folder never looks empty because it can't be read.
-  claim if result is :listing(_) | :changes(_) and under is some(folder) {
-    not changes.is_hidden(picture.journal.nodes, folder)
-  }
+  spec is_hidden = under is some(folder) and changes.is_hidden(picture.journal.nodes, folder)
+  claim if result is :listing(_) | :changes(_) { not is_hidden }
 
   claim if question is :changes(given) {
-    if number_in(given, session) is some(then) and picture.journal.honors(then) {
+    if number_in(given, session) is some(then) and picture.journal.honors(then) and not is_hidden {
       result is :changes(_)
     } else {
       result is :rescan(_)
     }
   }
 
-  claim (question is :list) == (result is :listing(_))
+  claim (question is :list and not is_hidden) == (result is :listing(_))
   claim (question is :bookmark) == (result is :bookmark(_))
+  claim if question is :list and is_hidden { result is :error(_) }
   claim match result {
     :bookmark(given) => number_in(given.bookmark, session) == now
     :listing(listed) => number_in(listed.bookmark, session) == now and match under {
@@ -170,6 +171,10 @@ fn compose(
         ) and changes.names_nothing_outside(changed.changes.value, folder)
       }
     :rescan(_) | :error(_) => true
+  }
+
+  if question is not :bookmark and under is some(folder) and changes.hides(picture, folder) {
+    return protocol.refuse(question, unreadable)
   }
 
   bookmark = bookmark_for(session, now)

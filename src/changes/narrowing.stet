@@ -1,6 +1,40 @@
 // Listings and changes of what's inside one folder.
 part of changes
 
+// Follows the folder's path down from the top, to see whether it meets an unreadable folder.
+pub fn hides(picture: Tree, folder: Subfolder) -> Bool {
+  require picture.is_settled()
+  claim result == is_hidden(picture.journal.nodes, folder)
+
+  proof tree.is_tree_if_settled(picture)
+  now = picture.journal.nodes
+  var above = top, start = 0
+  while folder.name_from(start) is some(name) {
+    invariant leads_to(now, above, start, folder)
+    invariant every id, node in now {
+      if node.details.kind is :unreadable_folder and folder.is_at_or_below(path_in(now, id)) {
+        path_in(now, id).size >= start
+      }
+    }
+
+    prove every id, _ in now {
+      if folder.is_at_or_below(path_in(now, id)) and path_in(now, id).size >= start {
+        passes_through(now, Place { folder: above, name }, start, id)
+      }
+    } by {
+      next_name_is_on_the_way(now, Place { folder: above, name }, start, folder, id)
+    }
+
+    next = picture.at(Place { folder: above, name }) else return false
+    proof goes_on_by_name(now, next, start, folder)
+    if not picture.is_folder(next) { return now[next].details.kind is :unreadable_folder }
+    above = next
+    start += name.size + 1
+  }
+
+  false
+}
+
 pub fn listing_under(picture: Tree, folder: Subfolder) -> List<Entry> {
   require picture.is_settled()
   claim is_listing_under(result, picture.journal.nodes, folder)

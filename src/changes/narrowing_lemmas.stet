@@ -244,3 +244,55 @@ proof fn near_entries_are_reached(ids: Set<Id>, entries: Entries, folder: Subfol
   above = entries[id].place.folder
   if above != top { near_entries_are_reached(ids, entries, folder, above) }
 }
+
+// Whether the first `size` bytes of the folder's prefix lead to `above`, which can be read.
+spec fn leads_to(entries: Entries, above: Id, size: Int, folder: Subfolder) -> Bool {
+  nodes.is_folder(entries, above)
+    and if above == top {
+      size == 0
+    } else {
+      size == path_in(entries, above).size + 1 and folder.is_at_or_below(path_in(entries, above))
+    }
+}
+
+// Whether the entry is at a place, or is inside a folder there. The name begins at `start`.
+spec fn passes_through(entries: Entries, place: Place, start: Int, id: Id) -> Bool {
+  any other, node in entries {
+    node.place == place
+      and (other == id
+        or (node.details.kind is :folder and path_in(entries, id).size > start + place.name.size))
+  }
+}
+
+proof fn goes_on_by_name(entries: Entries, id: Id, start: Int, folder: Subfolder) {
+  require is_tree(entries), entries.has(id)
+  require leads_to(entries, entries[id].place.folder, start, folder)
+  require folder.has_name_at(start, entries[id].place.name)
+  claim folder.is_at_or_below(path_in(entries, id))
+  claim path_in(entries, id).size == start + entries[id].place.name.size
+}
+
+// An entry that's further along the folder's path is reached through the next name in that path.
+proof fn next_name_is_on_the_way(
+  entries: Entries,
+  place: Place,
+  start: Int,
+  folder: Subfolder,
+  id: Id,
+) {
+  require is_tree(entries), leads_to(entries, place.folder, start, folder)
+  require folder.has_name_at(start, place.name)
+  require entries.has(id), folder.is_at_or_below(path_in(entries, id))
+  require path_in(entries, id).size >= start
+  claim passes_through(entries, place, start, id)
+  decreases path_in(entries, id).size
+
+  above = entries[id].place.folder
+  if above != top and path_in(entries, above).size >= start {
+    next_name_is_on_the_way(entries, place, start, folder, above)
+  } else {
+    prove path_in(entries, above) == path_in(entries, place.folder)
+    paths.paths_differ(entries, above, place.folder)
+    prove entries[id].place.name == place.name
+  }
+}
