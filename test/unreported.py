@@ -1,9 +1,37 @@
 #!/usr/bin/env python3
 """Writes that Linux doesn't report as writes."""
+import ctypes
 import mmap
 import os
+import pathlib
+import platform
+import struct
 
 from support import Tool, ask, changes_after, small_tree, summary, watcher, write
+
+LIMITS = (pathlib.Path(__file__).parent / "../README.md").read_text().split("## Limits")[1]
+
+
+def write_by_io_submit(file):
+    setup, submit, get_events = {"x86_64": (206, 209, 208), "aarch64": (0, 2, 4)}[platform.machine()]
+    call, context = ctypes.CDLL(None).syscall, ctypes.c_ulong()
+    data, event = ctypes.create_string_buffer(4096), ctypes.create_string_buffer(32)
+    pwrite = struct.pack("16xHxxIQQq16x", 1, file, ctypes.addressof(data), 4096, 8192)
+    assert call(setup, 1, ctypes.byref(context)) == 0
+    assert call(submit, context, 1, (ctypes.c_char_p * 1)(pwrite)) == 1
+    assert call(get_events, context, 1, 1, event, None) == 1
+
+
+def is_reported_or_listed(change, words):
+    """Changes a file that stays open. `words` are those by which Limits may warn of that."""
+    with small_tree(), watcher(), open("tree/db", "r+b", buffering=0) as file:
+        tool = Tool()
+        change(file.fileno())
+        if summary(ask("changes", tool.bookmark)) != "edited db":
+            assert words and words in LIMITS, f"{change.__name__} is missed, with no warning"
+        assert summary(tool.update("--recheck")) == "edited db"
+        tool.check()
+        return tool.listing["db"]
 
 
 def write_through_a_memory_map():
@@ -56,3 +84,4 @@ write_through_a_memory_map()
 close_without_a_write()
 write_through_a_new_link()
 recheck_takes_no_room()
+assert is_reported_or_listed(write_by_io_submit, "`io_submit`")["size"] == 12288
