@@ -1,3 +1,5 @@
+import sim
+
 fn Tree.make(edit self, folder: Id, name: Str, kind: nodes.Kind) -> Id {
   @add(Place { folder, name }, Details { kind })
 }
@@ -58,4 +60,46 @@ test "an inode's names follow additions and removals" {
     _ = tree.remove(last)
     expect tree.names_of(inode).sorted() == ids
   }
+}
+
+// Where a build's short-lived entries are, and what else they share with the ones that stay.
+type Build { in_new_folder: Bool, are_links: Bool, are_renamed: Bool, kept: Kept }
+type Kept = Int where 1 <= it <= 4
+
+fn Tree.run_build(edit self, build: Build, number: Int, short_lived: Int) {
+  folder = if build.in_new_folder { @make(top, "{number}", :folder) } else { top }
+  ids = List.filled_by(build.kept + short_lived, file => {
+    inode = 1000 * number + if build.are_links { 0 } else { file }
+    @add(Place { folder, name: "{number}-{file}" }, Details { kind: :file, inode })
+  })
+
+  for id in ids[build.kept..] {
+    if build.are_renamed {
+      @detach(id)
+      expect @attach(id, Place { folder: top, name: "trash" })
+    }
+
+    _ = @remove(id)
+  }
+
+  _ = @bookmark()
+}
+
+// A copy of a Map has all of its spare room too.
+fn Tree.memory(self) -> Int {
+  var copies = List<Tree>()
+  sim.bytes_allocated(() => copies.push(self))
+}
+
+// The first build isn't counted, since the room that it took is used again.
+fn growth_per_build(build: Build, short_lived: Int) -> Int {
+  var tree = Tree.new(1000)
+  tree.run_build(build, 0, short_lived)
+  before = tree.memory()
+  for number in 1..=5 { tree.run_build(build, number, short_lived) }
+  (tree.memory() - before) / 5
+}
+
+test "entries that come and go leave no memory behind that builds up" (build: Build) {
+  expect growth_per_build(build, 300) <= growth_per_build(build, 0) + 256
 }
