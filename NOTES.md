@@ -20,6 +20,7 @@ None.
 14. Other tools are told just what they would be if I had asked without `--under`.
 15. With `--under`, the rules above hold of what's inside that folder. So applying an answer to `list --under` at its bookmark gives the current `list --under`, whatever moved in or out.
 16. An answer with `--under` never shows a folder as empty now because it can't be read.
+17. Files that came and went between two bookmarks leave no memory behind that builds up from one bookmark to the next.
 
 ## Other rules
 - The journal's limit counts records, and a record is one entry that changed between one bookmark and the next. A name has at most 255 bytes, so that bounds the memory too.

@@ -58,6 +58,9 @@ pub fn Index.remove(edit self, inode: Inode, id: Id) {
 
   if edit @names[inode] is :many(ids) and ids.size > 1 {
     ids.swap_remove(id)
+
+    // Names that came and went leave no room behind. Freeing it only now and then spreads the cost.
+    if ids.size.is_power_of_two() { ids.shrink_to_fit() }
   } else {
     @names.swap_remove(inode)
   }

@@ -15,6 +15,7 @@ pub type Journal {
   pub readonly oldest: Size = 0,
   pub readonly next: Size = 0,
   spans: Map<Int, Earlier> = Map(),  // by the bookmark that each begins at
+  undone: Int = 0,                   // how many records the latest span has had and lost
   // A copy of `nodes` from when each bookmark was given.
   pub readonly listings: ProofOnly<SpecMap<Int, Map<Id, Node>>> =
     proof_only(SpecMap<Int, Map<Id, Node>>()),
@@ -70,7 +71,15 @@ pub fn Journal.bookmark(edit self) -> Size {
   claim every given in 0..old @next { identical(@listings[given], (old @listings)[given]) }
   claim identical(@nodes, old @nodes) and @oldest == old @oldest and @next >= old @next
 
-  if @oldest < @next and @spans[@next - 1].is_empty() { return @next - 1 }
+  if @oldest < @next {
+    edit span = @spans[@next - 1]
+    if span.is_empty() { return @next - 1 }
+
+    // A Map keeps the room of what has left it, and this one will never need that again.
+    if @undone > span.size { span.shrink_to_fit() }
+  }
+
+  @undone = 0
   @spans[@next] = Map()
   @listings = proof_only(@listings.with_entry(@next, @nodes))
   @next += 1
@@ -97,6 +106,7 @@ pub fn Journal.set(edit self, id: Id, take node: Node?) {
     } else if span[id] == node {
       span.swap_remove(id)
       @records -= 1
+      @undone += 1
     }
   }
 

@@ -16,6 +16,7 @@ pub type Tree {
   children: Children,  // for each folder
   by_inode: inodes.Index = inodes.Index.new(),
   detached: Set<Id> = Set(),
+  losses: Map<Id, Int> = Map(),  // how many names have left each folder since the last bookmark
   last_id: Size = 0,
   order: ProofOnly<List<Id>> = proof_only([]),  // each entry before its folder
 }
@@ -174,7 +175,10 @@ pub fn Tree.detach(edit self, id: Id) {
   claim identical(@journal, old @journal)
 
   place = @journal.nodes[id].place
-  if @detached.add(id) { @children[place.folder].swap_remove(place.name) }
+  if @detached.add(id) {
+    @children[place.folder].swap_remove(place.name)
+    @losses.increment(place.folder)
+  }
 }
 
 // Puts a detached entry at a free place. Returns false if that would put a folder inside itself, as
@@ -287,6 +291,7 @@ fn Tree.remove_one(edit self, id: Id) -> List<Id>? {
   @journal.set(id, none)
   @detached.swap_remove(id)
   inside = (try @children.swap_remove(id)).values()
+  @losses.swap_remove(id)
   @detached.extend(inside)
   prove every name, child in (old @children)[id] {
     named(old @children, Place { folder: id, name }) == child
@@ -307,6 +312,18 @@ pub fn Tree.bookmark(edit self) -> Size {
   require @is_settled()
   claim @is_at(result) and identical(@journal.nodes, old @journal.nodes)
 
+  // A folder gives back the room of its short-lived names, if they were enough to pay for that.
+  for folder, count in replace(edit @losses, Map()) {
+    if count > @children[folder].size { shrink(edit @children, folder) }
+  }
+
   proof is_tree_if_settled(self)
   @journal.bookmark()
+}
+
+fn shrink(edit children: Children, folder: Id) {
+  claim every other: Id { children.has(other) == (old children).has(other) }
+  claim every place: Place { named(children, place) == named(old children, place) }
+
+  children[folder].shrink_to_fit()
 }
