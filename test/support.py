@@ -194,6 +194,13 @@ def walk(patterns=()):
     return listing
 
 
+def fill(path, folders, files):
+    for folder in range(folders):
+        os.makedirs(f"{path}/{folder}")
+        for file in range(files):
+            os.mknod(f"{path}/{folder}/{file}")
+
+
 def write(path, text="x"):
     with open(path, "a") as file:
         file.write(text)
