@@ -1154,3 +1154,106 @@ test "nothing that happens inside an excluded folder is heard of, or changes the
   expect tool.tracker.events.take_events().all(event => event.name.is_empty())
   expect tool.recheck() == "" and tool.bookmark == bookmark
 }
+
+// Writers that fill the system's queue while the tracker looks at or lists `patience` entries.
+type Writers { patience: Int, entries: Int = 0 }
+
+Writers is FileInfo {
+  forward id_of, open_parent, stat_of, read_link_in, disk_space, get_attribute
+  forward read_attributes, check_access, has_writer_in, real_path_of, take_cause, forget_causes
+  forward are_new_files_private
+
+  fn stat(edit self, at: system.At, follow: Bool) -> FileInfo.stat {
+    @entries += 1
+    FileInfo.stat(at, follow)
+  }
+
+  fn read_folder(edit self, folder: system.OpenFile) -> FileInfo.read_folder {
+    outcome = FileInfo.read_folder(folder)
+    if outcome is :ok(listed) { @entries += listed.size }
+    outcome
+  }
+
+  fn read_names(edit self, folder: system.OpenFile, start: Bool) -> FileInfo.read_names {
+    outcome = FileInfo.read_names(folder, start)
+    if outcome is :ok(listed) { @entries += listed.size }
+    outcome
+  }
+}
+
+Writers is Watch {
+  forward open, add, add_tree, remove, close
+
+  fn read(edit self, watcher: unix.Watcher) -> Watch.read {
+    if replace(edit @entries, 0) > @patience { return :ok([lost_events]) }
+    Watch.read(watcher)
+  }
+}
+
+const lost_events = Change { id: -1, kind: :events_lost }
+
+table Shape | folders: Int | files: Int {
+  flat      | 1            | 2000
+  bushy     | 20           | 100
+}
+
+type Job = start | move_in | recheck
+
+test "no long job leaves the system's queue unread, whatever the tree's shape" {
+  set_time_limit(120s)
+  (shape, job) = (each(Shape.all), each(Job.all))
+  shell.set_up("")
+  for folder in 0..shape.folders {
+    io.make_folders("outside/big/{folder}", durable: false)
+    for file in 0..shape.files { Fs.files["outside/big/{folder}/{file}"] = [] }
+  }
+
+  if job is not :move_in { shell.run("mv ../outside/big big") }
+  var tracker = Tracker.start("tree", "state", 1000)
+  if job is not :start { expect tracker.catch_up(1s) is not none }
+  if job is :move_in { shell.run("mv ../outside/big big") }
+  with FileInfo, Watch = Writers { patience: 1500 } {
+    if job is :recheck { expect tracker.recheck(1s) }
+    expect tracker.catch_up(1s) is not none
+  }
+
+  expect tracker.picture.journal.nodes.size == 1 + shape.folders * (1 + shape.files)
+}
+
+// Loses all that one of the reads would have brought, as if the tracker had paused for too long.
+type Overflow { reads_before: Int }
+
+Overflow is Watch {
+  forward open, add, add_tree, remove, close
+
+  fn read(edit self, watcher: unix.Watcher) -> Watch.read {
+    events = Watch.read(watcher)
+    @reads_before -= 1
+    if @reads_before == -1 { :ok([lost_events]) } else { events }
+  }
+}
+
+type FewReads = Int where 0 <= it <= 3
+
+test "the first listing matches the disk, even if events are lost during the first walk" (
+  policy: Policy?,
+  reads_before: FewReads,
+  before: Commands,
+  during: List<Commands>,
+) {
+  shell.set_up(some_tree)
+  patterns = patterns_for(policy, [])
+  var tracker = Tracker.start("tree", "state", 1000, Patterns.of(patterns))
+  for command in before { shell.run(command.script()) }
+  scripts = during.first_items(4).map(commands => commands.map(one => one.script()).join("; "))
+  bookmark = with Watch = Overflow { reads_before } {
+    with Watch = Meddler { scripts, swaps: [] } {
+      tracker.catch_up(1s) else panic("the tree comes to rest")
+    }
+  }
+
+  listing = by_path(changes.listing(tracker.picture))
+  var tool = Tool { tracker, bookmark, listing, patterns }
+  _ = tool.ask()
+  tool.expect_exact()
+}
