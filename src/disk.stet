@@ -107,35 +107,18 @@ fn look_at_folder(events: Feed, parent: io.Folder, name: Str, path: Path) -> Sig
   :folder(details, watch, opened)
 }
 
-// Returns a folder's entries, sorted by name.
-pub fn list(folder: io.Folder) -> List<Entry> {
-  match take FileInfo.read_folder(folder.handle) {
-    :ok(entries) => {
-      var sorted = entries
-      sorted.sort_by(entry => entry.name[..])
-      sorted
-    }
-    :failed(reason) => fail folder.error("", reason)
-  }
-}
-
-// Returns none if the folder has been removed or closed off since it was opened.
-pub fn entries_in(folder: io.Folder) -> List<Entry>? {
-  list(folder) catch e {
-    if not is_race(e) { fail e }
-    none
-  }
-}
-
-// Like `entries_in`, but reads a few names at a time, since a huge folder takes long enough for the
-// system's queue of events to overflow. Returns false in place of none.
+// Reads a few names at a time, since a huge folder takes long enough for the system's queue of
+// events to overflow. Returns false if the folder has been removed or closed off since it was
+// opened.
 pub fn for_each_entry<E>(folder: io.Folder, visit: fn(Entry) fails E) -> Bool {
   var is_start = true
   loop {
-    match FileInfo.read_names(folder.handle, replace(edit is_start, false)) {
+    match take FileInfo.read_names(folder.handle, replace(edit is_start, false)) {
       :ok(entries) => {
         if entries.is_empty() { return true }
-        for entry in entries { visit(entry) }
+        var sorted = entries
+        sorted.sort_by(entry => entry.name[..])
+        for entry in sorted { visit(entry) }
       }
       :failed(reason) => {
         e = folder.error("", reason)
@@ -143,6 +126,13 @@ pub fn for_each_entry<E>(folder: io.Folder, visit: fn(Entry) fails E) -> Bool {
         fail e
       }
     }
+  }
+}
+
+fn list(folder: io.Folder) -> List<Entry> {
+  match take FileInfo.read_folder(folder.handle) {
+    :ok(entries) => entries
+    :failed(reason) => fail folder.error("", reason)
   }
 }
 

@@ -2,8 +2,8 @@
 //
 // Events say which entry is which, and which names to look at. The disk says what's there. The rule
 // that ties them together: wherever the picture differs from the disk, that name is marked, or an
-// event for it is on its way, or its entry is one that's looked at for every question, or a move
-// has changed what's excluded in its folder, which is yet to be listed again.
+// event for it is on its way, or its entry is one that's looked at for every question, or its
+// folder is yet to be listed again, as after a move that changed what's excluded in it.
 part tracker/depth, tracker/excluding, tracker/listening, tracker/looking, tracker/rechecking
 
 import cores
@@ -42,8 +42,9 @@ pub type Tracker {
   folder_by_watch: Map<Int, Id> = Map(),
   watch_by_folder: Map<Id, Int> = Map(),
   scopes: Map<Id, Scope> = Map(),  // for each watched folder, if there are patterns
-  // the folders to list again since their scope has changed, each with the round of that move
-  rescoped: Map<Id, Int> = Map(),
+  // The folders to list again, since their scope has changed or their listing was cut short. Each
+  // has the round in which that happened.
+  unlisted: Map<Id, Int> = Map(),
   departures: Map<Int, Departure> = Map(),  // by the number that both halves carry
   silent: Set<Inode> = Set(),               // the files that can change with no event
   unclosed: Set<Id> = Set(),                // the new files that no writer has closed yet
@@ -73,7 +74,7 @@ pub fn Tracker.start(
   }
 
   watch = tracker.events.watch(root)
-  tracker.enter(top, watch, disk.list(opened), 0)
+  tracker.enter(top, watch, opened, 0)
   tracker
 }
 
@@ -127,7 +128,7 @@ pub fn Tracker.wait(edit self) {
 pub fn Tracker.keep_up(edit self) {
   @apply_events()
   _ = @examine_marks()
-  if not @marks.is_empty() or not @rescoped.is_empty() or not @reached_by_path.is_empty() {
+  if not @marks.is_empty() or not @unlisted.is_empty() or not @reached_by_path.is_empty() {
     @next_round()
     _ = @examine_marks()
   }
@@ -179,7 +180,7 @@ fn Tracker.check_mounts(self) {
 // folder that's to be listed again counts as a mark.
 fn Tracker.oldest_mark(self) -> Int? {
   in_tree = @marks.folders().filter(folder => @picture.path(folder) is not none)
-  unlisted = @rescoped.filter_map((folder, round) => @picture.path(folder).map(_ => round))
+  unlisted = @unlisted.filter_map((folder, round) => @picture.path(folder).map(_ => round))
   (in_tree.filter_map(folder => @marks.oldest_in(folder)) + unlisted).min()
 }
 
@@ -194,24 +195,34 @@ fn Tracker.mark_own_place(edit self, id: Id, round: Int) {
 // no writer has closed, since it may have been linked into place by a program that has it open.
 fn Tracker.mark_unreported(edit self) {
   for inode in @silent.keys() {
+    @events.pace()
     names = @picture.names_of(inode)
     if names.is_empty() { @silent.swap_remove(inode) }
     for id in names { @mark_own_place(id, @round) }
   }
 
   for id in @unclosed.keys() {
+    @events.pace()
     if @picture.has(id) { @mark_own_place(id, @round) } else { @unclosed.swap_remove(id) }
   }
 }
 
 // Marks every included name in a new folder. They're listed after its watch is set, so none can
 // arrive unseen.
-fn Tracker.enter(edit self, folder: Id, watch: Int, entries: [unix.Entry], round: Int) {
+fn Tracker.enter(edit self, folder: Id, watch: Int, opened: io.Folder, round: Int) {
   @folder_by_watch[watch] = folder
   @watch_by_folder[folder] = watch
   @reached_by_path.push(folder)
   if not @patterns.is_empty() { @scopes[folder] = @scope_at_place(folder) }
-  for entry in entries { @mark_listed(folder, entry, round) }
+  if not @mark_listing(folder, opened, round) { @unlisted[folder] = round }
+}
+
+// Returns false if the folder has been removed or closed off since it was opened.
+fn Tracker.mark_listing(edit self, folder: Id, opened: io.Folder, round: Int) -> Bool {
+  disk.for_each_entry(opened, entry => {
+    @events.pace()
+    @mark_listed(folder, entry, round)
+  })
 }
 
 // Stops following the folders that have been removed from the picture.
@@ -220,7 +231,7 @@ fn Tracker.forget(edit self, folders: [Id]) {
     watch = @watch_by_folder.swap_remove(folder) else panic("every folder is watched")
     @folder_by_watch.swap_remove(watch)
     @scopes.swap_remove(folder)
-    @rescoped.swap_remove(folder)
+    @unlisted.swap_remove(folder)
     @reach.swap_remove(folder)
     _ = @marks.take_folder(folder)
     @events.unwatch(watch)

@@ -674,6 +674,13 @@ test "a recheck isn't finished while a folder can't be listed" {
   expect tool.tracker.recheck(1s) fails io.Error { reason: :other, .. }
 }
 
+test "a new folder whose listing is cut short is listed again before the answer" {
+  var tool = Tool.start("")
+  shell.run("mkdir d; write d/a")
+  FileInfo.read_names.answer_next(:failed(:denied))
+  expect tool.ask() == "added d, added d/a"
+}
+
 test "folders can cross the limit during a question" (
   room: Room,
   before: Commands,
@@ -943,7 +950,8 @@ test "an excluded folder isn't looked at, watched or listed, even by a recheck" 
 test "an entry is excluded even if the listing doesn't give its kind" {
   shell.set_up("mkdir out; write a.o; write keep")
   names = ["out", "a.o", "keep"].map(name => unix.Entry { name: copy name.bytes, kind: :unknown })
-  FileInfo.read_folder.answer_next(:ok(names))
+  FileInfo.read_names.answer_next(:ok(names))
+  FileInfo.read_names.answer_next(:ok([]))
   var tracker = Tracker.start("tree", "state", 1000, Patterns.of(["out/", "keep/", "*.o"]))
   expect tracker.catch_up(1s) is not none
   expect changes.listing(tracker.picture).map(entry => entry.path) == ["keep"]
@@ -975,8 +983,9 @@ test "what a move has brought in is followed from then on" {
 
 test "a move that can't change what's excluded lists no folder" {
   var tool = Tool.excluding("*.o build/ /src/gen/", "mkdir lib; mkdir lib/gen")
+  listings = FileInfo.read_names.calls.size
   shell.run("mv lib pkg")
-  expect tool.ask() == "moved lib pkg" and FileInfo.read_names never called
+  expect tool.ask() == "moved lib pkg" and FileInfo.read_names.calls.size == listings
 }
 
 test "an answer waits until a folder that has moved can be listed" {

@@ -34,7 +34,7 @@ fn Tracker.drop_departure(edit self, move_id: Int) {
 
 // Call this whenever a watched folder has been put at another place. It removes what's now excluded
 // inside it at once, so that later events there count for nothing. What's now included has to be
-// found on the disk, which `list_rescoped` does.
+// found on the disk, which `list_again` does.
 fn Tracker.rescope(edit self, moved: Id, round: Int) {
   var left: List<Id> = [moved]
   while left.pop() is some(folder) {
@@ -42,7 +42,7 @@ fn Tracker.rescope(edit self, moved: Id, round: Int) {
     scope = @scope_at_place(folder)
     if scope == earlier { continue }
     @scopes[folder] = scope
-    @rescoped[folder] = min(round, @rescoped.get(folder) else round)
+    @unlisted[folder] = min(round, @unlisted.get(folder) else round)
     for id in @picture.inside(folder) {
       @events.pace()
       if @excludes_as(id, @picture.node(id).place) {
@@ -54,18 +54,13 @@ fn Tracker.rescope(edit self, moved: Id, round: Int) {
   }
 }
 
-// Marks the names that moves have brought in. They're looked at after the next sync, so a rename
-// isn't taken for a new entry.
-fn Tracker.list_rescoped(edit self) {
-  for folder, round in copy @rescoped {
+// Marks the names that moves have brought in, or that an earlier listing didn't reach. They're
+// looked at after the next sync, so a rename isn't taken for a new entry.
+fn Tracker.list_again(edit self) {
+  for folder, round in copy @unlisted {
     @events.pace()
     path = @picture.path(folder) else continue
     opened = @open_folder(folder, path, round) else continue
-    is_listed = disk.for_each_entry(opened, entry => {
-      @events.pace()
-      @mark_listed(folder, entry, round)
-    })
-
-    if is_listed { @rescoped.swap_remove(folder) }
+    if @mark_listing(folder, opened, round) { @unlisted.swap_remove(folder) }
   }
 }

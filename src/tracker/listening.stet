@@ -14,6 +14,7 @@ fn Tracker.apply_events(edit self) {
   // off meanwhile, even for a moment, the outcome may have been another entry's.
   if disturbed.is_empty() { return }
   for id in copy @reached_by_path {
+    @events.pace()
     if @picture.has(id)
         and (disturbed.has(top) or @picture.ancestry(id).any(above => disturbed.has(above))) {
       @mark_own_place(id, @round)

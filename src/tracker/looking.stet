@@ -33,7 +33,7 @@ fn Tracker.examine_marks(edit self) -> Bool {
     }
   }
 
-  @list_rescoped()
+  @list_again()
   if has_looked { @check_mounts() }
   has_found_folders
 }
@@ -121,13 +121,8 @@ fn Tracker.settle(edit self, place: Place, mark: Mark, seen: Sighting) -> Id? {
     }
     :folder(details, watch, opened) => {
       if @folder_by_watch.get(watch) is some(id) { return @bring_back(id, place, mark, details) }
-      entries = disk.entries_in(opened) else {
-        @marks.add(place, mark)
-        return none
-      }
-
       id = @picture.add(place, details)
-      @enter(id, watch, entries, mark.round)
+      @enter(id, watch, opened, mark.round)
       @note_placed(id, mark.round)
       return id
     }
