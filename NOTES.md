@@ -45,6 +45,7 @@ None.
 - A move that only a recheck finds may be reported as a removal and an addition. Other clients wait while a recheck runs.
 - A question that times out before the watcher has read it is dropped. One that it has read is carried out, with any recheck, and its bookmark counts in the journal like any other.
 - After losing track, the watcher logs why, and walks the tree again at the next `bookmark` or `list`.
+- If events are lost during a walk, before its first bookmark, a recheck follows in place of a failure. A loss during that recheck is a failure.
 - 256 clients are served at once, and more wait. One that's silent for 10 minutes is dropped.
 - A line of `--exclude-from`'s file ends at a line feed. Spaces and a carriage return are part of its pattern. A second `--exclude-from` is a wrong command line.
 - A pattern is split at each `/` before anything else, so `a\/b` is wrong. A last part that's `**` is the same as `*`.

@@ -31,17 +31,26 @@ pub Gap is Shown {
   fn text(self) -> LogLine { @reason }
 }
 
+// Whether it's a gap if the system loses events. It needn't be while there's no bookmark to honor.
+pub type Losses = fatal | forgivable | forgiven
+
 pub type Feed {
   watcher: unix.Watcher,
   state: StateFolder,
   state_watch: Int,
   backlog: List<Change> = [],  // the tree's events that have been read, and not yet taken
   steps: Int = 0,
+  pub readonly losses: Losses,
 }
   // What goes on in the state folder takes no room, so it can't cost anyone a bookmark.
   claim every event in @backlog { event.id != @state_watch }
 
-pub fn Feed.open(state: StateFolder) -> Feed {
+  // Once losses are fatal, they always are.
+  claim every method {
+    if old @losses is :fatal { @losses is :fatal }
+  }
+
+pub fn Feed.open(state: StateFolder, losses: Losses = :fatal) -> Feed {
   state.remove_old_markers()
   watcher = match Watch.open() {
     :ok(opened) => opened
@@ -49,7 +58,14 @@ pub fn Feed.open(state: StateFolder) -> Feed {
   }
 
   state_watch = add_watch(watcher, state.path)
-  Feed { watcher, state, state_watch }
+  Feed { watcher, state, state_watch, losses }
+}
+
+// Makes any further loss a gap. Returns true if there has been one that wasn't.
+pub fn Feed.stop_forgiving(edit self) -> Bool {
+  claim @losses is :fatal and result == (old @losses is :forgiven)
+
+  replace(edit @losses, :fatal) is :forgiven
 }
 
 // Returns the number that the folder's events will carry. A folder that's already watched keeps its
@@ -78,14 +94,18 @@ pub fn Feed.sync(edit self) {
     last StateFolder.write_marker returned name and name.bytes == awaited
   }
 
-  claim if succeeds { Feed.read_until returned _ }
+  claim if succeeds { Feed.read_until returned true }
 
-  name = @state.write_marker()
-  @read_until(name.bytes)
+  loop {
+    name = @state.write_marker()
+    if @read_until(name.bytes) { return }
+    if @losses is :fatal { fail Gap.overflow }
+  }
 }
 
-fn Feed.read_until(edit self, marker: [u8]) {
-  claim if succeeds {
+// Returns false if events were lost, since the marker's may be among them.
+fn Feed.read_until(edit self, marker: [u8]) -> Bool {
+  claim if succeeds and result {
     any Watch.read(_) returned :ok(events) { events.any(event => event.name == marker) }
   }
 
@@ -101,10 +121,8 @@ fn Feed.read_until(edit self, marker: [u8]) {
 
     silent_waits = 0
     @keep(events)
-    if events.any(event => event.name == marker) { return }
-
-    // The marker's event may be among those that were lost.
-    if events.any(event => event.kind is :events_lost) { fail Gap.overflow }
+    if events.any(event => event.name == marker) { return true }
+    if events.any(event => event.kind is :events_lost) { return false }
   }
 }
 
@@ -153,10 +171,18 @@ fn Feed.keep(edit self, events: [Change]) {
 
 // Empties the backlog, and returns the tree's events in order.
 pub fn Feed.take_events(edit self) -> List<Change> {
-  claim fails == (old @backlog).any(event => event.kind is :events_lost)
+  spec has_loss = (old @backlog).any(event => event.kind is :events_lost)
+  claim fails == (has_loss and old @losses is :fatal)
   claim if succeeds { result == old @backlog }
+  claim if succeeds {
+    @losses == if has_loss { :forgiven } else { old @losses }
+  }
 
   events = replace(edit @backlog, [])
-  if events.any(event => event.kind is :events_lost) { fail Gap.overflow }
+  if events.any(event => event.kind is :events_lost) {
+    if @losses is :fatal { fail Gap.overflow }
+    @losses = :forgiven
+  }
+
   events
 }

@@ -69,3 +69,16 @@ test "the user's own writes in the state folder don't fill the backlog" {
   feed.sync()
   expect feed.take_events().size == max_backlog
 }
+
+test "a loss that's forgiven is told of once, and a sync still waits for a marker" {
+  var feed = watched_tree()
+  feed.losses = :forgivable
+  Watch.read.answer_next(:ok([Change { id: -1, kind: :events_lost }]))
+  io.make_folders("tree/a")
+  feed.sync()
+  expect feed.take_events().map(event => event.kind) == [:events_lost, :created]
+  expect feed.stop_forgiving() and not feed.stop_forgiving()
+
+  Watch.read.answer_next(:ok([Change { id: -1, kind: :events_lost }]))
+  expect feed.sync() fails Gap.overflow
+}

@@ -39,6 +39,7 @@ pub type Tracker {
   pub readonly picture: Tree,
   marks: Marks = Marks.new(),
   round: Int = 0,
+  is_recheck_due: Bool = false,  // since events were lost during the first walk
   folder_by_watch: Map<Int, Id> = Map(),
   watch_by_folder: Map<Id, Int> = Map(),
   scopes: Map<Id, Scope> = Map(),  // for each watched folder, if there are patterns
@@ -69,7 +70,7 @@ pub fn Tracker.start(
     room: disk.room_below(root),
     patterns,
     mounts: mounts.within(root, patterns),
-    events: Feed.open(StateFolder { path: state, tree: root }),
+    events: Feed.open(StateFolder { path: state, tree: root }, :forgivable),
     picture: Tree.new(journal_limit),
   }
 
@@ -84,7 +85,23 @@ pub fn Tracker.catch_up(edit self, patience: Duration) -> Size? {
   claim if succeeds { Feed.sync returned _ }
   claim if succeeds and result is some(bookmark) { @picture.is_at(bookmark) }
 
-  if @come_up_to_date(patience) { @picture.bookmark() } else { none }
+  // Once there's a bookmark, any loss of events is a gap. An earlier one is made up for first.
+  claim if succeeds and result is not none {
+    (Feed.stop_forgiving returned _)
+      and (after Feed.stop_forgiving(_) returned true { Tracker.recheck returned true })
+      and if old @is_recheck_due { Tracker.recheck returned true }
+  }
+
+  var is_current = @come_up_to_date(patience)
+
+  // The first walk pauses whenever the picture's tables grow, which on a busy tree may be for too
+  // long. A recheck has no such pauses.
+  if @events.stop_forgiving() or @is_recheck_due {
+    is_current = @recheck(patience) and @come_up_to_date(patience)
+    @is_recheck_due = not is_current
+  }
+
+  if is_current { @picture.bookmark() } else { none }
 }
 
 fn Tracker.come_up_to_date(edit self, patience: Duration) -> Bool {
@@ -96,12 +113,15 @@ fn Tracker.come_up_to_date(edit self, patience: Duration) -> Bool {
   @check_mounts()
   @mark_unreported()
 
-  var give_up_at: MonotonicTime? = none
+  var give_up_at: MonotonicTime? = none, rounds = 0
   loop {
     has_found_folders = @examine_marks()
     oldest = @oldest_mark()
-    if oldest is none and not has_found_folders { break }
-    if @round - asked >= calm_rounds {
+
+    // Only another round shows whether events were lost during the first walk.
+    was_first_walk = rounds == 0 and @events.losses is :forgivable
+    if oldest is none and not has_found_folders and not was_first_walk { break }
+    if rounds >= calm_rounds {
       if not (oldest is some(round) and round <= asked) { break }
       deadline = give_up_at else (Clock.monotonic() + patience)
       if Clock.monotonic() >= deadline { return false }
@@ -109,6 +129,7 @@ fn Tracker.come_up_to_date(edit self, patience: Duration) -> Bool {
     }
 
     @next_round()
+    rounds += 1
   }
 
   @departures.clear()

@@ -1266,3 +1266,22 @@ test "the first listing matches the disk, even if events are lost during the fir
   _ = tool.ask()
   tool.expect_exact()
 }
+
+test "there's no first bookmark until a recheck has made up for lost events" {
+  shell.set_up("write a")
+  var tracker = Tracker.start("tree", "state", 1000)
+  Fs.files["tree/b"] = []  // This isn't reported.
+  Watch.read.answer_next(:ok([lost_events]))
+  FileInfo.read_names.answer_next(:failed(:denied))
+  expect tracker.catch_up(0s) is none
+  expect tracker.catch_up(0s) is not none
+  expect changes.listing(tracker.picture).map(entry => entry.path) == ["a", "b"]
+}
+
+test "a loss late in the first walk is forgiven, even if the tree has no folders" {
+  shell.set_up("")
+  for file in 0..600 { Fs.files["tree/{file}"] = [] }
+  var tracker = Tracker.start("tree", "state", 1000)
+  with Watch = Overflow { reads_before: 1 } { expect tracker.catch_up(1s) is not none }
+  expect tracker.catch_up(1s) is not none
+}
