@@ -12,8 +12,6 @@ import ./state_folder { StateFolder }
 // wait wouldn't do, since its time runs on while this process is stopped.
 const marker_waits = 10
 
-const steps_between_reads = 1024
-
 // A watcher that's this far behind isn't going to catch up, and would only run out of memory.
 const max_backlog = 1_000_000
 
@@ -38,8 +36,10 @@ pub type Feed {
   watcher: unix.Watcher,
   state: StateFolder,
   state_watch: Int,
-  backlog: List<Change> = [],  // the tree's events that have been read, and not yet taken
+  // the tree's events that have been read, and not yet taken
+  pub readonly backlog: List<Change> = [],
   steps: Int = 0,
+  pub steps_between_reads: Int = 1024,
   pub readonly losses: Losses,
 }
   // What goes on in the state folder takes no room, so it can't cost anyone a bookmark.
@@ -130,7 +130,7 @@ fn Feed.read_until(edit self, marker: [u8]) -> Bool {
 // only 16,384 events by default.
 pub fn Feed.pace(edit self) {
   @steps += 1
-  if @steps % steps_between_reads == 0 { @sync() }
+  if @steps % @steps_between_reads == 0 { @sync() }
 }
 
 // Waits until the backlog has an event, or the task is canceled.

@@ -59,6 +59,24 @@ pub fn Marks.take_folder(edit self, folder: Id) -> Map<Text, Mark> {
   @by_folder.swap_remove(folder) else Map()
 }
 
+// Unmarks the names from one position in a folder's marks up to another, and returns them. The
+// marks before `start` keep their positions.
+pub fn Marks.take_between(edit self, folder: Id, start: Size, end: Size) -> Map<Text, Mark> {
+  count = @count_in(folder)
+  if start == 0 and end >= count { return @take_folder(folder) }
+  var taken = Map<Text, Mark>()
+  for at in reverse start..min(end, count) {
+    edit names = @by_folder[folder]
+    name = copy names.key_at(at)
+    mark = names.swap_remove(name) else panic("it was just read")
+    taken.put(name, mark)
+  }
+
+  taken
+}
+
+pub fn Marks.count_in(self, folder: Id) -> Size { @by_folder.get(folder)?.size else 0 }
+
 pub fn Marks.is_empty(self) -> Bool { @by_folder.is_empty() }
 
 pub fn Marks.folders(self) -> List<Id> { @by_folder.keys() }
@@ -79,4 +97,20 @@ test "a place that's marked twice keeps the older round, and its doubt" {
   mark = marks.take_folder(nodes.top)["a"]
   expect not mark.believes_disk(4) and mark.believes_disk(5)
   expect marks.folders().is_empty()
+}
+
+test "batches from the end take each mark once, though each is put back" {
+  var marks = Marks.new(), taken = List<Text>()
+  for name in ["a", "b", "c", "d", "e"] {
+    marks.add(Place { folder: nodes.top, name }, Mark { round: 0 })
+  }
+
+  for (start, end) in [(3, 5), (1, 3), (0, 1)] {
+    for name, mark in marks.take_between(nodes.top, start, end) {
+      marks.add(Place { folder: nodes.top, name }, mark)
+      taken.push(name)
+    }
+  }
+
+  expect taken.sorted() == ["a", "b", "c", "d", "e"]
 }

@@ -38,6 +38,8 @@ pub type Tracker {
   events: Feed,
   pub readonly picture: Tree,
   marks: Marks = Marks.new(),
+  // how many names a walk looks at in one go, and how many events may wait for it
+  batch: Int = 1024,
   round: Int = 0,
   is_recheck_due: Bool = false,  // since events were lost during the first walk
   folder_by_watch: Map<Int, Id> = Map(),
@@ -188,6 +190,8 @@ fn Tracker.next_round(edit self) {
   @apply_events()
   @reached_by_path.clear()
 }
+
+fn Tracker.is_behind(self) -> Bool { @events.backlog.size >= @batch }
 
 fn Tracker.check_mounts(self) {
   claim if succeeds {

@@ -1285,3 +1285,56 @@ test "a loss late in the first walk is forgiven, even if the tree has no folders
   with Watch = Overflow { reads_before: 1 } { expect tracker.catch_up(1s) is not none }
   expect tracker.catch_up(1s) is not none
 }
+
+// Reads the events whenever a name is looked at, as a long job does now and then.
+fn Tool.hurry(edit self, batch: Batch) {
+  @tracker.batch = batch
+  @tracker.events.steps_between_reads = 1
+}
+
+type SmallBatch = Int where 1 <= it <= 3
+
+test "a listing matches the disk, though events are followed in the middle of a walk" (
+  policy: Policy?,
+  has_links: Bool,
+  batch: SmallBatch,
+  before: Commands,
+  during: Commands,
+  swaps: List<Bool>,
+) {
+  setup = "{if has_links { linked_tree } else { some_tree }}; {untouched}"
+  var tool = Tool.start(setup, patterns: patterns_for(policy, []))
+  tool.hurry(batch)
+  for command in before { shell.run(command.script()) }
+  with Watch = Meddler { scripts: during.map(command => command.script()), swaps } {
+    expect not tool.ask().contains("quiet")
+  }
+
+  expect not tool.ask().contains("quiet")
+  tool.expect_exact()
+}
+
+test "a walk follows the events that arrive meanwhile, even within one folder" {
+  var tool = Tool.start("mkdir ../outside/d; write a; write b")
+  for file in 0..40 { shell.run("write ../outside/d/{file}") }
+  shell.run("mv ../outside/d d")
+  tool.tracker.next_round()
+  tool.hurry(8)
+  with Watch = Meddler { scripts: List.filled(100, Text("write a; write b")), swaps: [] } {
+    _ = tool.tracker.examine_marks()
+  }
+
+  expect tool.tracker.picture.journal.nodes.size == 43
+  expect tool.tracker.events.backlog.size <= 4 * 10  // A script has four events.
+}
+
+test "a file that's saved behind a walk is in the picture when that ends" {
+  var tool = Tool.start("mkdir ../outside/d; write a")
+  for file in 0..8 { shell.run("write ../outside/d/{file}") }
+  shell.run("mv ../outside/d d")
+  tool.tracker.next_round()
+  tool.hurry(2)
+  scripts = [Text("save a")] + List.filled(each(8..14), Text(""))
+  with Watch = Meddler { scripts, swaps: [] } { _ = tool.tracker.examine_marks() }
+  expect tool.tracker.picture.at(Place { folder: top, name: "a" }) is not none
+}

@@ -1,6 +1,13 @@
 // Looks at the marked names on the disk, and makes the picture agree.
 part of tracker
 
+data Walk {
+  left: List<Id> = [],  // the folders that this pass has yet to reach
+  looks: Size = 0,
+  follow_at: Int? = none,  // after how many looks it may next follow the events
+  has_found_folders: Bool = false,
+}
+
 // Looks at every marked name that can be reached, and at all that's in the new folders among them.
 // Returns true if there were any of those.
 fn Tracker.examine_marks(edit self) -> Bool {
@@ -11,31 +18,70 @@ fn Tracker.examine_marks(edit self) -> Bool {
     }
   }
 
-  var left = @marks.folders(), has_looked = false, has_found_folders = false
-  while left.pop() is some(folder) {
-    oldest = @marks.oldest_in(folder) else continue
-    path = @picture.path(folder) else continue
-    opened = @open_folder(folder, path, oldest) else continue
-    for name, mark in @marks.take_folder(folder) {
-      if not @watch_by_folder.has(folder) { break }  // An earlier name led to its removal.
-      @events.pace()
-      place = Place { folder, name }
-      full_path = @on_disk(path_in(path, name))
-      seen = disk.look(@events, opened, name, full_path, is_folder => @excludes(place, is_folder))
-      has_looked = true
-      if seen is :leaf(details, links) { @note_if_silent(details, links, mark.round) }
-      if @settle(place, mark, seen) is some(found) {
-        left.push(found)
-        has_found_folders = true
-      }
+  // Events that are followed during a pass may mark names that it has left behind, such as that of
+  // a file which was just saved. The last pass follows none, so no answer lacks such a file.
+  var walk = Walk {}
+  for pass in 1..=calm_rounds {
+    invariant if disk.look returned _ { walk.looks > 0 }
 
-      @drop_stray_watch(seen)
+    began_in = @round
+    walk.follow_at = if pass < calm_rounds { walk.looks + @batch } else { none }
+    walk.left = @marks.folders()
+    while walk.left.pop() is some(folder) {
+      invariant if disk.look returned _ { walk.looks > 0 }
+
+      @examine_folder(folder, edit walk)
     }
+
+    if @round == began_in { break }
   }
 
   @list_again()
-  if has_looked { @check_mounts() }
-  has_found_folders
+  if walk.looks > 0 { @check_mounts() }
+  walk.has_found_folders
+}
+
+// The backlog can't hold all of a busy tree's events during a long walk, so they're followed
+// between batches. Those go from the last mark to the first, since new marks go at the end.
+fn Tracker.examine_folder(edit self, folder: Id, edit walk: Walk) {
+  claim @mounts == old @mounts
+  claim walk.looks >= old walk.looks
+  claim if disk.look returned _ { walk.looks > old walk.looks }
+
+  oldest = @marks.oldest_in(folder) else return
+  var end = @marks.count_in(folder)
+  while end > 0 {
+    if walk.follow_at is some(looks) and walk.looks >= looks and @is_behind() {
+      @next_round()
+      walk.follow_at = walk.looks + @batch
+    }
+
+    if @marks.count_in(folder) == 0 { return }
+    path = @picture.path(folder) else return
+    opened = @open_folder(folder, path, oldest) else return
+    start = max(end - @batch, 0)
+    for name, mark in @marks.take_between(folder, start, end) {
+      if not @watch_by_folder.has(folder) { return }  // An earlier name led to its removal.
+      walk.looks += 1
+      if @examine(opened, path, Place { folder, name }, mark) is some(found) {
+        walk.left.push(found)
+        walk.has_found_folders = true
+      }
+    }
+
+    end = start
+  }
+}
+
+// Looks at one name, in a folder that was opened at `path`. Returns what `settle` does.
+fn Tracker.examine(edit self, opened: io.Folder, path: Str, place: Place, mark: Mark) -> Id? {
+  @events.pace()
+  full_path = @on_disk(path_in(path, place.name))
+  seen = disk.look(@events, opened, place.name, full_path, is_folder => @excludes(place, is_folder))
+  if seen is :leaf(details, links) { @note_if_silent(details, links, mark.round) }
+  found = @settle(place, mark, seen)
+  @drop_stray_watch(seen)
+  found
 }
 
 // A look may have watched a folder that the picture didn't take. That one may be excluded, or come
