@@ -29,3 +29,20 @@ for away in ".trash/big", "../out":
     fill("tree/big", 800, 1000)
     with expecting(removed=800_801):
         shell(f"mv big {away}; rm -rf {away}")
+
+# Two at once
+fill("tree/a", 400, 1000)
+fill("tree/b", 400, 1000)
+with expecting(removed=800_802):
+    shell("mv a .trash/a; rm -rf .trash/a & sleep 0.05; mv b .trash/b; rm -rf .trash/b; wait")
+
+# One that's replaced by a new one, which has to be walked
+fill("tree/big", 400, 1000)
+fill("new", 400, 1000)
+with expecting(removed=400_401, added=400_401):
+    shell("mv big .trash/big; mv ../new new; rm -rf .trash/big")
+
+# One that's being written to
+fill("tree/big", 800, 1000)
+with two_dds("tree/big"), expecting(removed=800_803):
+    shell("mv big .trash/big; sleep 3; mv .trash/big ../busy")

@@ -1338,3 +1338,91 @@ test "a file that's saved behind a walk is in the picture when that ends" {
   with Watch = Meddler { scripts, swaps: [] } { _ = tool.tracker.examine_marks() }
   expect tool.tracker.picture.at(Place { folder: top, name: "a" }) is not none
 }
+
+// A tree with 100 entries in lib/big, which has that many folders.
+fn Tool.with_big_folder(folders: Int) -> Tool {
+  var setup = "mkdir .trash; mkdir busy; mkdir lib; mkdir lib/big"
+  for folder in 0..folders {
+    setup.add("; mkdir lib/big/{folder}")
+    for file in 1..100 / folders { setup.add("; write lib/big/{folder}/{file}") }
+  }
+
+  Tool.excluding(".trash/ old/ /src/big/", setup)
+}
+
+test "however a folder leaves, it's unwatched first, and the queue is read while it's dropped" {
+  set_time_limit(120s)
+  folders = each(1, 10)
+  var tool = Tool.with_big_folder(folders)
+  entries = tool.tracker.picture.journal.nodes.size
+  tool.tracker.events.steps_between_reads = 32
+  shell.run(
+    each("mv lib/big .trash/big", "mv lib/big ../outside/a", "mv lib/big old", "mv lib src")
+  )
+
+  // The loss stops it at one of its reads, so this sees how far it had got by then.
+  reads = each(2, 4, 6)
+  with Watch = Overflow { reads_before: reads } {
+    _ = tool.tracker.catch_up(1s) catch Gap(_) {}
+  }
+
+  dropped = entries - tool.tracker.picture.journal.nodes.size
+  expect dropped <= 32 * reads
+  expect dropped == 0 or Watch.remove.calls.size == 1 + folders
+}
+
+// A program that writes in one folder for as long as that's watched. Each read takes 10 ms.
+type Flood { watch: Int, is_heard: Bool = true, reads_heard: Int = 0 }
+
+Flood is Watch {
+  forward open, add, add_tree, close
+
+  fn remove(edit self, watcher: unix.Watcher, id: Int) -> Watch.remove {
+    if id == @watch { @is_heard = false }
+    Watch.remove(watcher, id)
+  }
+
+  fn read(edit self, watcher: unix.Watcher) -> Watch.read {
+    sim.block_core(10ms)
+    outcome = Watch.read(watcher)
+    :ok(events) = outcome else return outcome
+    if not @is_heard { return outcome }
+    @reads_heard += 1
+    :ok([Change { id: @watch, kind: :written, name: "log".bytes }] + events)
+  }
+}
+
+type LongJob = walk | walk_for_question | drop | recheck
+
+test "a busy folder that has left is soon unwatched, whatever long job is under way" {
+  set_time_limit(120s)
+  var tool = Tool.with_big_folder(each(1, 10))
+  job = each(LongJob.all)
+  if job is not :recheck {
+    shell.run("mv lib/big ../outside/big")
+    tool.tracker.next_round()
+    _ = tasks.sleep(departure_grace)
+  }
+
+  if job is :walk | :walk_for_question {
+    _ = tool.ask()
+    shell.run("mv ../outside/big big")
+  }
+
+  busy = tool.tracker.picture.at(Place { folder: top, name: "busy" }) else panic("it's there")
+  shell.run("mv busy .trash/busy")
+  tool.tracker.next_round()
+  (tool.tracker.batch, tool.tracker.events.steps_between_reads) = (2, 2)
+  var flood = Flood { watch: tool.tracker.watch_by_folder[busy] }
+  with Watch = edit flood {
+    match job {
+      :walk | :drop => tool.tracker.keep_up()
+      :walk_for_question => _ = tool.ask()
+      :recheck => expect tool.tracker.recheck(1s, 2)
+    }
+  }
+
+  expect not flood.is_heard and 10ms * flood.reads_heard <= 2 * departure_grace
+  _ = tool.ask()
+  tool.expect_exact()
+}
