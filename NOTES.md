@@ -14,7 +14,7 @@ None.
 8. After a question with `--recheck`, my listing matches the disk, whatever Linux failed to report. The exception is a file's contents: a recheck compares only entries, so it misses an unreported write or close that left the size and the time as they were.
 9. Neither a deep folder, a recheck nor a timeout costs me a bookmark that the journal has room for.
 10. An excluded entry is outside the tree, in every rule but the one on where the state folder may be. Applying an answer to my listing gives just what a walk would find if it skipped the excluded entries, however things were moved.
-11. Nothing that happens inside an excluded folder is reported, or costs me a bookmark, unless it changes an included entry too.
+11. Nothing that happens inside an excluded folder is reported, or costs me a bookmark, even just after something was moved there, unless it changes an included entry too, or the watcher is stopped or starved meanwhile.
 12. A file that was excluded for a while since my bookmark, and is included now, is reported as added or edited, if it could have been written unseen.
 13. An answer with `--under` names no path outside that folder, even as one end of a move.
 14. Other tools are told just what they would be if I had asked without `--under`.
@@ -50,6 +50,7 @@ None.
 - A line of `--exclude-from`'s file ends at a line feed. Spaces and a carriage return are part of its pattern. A second `--exclude-from` is a wrong command line.
 - A pattern is split at each `/` before anything else, so `a\/b` is wrong. A last part that's `**` is the same as `*`.
 - An entry that goes into an excluded folder and comes back before the watcher has let it go, about 0.1 s after hearing of it, may be reported as moved, as if it had been outside the tree. A file is then edited too.
+- A folder that's moved into one that has no watch yet, and is written to while a long walk is under way, may be reported as removed and added. The watcher can't tell it from one that has left the tree.
 - While the watcher can't tell where a folder is, as after a swap or a move into a folder made an instant before, it goes by the path that the events give. What would be excluded there may be reported as edited, or as removed and added.
 - A move that takes a mount from an excluded path to an included one, or the other way, demands a rescan, as one into or out of the tree does.
 - With `--under`, the answer is the net effect on the folder as if it were a tree of its own. A move out of it is a removal, and a move into it is an addition, each with everything inside. An entry that moves in to the place of one of its kind that has left or been removed is an edit. One that left and came back is reported as if it had stayed inside.

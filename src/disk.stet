@@ -108,9 +108,9 @@ fn look_at_folder(events: Feed, parent: io.Folder, name: Str, path: Path) -> Sig
 }
 
 // Reads a few names at a time, since a huge folder takes long enough for the system's queue of
-// events to overflow. Returns false if the folder has been removed or closed off since it was
-// opened.
-pub fn for_each_entry<E>(folder: io.Folder, visit: fn(Entry) fails E) -> Bool {
+// events to overflow. Returns false if it stopped early, since `visit` returned false, or the
+// folder has been removed or closed off since it was opened.
+pub fn for_each_entry<E>(folder: io.Folder, visit: fn(Entry) -> Bool fails E) -> Bool {
   var is_start = true
   loop {
     match take FileInfo.read_names(folder.handle, replace(edit is_start, false)) {
@@ -118,7 +118,7 @@ pub fn for_each_entry<E>(folder: io.Folder, visit: fn(Entry) fails E) -> Bool {
         if entries.is_empty() { return true }
         var sorted = entries
         sorted.sort_by(entry => entry.name[..])
-        for entry in sorted { visit(entry) }
+        if not sorted.all(entry => visit(entry)) { return false }
       }
       :failed(reason) => {
         e = folder.error("", reason)

@@ -4,7 +4,8 @@
 // that ties them together: wherever the picture differs from the disk, that name is marked, or an
 // event for it is on its way, or its entry is one that's looked at for every question, or its
 // folder is yet to be listed again, as after a move that changed what's excluded in it.
-part tracker/depth, tracker/excluding, tracker/listening, tracker/looking, tracker/rechecking
+part tracker/depth, tracker/excluding, tracker/leaving
+part tracker/listening, tracker/looking, tracker/rechecking
 
 import cores
 import io
@@ -38,9 +39,10 @@ pub type Tracker {
   events: Feed,
   pub readonly picture: Tree,
   marks: Marks = Marks.new(),
-  // how many names a walk looks at in one go, and how many events may wait for it
+  // how many entries a long job takes in one go, and how many events may wait for it
   batch: Int = 1024,
   round: Int = 0,
+  listed_in_round: Int = 0,      // how many names of new folders have been listed in this round
   is_recheck_due: Bool = false,  // since events were lost during the first walk
   folder_by_watch: Map<Int, Id> = Map(),
   watch_by_folder: Map<Id, Int> = Map(),
@@ -51,6 +53,8 @@ pub type Tracker {
   departures: Map<Int, Departure> = Map(),  // by the number that both halves carry
   silent: Set<Inode> = Set(),               // the files that can change with no event
   unclosed: Set<Id> = Set(),                // the new files that no writer has closed yet
+  // The entries that are no longer watched, and are yet to be dropped. Each is after its folder.
+  leaving: List<Id> = [],
   // For a folder, a bound on how many bytes the folders inside it add to its path. It spares most
   // moves a search for those that have crossed the limit.
   reach: Map<Id, Int> = Map(),
@@ -135,7 +139,7 @@ fn Tracker.come_up_to_date(edit self, patience: Duration) -> Bool {
   }
 
   @departures.clear()
-  @forget_detached()
+  @forget_detached(follows_events: false)
   true
 }
 
@@ -156,18 +160,9 @@ pub fn Tracker.keep_up(edit self) {
     _ = @examine_marks()
   }
 
-  now = Clock.monotonic()
-  @departures.retain((_, departure) => now - departure.at < departure_grace)
-  @forget_detached()
-}
-
-// Gives up on the detached entries, apart from those whose move may yet be completed.
-fn Tracker.forget_detached(edit self) {
-  on_the_move = Set.of(@departures.filter_map((_, departure) => departure.id))
-  @forget(@picture.remove_detached(on_the_move))
-
-  // Waiting until most of them are gone spreads the cost.
-  if @unclosed.size > 2 * @picture.journal.nodes.size { @unclosed.retain(id => @picture.has(id)) }
+  examined_in = @round
+  @forget_detached(follows_events: true)
+  if @round != examined_in { _ = @examine_marks() }
 }
 
 // Writing out a large tree takes long enough for the system's queue to overflow. So `write` runs on
@@ -187,6 +182,7 @@ pub fn Tracker.read_picture(edit self, write: pure fn(Tree) -> Text) -> Text {
 fn Tracker.next_round(edit self) {
   @events.sync()
   @round += 1
+  @listed_in_round = 0
   @apply_events()
   @reached_by_path.clear()
 }
@@ -239,27 +235,16 @@ fn Tracker.enter(edit self, folder: Id, watch: Int, opened: io.Folder, round: In
   @watch_by_folder[folder] = watch
   @reached_by_path.push(folder)
   if not @patterns.is_empty() { @scopes[folder] = @scope_at_place(folder) }
-  if not @mark_listing(folder, opened, round) { @unlisted[folder] = round }
-}
 
-// Returns false if the folder has been removed or closed off since it was opened.
-fn Tracker.mark_listing(edit self, folder: Id, opened: io.Folder, round: Int) -> Bool {
-  disk.for_each_entry(opened, entry => {
+  // Events can't be followed here, so if they pile up, the rest is left to `list_again`.
+  is_listed = @may_list_more() and disk.for_each_entry(opened, entry => {
     @events.pace()
     @mark_listed(folder, entry, round)
+    @listed_in_round += 1
+    @may_list_more()
   })
+
+  if not is_listed { @unlisted[folder] = round }
 }
 
-// Stops following the folders that have been removed from the picture.
-fn Tracker.forget(edit self, folders: [Id]) {
-  for folder in folders {
-    watch = @watch_by_folder.swap_remove(folder) else panic("every folder is watched")
-    @folder_by_watch.swap_remove(watch)
-    @scopes.swap_remove(folder)
-    @unlisted.swap_remove(folder)
-    @reach.swap_remove(folder)
-    _ = @marks.take_folder(folder)
-    @events.unwatch(watch)
-    @events.pace()
-  }
-}
+fn Tracker.may_list_more(self) -> Bool { @listed_in_round <= @batch or not @is_behind() }

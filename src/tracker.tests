@@ -1392,14 +1392,15 @@ Flood is Watch {
   }
 }
 
-type LongJob = walk | walk_for_question | drop | recheck
+type LongJob = walk | walk_for_question | drop | drop_renamed | recheck
 
 test "a busy folder that has left is soon unwatched, whatever long job is under way" {
   set_time_limit(120s)
   var tool = Tool.with_big_folder(each(1, 10))
   job = each(LongJob.all)
+  (tool.tracker.batch, tool.tracker.events.steps_between_reads) = (2, 2)
   if job is not :recheck {
-    shell.run("mv lib/big ../outside/big")
+    shell.run("mv lib/big {if job is :drop_renamed { "old" } else { "../outside/big" }}")
     tool.tracker.next_round()
     _ = tasks.sleep(departure_grace)
   }
@@ -1412,17 +1413,60 @@ test "a busy folder that has left is soon unwatched, whatever long job is under 
   busy = tool.tracker.picture.at(Place { folder: top, name: "busy" }) else panic("it's there")
   shell.run("mv busy .trash/busy")
   tool.tracker.next_round()
-  (tool.tracker.batch, tool.tracker.events.steps_between_reads) = (2, 2)
   var flood = Flood { watch: tool.tracker.watch_by_folder[busy] }
   with Watch = edit flood {
     match job {
-      :walk | :drop => tool.tracker.keep_up()
+      :walk | :drop | :drop_renamed => tool.tracker.keep_up()
       :walk_for_question => _ = tool.ask()
       :recheck => expect tool.tracker.recheck(1s, 2)
     }
   }
 
-  expect not flood.is_heard and 10ms * flood.reads_heard <= 2 * departure_grace
+  // The search for a folder's watches only reads the events. Here that's 50 reads, and 25 more
+  // while they're followed.
+  searching = if job is :drop { 750ms } else { 0ms }
+  expect not flood.is_heard and 10ms * flood.reads_heard <= 2 * departure_grace + searching
+  _ = tool.ask()
+  tool.expect_exact()
+}
+
+test "a listing matches the disk, though folders are dropped a few entries at a time" (
+  policy: Policy?,
+  has_links: Bool,
+  batch: SmallBatch,
+  steps: Steps,
+) {
+  setup = "{if has_links { linked_tree } else { some_tree }}; {untouched}"
+  var tool = Tool.start(setup, patterns: patterns_for(policy, []))
+  tool.hurry(batch)
+  for step in steps + [Step.ask] {
+    tool.take_step(step)
+    if step is :keep_up { _ = tasks.sleep(departure_grace) }
+    if step is :ask { tool.expect_exact() }
+  }
+}
+
+test "a walk stops listing new folders while events pile up, however small each is" {
+  var tool = Tool.start("mkdir ../outside/big; mkdir busy")
+  for folder in 0..16 {
+    shell.run("mkdir ../outside/big/{folder}")
+    for file in 0..15 { shell.run("write ../outside/big/{folder}/{file}") }
+  }
+
+  busy = tool.tracker.picture.at(Place { folder: top, name: "busy" }) else panic("it's there")
+  shell.run("mv ../outside/big big; mv busy ../outside/busy")
+  tool.tracker.next_round()
+  (tool.tracker.batch, tool.tracker.events.steps_between_reads) = (16, 2)
+  listings = FileInfo.read_names.calls.size
+  var flood = Flood { watch: tool.tracker.watch_by_folder[busy] }
+  with Watch = edit flood { tool.tracker.keep_up() }
+
+  // Listing them all takes 120 reads.
+  expect flood.reads_heard <= 60
+
+  // Nor does it read names that it won't use. A whole listing takes two calls, and it may cut a few
+  // short.
+  expect FileInfo.read_names.calls.size - listings <= 2 * 17 + 4
   _ = tool.ask()
   tool.expect_exact()
 }

@@ -15,7 +15,7 @@ pub type Tree {
   pub readonly journal: Journal,
   children: Children,  // for each folder
   by_inode: inodes.Index = inodes.Index.new(),
-  detached: Set<Id> = Set(),
+  pub readonly detached: Set<Id> = Set(),
   losses: Map<Id, Int> = Map(),  // how many names have left each folder since the last bookmark
   last_id: Size = 0,
   order: ProofOnly<List<Id>> = proof_only([]),  // each entry before its folder
@@ -298,13 +298,6 @@ fn Tree.remove_one(edit self, id: Id) -> List<Id>? {
   }
 
   inside
-}
-
-// Returns the folders that were removed.
-pub fn Tree.remove_detached(edit self, spared: Set<Id>) -> List<Id> {
-  var folders = List<Id>()
-  for id in @detached.difference(spared) { folders.append(@remove(id)) }
-  folders
 }
 
 pub fn Tree.bookmark(edit self) -> Size {

@@ -48,7 +48,7 @@ test "giving up on a detached entry leaves the one that took its name" {
   first = tree.make(top, "a", :file)
   tree.detach(first)
   second = tree.make(top, "a", :file)
-  _ = tree.remove_detached(Set())
+  _ = tree.remove(first)
   expect not tree.has(first) and tree.at(Place { folder: top, name: "a" }) == second
 }
 

@@ -29,14 +29,14 @@ fn Tracker.mark_listed(edit self, folder: Id, entry: unix.Entry, round: Int) {
 // Removes the entry that has been moved to an excluded name.
 fn Tracker.drop_departure(edit self, move_id: Int) {
   departure = @departures.swap_remove(move_id) else return
-  if departure.id is some(id) and @picture.is_detached(id) { @forget(@picture.remove(id)) }
+  if departure.id is some(id) and @picture.is_detached(id) { @remove([id]) }
 }
 
 // Call this whenever a watched folder has been put at another place. It removes what's now excluded
 // inside it at once, so that later events there count for nothing. What's now included has to be
 // found on the disk, which `list_again` does.
 fn Tracker.rescope(edit self, moved: Id, round: Int) {
-  var left: List<Id> = [moved]
+  var left: List<Id> = [moved], excluded = List<Id>()
   while left.pop() is some(folder) {
     earlier = @scopes.get(folder) else continue
     scope = @scope_at_place(folder)
@@ -46,21 +46,12 @@ fn Tracker.rescope(edit self, moved: Id, round: Int) {
     for id in @picture.inside(folder) {
       @events.pace()
       if @excludes_as(id, @picture.node(id).place) {
-        @forget(@picture.remove(id))
+        excluded.push(id)
       } else if @scopes.has(id) {
         left.push(id)
       }
     }
   }
-}
 
-// Marks the names that moves have brought in, or that an earlier listing didn't reach. They're
-// looked at after the next sync, so a rename isn't taken for a new entry.
-fn Tracker.list_again(edit self) {
-  for folder, round in copy @unlisted {
-    @events.pace()
-    path = @picture.path(folder) else continue
-    opened = @open_folder(folder, path, round) else continue
-    if @mark_listing(folder, opened, round) { @unlisted.swap_remove(folder) }
-  }
+  @remove(excluded)
 }

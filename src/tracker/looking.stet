@@ -2,9 +2,9 @@
 part of tracker
 
 data Walk {
-  left: List<Id> = [],  // the folders that this pass has yet to reach
-  looks: Size = 0,
-  follow_at: Int? = none,  // after how many looks it may next follow the events
+  left: List<Id> = [],     // the folders that this pass has yet to reach
+  steps: Size = 0,         // how many names it has listed or looked at
+  follow_at: Int? = none,  // after how many steps it may next follow the events
   has_found_folders: Bool = false,
 }
 
@@ -18,17 +18,19 @@ fn Tracker.examine_marks(edit self) -> Bool {
     }
   }
 
+  @drop_leaving(follows_events: true)
+
   // Events that are followed during a pass may mark names that it has left behind, such as that of
   // a file which was just saved. The last pass follows none, so no answer lacks such a file.
   var walk = Walk {}
   for pass in 1..=calm_rounds {
-    invariant if disk.look returned _ { walk.looks > 0 }
+    invariant if disk.look returned _ { walk.steps > 0 }
 
     began_in = @round
-    walk.follow_at = if pass < calm_rounds { walk.looks + @batch } else { none }
+    walk.follow_at = if pass < calm_rounds { walk.steps + @batch } else { none }
     walk.left = @marks.folders()
     while walk.left.pop() is some(folder) {
-      invariant if disk.look returned _ { walk.looks > 0 }
+      invariant if disk.look returned _ { walk.steps > 0 }
 
       @examine_folder(folder, edit walk)
     }
@@ -36,8 +38,14 @@ fn Tracker.examine_marks(edit self) -> Bool {
     if @round == began_in { break }
   }
 
-  @list_again()
-  if walk.looks > 0 { @check_mounts() }
+  walk.follow_at = none
+  for folder in @unlisted.keys() {
+    invariant if disk.look returned _ { walk.steps > 0 }
+
+    _ = @list_again(folder, edit walk)
+  }
+
+  if walk.steps > 0 { @check_mounts() }
   walk.has_found_folders
 }
 
@@ -45,24 +53,21 @@ fn Tracker.examine_marks(edit self) -> Bool {
 // between batches. Those go from the last mark to the first, since new marks go at the end.
 fn Tracker.examine_folder(edit self, folder: Id, edit walk: Walk) {
   claim @mounts == old @mounts
-  claim walk.looks >= old walk.looks
-  claim if disk.look returned _ { walk.looks > old walk.looks }
+  claim walk.steps >= old walk.steps
+  claim if disk.look returned _ { walk.steps > old walk.steps }
 
+  if walk.follow_at is not none and @list_again(folder, edit walk) { @follow(edit walk) }
   oldest = @marks.oldest_in(folder) else return
   var end = @marks.count_in(folder)
   while end > 0 {
-    if walk.follow_at is some(looks) and walk.looks >= looks and @is_behind() {
-      @next_round()
-      walk.follow_at = walk.looks + @batch
-    }
-
+    @follow_if_due(edit walk)
     if @marks.count_in(folder) == 0 { return }
     path = @picture.path(folder) else return
     opened = @open_folder(folder, path, oldest) else return
     start = max(end - @batch, 0)
     for name, mark in @marks.take_between(folder, start, end) {
       if not @watch_by_folder.has(folder) { return }  // An earlier name led to its removal.
-      walk.looks += 1
+      walk.steps += 1
       if @examine(opened, path, Place { folder, name }, mark) is some(found) {
         walk.left.push(found)
         walk.has_found_folders = true
@@ -73,6 +78,38 @@ fn Tracker.examine_folder(edit self, folder: Id, edit walk: Walk) {
   }
 }
 
+// If a folder is to be listed again, this marks the names that the picture lacks, and returns true.
+// A sync has to come before they're looked at, or a rename would be taken for a new entry.
+fn Tracker.list_again(edit self, folder: Id, edit walk: Walk) -> Bool {
+  round = @unlisted.get(folder) else return false
+  @events.pace()
+  path = @picture.path(folder) else return false
+  opened = @open_folder(folder, path, round) else return false
+
+  // An event that's followed meanwhile may ask for another listing, or remove the folder.
+  @unlisted.swap_remove(folder)
+  is_listed = disk.for_each_entry(opened, entry => {
+    @events.pace()
+    @mark_listed(folder, entry, round)
+    walk.steps += 1
+    @follow_if_due(edit walk)
+    @watch_by_folder.has(folder)
+  })
+
+  if not is_listed and @watch_by_folder.has(folder) { @unlisted[folder] = round }
+  true
+}
+
+fn Tracker.follow_if_due(edit self, edit walk: Walk) {
+  if walk.follow_at is some(steps) and walk.steps >= steps and @is_behind() { @follow(edit walk) }
+}
+
+fn Tracker.follow(edit self, edit walk: Walk) {
+  @follow_backlog()
+  @drop_leaving(follows_events: true)
+  walk.follow_at = walk.steps + @batch
+}
+
 // Looks at one name, in a folder that was opened at `path`. Returns what `settle` does.
 fn Tracker.examine(edit self, opened: io.Folder, path: Str, place: Place, mark: Mark) -> Id? {
   @events.pace()
@@ -81,6 +118,7 @@ fn Tracker.examine(edit self, opened: io.Folder, path: Str, place: Place, mark: 
   if seen is :leaf(details, links) { @note_if_silent(details, links, mark.round) }
   found = @settle(place, mark, seen)
   @drop_stray_watch(seen)
+  @drop_leaving(follows_events: false)
   found
 }
 
@@ -221,7 +259,7 @@ fn Tracker.bring_back(edit self, id: Id, place: Place, mark: Mark, details: Deta
     // Names were swapped and swapped back while a watch was set, now or earlier, so it landed on
     // the wrong folder. Both are looked at afresh.
     @marks.add(place, mark)
-    @forget(@picture.remove(id))
+    @remove([id])
     return none
   }
 

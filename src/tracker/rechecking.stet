@@ -46,6 +46,7 @@ fn Tracker.mark_contents(edit self, folder: Id, edit progress: Progress) -> Bool
   disk.for_each_entry(opened, entry => {
     if @watch_by_folder.has(folder) { @mark_listed(folder, entry, @round) }
     @take_step(edit progress)
+    true
   })
 }
 

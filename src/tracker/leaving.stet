@@ -1,0 +1,86 @@
+// Takes entries out of the picture. A folder that has left the tree still has its watches, and what
+// goes on in it could fill the system's queue. So those go first, and its entries a few at a time.
+part of tracker
+
+// Removes entries and all that's inside them. If that's a lot, they're only detached for now, and
+// `drop_leaving` does the rest.
+fn Tracker.remove(edit self, ids: [Id]) {
+  entries = @stop_watching(ids)
+  if entries.size <= @batch {
+    for id in ids { @forget(@picture.remove(id)) }
+  } else {
+    for id in ids { @picture.detach(id) }
+    @leaving.append(entries)
+  }
+}
+
+// Returns the entries and all that's inside them, each after its folder.
+fn Tracker.stop_watching(edit self, ids: [Id]) -> List<Id> {
+  var entries = copy ids, done = 0
+  while entries.get(done) is some(id) {
+    done += 1
+    @events.pace()
+    watch = @watch_by_folder.get(id) else continue
+    @folder_by_watch.swap_remove(watch)
+    @events.unwatch(watch)
+    entries.append(@picture.inside(id))
+  }
+
+  entries
+}
+
+// If it follows the events meanwhile, the marks have to be examined afterward.
+fn Tracker.drop_leaving(edit self, follows_events: Bool) {
+  while @leaving.pop() is some(id) {
+    @events.pace()
+    if @picture.has(id) { @forget(@picture.remove(id)) }
+    if follows_events and @leaving.size % @batch == 0 and @is_behind() { @follow_backlog() }
+  }
+}
+
+// Drops what was kept about the folders that have been removed from the picture.
+fn Tracker.forget(edit self, folders: [Id]) {
+  for folder in folders {
+    @watch_by_folder.swap_remove(folder)
+    @scopes.swap_remove(folder)
+    @unlisted.swap_remove(folder)
+    @reach.swap_remove(folder)
+    _ = @marks.take_folder(folder)
+  }
+}
+
+// Gives up on the moves whose second half is overdue, and returns the entries of the rest.
+fn Tracker.still_on_the_move(edit self) -> Set<Id> {
+  now = Clock.monotonic()
+  @departures.retain((_, departure) => now - departure.at < departure_grace)
+  Set.of(@departures.filter_map((_, departure) => departure.id))
+}
+
+// Gives up on the detached entries, apart from those whose move may yet be completed.
+fn Tracker.forget_detached(edit self, follows_events: Bool) {
+  on_the_move = @still_on_the_move()
+  @remove(@picture.detached.difference(on_the_move).keys())
+  @drop_leaving(follows_events)
+
+  // Waiting until most of them are gone spreads the cost.
+  if @unclosed.size > 2 * @picture.journal.nodes.size { @unclosed.retain(id => @picture.has(id)) }
+}
+
+// Follows the events in the middle of a long job. The job may yet find where a detached folder
+// went, so this gives up only on those that the events came from.
+fn Tracker.follow_backlog(edit self) {
+  heard = Set.of(@events.backlog.map(event => event.id))
+  @next_round()
+  if @picture.is_settled() { return }
+
+  var busy = Set<Id>()
+  for watch in heard {
+    folder = @folder_by_watch.get(watch) else continue
+    if @picture.ancestry(folder).last() is some(outermost) and @picture.is_detached(outermost) {
+      busy.add(outermost)
+    }
+  }
+
+  on_the_move = @still_on_the_move()
+  @remove(busy.difference(on_the_move).keys())
+}
