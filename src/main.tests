@@ -309,3 +309,13 @@ test "tools that ask about their own folders at once are told only of those" wit
       == "added 0/0, added 0/1, added 1/0, added 1/1, added 2/0, added 2/1"
   })
 }
+
+test "the help says that just --exclude can be repeated" with scenarios {
+  with_tree(() => {
+    (command, expected) = each(("watch", "--exclude"), ("list", ""), ("changes", ""))
+    help = run_command("{command} --help")
+    expect help.exit_code == 0 and help.stderr == ""
+    repeatable = help.stdout.lines().filter(line => line.contains("can be repeated"))
+    expect repeatable.map(line => line.words().first() else "").join(" ") == expected
+  })
+}
