@@ -319,3 +319,15 @@ test "the help says that just --exclude can be repeated" with scenarios {
     expect repeatable.map(line => line.words().first() else "").join(" ") == expected
   })
 }
+
+test "an option that the help says can be repeated isn't refused for that" with scenarios {
+  with_tree(() => {
+    command = each("watch missing", "bookmark", "list", "changes b")
+    for line in run_command("{command} --help").stdout.lines() {
+      option = line.words().first_where(word => word.starts_with("--")) else continue
+      if line.contains("repeated") {
+        expect run_command("{command} {option} 1 {option} 2 --state state").exit_code != 2
+      }
+    }
+  })
+}
