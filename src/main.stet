@@ -38,8 +38,9 @@ type Command =
 
 data Watch {
   journal_limit: Size = 1_000_000,  // the most changed entries to remember
-  exclude: List<cli.AnyText>,  // leave out what matches, or with a leading ! take it back in
-  exclude_from: OneFile,  // a file with a pattern on each line, which come before the others
+  exclude: List<cli.AnyText>,       // leave out what matches, or with a leading ! take it back in
+  // a file with a pattern on each line, which come before the others (only once)
+  exclude_from: OneFile,
 }
 
 // A plain option would let a second file silently take the first one's place.
@@ -53,7 +54,7 @@ data Ask {
 type Seconds = Int where it >= 1
 
 data Narrow {
-  under: OnePath,  // only what's inside this one folder of the tree, such as docs/sub
+  under: OnePath,  // only what's inside this one folder of the tree, such as docs/sub (only once)
 }
 
 type OnePath = List<cli.AnyText> where it.size <= 1, "can only be given once"
@@ -72,7 +73,10 @@ Ask is cli.Cli { timeout as "--timeout SECONDS" }
 Narrow is cli.Cli { under as "--under PATH" }
 
 fn main() -> u8 {
-  Since { state, command } = cli.read<Since>("since") catch e { return cli.report(e) }
+  Since { state, command } = cli.read<Since>("since", prints_help: false) catch e {
+    return if e.reason is :help { print_help(e.help) } else { cli.report(e) }
+  }
+
   match command {
     :watch(tree, options) => watch(tree.path(), state.path(), options)
     :bookmark(options) => ask(state.path(), :bookmark, options)
@@ -80,6 +84,15 @@ fn main() -> u8 {
     :changes(bookmark, options, narrow) =>
       ask(state.path(), :changes(bookmark), options, narrow.path())
   }
+}
+
+// std/cli says that any list can be repeated, even one that's there to refuse a second value.
+fn print_help(lines: [LogLine]) -> u8 {
+  for line in lines {
+    Console.print(line.unquoted().replace("once) (can be repeated)", "once)"))
+  }
+
+  0
 }
 
 fn watch(root: Path, state: Path, options: Watch) -> u8 {
