@@ -81,6 +81,9 @@ fn Tracker.examine_folder(edit self, folder: Id, edit walk: Walk) {
 // If a folder is to be listed again, this marks the names that the picture lacks, and returns true.
 // A sync has to come before they're looked at, or a rename would be taken for a new entry.
 fn Tracker.list_again(edit self, folder: Id, edit walk: Walk) -> Bool {
+  claim @mounts == old @mounts
+  claim walk.steps >= old walk.steps
+
   round = @unlisted.get(folder) else return false
   @events.pace()
   path = @picture.path(folder) else return false
