@@ -1,7 +1,7 @@
 # Notes
 
 ## Open questions
-None.
+- Rule 11 excepts a watcher that's stopped or starved. Does that cover its own pauses, which README.md's Limits gives? I took it to. It matters only if a folder is moved to an excluded path while another job of about a million entries is under way, and has over about 150,000 events a second before it's unwatched. Closing that gap takes a larger `fs.inotify.max_queued_events`, or a thread that only reads events, which Stet's watches don't allow.
 
 ## Rules that must always hold
 1. If I apply an answer to the listing at its bookmark, I get the current listing. The exception is a change that Linux doesn't report, as README.md's Limits lists, until a question has `--recheck`.
