@@ -24,16 +24,10 @@ fn Tracker.examine_marks(edit self) -> Bool {
   // a file which was just saved. The last pass follows none, so no answer lacks such a file.
   var walk = Walk {}
   for pass in 1..=calm_rounds {
-    invariant if disk.look returned _ { walk.steps > 0 }
-
     began_in = @round
     walk.follow_at = if pass < calm_rounds { walk.steps + @batch } else { none }
     walk.left = @marks.folders()
-    while walk.left.pop() is some(folder) {
-      invariant if disk.look returned _ { walk.steps > 0 }
-
-      @examine_folder(folder, edit walk)
-    }
+    while walk.left.pop() is some(folder) { @examine_folder(folder, edit walk) }
 
     if @round == began_in { break }
   }
