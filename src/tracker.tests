@@ -11,7 +11,13 @@ import ./shell
 with Fs, Disk, Disks, FileInfo, FileControl = FakeDisk.new(), Watch = FakeWatch.new()
 
 // A tool that keeps a listing up to date.
-type Tool { tracker: Tracker, bookmark: Int, listing: Listing, patterns: List<Text> }
+type Tool {
+  tracker: Tracker,
+  bookmark: Int,
+  listing: Listing,
+  patterns: List<Text>,
+  patience: Duration = 1s,
+}
 
 // Slashes pad the tree's path, so that only `room` bytes of the limit are left for what's below it.
 fn padded_root(room: Int) -> Path { system.any_path("tree{"/".repeat(4089 - room)}") }
@@ -28,7 +34,7 @@ fn Tool.start(setup: Str, room: Int = shell.usual_room, patterns: [Text] = []) -
 
 // Applies the changes since the tool last asked, and returns them in a few words.
 fn Tool.ask(edit self) -> Text {
-  bookmark = @tracker.catch_up(1s) else panic("the tree is quiet")
+  bookmark = @tracker.catch_up(@patience) else panic("the tree is quiet")
   answer = changes.since(@tracker.picture, @bookmark) else panic("the journal has room")
   (@bookmark, @listing) = (bookmark, apply(@listing, answer))
   summary(answer)
@@ -1286,8 +1292,10 @@ test "a loss late in the first walk is forgiven, even if the tree has no folders
   expect tracker.catch_up(1s) is not none
 }
 
-// Reads the events whenever a name is looked at, as a long job does now and then.
+// Reads the events whenever a name is looked at, as a long job does now and then. Each read takes
+// simulated time, so a question gets the watcher's real patience.
 fn Tool.hurry(edit self, batch: Batch) {
+  @patience = 10s
   @tracker.batch = batch
   @tracker.events.steps_between_reads = 1
 }
