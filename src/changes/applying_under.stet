@@ -1,4 +1,4 @@
-// Rule 15: applying an answer about one folder to its listing at the bookmark gives its current
+// Rule 10: applying an answer about one folder to its listing at the bookmark gives its current
 // listing. That's rule 1 for the folder's contents, with the folder's path before each of theirs.
 part of changes
 

@@ -1,4 +1,4 @@
-// Rules 13 and 15: what a listing and an answer about one folder have to be.
+// Rule 10: what a listing and an answer about one folder have to be.
 part of changes
 
 // Whether a listing has each of the entries inside the folder, and nothing else.
