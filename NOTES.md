@@ -18,7 +18,6 @@ Comments in src/ refer to these by number. "Limits" is the section of README.md.
 
 ## Other rules
 ### Bookmarks and questions
-- The journal's limit counts records, and a record is one entry that changed between one bookmark and the next.
 - The journal is only in memory. Changes made while no watcher runs are unseen, so a saved one couldn't honor a bookmark anyway.
 - A bookmark can be used any number of times, by any number of tools. If nothing has changed, the next one is the same.
 - `changes` gives changes or a rescan, even if the bookmark is nonsense or no watcher answers.
@@ -37,7 +36,6 @@ Comments in src/ refer to these by number. "Limits" is the section of README.md.
 ### Moves that the watcher can't follow
 - A file that moves into a folder made an instant before, or by swapping two names in one step, is reported as moved and edited, or as removed and added. One that's quickly renamed back and forth may be reported as edited, and so may one that it displaced.
 - While the watcher can't tell where a folder is, as after such a move, it goes by the path that the events give. What would be excluded there may be reported as edited, or as removed and added.
-- A folder that's moved into one that has no watch yet, and is written to while a long walk is under way, may be reported as removed and added. The watcher can't tell it from one that has left the tree.
 - A move that only a recheck finds may be reported as a removal and an addition.
 - An entry that goes into an excluded folder and comes back before the watcher has let it go, about 0.1 s after hearing of it, may be reported as moved, as if it had been outside the tree. A file is then edited too.
 
@@ -49,7 +47,7 @@ Comments in src/ refer to these by number. "Limits" is the section of README.md.
 - A move that takes a mount from an excluded path to an included one, or the other way, demands a rescan, as one into or out of the tree does.
 
 ### Patterns and `--under`
-- A line of `--exclude-from`'s file ends at a line feed. Spaces and a carriage return are part of its pattern. A second `--exclude-from` is a wrong command line.
+- A line of `--exclude-from`'s file ends at a line feed, and all that's before that is its pattern. A second `--exclude-from` is a wrong command line.
 - A pattern is split at each `/` before anything else, so `a\/b` is wrong. A last part that's `**` is the same as `*`.
 - `--under` means whichever folder has that path, at the bookmark and now, and the answer is the net effect on it as if it were a tree of its own. So an entry that left and came back is reported as if it had stayed inside. If another folder comes to have the path, its contents are added, or are edits where they take the place of entries of their kind.
 - The word after `--under` is its PATH, even if it begins with a dash.

@@ -11,7 +11,8 @@ import time
 from support import Tool, ask, changes_after, small_tree, summary, watcher, write
 
 README = (pathlib.Path(__file__).parent / "../README.md").read_text()
-LIMITS = [line for line in README.split("## Limits")[1].splitlines() if line.startswith("- ")]
+SECTION = README.split("### Changes that Linux doesn't report")[1].split("\n#")[0]
+LIMITS = [line for line in SECTION.splitlines() if line.startswith("- ")]
 
 
 def write_by_io_submit(file):
