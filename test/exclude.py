@@ -2,56 +2,34 @@
 """Entries that are excluded by patterns."""
 import contextlib
 import os
-import shutil
 import subprocess
 import time
 
 from support import (
-    PROGRAM, Tool, ask, changes_after, excluding, paused, summary, watch_count, watcher, write,
+    Tool, changes_after, counts, listed, paused, run, shell, summary, tree_of, watch_count,
+    watching, write,
 )
-
-
-@contextlib.contextmanager
-def tree_of(files):
-    os.mkdir("tree")
-    for path in files.split():
-        os.makedirs(os.path.dirname(f"tree/{path}"), exist_ok=True)
-        write(f"tree/{path}", "one\n")
-    yield
-    shutil.rmtree("tree")
-
-
-@contextlib.contextmanager
-def watching(patterns, files, *options):
-    with tree_of(files), watcher(*excluding(patterns.split()), *options) as process:
-        yield Tool(patterns.split()), process
-
-
-def listed(*options):
-    return " ".join(entry["path"] for entry in ask("list", *options)["entries"])
-
-
-def shell(script):
-    subprocess.run(["sh", "-ec", script], cwd="tree", check=True)
 
 
 def names_at_any_depth():
     files = "a.c a.o .o A.O keep.o build/keep.o src/b.o src/build"
-    with watching("*.o build/ !keep.o", files):
-        assert listed() == "A.O a.c keep.o src src/build"
-    with watching("!keep.o *.o build/", files):
-        assert listed() == "A.O a.c src src/build"
+    with watching(files, patterns="*.o build/ !keep.o"):
+        assert listed() == "A.O a.c keep.o src src/build".split()
+    with watching(files, patterns="!keep.o *.o build/"):
+        assert listed() == "A.O a.c src src/build".split()
 
 
 def whole_paths():
     files = "* log cache/f doc/1.md doc/12.md doc/é.md x/log x/cache/f x/doc/1.md x/y/z/cache/f"
-    with watching(r"/log x/**/cache doc/?.md \*", files) as (tool, _):
-        assert listed() == "cache cache/f doc doc/12.md x x/doc x/doc/1.md x/log x/y x/y/z"
+    with watching(files, patterns=r"/log x/**/cache doc/?.md \*") as (tool, _):
+        assert listed() == (
+            "cache cache/f doc doc/12.md x x/doc x/doc/1.md x/log x/y x/y/z".split()
+        )
         tool.check()
 
 
 def a_build_costs_nothing():
-    with watching("build/ *.o", "a", "--journal-limit", "1") as (tool, process):
+    with watching("a", "--journal-limit", "1", patterns="build/ *.o") as (tool, process):
         start, watches = tool.bookmark, watch_count(process)
         write("tree/b.o")
         outputs = [f"tree/build/{folder}/{file}" for folder in range(500) for file in range(100)]
@@ -70,7 +48,7 @@ def a_build_costs_nothing():
 
 
 def a_move_changes_what_is_excluded(pause):
-    with watching("/src/gen/", "lib/a lib/gen/x") as (tool, process):
+    with watching("lib/a lib/gen/x", patterns="/src/gen/") as (tool, process):
         from_start = Tool(tool.patterns)
         with pause(process):
             shell("mv lib src")
@@ -85,7 +63,7 @@ def a_move_changes_what_is_excluded(pause):
 
 
 def moves_to_and_from_excluded_names(pause):
-    with watching("*.tmp old/", "a b d/f old/g old/h.tmp") as (tool, process):
+    with watching("a b d/f old/g old/h.tmp", patterns="*.tmp old/") as (tool, process):
         with pause(process):
             shell("echo two > a.tmp; mv a.tmp a; mv b b.tmp; mv old new; mv d old")
         expected = "removed b, removed d, removed d/f, added new, added new/g, edited a"
@@ -93,7 +71,7 @@ def moves_to_and_from_excluded_names(pause):
 
 
 def only_folders(pause):
-    with watching("out/ skip/", "a out skip/f") as (tool, process):
+    with watching("a out skip/f", patterns="out/ skip/") as (tool, process):
         with pause(process):
             shell("rm out; mkdir out; touch out/f")
         assert changes_after(tool, "") == "removed out"
@@ -104,7 +82,7 @@ def only_folders(pause):
 
 
 def a_folder_moved_into_an_excluded_one_loses_its_watches():
-    with watching("skip/", "skip/f d/e/f") as (tool, process):
+    with watching("skip/f d/e/f", patterns="skip/") as (tool, process):
         shell("mv d skip/d")
         deadline = time.monotonic() + 30
         while watch_count(process) > 2:
@@ -117,34 +95,30 @@ def a_folder_moved_into_an_excluded_one_loses_its_watches():
 
 def a_move_can_change_much():
     files = " ".join(f"a/{folder}/{file}.{'co'[file % 2]}" for folder in range(500) for file in range(100))
-    with watching("b/**/*.o", files) as (tool, _):
-        for script, counts in ("mv a b", [25000, 1, 0, 0]), ("mv b a", [0, 1, 25000, 0]):
+    with watching(files, patterns="b/**/*.o") as (tool, _):
+        for script, expected in ("mv a b", [25000, 1, 0, 0]), ("mv b a", [0, 1, 25000, 0]):
             shell(script)
-            answer = tool.update()
-            assert [len(answer[key]) for key in ("removed", "moved", "added", "edited")] == counts
+            assert counts(tool.update()) == expected
             tool.check()
 
 
 def patterns_from_a_file():
     write("rules", "#a\n\n*.o\n")
-    with watching("!keep.o", "#a a.o keep.o", "--exclude-from", "rules"):
-        assert listed() == "#a keep.o"
+    with watching("#a a.o keep.o", "--exclude-from", "rules", patterns="!keep.o"):
+        assert listed() == "#a keep.o".split()
         os.truncate("rules", 0)
-        assert listed("--recheck") == "#a keep.o"
+        assert listed("--recheck") == "#a keep.o".split()
 
 
 def odd_bytes_from_a_pipe():
     os.mkfifo("pipe")
     with subprocess.Popen(["sh", "-c", r"printf 'a\377\nc \nd\r\n' > pipe"]):
-        with watching("b\udcfe x?", "a\udcff a\udcfe b\udcfe c d x\udcff", "--exclude-from", "pipe"):
-            assert listed() == "a\U0010fefe c d"
+        files = "a\udcff a\udcfe b\udcfe c d x\udcff"
+        with watching(files, "--exclude-from", "pipe", patterns="b\udcfe x?"):
+            assert listed() == "a\U0010fefe c d".split()
 
 
 def refusals():
-    def run(*words):
-        result = subprocess.run([PROGRAM, *words], capture_output=True, text=True, timeout=60)
-        return result.returncode, result.stderr
-
     with tree_of(""):
         watch = ["watch", "tree", "--state", "unused"]
         for pattern in "", "/", "!", "a//b", "../a", "*.[ch]", "a\\":

@@ -26,11 +26,11 @@ if __name__ == "__main__":
             end = time.monotonic() + SECONDS
             while time.monotonic() < end:
                 for commands in EVERYTHING, [swap]:
-                    race(tool, commands, 800)
+                    race([tool], commands, 800)
                     check_watches(tool, process)
                 for _ in range(20):
                     back_up(tool)
-            race(tool, EVERYTHING + [os.mkdir, link], 800)
+            race([tool], EVERYTHING + [os.mkdir, link], 800)
             check_watches(tool, process)
         shutil.rmtree("tree")
         shutil.rmtree("outside")

@@ -4,9 +4,8 @@ import json
 import mmap
 import os
 import socket
-import subprocess
 
-from support import PROGRAM, Tool, ask, changes_after, link_open_file, paused, walk, watcher, write
+from support import Tool, ask, changes_after, link_open_file, paused, run, walk, watcher, write
 
 
 def net_effects():
@@ -84,8 +83,7 @@ def asking_leaves_the_tree_alone():
 def users_files_are_kept():
     os.makedirs("p/marker-x")
     os.chmod("p", 0o700)
-    command = [PROGRAM, "watch", "p/marker-x", "--state", "p"]
-    assert subprocess.run(command, capture_output=True, timeout=60).returncode == 1
+    assert run("watch", "p/marker-x", "--state", "p")[0] == 1
     assert os.listdir("p") == ["marker-x"]
 
     write("state/marker-genes.csv")

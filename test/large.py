@@ -5,7 +5,7 @@ import os
 import sys
 import time
 
-from support import Tool, ask, watcher
+from support import Tool, ask, counts, fill, watcher
 
 FOLDERS = int(sys.argv[1]) if len(sys.argv) > 1 else 1000
 
@@ -17,14 +17,7 @@ def timed(job):
     print(f"{job}: {time.monotonic() - start:.3f} s")
 
 
-def counts(answer):
-    return [len(answer[key]) for key in ("removed", "moved", "added", "edited")]
-
-
-for folder in range(FOLDERS):
-    os.makedirs(f"tree/big/{folder}")
-    for file in range(100):
-        os.mknod(f"tree/big/{folder}/{file}")
+fill("tree/big", FOLDERS, 100)
 entries = 1 + FOLDERS * 101
 
 with contextlib.ExitStack() as stack:

@@ -64,19 +64,25 @@ def contents(path):
         return file.read()
 
 
-def race(tool, commands, count):
-    """Every answer applies cleanly, and the one after the storm leaves the listing exact."""
+def update_after_a_change(tool):
+    name = f"done-{random.random()}"
+    write("tree/" + name)
+    tool.update(*random.choice([[], [], ["--recheck"]]))
+    assert name in tool.listing, "a change that was made before the question is missing"
+    os.remove("tree/" + name)
+
+
+def race(tools, commands, count, update=update_after_a_change):
+    """Every answer applies cleanly, and the one after the storm leaves each listing exact."""
     workers = [multiprocessing.Process(target=change, args=(commands, count)) for _ in range(3)]
     for worker in workers:
         worker.start()
     while any(worker.is_alive() for worker in workers):
-        name = f"done-{random.random()}"
-        write("tree/" + name)
-        tool.update(*random.choice([[], [], ["--recheck"]]))
-        assert name in tool.listing, "a change that was made before the question is missing"
-        os.remove("tree/" + name)
-    tool.update()
-    tool.check()
+        for tool in tools:
+            update(tool)
+    for tool in tools:
+        tool.update()
+        tool.check()
 
 
 def back_up(tool):
@@ -101,7 +107,7 @@ if __name__ == "__main__":
         tool = Tool()
         end = time.monotonic() + SECONDS
         while time.monotonic() < end:
-            race(tool, EVERYTHING, 1000)
+            race([tool], EVERYTHING, 1000)
             for _ in range(20):
                 back_up(tool)
 
@@ -111,9 +117,9 @@ if __name__ == "__main__":
             with contextlib.suppress(OSError):
                 os.makedirs(os.path.join("tree", *path))
         for _ in range(150):
-            race(tool, [swap], 800)
+            race([tool], [swap], 800)
 
         # A link may take a folder's place just as the watcher follows the path to it.
         for _ in range(60):
-            race(tool, EVERYTHING + [os.mkdir, link], 800)
-            race(tool, [swap], 800)
+            race([tool], EVERYTHING + [os.mkdir, link], 800)
+            race([tool], [swap], 800)

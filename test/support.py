@@ -36,12 +36,29 @@ def watcher(*options, tree="tree", prepare=None):
 
 
 @contextlib.contextmanager
-def small_tree():
+def tree_of(files):
+    """Makes the tree, with a file of one line at each of the paths."""
     os.mkdir("tree")
-    write("tree/a", "one\n")
-    write("tree/db", "\0" * 8192)
+    for path in files.split():
+        os.makedirs(os.path.dirname(f"tree/{path}"), exist_ok=True)
+        write(f"tree/{path}", "one\n")
     yield
     shutil.rmtree("tree")
+
+
+@contextlib.contextmanager
+def small_tree():
+    with tree_of("a"):
+        write("tree/db", "\0" * 8192)
+        yield
+
+
+@contextlib.contextmanager
+def watching(files, *options, patterns=""):
+    """Gives a tool that has just listed a new tree, and its watcher, which has to obey modes."""
+    patterns = patterns.split()
+    with tree_of(files), watcher(*excluding(patterns), *options, prepare=obey_modes) as process:
+        yield Tool(patterns), process
 
 
 @contextlib.contextmanager
@@ -53,11 +70,25 @@ def paused(process):
     process.send_signal(signal.SIGCONT)
 
 
+def shell(script):
+    subprocess.run(["sh", "-ec", script], cwd="tree", check=True)
+
+
+def run(*words):
+    """Returns the exit code and standard error of a command that ends by itself."""
+    result = subprocess.run([PROGRAM, *words], capture_output=True, text=True, timeout=60)
+    return result.returncode, result.stderr
+
+
 def ask(*question):
     result = subprocess.run([PROGRAM, *question, "--state", "state"], capture_output=True)
     answer = json.loads(result.stdout)
     assert result.returncode == {"rescan": 3, "error": 1}.get(answer["answer"], 0), result
     return answer
+
+
+def listed(*options):
+    return [entry["path"] for entry in ask("list", *options)["entries"]]
 
 
 def details(entry):
@@ -114,7 +145,7 @@ class Tool:
 
 
 def changes_after(tool, script):
-    subprocess.run(["sh", "-ec", script], cwd="tree", check=True)
+    shell(script)
     answer = tool.update()
     tool.check()
     return summary(answer)
@@ -125,6 +156,10 @@ def summary(answer):
     words += [f"moved {move['from']} {move['to']}" for move in answer["moved"]]
     words += [f"{key} {entry['path']}" for key in ("added", "edited") for entry in answer[key]]
     return ", ".join(words)
+
+
+def counts(answer):
+    return [len(answer[key]) for key in ("removed", "moved", "added", "edited")]
 
 
 def statuses(folder):

@@ -2,45 +2,28 @@
 """Questions about one folder."""
 import contextlib
 import os
-import shutil
-import subprocess
 
-from support import PROGRAM, Tool, ask, changes_after, obey_modes, paused, summary, watcher, write
+from support import Tool, ask, changes_after, listed, paused, run, shell, summary, watching, write
 
+FILES = "docs/a docs/sub/b docs2/c src/docs/d top"
 os.umask(0o022)
 
 
-@contextlib.contextmanager
-def watching(*options):
-    for path in "docs/a", "docs/sub/b", "docs2/c", "src/docs/d", "top":
-        os.makedirs(os.path.dirname(f"tree/{path}"), exist_ok=True)
-        write(f"tree/{path}", "one\n")
-    with watcher(*options, prepare=obey_modes) as process:
-        yield ask("bookmark")["bookmark"], process
-    shutil.rmtree("tree")
-
-
-def shell(script):
-    subprocess.run(["sh", "-ec", script], cwd="tree", check=True)
-
-
-def listed(path):
-    return [entry["path"] for entry in ask("list", "--under", path)["entries"]]
-
-
 def a_listing():
-    with watching() as (start, _):
+    with watching(FILES) as (tool, _):
+        start = tool.bookmark
         whole = {entry["path"]: entry for entry in ask("list")["entries"]}
         entries = [whole[path] for path in ("docs/a", "docs/sub", "docs/sub/b")]
         for path in "docs", "docs/":
             assert ask("list", "--under", path) == {
                 "answer": "listing", "bookmark": start, "entries": entries,
             }
-        assert listed("docs/sub") == ["docs/sub/b"]
+        assert listed("--under", "docs/sub") == ["docs/sub/b"]
 
 
 def changes_inside_and_outside():
-    with watching() as (start, _):
+    with watching(FILES) as (tool, _):
+        start = tool.bookmark
         shell("echo two >> docs/a; rm docs/sub/b top; touch docs/n; echo two >> docs2/c")
         shell("chmod 700 docs")
         narrow, whole = ask("changes", start, "--under", "docs"), ask("changes", start)
@@ -52,7 +35,8 @@ def changes_inside_and_outside():
 
 
 def bookmarks_belong_to_the_whole_tree():
-    with watching() as (start, _):
+    with watching(FILES) as (tool, _):
+        start = tool.bookmark
         shell("mv docs/sub docs/part; mv docs2 other")
         first = ask("changes", start, "--under", "docs")
         assert summary(first) == "moved docs/sub docs/part"
@@ -64,22 +48,23 @@ def bookmarks_belong_to_the_whole_tree():
 
 
 def no_folder_is_there():
-    with watching():
+    with watching(FILES):
         shell("ln -s docs link")
         for path in "missing", "top", "link", "link/sub", "doc", "d*":
-            assert listed(path) == [], path
-    with watching("--exclude", "sub/"):
-        assert listed("docs/sub") == []
+            assert listed("--under", path) == [], path
+    with watching(FILES, patterns="sub/"):
+        assert listed("--under", "docs/sub") == []
 
 
 def an_unreadable_folder():
-    with watching() as (start, _):
+    with watching(FILES) as (tool, _):
+        start = tool.bookmark
         shell("chmod 0 docs")
         for path in "docs", "docs/sub", "docs/missing":
             for question, refusal in (["changes", start], "rescan"), (["list"], "error"):
                 answer = ask(*question, "--under", path)
                 assert answer["answer"] == refusal and "unreadable" in answer["reason"], answer
-        assert listed("missing") == []
+        assert listed("--under", "missing") == []
         whole = ask("changes", start)
         assert whole["removed"] == ["docs", "docs/a", "docs/sub", "docs/sub/b"]
         assert [(e["path"], e["kind"]) for e in whole["added"]] == [("docs", "unreadable_folder")]
@@ -99,16 +84,17 @@ def an_unreadable_folder():
 
 
 def odd_names():
-    with watching():
+    with watching(FILES):
         for name in "\udcff", "\U0010feff":
             os.mkdir(f"tree/{name}")
             write(f"tree/{name}/e")
-        assert listed("\udcff") == ["\U0010feff/e"]
-        assert listed("\U0010feff") == ["\U0010fef4\U0010fe8f\U0010febb\U0010febf/e"]
+        assert listed("--under", "\udcff") == ["\U0010feff/e"]
+        assert listed("--under", "\U0010feff") == ["\U0010fef4\U0010fe8f\U0010febb\U0010febf/e"]
 
 
 def a_recheck_covers_the_whole_tree():
-    with watching() as (start, _):
+    with watching(FILES) as (tool, _):
+        start = tool.bookmark
         shell("ln docs/a ../x; ln top ../y; echo two >> ../x; echo two >> ../y")
         answer = ask("changes", start, "--under", "docs", "--recheck")
         assert summary(answer) == "edited docs/a" and answer["edited"][0]["size"] == 8
@@ -117,10 +103,10 @@ def a_recheck_covers_the_whole_tree():
 
 def refusals():
     def exit_code(*words):
-        command = [PROGRAM, *words, "--state", "state"]
-        return subprocess.run(command, capture_output=True, timeout=60).returncode
+        return run(*words, "--state", "state")[0]
 
-    with watching() as (start, _):
+    with watching(FILES) as (tool, _):
+        start = tool.bookmark
         for path in "", "/", "/docs", ".", "./docs", "docs/../src", "docs//sub", "docs//":
             assert exit_code("list", "--under", path) == 2, path
             assert exit_code("changes", start, "--under", path) == 2, path
@@ -132,11 +118,11 @@ def refusals():
         # Linux allows no longer argument, and JSON spells each of these bytes with six.
         longest = "\1" * (128 * 1024 - 1)
         assert ask("changes", longest, "--under", longest)["answer"] == "rescan"
-        assert listed("a/" * (64 * 1024 - 1)) == []
+        assert listed("--under", "a/" * (64 * 1024 - 1)) == []
 
 
 def moves_in_and_out(pause):
-    with watching() as (_, process):
+    with watching(FILES) as (_, process):
         tool = Tool(under="docs")
         for script, expected in [
             ("mv docs/sub sub", "removed docs/sub, removed docs/sub/b"),
