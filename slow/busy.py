@@ -1,8 +1,11 @@
 #!/usr/bin/env python3
 """Starting and recovering on large trees that are being written to."""
+import pathlib
 import shutil
+import sys
 import time
 
+sys.path.insert(0, str(pathlib.Path(__file__).parent / "../test"))
 from loads import steady_writes, two_dds
 from support import ask, fill, paused, watcher
 

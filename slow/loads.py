@@ -2,13 +2,9 @@
 import contextlib
 import multiprocessing
 import os
-import pathlib
 import signal
 import subprocess
-import sys
 import time
-
-sys.path.insert(0, str(pathlib.Path(__file__).parent / "../test"))
 
 LONGEST = 600  # A writer ends by itself after this many seconds.
 

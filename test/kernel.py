@@ -56,11 +56,12 @@ def writes_through_a_name_that_is_gone():
 
 def write_to_a_pipe():
     """It sets the pipe's time, and newer kernels don't report it."""
-    with open("tree/p", "r+b", buffering=0) as pipe:
-        os.utime("tree/p", (0, 0))
+    os.mkfifo("tree/pipe")
+    with open("tree/pipe", "r+b", buffering=0) as pipe:
+        os.utime("tree/pipe", (0, 0))
         tool = Tool()
         pipe.write(b"x")
-        assert changes_after(tool, "") == "edited p"
+        assert changes_after(tool, "") == "edited pipe"
 
 
 def odd_folder_names():
@@ -104,12 +105,15 @@ def state_folder_moved_into_the_tree():
 
 
 def overflow(process):
+    files = "tree/even", "tree/odd"  # Linux merges events that are the same.
+    for file in files:
+        write(file)
     bookmark = ask("bookmark")["bookmark"]
     with open("/proc/sys/fs/inotify/max_queued_events") as setting:
         room = int(setting.read())
     with paused(process):
         for number in range(room + 1):
-            os.utime(("tree/g", "tree/p")[number % 2])  # Linux merges events that are the same.
+            os.utime(files[number % 2])
         write("tree/unreported")
 
     assert ask("changes", bookmark)["answer"] == "rescan"
