@@ -1,12 +1,15 @@
 import file_details
 import sim
 import system { Disks, FakeDisk }
-import unix { FakeWatch, FileInfo, Metadata, Watch }
+import unix { FakeWatch, FileInfo, Watch }
 import ./changes
 import ./client_model { Listing, apply, by_path, summary }
 import ./exclusion_model { Rules }
 import ./net_model { Item, Snapshot }
 import ./shell
+import ./tracker/fakes {
+  BindMount, Flood, Meddler, Overflow, Shuffler, Stopper, Storm, Twist, Writers, bits, lost_events,
+}
 
 with Fs, Disk, Disks, FileInfo, FileControl = FakeDisk.new(), Watch = FakeWatch.new()
 
@@ -257,49 +260,6 @@ test "another folder at the tree's path is a gap" {
   expect tool.ask() fails Gap.top_replaced
 }
 
-// Gives the folder "tree/d" the inode and the watch of another, as a bind mount would.
-type BindMount { source: Path, source_inode: Int, covered_inode: Int }
-
-fn BindMount.of(source: Path) -> BindMount {
-  shell.set_mount_table("2 1 8:1 / /here/tree/d rw - ext4 disk rw\n")
-  BindMount { source, source_inode: inode_at(source), covered_inode: inode_at("tree/d") }
-}
-
-fn inode_at(path: Path) -> Int {
-  file_details.metadata(path, false)?.inode else panic("it exists")
-}
-
-fn BindMount.disguise(self, found: Metadata) -> Metadata {
-  Metadata {
-    ..found,
-    inode: if found.inode == @covered_inode { @source_inode } else { found.inode },
-  }
-}
-
-BindMount is FileInfo {
-  forward id_of, open_parent, read_folder, read_names, read_link_in, disk_space, get_attribute
-  forward read_attributes, check_access, has_writer_in, real_path_of, take_cause, forget_causes
-  forward are_new_files_private
-
-  fn stat(edit self, at: system.At, follow: Bool) -> FileInfo.stat {
-    outcome = FileInfo.stat(at, follow)
-    if outcome is :ok(found) { :ok(@disguise(found)) } else { outcome }
-  }
-
-  fn stat_of(edit self, file: system.OpenFile) -> FileInfo.stat_of {
-    outcome = FileInfo.stat_of(file)
-    if outcome is :ok(found) { :ok(@disguise(found)) } else { outcome }
-  }
-}
-
-BindMount is Watch {
-  forward open, add_tree, remove, read, close
-
-  fn add(edit self, watcher: unix.Watcher, path: Path) -> Watch.add {
-    Watch.add(watcher, if "{path}".ends_with("/d") { @source } else { path })
-  }
-}
-
 test "a folder that's at two paths is a gap" {
   shell.set_up("mkdir d; mkdir e")
   with FileInfo, Watch = BindMount.of(each("tree", "tree/e")) {
@@ -529,34 +489,6 @@ test "a tracker that keeps up gives exactly the net effect" (commands: PlainComm
   expect tool.ask() == net_model.net_effect(before, observer.look())
 }
 
-// Runs the next of its scripts after each read of the events. It may also swap two names on either
-// side of each new watch, so that the watch lands on the wrong folder.
-type Meddler { scripts: List<Text>, swaps: List<Bool> }
-
-fn bits(digits: Str) -> List<Bool> { digits.bytes.map(digit => digit == '1') }
-
-fn swap_a_and_b() {
-  folder = io.Folder.open_to_edit("tree") catch e { panic("{e}") }
-  _ = FileControl.swap_in(folder.handle, "a", folder.handle, "b")
-}
-
-Meddler is Watch {
-  forward open, add_tree, remove, close
-
-  fn add(edit self, watcher: unix.Watcher, path: Path) -> Watch.add {
-    if @swaps.pop() == true { swap_a_and_b() }
-    added = Watch.add(watcher, path)
-    if @swaps.pop() == true { swap_a_and_b() }
-    added
-  }
-
-  fn read(edit self, watcher: unix.Watcher) -> Watch.read {
-    events = Watch.read(watcher)
-    if @scripts.pop() is some(script) { shell.run(script) }
-    events
-  }
-}
-
 type Commands = List<Command> where it.size <= 24
 
 test "changes that are made during a question are in that answer or the next" (
@@ -572,19 +504,6 @@ test "changes that are made during a question are in that answer or the next" (
 
   _ = tool.ask()
   expect tool.listing == shell.walk()
-}
-
-// The process may be stopped for an hour just before each read, which then has no time left.
-type Stopper { stops: List<Bool> }
-
-Stopper is Watch {
-  forward open, add, add_tree, remove, close
-
-  fn read(edit self, watcher: unix.Watcher) -> Watch.read {
-    if @stops.pop() != true { return Watch.read(watcher) }
-    sim.block_core(1h)
-    :timed_out
-  }
 }
 
 type Stops = List<Bool> where it.size <= 8
@@ -751,46 +670,6 @@ test "a folder that seemed unreadable while one above it changed is looked at be
   with Watch = Meddler { scripts, swaps: [] } { expect tool.ask() == "added a/d, added a/d/f" }
 }
 
-type Twist = swap_a_and_b | close_or_open_a
-
-fn close_or_open_a() {
-  {
-    found = file_details.metadata("tree/a", false) else return
-    if found.kind is :folder { file_details.chmod("tree/a", found.mode ^ 0o100) }
-  } catch e {
-    panic("{e}")
-  }
-}
-
-// Changes the tree around some of the looks at the disk, so that no two looks need agree.
-type Shuffler { twist: Twist, turns: List<Bool> }
-
-fn Shuffler.take_turn(edit self) {
-  if @turns.pop() != true { return }
-  match @twist {
-    :swap_a_and_b => swap_a_and_b()
-    :close_or_open_a => close_or_open_a()
-  }
-}
-
-Shuffler is FileInfo {
-  forward id_of, open_parent, read_folder, read_names, read_link_in, disk_space, get_attribute
-  forward read_attributes, check_access, has_writer_in, real_path_of, take_cause, forget_causes
-  forward are_new_files_private
-
-  fn stat(edit self, at: system.At, follow: Bool) -> FileInfo.stat {
-    @take_turn()
-    outcome = FileInfo.stat(at, follow)
-    @take_turn()
-    outcome
-  }
-
-  fn stat_of(edit self, file: system.OpenFile) -> FileInfo.stat_of {
-    @take_turn()
-    FileInfo.stat_of(file)
-  }
-}
-
 fn expect_exact_after(script: Str, twist: Twist, turns: [Bool]) {
   var tool = Tool.start(some_tree)
   shell.run(script)
@@ -820,23 +699,6 @@ test "a folder that moves between two looks isn't taken to be at two paths" {
 test "a folder isn't taken to be unreadable because the one above it was closed for a moment" {
   turns = bits("110000000001100")
   expect_exact_after("chmod 700 a/a", :close_or_open_a, turns)
-}
-
-// Keeps the tree from ever being calm, with a new file that can't be looked at. It also keeps some
-// paths out of reach for a number of rounds, and runs a script in the first.
-type Storm { hidden: List<Text>, rounds: Int, script: Text = "" }
-
-Storm is Watch {
-  forward open, add, add_tree, remove, close
-
-  fn read(edit self, watcher: unix.Watcher) -> Watch.read {
-    events = Watch.read(watcher)
-    Fs.denied = []
-    shell.run("{replace(edit @script, "")}; write noise")
-    @rounds -= 1
-    Fs.denied = ["tree/noise"] + if @rounds >= 0 { @hidden } else { [] }
-    events
-  }
 }
 
 // An answer stops waiting for later changes after `calm_rounds`, so these are around that time.
@@ -1170,43 +1032,6 @@ test "nothing that happens inside an excluded folder is heard of, or changes the
   expect tool.recheck() == "" and tool.bookmark == bookmark
 }
 
-// Writers that fill the system's queue while the tracker looks at or lists `patience` entries.
-type Writers { patience: Int, entries: Int = 0 }
-
-Writers is FileInfo {
-  forward id_of, open_parent, stat_of, read_link_in, disk_space, get_attribute
-  forward read_attributes, check_access, has_writer_in, real_path_of, take_cause, forget_causes
-  forward are_new_files_private
-
-  fn stat(edit self, at: system.At, follow: Bool) -> FileInfo.stat {
-    @entries += 1
-    FileInfo.stat(at, follow)
-  }
-
-  fn read_folder(edit self, folder: system.OpenFile) -> FileInfo.read_folder {
-    outcome = FileInfo.read_folder(folder)
-    if outcome is :ok(listed) { @entries += listed.size }
-    outcome
-  }
-
-  fn read_names(edit self, folder: system.OpenFile, start: Bool) -> FileInfo.read_names {
-    outcome = FileInfo.read_names(folder, start)
-    if outcome is :ok(listed) { @entries += listed.size }
-    outcome
-  }
-}
-
-Writers is Watch {
-  forward open, add, add_tree, remove, close
-
-  fn read(edit self, watcher: unix.Watcher) -> Watch.read {
-    if replace(edit @entries, 0) > @patience { return :ok([lost_events]) }
-    Watch.read(watcher)
-  }
-}
-
-const lost_events = Change { id: -1, kind: :events_lost }
-
 table Shape | folders: Int | files: Int {
   flat      | 1            | 2000
   bushy     | 20           | 100
@@ -1233,19 +1058,6 @@ test "no long job leaves the system's queue unread, whatever the tree's shape" {
   }
 
   expect tracker.picture.journal.nodes.size == 1 + shape.folders * (1 + shape.files)
-}
-
-// Loses all that one of the reads would have brought, as if the tracker had paused for too long.
-type Overflow { reads_before: Int }
-
-Overflow is Watch {
-  forward open, add, add_tree, remove, close
-
-  fn read(edit self, watcher: unix.Watcher) -> Watch.read {
-    events = Watch.read(watcher)
-    @reads_before -= 1
-    if @reads_before == -1 { :ok([lost_events]) } else { events }
-  }
 }
 
 type FewReads = Int where 0 <= it <= 3
@@ -1377,27 +1189,6 @@ test "however a folder leaves, it's unwatched first, and the queue is read while
   dropped = entries - tool.tracker.picture.journal.nodes.size
   expect dropped <= 32 * reads
   expect dropped == 0 or Watch.remove.calls.size == 1 + folders
-}
-
-// A program that writes in one folder for as long as that's watched. Each read takes 10 ms.
-type Flood { watch: Int, is_heard: Bool = true, reads_heard: Int = 0 }
-
-Flood is Watch {
-  forward open, add, add_tree, close
-
-  fn remove(edit self, watcher: unix.Watcher, id: Int) -> Watch.remove {
-    if id == @watch { @is_heard = false }
-    Watch.remove(watcher, id)
-  }
-
-  fn read(edit self, watcher: unix.Watcher) -> Watch.read {
-    sim.block_core(10ms)
-    outcome = Watch.read(watcher)
-    :ok(events) = outcome else return outcome
-    if not @is_heard { return outcome }
-    @reads_heard += 1
-    :ok([Change { id: @watch, kind: :written, name: "log".bytes }] + events)
-  }
 }
 
 type LongJob = walk | walk_for_question | drop | drop_renamed | recheck
