@@ -5,8 +5,12 @@ import unix { FakeWatch, FileInfo, Watch }
 import ./changes
 import ./client_model { Listing, apply, by_path, summary }
 import ./exclusion_model { Rules }
-import ./net_model { Item, Snapshot }
+import ./net_model
 import ./shell
+import ./tracker/histories {
+  Command, Commands, Observer, PairVerb, PlainCommands, Policy, Room, Spot, Step, Steps, Turn,
+  deep_tree, ending_in_a_question, linked_tree, patterns_for, quiet_tree, script_of, some_tree,
+}
 import ./tracker/fakes {
   BindMount, Flood, Meddler, Overflow, Shuffler, Stopper, Storm, Twist, Writers, bits, lost_events,
 }
@@ -40,6 +44,7 @@ fn Tool.ask(edit self) -> Text {
   bookmark = @tracker.catch_up(@patience) else panic("the tree is quiet")
   answer = changes.since(@tracker.picture, @bookmark) else panic("the journal has room")
   (@bookmark, @listing) = (bookmark, apply(@listing, answer))
+  expect not summary(answer).contains("quiet")  // No command names those entries.
   summary(answer)
 }
 
@@ -308,66 +313,28 @@ test "there's no bookmark while an earlier change can't be looked at, and nothin
   expect tool.ask() == "added d/a"
 }
 
-table Spot | path: Str {
-  a        | "a"
-  b        | "b"
-  c        | "c"
-  a_a      | "a/a"
-  a_b      | "a/b"
-  b_a      | "b/a"
-  c_a      | "c/a"
-  a_a_a    | "a/a/a"
-  outside  | "../outside/a"
-}
-
-type Verb = mkdir | write | save | rm
-type PairVerb = mv | swap
-type Command = one(Verb, Spot) | chmod(is_open: Bool, Spot) | two(PairVerb, Spot, Spot)
-
-fn Command.script(self) -> Text {
-  match self {
-    :one(verb, spot) => "{verb.name} {spot.path}"
-    :chmod(is_open, spot) => "chmod {if is_open { "700" } else { "600" }} {spot.path}"
-    :two(verb, first, second) => "{verb.name} {first.path} {second.path}"
-  }
-}
-
-// The tracker reads its events and looks at the disk at any point among the commands.
-type Step = run(Command, Command) | read_events | look | keep_up | ask
-type Steps = List<Step> where it.size <= 24
-
-const some_tree = "mkdir a; mkdir b; mkdir a/a; write a/b; write a/a/a; write b/a"
-const linked_tree = "{some_tree}; ln a/b c; ln b/a ../outside/a"
-
-// No command names these, so no answer may.
-const untouched = "write quiet; mkdir quiet.d; write quiet.d/quiet"
-
-fn Tool.take_step(edit self, step: Step) {
-  match step {
-    :run(first, second) => shell.run("{first.script()}; {second.script()}")
+fn Tool.take_turn(edit self, turn: Turn) {
+  match turn {
     :read_events => @tracker.next_round()
     :look => _ = @tracker.examine_marks()
     :keep_up => @tracker.keep_up()
-    :ask => expect not @ask().contains("quiet")
+    :ask => _ = @ask()
+  }
+}
+
+fn Tool.take_step(edit self, step: Step<Command>) {
+  match step {
+    :change(command) => shell.run(command.script())
+    :turn(turn) => @take_turn(turn)
   }
 }
 
 test "a tool's listing matches the disk, however the tracker lags" (has_links: Bool, steps: Steps) {
-  var tool = Tool.start("{if has_links { linked_tree } else { some_tree }}; {untouched}")
-  for step in steps + [Step.ask] {
+  var tool = Tool.start(quiet_tree(has_links))
+  for step in ending_in_a_question(steps) {
     tool.take_step(step)
-    if step is :ask { expect tool.listing == shell.walk() }
+    if step is :turn(:ask) { expect tool.listing == shell.walk() }
   }
-}
-
-const deep_tree = "{some_tree}; mkdir a/a/d; mkdir a/a/d/d; mkdir b/ddd; write b/ddd/f"
-
-// The paths here have odd sizes. The fake refuses a watch exactly at the limit, though Linux takes
-// it, so test/deep.py tries that.
-table Room     | bytes: Int {
-  one_level    | 2
-  two_levels   | 4
-  three_levels | 6
 }
 
 test "only the folders over the limit are unreadable, however they got there" (
@@ -375,68 +342,55 @@ test "only the folders over the limit are unreadable, however they got there" (
   steps: Steps,
 ) {
   var tool = Tool.start(deep_tree, room.bytes)
-  for step in steps + [Step.ask] {
+  for step in ending_in_a_question(steps) {
     tool.take_step(step)
-    if step is :ask { expect tool.listing == shell.walk(room.bytes) }
+    if step is :turn(:ask) { expect tool.listing == shell.walk(room.bytes) }
   }
 
   expect tool.recheck() == ""
 }
 
-type LinkStep = link | rename | write | close | read_events | look | keep_up | ask
-type LinkSteps = List<LinkStep> where it.size <= 16
+type LinkChange = link | rename | write | close
+type LinkSteps = List<Step<LinkChange>> where it.size <= 16
 
 test "a file is edited just if it was written or closed through any of its names" (
   steps: LinkSteps,
 ) {
   var tool = Tool.start("write a"), newest = "a", was_written = false
-  for number, step in steps + [LinkStep.ask] {
+  for number, step in ending_in_a_question(steps) {
     match step {
-      :link | :rename => {
-        shell.run("{if step is :link or newest == "a" { "ln" } else { "mv" }} {newest} {number}")
+      :change(:link | :rename) => {
+        verb = if step is :change(:link) or newest == "a" { "ln" } else { "mv" }
+        shell.run("{verb} {newest} {number}")
         newest = "{number}"
       }
-      :write | :close => {
+      :change(:write | :close) => {
         // It leaves the size and the time as they were.
-        kind: unix.ChangeKind = if step is :write { :written } else { :closed_after_write }
+        kind: unix.ChangeKind = if step is :change(:write) { :written } else { :closed_after_write }
         Watch.emit(tool.tracker.watch_by_folder[top], kind, false, 0, newest)
         was_written = true
       }
-      :read_events => tool.tracker.next_round()
-      :look => _ = tool.tracker.examine_marks()
-      :keep_up => tool.tracker.keep_up()
-      :ask => expect tool.ask().contains("edited a") == replace(edit was_written, false)
+      :turn(:ask) => expect tool.ask().contains("edited a") == replace(edit was_written, false)
+      :turn(turn) => tool.take_turn(turn)
     }
   }
 }
 
 type FileName = a | b | c
-
-type CloseStep =
-  | close(FileName)
-  | rm(FileName)
-  | two(PairVerb, FileName, FileName)
-  | read_events
-  | look
-  | keep_up
-  | ask
-
-type CloseSteps = List<CloseStep> where it.size <= 12
+type FileChange = close(FileName) | rm(FileName) | two(PairVerb, FileName, FileName)
+type CloseSteps = List<Step<FileChange>> where it.size <= 12
 
 test "a file that a writer has closed is copied under each name that it has" (steps: CloseSteps) {
   var tool = Tool.start("write a; write b; write c; ln a a2; ln b b2; ln c c2"), closed = Set<Int>()
-  for step in steps + [CloseStep.ask] {
+  for step in ending_in_a_question(steps) {
     match step {
-      :close(file) => if shell.walk().get(file.name) is some(details) {
+      :change(:close(file)) => if shell.walk().get(file.name) is some(details) {
         Watch.emit(tool.tracker.watch_by_folder[top], :closed_after_write, false, 0, file.name)
         closed.add(details.inode)
       }
-      :rm(file) => shell.run("rm {file.name}")
-      :two(verb, first, second) => shell.run("{verb.name} {first.name} {second.name}")
-      :read_events => tool.tracker.next_round()
-      :look => _ = tool.tracker.examine_marks()
-      :keep_up => tool.tracker.keep_up()
-      :ask => {
+      :change(:rm(file)) => shell.run("rm {file.name}")
+      :change(:two(verb, first, second)) => shell.run("{verb.name} {first.name} {second.name}")
+      :turn(:ask) => {
         answer = tool.ask().split_text(", ").map(part => "{part}")
         for path, details in shell.walk() {
           is_copied = answer.has("edited {path}") or answer.has("added {path}")
@@ -445,34 +399,8 @@ test "a file that a writer has closed is copied under each name that it has" (st
 
         closed.clear()
       }
+      :turn(turn) => tool.take_turn(turn)
     }
-  }
-}
-
-// Tells the entries on the disk apart, if it's shown the disk after each command. An inode's number
-// may be used again, but not by the command that frees it.
-type Observer { latest: Snapshot = Map(), count: Int = 0, patterns: List<Text> = [] }
-
-fn Observer.look(edit self) -> Snapshot {
-  known = Map.of(@latest.values(), item => (item.details.inode, item.identity))
-  @latest.clear()
-  for path, details in shell.walk(patterns: @patterns) {
-    @count += 1
-    @latest[path] = Item { identity: known.get(details.inode) else @count, details }
-  }
-
-  @latest
-}
-
-// NOTES.md allows more than the net effect after a swap, and for a folder that can't be read.
-type PlainCommand = one(Verb, Spot) | mv(Spot, Spot)
-type PlainCommands = List<PlainCommand> where it.size <= 16
-
-fn PlainCommand.script(self) -> Text {
-  match self {
-    :one(verb, spot) => Command.one(verb, spot).script()
-    // What leaves the tree is let go, so it's never brought back.
-    :mv(from, to) => "mv {from.path} {if to is :outside { "../outside/b" } else { to.path }}"
   }
 }
 
@@ -489,15 +417,13 @@ test "a tracker that keeps up gives exactly the net effect" (commands: PlainComm
   expect tool.ask() == net_model.net_effect(before, observer.look())
 }
 
-type Commands = List<Command> where it.size <= 24
-
 test "changes that are made during a question are in that answer or the next" (
   before: Commands,
   during: Commands,
   swaps: List<Bool>,
 ) {
   var tool = Tool.start(some_tree)
-  for command in before { shell.run(command.script()) }
+  shell.run(script_of(before))
   with Watch = Meddler { scripts: during.map(command => command.script()), swaps } {
     _ = tool.ask()
   }
@@ -523,25 +449,24 @@ test "a tracker that's stopped now and then keeps its bookmarks" (
   expect tool.listing == shell.walk()
 }
 
-type DeafStep = run(Command, Command) | miss_events | read_events | keep_up | recheck
-type DeafSteps = List<DeafStep> where it.size <= 16
+type DeafChange = run(Command) | miss_events
+type DeafSteps = List<Step<DeafChange>> where it.size <= 32
 
 test "after a recheck the listing matches the disk, whatever wasn't reported" (
   has_links: Bool,
   steps: DeafSteps,
   batch: Batch,
 ) {
-  var tool = Tool.start("{if has_links { linked_tree } else { some_tree }}; {untouched}")
-  for step in steps + [DeafStep.miss_events, DeafStep.recheck] {
+  var tool = Tool.start(quiet_tree(has_links))
+  for step in ending_in_a_question(steps + [Step.change(DeafChange.miss_events)]) {
     match step {
-      :run(first, second) => shell.run("{first.script()}; {second.script()}")
-      :miss_events => tool.miss_events()
-      :read_events => tool.tracker.next_round()
-      :keep_up => tool.tracker.keep_up()
-      :recheck => {
-        expect not tool.recheck(batch).contains("quiet")
+      :change(:run(command)) => shell.run(command.script())
+      :change(:miss_events) => tool.miss_events()
+      :turn(:ask) => {
+        _ = tool.recheck(batch)
         expect tool.listing == shell.walk()
       }
+      :turn(turn) => tool.take_turn(turn)
     }
   }
 
@@ -556,7 +481,7 @@ test "a recheck misses nothing, though the tree changes while it runs" (
   batch: Batch,
 ) {
   var tool = Tool.start(some_tree)
-  for command in unreported { shell.run(command.script()) }
+  shell.run(script_of(unreported))
   tool.miss_events()
   with Watch = Meddler { scripts: during.map(command => command.script()), swaps } {
     _ = tool.recheck(batch)
@@ -613,7 +538,7 @@ test "folders can cross the limit during a question" (
   swaps: List<Bool>,
 ) {
   var tool = Tool.start(deep_tree, room.bytes)
-  for command in before { shell.run(command.script()) }
+  shell.run(script_of(before))
   with Watch = Meddler { scripts: during.map(command => command.script()), swaps } {
     _ = tool.ask()
   }
@@ -683,7 +608,7 @@ test "the tree can change between any two looks at the disk" (
   twist: Twist,
   turns: List<Bool>,
 ) {
-  expect_exact_after(before.map(command => command.script()).join("; "), twist, turns)
+  expect_exact_after(script_of(before), twist, turns)
 }
 
 test "a folder isn't taken to be unreadable because its path led elsewhere for a moment" {
@@ -719,7 +644,7 @@ test "what was finished before a question is in its answer, however busy the tre
   hidden: Spot,
   rounds: HiddenRounds,
 ) {
-  script = before.map(command => command.script()).join("; ")
+  script = script_of(before)
   storm = Storm { hidden: ["tree/{hidden.path}"], rounds }
   expect_complete_in_storm(if has_links { linked_tree } else { some_tree }, script, storm)
 }
@@ -864,34 +789,16 @@ test "an answer waits until a folder that has moved can be listed" {
   expect tool.ask() == "moved lib src, added src/a"
 }
 
-// Most generated rules exclude nearly everything, so these are tried too. Under each, many of the
-// commands' moves change what's excluded.
-table Policy | patterns: Str {
-  one_path   | "/a/a"
-  one_folder | "/b/a/ /c/b"
-  by_kind    | "b/ !/b"
-  files_only | "a !a/"
-  below_one  | "b/**/a"
-  taken_back | "*/a !/a/a/ !c/**/a"
-  pairs      | "**/a/a c/"
-}
-
-fn patterns_for(policy: Policy?, rules: Rules) -> List<Text> {
-  chosen = policy else return exclusion_model.spell(rules)
-  chosen.patterns.words().map(word => Text(word))
-}
-
 test "a listing is a walk's that skips what's excluded, however the tracker lags" (
   policy: Policy?,
   rules: Rules,
   has_links: Bool,
   steps: Steps,
 ) {
-  setup = "{if has_links { linked_tree } else { some_tree }}; {untouched}"
-  var tool = Tool.start(setup, patterns: patterns_for(policy, rules))
-  for step in steps + [Step.ask] {
+  var tool = Tool.start(quiet_tree(has_links), patterns: patterns_for(policy, rules))
+  for step in ending_in_a_question(steps) {
     tool.take_step(step)
-    if step is :ask { tool.expect_exact() }
+    if step is :turn(:ask) { tool.expect_exact() }
   }
 }
 
@@ -906,7 +813,7 @@ test "what's excluded can change during a question or a recheck, near the limit 
   batch: Batch,
 ) {
   var tool = Tool.start(deep_tree, room.bytes, patterns_for(policy, rules))
-  for command in before { shell.run(command.script()) }
+  shell.run(script_of(before))
   if is_recheck { tool.miss_events() }
   with Watch = Meddler { scripts: during.map(command => command.script()), swaps } {
     _ = if is_recheck { tool.recheck(batch) } else { tool.ask() }
@@ -928,7 +835,7 @@ test "what a move brought in before a question is in its answer, however busy th
   rounds: HiddenRounds,
 ) {
   var tool = Tool.excluding(policy.patterns, some_tree)
-  for command in before { shell.run(command.script()) }
+  shell.run(script_of(before))
   with Watch = Storm { hidden: ["tree/{hidden.path}"], rounds } { _ = tool.ask() }
   Fs.denied = []
   shell.run("rm noise")
@@ -1007,12 +914,6 @@ test "a watch that lands on the state folder doesn't end the markers" {
   expect tool.ask() == "added d"
 }
 
-fn Command.script_in(self, folder: Str) -> Text {
-  words = @script().words().map(word => Text(word))
-  first_path = if self is :chmod(_, _) { 2 } else { 1 }
-  (words[..first_path] + words[first_path..].map(path => "{folder}/{path}")).join(" ")
-}
-
 test "nothing that happens inside an excluded folder is heard of, or changes the bookmark" (
   commands: Commands,
   was_included: Bool,
@@ -1071,8 +972,8 @@ test "the first listing matches the disk, even if events are lost during the fir
   shell.set_up(some_tree)
   patterns = patterns_for(policy, [])
   var tracker = Tracker.start("tree", "state", 1000, Patterns.of(patterns))
-  for command in before { shell.run(command.script()) }
-  scripts = during.first_items(4).map(commands => commands.map(one => one.script()).join("; "))
+  shell.run(script_of(before))
+  scripts = during.first_items(4).map(commands => script_of(commands))
   bookmark = with Watch = Overflow { reads_before } {
     with Watch = Meddler { scripts, swaps: [] } {
       tracker.catch_up(1s) else panic("the tree comes to rest")
@@ -1122,15 +1023,14 @@ test "a listing matches the disk, though events are followed in the middle of a 
   during: Commands,
   swaps: List<Bool>,
 ) {
-  setup = "{if has_links { linked_tree } else { some_tree }}; {untouched}"
-  var tool = Tool.start(setup, patterns: patterns_for(policy, []))
+  var tool = Tool.start(quiet_tree(has_links), patterns: patterns_for(policy, []))
   tool.hurry(batch)
-  for command in before { shell.run(command.script()) }
+  shell.run(script_of(before))
   with Watch = Meddler { scripts: during.map(command => command.script()), swaps } {
-    expect not tool.ask().contains("quiet")
+    _ = tool.ask()
   }
 
-  expect not tool.ask().contains("quiet")
+  _ = tool.ask()
   tool.expect_exact()
 }
 
@@ -1235,13 +1135,12 @@ test "a listing matches the disk, though folders are dropped a few entries at a 
   batch: SmallBatch,
   steps: Steps,
 ) {
-  setup = "{if has_links { linked_tree } else { some_tree }}; {untouched}"
-  var tool = Tool.start(setup, patterns: patterns_for(policy, []))
+  var tool = Tool.start(quiet_tree(has_links), patterns: patterns_for(policy, []))
   tool.hurry(batch)
-  for step in steps + [Step.ask] {
+  for step in ending_in_a_question(steps) {
     tool.take_step(step)
-    if step is :keep_up { _ = tasks.sleep(departure_grace) }
-    if step is :ask { tool.expect_exact() }
+    if step is :turn(:keep_up) { _ = tasks.sleep(departure_grace) }
+    if step is :turn(:ask) { tool.expect_exact() }
   }
 }
 
