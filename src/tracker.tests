@@ -23,6 +23,7 @@ type Tool {
   bookmark: Int,
   listing: Listing,
   patterns: List<Text>,
+  room: Int = shell.usual_room,
   patience: Duration = 1s,
 }
 
@@ -36,7 +37,11 @@ fn Tool.start(setup: Str, room: Int = shell.usual_room, patterns: [Text] = []) -
   bookmark = tracker.catch_up(1s) else panic("the tree is quiet")
   listing = by_path(changes.listing(tracker.picture))
   expect listing == shell.walk(room, patterns)
-  Tool { tracker, bookmark, listing, patterns: copy patterns }
+  Tool { tracker, bookmark, listing, patterns: copy patterns, room }
+}
+
+fn Tool.excluding(patterns: Str, setup: Str) -> Tool {
+  Tool.start(setup, patterns: patterns.words().map(word => Text(word)))
 }
 
 // Applies the changes since the tool last asked, and returns them in a few words.
@@ -61,12 +66,86 @@ fn Tool.miss_events(edit self) {
   _ = @tracker.events.take_events()
 }
 
+fn Tool.take_turn(edit self, turn: Turn) {
+  match turn {
+    :read_events => @tracker.next_round()
+    :look => _ = @tracker.examine_marks()
+    :keep_up => @tracker.keep_up()
+    :ask => _ = @ask()
+  }
+}
+
+// Follows what has happened so far, as the watcher does between questions.
+fn Tool.keep_up(edit self) {
+  @tracker.next_round()
+  @tracker.keep_up()
+}
+
+// Makes small trees take as many batches as large ones. Each read of the events takes simulated
+// time, so a question gets the watcher's real patience.
+fn Tool.hurry(edit self, batch: Int, steps_between_reads: Int = 1) {
+  @patience = 10s
+  @tracker.batch = batch
+  @tracker.events.steps_between_reads = steps_between_reads
+}
+
+// Returns the entry that the picture has at a path.
+fn Tool.id_of(self, path: Str) -> Id {
+  var id = top
+  for name in path.split('/').filter(name => not name.is_empty()) {
+    id = @tracker.picture.at(Place { folder: id, name }) else panic("it's in the picture")
+  }
+
+  id
+}
+
+// Returns the watch of the folder at a path, or the top's if that's empty.
+fn Tool.watch_of(self, path: Str) -> Int { @tracker.watch_by_folder[@id_of(path)] }
+
+// The listing is a walk's that skips what's excluded, and just its folders and the top are watched.
+fn Tool.expect_exact(self) {
+  expect @listing == shell.walk(@room, @patterns)
+  folders = @listing.count((_, details) => details.kind is :folder)
+  expect @tracker.folder_by_watch.size == 1 + folders and @tracker.scopes.size <= 1 + folders
+  for call in Watch.add.calls {
+    if call.result is :ok(watch) and call.args.path.text() != "state" {
+      expect @tracker.folder_by_watch.has(watch)
+        or Watch.remove.calls.any(removal => removal.args.id == watch)
+    }
+  }
+}
+
+// A change during one question may be left to the next, so this asks once more.
+fn Tool.expect_exact_at_rest(edit self) {
+  _ = @ask()
+  @expect_exact()
+}
+
+fn Tool.expect_exact_despite(edit self, take meddler: Meddler) {
+  with Watch = take meddler { _ = @ask() }
+  @expect_exact_at_rest()
+}
+
+// Takes the steps, and compares the listing with the disk after each question.
+fn Tool.expect_exact_through(edit self, steps: Steps, pause_after_keeping_up: Duration = 0s) {
+  for step in ending_in_a_question(steps) {
+    match step {
+      :change(command) => shell.run(command.script())
+      :turn(turn) => @take_turn(turn)
+    }
+
+    if step is :turn(:keep_up) { _ = tasks.sleep(pause_after_keeping_up) }
+    if step is :turn(:ask) { @expect_exact() }
+  }
+}
+
 // The tracker gets no turn while the script runs, so all of its events are out of date.
 fn net_effect(setup: Str, script: Str) -> Text {
   var tool = Tool.start(setup)
   shell.run(script)
   answer = tool.ask()
-  expect tool.listing == shell.walk() and tool.ask() == ""
+  tool.expect_exact()
+  expect tool.ask() == ""
   answer
 }
 
@@ -109,8 +188,7 @@ test "a folder that can't be read is listed as such, until it can" {
 test "a folder can move out of one that can't be read any more" {
   var tool = Tool.start(some_tree)
   shell.run("swap a/a b/a; chmod 600 a")
-  _ = tool.ask()
-  expect tool.listing == shell.walk()
+  tool.expect_exact_at_rest()
 }
 
 test "a rename that the disk shows before its event is read is still one move" {
@@ -125,21 +203,21 @@ test "a rename that the disk shows before its event is read is still one move" {
 
 test "a write that leaves the size and the time as they were is an edit" {
   var tool = Tool.start("write a; ln a b")
-  Watch.emit(tool.tracker.watch_by_folder[top], :written, false, 0, "a")
+  Watch.emit(tool.watch_of(""), :written, false, 0, "a")
   expect tool.ask() == "edited a, edited b"
 }
 
 test "such a write through a name that hasn't been looked at yet is an edit of the others" {
   var tool = Tool.start("write a")
   shell.run("ln a b")
-  Watch.emit(tool.tracker.watch_by_folder[top], :written, false, 0, "b")
+  Watch.emit(tool.watch_of(""), :written, false, 0, "b")
   expect tool.ask() == "added b, edited a"
 }
 
 test "a write to a file that's swapped out and back is an edit" {
   var tool = Tool.start("write a; write b")
   shell.run("swap a b")
-  Watch.emit(tool.tracker.watch_by_folder[top], :written, false, 0, "b")
+  Watch.emit(tool.watch_of(""), :written, false, 0, "b")
   shell.run("swap a b")
   expect tool.ask() == "edited a, edited b"
 }
@@ -147,14 +225,14 @@ test "a write to a file that's swapped out and back is an edit" {
 test "a write to a file that's swapped with a new one and back is an edit" {
   var tool = Tool.start("write a")
   shell.run("write b; swap a b")
-  Watch.emit(tool.tracker.watch_by_folder[top], :written, false, 0, "b")
+  Watch.emit(tool.watch_of(""), :written, false, 0, "b")
   shell.run("swap a b")
   expect tool.ask() == "added b, edited a"
 }
 
 test "setting a folder's time, which Linux reports as a write, is no change" {
   var tool = Tool.start("mkdir d; chmod {each("755", "000")} d")
-  Watch.emit(tool.tracker.watch_by_folder[top], :written, true, 0, "d")
+  Watch.emit(tool.watch_of(""), :written, true, 0, "d")
   expect tool.ask() == "" and tool.tracker.picture.journal.records == 0
 }
 
@@ -182,9 +260,8 @@ test "a file that's changed through a new name is looked at under its old one to
   shell.run("ln a b; chmod 600 b")
 
   // The fake disk may report these under the old name, but Linux reports only the new one.
-  tool.tracker.events.sync()
-  _ = tool.tracker.events.take_events()
-  Watch.emit(tool.tracker.watch_by_folder[top], :created, false, 0, "b")
+  tool.miss_events()
+  Watch.emit(tool.watch_of(""), :created, false, 0, "b")
   expect tool.ask() == "added b, edited a"
 }
 
@@ -193,8 +270,7 @@ test "a file that has had several names is looked at for every question" {
   shell.run("rm b")
   expect tool.ask() == "removed b"
   shell.run("write a")
-  tool.tracker.events.sync()
-  _ = tool.tracker.events.take_events()  // As if it was written through b, which has no events.
+  tool.miss_events()  // As if it was written through b, which has no events.
   expect tool.ask() == "edited a"
 }
 
@@ -214,8 +290,7 @@ test "files that were never closed are forgotten once they're gone, even if nobo
   var tool = Tool.start("")
   for script in ["write ../outside/a; ln ../outside/a a", "rm a"] {
     shell.run(script)
-    tool.tracker.next_round()
-    tool.tracker.keep_up()
+    tool.keep_up()
     expect tool.tracker.unclosed.size == tool.tracker.picture.journal.nodes.size
   }
 }
@@ -229,8 +304,7 @@ test "a new owner is an edit" {
 
 test "a folder whose watch has ended is watched again" {
   var tool = Tool.start("mkdir d")
-  folder = tool.tracker.picture.at(Place { folder: top, name: "d" }) else panic("it's there")
-  watch = tool.tracker.watch_by_folder[folder]
+  watch = tool.watch_of("d")
   Watch.emit(watch, :watch_ended, false, 0, "")
   tool.tracker.events.sync()
   tool.tracker.events.unwatch(watch)
@@ -242,7 +316,7 @@ test "a folder whose watch has ended is watched again" {
 test "the system's queue is emptied while a long backlog is worked through" {
   var tool = Tool.start("")
   for number in 0..2500 {
-    Watch.emit(tool.tracker.watch_by_folder[top], :removed, false, 0, "{number}")
+    Watch.emit(tool.watch_of(""), :removed, false, 0, "{number}")
   }
 
   tool.tracker.events.sync()
@@ -278,9 +352,7 @@ test "a watch that lands on the top is set again" {
   shell.run("mkdir d")
 
   // As if a link to the top took the new folder's place whenever it was about to be watched.
-  for _ in 0..3 {
-    Watch.add.answer_next(:ok(tool.tracker.watch_by_folder[top]))
-  }
+  for _ in 0..3 { Watch.add.answer_next(:ok(tool.watch_of(""))) }
 
   expect tool.ask() == "added d"
   shell.run("write d/a")
@@ -313,28 +385,9 @@ test "there's no bookmark while an earlier change can't be looked at, and nothin
   expect tool.ask() == "added d/a"
 }
 
-fn Tool.take_turn(edit self, turn: Turn) {
-  match turn {
-    :read_events => @tracker.next_round()
-    :look => _ = @tracker.examine_marks()
-    :keep_up => @tracker.keep_up()
-    :ask => _ = @ask()
-  }
-}
-
-fn Tool.take_step(edit self, step: Step<Command>) {
-  match step {
-    :change(command) => shell.run(command.script())
-    :turn(turn) => @take_turn(turn)
-  }
-}
-
 test "a tool's listing matches the disk, however the tracker lags" (has_links: Bool, steps: Steps) {
   var tool = Tool.start(quiet_tree(has_links))
-  for step in ending_in_a_question(steps) {
-    tool.take_step(step)
-    if step is :turn(:ask) { expect tool.listing == shell.walk() }
-  }
+  tool.expect_exact_through(steps)
 }
 
 test "only the folders over the limit are unreadable, however they got there" (
@@ -342,11 +395,7 @@ test "only the folders over the limit are unreadable, however they got there" (
   steps: Steps,
 ) {
   var tool = Tool.start(deep_tree, room.bytes)
-  for step in ending_in_a_question(steps) {
-    tool.take_step(step)
-    if step is :turn(:ask) { expect tool.listing == shell.walk(room.bytes) }
-  }
-
+  tool.expect_exact_through(steps)
   expect tool.recheck() == ""
 }
 
@@ -367,7 +416,7 @@ test "a file is edited just if it was written or closed through any of its names
       :change(:write | :close) => {
         // It leaves the size and the time as they were.
         kind: unix.ChangeKind = if step is :change(:write) { :written } else { :closed_after_write }
-        Watch.emit(tool.tracker.watch_by_folder[top], kind, false, 0, newest)
+        Watch.emit(tool.watch_of(""), kind, false, 0, newest)
         was_written = true
       }
       :turn(:ask) => expect tool.ask().contains("edited a") == replace(edit was_written, false)
@@ -385,7 +434,7 @@ test "a file that a writer has closed is copied under each name that it has" (st
   for step in ending_in_a_question(steps) {
     match step {
       :change(:close(file)) => if shell.walk().get(file.name) is some(details) {
-        Watch.emit(tool.tracker.watch_by_folder[top], :closed_after_write, false, 0, file.name)
+        Watch.emit(tool.watch_of(""), :closed_after_write, false, 0, file.name)
         closed.add(details.inode)
       }
       :change(:rm(file)) => shell.run("rm {file.name}")
@@ -410,8 +459,7 @@ test "a tracker that keeps up gives exactly the net effect" (commands: PlainComm
   for command in commands {
     shell.run(command.script())
     _ = observer.look()
-    tool.tracker.next_round()
-    tool.tracker.keep_up()
+    tool.keep_up()
   }
 
   expect tool.ask() == net_model.net_effect(before, observer.look())
@@ -424,12 +472,7 @@ test "changes that are made during a question are in that answer or the next" (
 ) {
   var tool = Tool.start(some_tree)
   shell.run(script_of(before))
-  with Watch = Meddler { scripts: during.map(command => command.script()), swaps } {
-    _ = tool.ask()
-  }
-
-  _ = tool.ask()
-  expect tool.listing == shell.walk()
+  tool.expect_exact_despite(Meddler.of(during, swaps))
 }
 
 type Stops = List<Bool> where it.size <= 8
@@ -446,7 +489,7 @@ test "a tracker that's stopped now and then keeps its bookmarks" (
     }
   }
 
-  expect tool.listing == shell.walk()
+  tool.expect_exact()
 }
 
 type DeafChange = run(Command) | miss_events
@@ -464,7 +507,7 @@ test "after a recheck the listing matches the disk, whatever wasn't reported" (
       :change(:miss_events) => tool.miss_events()
       :turn(:ask) => {
         _ = tool.recheck(batch)
-        expect tool.listing == shell.walk()
+        tool.expect_exact()
       }
       :turn(turn) => tool.take_turn(turn)
     }
@@ -483,12 +526,9 @@ test "a recheck misses nothing, though the tree changes while it runs" (
   var tool = Tool.start(some_tree)
   shell.run(script_of(unreported))
   tool.miss_events()
-  with Watch = Meddler { scripts: during.map(command => command.script()), swaps } {
-    _ = tool.recheck(batch)
-  }
+  with Watch = Meddler.of(during, swaps) { _ = tool.recheck(batch) }
 
-  _ = tool.ask()
-  expect tool.listing == shell.walk()
+  tool.expect_exact_at_rest()
 }
 
 test "a recheck finds that a folder was closed off, though the one above it has moved" {
@@ -496,8 +536,7 @@ test "a recheck finds that a folder was closed off, though the one above it has 
   shell.run("chmod 600 a/a")
   tool.miss_events()
   with Watch = Meddler { scripts: [], swaps: bits("101000010") } { _ = tool.recheck(2) }
-  _ = tool.ask()
-  expect tool.listing == shell.walk()
+  tool.expect_exact_at_rest()
 }
 
 test "a rename during a recheck is one move, and takes one record" {
@@ -506,7 +545,7 @@ test "a rename during a recheck is one move, and takes one record" {
   bookmark = tracker.catch_up(1s) else panic("the tree is quiet")
   (from, to) = each(("d", "e"), ("d/a", "c"), ("b", "d/c"))
   scripts = [Text("mv {from} {to}")] + List.filled(each(0..8), Text(""))
-  with Watch = Meddler { scripts, swaps: [] } { expect tracker.recheck(1s, 1) }
+  with Watch = Meddler { scripts } { expect tracker.recheck(1s, 1) }
   expect tracker.catch_up(1s) is not none
   expect changes.since(tracker.picture, bookmark).map(answer => summary(answer))
     == "moved {from} {to}"
@@ -539,21 +578,14 @@ test "folders can cross the limit during a question" (
 ) {
   var tool = Tool.start(deep_tree, room.bytes)
   shell.run(script_of(before))
-  with Watch = Meddler { scripts: during.map(command => command.script()), swaps } {
-    _ = tool.ask()
-  }
-
-  _ = tool.ask()
-  expect tool.listing == shell.walk(room.bytes)
+  tool.expect_exact_despite(Meddler.of(during, swaps))
 }
 
 test "a watch that lands on the wrong folder doesn't mix the two up" {
   var tool = Tool.start(some_tree)
   shell.run("write a/b")
   swaps: List<Bool> = [true, true, true, false, false, false, true]
-  with Watch = Meddler { scripts: [], swaps } { _ = tool.ask() }
-  _ = tool.ask()
-  expect tool.listing == shell.walk()
+  tool.expect_exact_despite(Meddler { scripts: [], swaps })
 }
 
 test "a watch that goes astray because a folder above it was swapped is set again" {
@@ -572,9 +604,7 @@ test "a folder can be dropped while its names are being looked at" {
   shell.run("mkdir ../outside/a; swap ../outside/a a/b; mv a/a/a c")
   scripts: List<Text> = ["swap b a/b", "save a/a/a", "", "", "", "", "", ""]
   swaps = bits("10101111111000000110000001011001111000")
-  with Watch = Meddler { scripts, swaps } { _ = tool.ask() }
-  _ = tool.ask()
-  expect tool.listing == shell.walk()
+  tool.expect_exact_despite(Meddler { scripts, swaps })
 }
 
 test "a folder can be closed off between being watched and being listed" {
@@ -582,9 +612,7 @@ test "a folder can be closed off between being watched and being listed" {
   shell.run("mv a/b a/a/a; mkdir a/b; swap a/a a/b")
   scripts: List<Text> = ["chmod 600 b/a", "chmod 700 a/a", "chmod 600 b/a"]
   swaps = bits("11000000100000010000110")
-  with Watch = Meddler { scripts, swaps } { _ = tool.ask() }
-  _ = tool.ask()
-  expect tool.listing == shell.walk()
+  tool.expect_exact_despite(Meddler { scripts, swaps })
 }
 
 test "a folder that seemed unreadable while one above it changed is looked at before the answer" {
@@ -592,15 +620,14 @@ test "a folder that seemed unreadable while one above it changed is looked at be
   shell.run("mkdir a/d; write a/d/f")
   FileInfo.check_access.answer_next(:failed(:denied))
   scripts: List<Text> = ["chmod 755 {each("a", "../tree")}"]
-  with Watch = Meddler { scripts, swaps: [] } { expect tool.ask() == "added a/d, added a/d/f" }
+  with Watch = Meddler { scripts } { expect tool.ask() == "added a/d, added a/d/f" }
 }
 
 fn expect_exact_after(script: Str, twist: Twist, turns: [Bool]) {
   var tool = Tool.start(some_tree)
   shell.run(script)
   with FileInfo = Shuffler { twist, turns: copy turns } { _ = tool.ask() }
-  _ = tool.ask()
-  expect tool.listing == shell.walk()
+  tool.expect_exact_at_rest()
 }
 
 test "the tree can change between any two looks at the disk" (
@@ -635,7 +662,7 @@ fn expect_complete_in_storm(setup: Str, script: Str, take storm: Storm) {
   with Watch = take storm { _ = tool.ask() }
   Fs.denied = []
   shell.run("rm noise")
-  expect tool.listing == shell.walk()
+  tool.expect_exact()
 }
 
 test "what was finished before a question is in its answer, however busy the tree is" (
@@ -667,27 +694,10 @@ test "an answer waits for an earlier change that's out of reach, whatever leads 
 test "an answer waits for what's inside a folder that was found late" {
   var tool = Tool.start("")
   shell.run("mkdir d; write d/a")
-  Watch.add.answer_next(:ok(tool.tracker.watch_by_folder[top]))
+  Watch.add.answer_next(:ok(tool.watch_of("")))
   Watch.add.answer_next(:failed(:missing))
   Fs.denied = ["tree/d/a"]
   expect tool.tracker.catch_up(0s) is none
-}
-
-fn Tool.excluding(patterns: Str, setup: Str) -> Tool {
-  Tool.start(setup, patterns: patterns.words().map(word => Text(word)))
-}
-
-// The listing is a walk's that skips what's excluded, and just its folders and the top are watched.
-fn Tool.expect_exact(self, room: Int = shell.usual_room) {
-  expect @listing == shell.walk(room, @patterns)
-  folders = @listing.count((_, details) => details.kind is :folder)
-  expect @tracker.folder_by_watch.size == 1 + folders and @tracker.scopes.size <= 1 + folders
-  for call in Watch.add.calls {
-    if call.result is :ok(watch) and call.args.path.text() != "state" {
-      expect @tracker.folder_by_watch.has(watch)
-        or Watch.remove.calls.any(removal => removal.args.id == watch)
-    }
-  }
 }
 
 // The answer has to be the same whether or not the tracker gets a turn after each command.
@@ -696,10 +706,7 @@ fn effect_excluding(patterns: Str, setup: Str, script: Str) -> Text {
   keeps_up = each(false, true)
   for command in script.split(';') {
     shell.run(command)
-    if keeps_up {
-      tool.tracker.next_round()
-      tool.tracker.keep_up()
-    }
+    if keeps_up { tool.keep_up() }
   }
 
   answer = tool.ask()
@@ -796,10 +803,7 @@ test "a listing is a walk's that skips what's excluded, however the tracker lags
   steps: Steps,
 ) {
   var tool = Tool.start(quiet_tree(has_links), patterns: patterns_for(policy, rules))
-  for step in ending_in_a_question(steps) {
-    tool.take_step(step)
-    if step is :turn(:ask) { tool.expect_exact() }
-  }
+  tool.expect_exact_through(steps)
 }
 
 test "what's excluded can change during a question or a recheck, near the limit on depth" (
@@ -815,7 +819,7 @@ test "what's excluded can change during a question or a recheck, near the limit 
   var tool = Tool.start(deep_tree, room.bytes, patterns_for(policy, rules))
   shell.run(script_of(before))
   if is_recheck { tool.miss_events() }
-  with Watch = Meddler { scripts: during.map(command => command.script()), swaps } {
+  with Watch = Meddler.of(during, swaps) {
     _ = if is_recheck { tool.recheck(batch) } else { tool.ask() }
   }
 
@@ -824,8 +828,7 @@ test "what's excluded can change during a question or a recheck, near the limit 
     not exclusion_model.is_excluded(tool.patterns, path, not details.kind.has_contents())
   })
 
-  _ = tool.ask()
-  tool.expect_exact(room.bytes)
+  tool.expect_exact_at_rest()
 }
 
 test "what a move brought in before a question is in its answer, however busy the tree is" (
@@ -853,8 +856,7 @@ test "a tracker that keeps up gives exactly the net effect on what's included" (
   for command in commands {
     shell.run(command.script())
     _ = observer.look()
-    tool.tracker.next_round()
-    tool.tracker.keep_up()
+    tool.keep_up()
     _ = tasks.sleep(departure_grace)
     tool.tracker.keep_up()
   }
@@ -901,9 +903,7 @@ test "a watch that lands on an excluded folder is removed" {
   var tool = Tool.excluding("/b/", "mkdir b")
   shell.run("mkdir a")
   swaps = bits(each("1100", "1000", "0100"))  // The last two are around the top's watch.
-  with Watch = Meddler { scripts: [], swaps } { _ = tool.ask() }
-  _ = tool.ask()
-  tool.expect_exact()
+  tool.expect_exact_despite(Meddler { scripts: [], swaps })
 }
 
 test "a watch that lands on the state folder doesn't end the markers" {
@@ -975,15 +975,12 @@ test "the first listing matches the disk, even if events are lost during the fir
   shell.run(script_of(before))
   scripts = during.first_items(4).map(commands => script_of(commands))
   bookmark = with Watch = Overflow { reads_before } {
-    with Watch = Meddler { scripts, swaps: [] } {
-      tracker.catch_up(1s) else panic("the tree comes to rest")
-    }
+    with Watch = Meddler { scripts } { tracker.catch_up(1s) else panic("the tree comes to rest") }
   }
 
   listing = by_path(changes.listing(tracker.picture))
   var tool = Tool { tracker, bookmark, listing, patterns }
-  _ = tool.ask()
-  tool.expect_exact()
+  tool.expect_exact_at_rest()
 }
 
 test "there's no first bookmark until a recheck has made up for lost events" {
@@ -1005,14 +1002,6 @@ test "a loss late in the first walk is forgiven, even if the tree has no folders
   expect tracker.catch_up(1s) is not none
 }
 
-// Reads the events whenever a name is looked at, as a long job does now and then. Each read takes
-// simulated time, so a question gets the watcher's real patience.
-fn Tool.hurry(edit self, batch: Batch) {
-  @patience = 10s
-  @tracker.batch = batch
-  @tracker.events.steps_between_reads = 1
-}
-
 type SmallBatch = Int where 1 <= it <= 3
 
 test "a listing matches the disk, though events are followed in the middle of a walk" (
@@ -1026,12 +1015,7 @@ test "a listing matches the disk, though events are followed in the middle of a 
   var tool = Tool.start(quiet_tree(has_links), patterns: patterns_for(policy, []))
   tool.hurry(batch)
   shell.run(script_of(before))
-  with Watch = Meddler { scripts: during.map(command => command.script()), swaps } {
-    _ = tool.ask()
-  }
-
-  _ = tool.ask()
-  tool.expect_exact()
+  tool.expect_exact_despite(Meddler.of(during, swaps))
 }
 
 test "a walk follows the events that arrive meanwhile, even within one folder" {
@@ -1040,7 +1024,7 @@ test "a walk follows the events that arrive meanwhile, even within one folder" {
   shell.run("mv ../outside/d d")
   tool.tracker.next_round()
   tool.hurry(8)
-  with Watch = Meddler { scripts: List.filled(100, Text("write a; write b")), swaps: [] } {
+  with Watch = Meddler { scripts: List.filled(100, Text("write a; write b")) } {
     _ = tool.tracker.examine_marks()
   }
 
@@ -1055,7 +1039,7 @@ test "a file that's saved behind a walk is in the picture when that ends" {
   tool.tracker.next_round()
   tool.hurry(2)
   scripts = [Text("save a")] + List.filled(each(8..14), Text(""))
-  with Watch = Meddler { scripts, swaps: [] } { _ = tool.tracker.examine_marks() }
+  with Watch = Meddler { scripts } { _ = tool.tracker.examine_marks() }
   expect tool.tracker.picture.at(Place { folder: top, name: "a" }) is not none
 }
 
@@ -1075,7 +1059,7 @@ test "however a folder leaves, it's unwatched first, and the queue is read while
   folders = each(1, 10)
   var tool = Tool.with_big_folder(folders)
   entries = tool.tracker.picture.journal.nodes.size
-  tool.tracker.events.steps_between_reads = 32
+  tool.hurry(tool.tracker.batch, steps_between_reads: 32)
   shell.run(
     each("mv lib/big .trash/big", "mv lib/big ../outside/a", "mv lib/big old", "mv lib src")
   )
@@ -1097,7 +1081,7 @@ test "a busy folder that has left is soon unwatched, whatever long job is under 
   set_time_limit(120s)
   var tool = Tool.with_big_folder(each(1, 10))
   job = each(LongJob.all)
-  (tool.tracker.batch, tool.tracker.events.steps_between_reads) = (2, 2)
+  tool.hurry(2, steps_between_reads: 2)
   if job is not :recheck {
     shell.run("mv lib/big {if job is :drop_renamed { "old" } else { "../outside/big" }}")
     tool.tracker.next_round()
@@ -1109,10 +1093,9 @@ test "a busy folder that has left is soon unwatched, whatever long job is under 
     shell.run("mv ../outside/big big")
   }
 
-  busy = tool.tracker.picture.at(Place { folder: top, name: "busy" }) else panic("it's there")
+  var flood = Flood { watch: tool.watch_of("busy") }
   shell.run("mv busy .trash/busy")
   tool.tracker.next_round()
-  var flood = Flood { watch: tool.tracker.watch_by_folder[busy] }
   with Watch = edit flood {
     match job {
       :walk | :drop | :drop_renamed => tool.tracker.keep_up()
@@ -1125,8 +1108,7 @@ test "a busy folder that has left is soon unwatched, whatever long job is under 
   // while they're followed.
   searching = if job is :drop { 750ms } else { 0ms }
   expect not flood.is_heard and 10ms * flood.reads_heard <= 2 * departure_grace + searching
-  _ = tool.ask()
-  tool.expect_exact()
+  tool.expect_exact_at_rest()
 }
 
 test "a listing matches the disk, though folders are dropped a few entries at a time" (
@@ -1137,11 +1119,7 @@ test "a listing matches the disk, though folders are dropped a few entries at a 
 ) {
   var tool = Tool.start(quiet_tree(has_links), patterns: patterns_for(policy, []))
   tool.hurry(batch)
-  for step in ending_in_a_question(steps) {
-    tool.take_step(step)
-    if step is :turn(:keep_up) { _ = tasks.sleep(departure_grace) }
-    if step is :turn(:ask) { tool.expect_exact() }
-  }
+  tool.expect_exact_through(steps, pause_after_keeping_up: departure_grace)
 }
 
 test "a walk stops listing new folders while events pile up, however small each is" {
@@ -1151,12 +1129,11 @@ test "a walk stops listing new folders while events pile up, however small each 
     for file in 0..15 { shell.run("write ../outside/big/{folder}/{file}") }
   }
 
-  busy = tool.tracker.picture.at(Place { folder: top, name: "busy" }) else panic("it's there")
+  var flood = Flood { watch: tool.watch_of("busy") }
   shell.run("mv ../outside/big big; mv busy ../outside/busy")
   tool.tracker.next_round()
-  (tool.tracker.batch, tool.tracker.events.steps_between_reads) = (16, 2)
+  tool.hurry(16, steps_between_reads: 2)
   listings = FileInfo.read_names.calls.size
-  var flood = Flood { watch: tool.tracker.watch_by_folder[busy] }
   with Watch = edit flood { tool.tracker.keep_up() }
 
   // Listing them all takes 120 reads.
@@ -1165,6 +1142,5 @@ test "a walk stops listing new folders while events pile up, however small each 
   // Nor does it read names that it won't use. A whole listing takes two calls, and it may cut a few
   // short.
   expect FileInfo.read_names.calls.size - listings <= 2 * 17 + 4
-  _ = tool.ask()
-  tool.expect_exact()
+  tool.expect_exact_at_rest()
 }

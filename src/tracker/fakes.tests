@@ -6,12 +6,17 @@ import sim
 import system { Disks, FakeDisk }
 import unix { Change, FakeWatch, FileInfo, Metadata, Watch }
 import ../shell
+import ./histories { Command }
 
 with Fs, Disk, Disks, FileInfo, FileControl = FakeDisk.new(), Watch = FakeWatch.new()
 
 // Runs the next of its scripts after each read of the events. It may also swap two names on either
 // side of each new watch, so that the watch lands on the wrong folder.
-pub data Meddler { scripts: List<Text>, swaps: List<Bool> }
+pub data Meddler { scripts: List<Text>, swaps: List<Bool> = [] }
+
+pub fn Meddler.of(commands: [Command], swaps: [Bool]) -> Meddler {
+  Meddler { scripts: commands.map(command => command.script()), swaps: copy swaps }
+}
 
 pub fn bits(digits: Str) -> List<Bool> { digits.bytes.map(digit => digit == '1') }
 
