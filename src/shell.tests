@@ -2,7 +2,7 @@
 import file_details
 import io
 import system
-import unix { Metadata }
+import unix { FileControl, Metadata }
 import ./client_model { Listing }
 import ./exclusion_model
 import ./nodes { Details }
@@ -41,10 +41,25 @@ fn run_one(words: [Str]) {
     ["mv", from, to] => io.rename(at(from), at(to), durable: false)
     ["swap", first, second] => _ = io.swap(at(first), at(second), durable: false)
     ["ln", from, to] => file_details.make_hard_link(at(from), at(to))
-    ["chmod", mode, path] => file_details.chmod(at(path), mode.parse_digits(8) else panic("a mode"))
+    ["chmod", mode, path] => file_details.chmod(at(path), octal(mode))
     else => expect words.is_empty()
   }
 }
+
+// For a fake whose call isn't allowed to wait. Only `mv` can reach below the top.
+pub fn run_without_waiting(script: Str) {
+  top = io.Folder.open_to_edit("tree") catch e { panic("{e}") }
+  for command in script.split(';') {
+    match command.words().list() {
+      ["mv", from, to] => _ = Fs.rename(:path(at(from)), :path(at(to)))
+      ["swap", first, second] => _ = FileControl.swap_in(top.handle, first, top.handle, second)
+      ["chmod", mode, name] => _ = FileControl.chmod_in(top.handle, name, octal(mode))
+      else => expect command.is_blank()
+    }
+  }
+}
+
+fn octal(mode: Str) -> Int { mode.parse_digits(8) else panic("a mode") }
 
 // A folder whose path below the tree has more than `room` bytes counts as unreadable.
 pub fn walk(room: Int = usual_room, patterns: [Text] = []) -> Listing {

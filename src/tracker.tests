@@ -6,13 +6,15 @@ import ./changes
 import ./client_model { Listing, apply, by_path, summary }
 import ./exclusion_model { Rules }
 import ./net_model
+import ./nodes { Name }
 import ./shell
 import ./tracker/histories {
   Command, Commands, Observer, PairVerb, PlainCommands, Policy, Room, Spot, Step, Steps, Turn,
   deep_tree, ending_in_a_question, linked_tree, patterns_for, quiet_tree, script_of, some_tree,
 }
 import ./tracker/fakes {
-  BindMount, Flood, Meddler, Overflow, Shuffler, Stopper, Storm, Twist, Writers, bits, lost_events,
+  BindMount, Cue, Flood, Meddler, Overflow, Race, Shuffler, Stopper, Storm, Twist, Writers,
+  lost_events,
 }
 
 with Fs, Disk, Disks, FileInfo, FileControl = FakeDisk.new(), Watch = FakeWatch.new()
@@ -124,6 +126,19 @@ fn Tool.expect_exact_at_rest(edit self) {
 fn Tool.expect_exact_despite(edit self, take meddler: Meddler) {
   with Watch = take meddler { _ = @ask() }
   @expect_exact_at_rest()
+}
+
+// Has the tracker look at its marks while a race is staged. It fails if the race isn't reached.
+fn Tool.look_amid(edit self, cues: [(Cue, Text)]) {
+  var race = Race { left: copy cues }
+  with FileInfo, Watch = edit race { _ = @tracker.examine_marks() }
+  expect race.left.is_empty()
+}
+
+// Marks a name as if an earlier look had been a surprise, so that the next one is believed.
+fn Tool.doubt(edit self, folder: Str, name: Name) {
+  (place, earlier) = (Place { folder: @id_of(folder), name }, @tracker.round - 1)
+  @tracker.mark_afresh(place, Mark { round: earlier, doubted_in: earlier })
 }
 
 // Takes the steps, and compares the listing with the disk after each question.
@@ -532,10 +547,16 @@ test "a recheck misses nothing, though the tree changes while it runs" (
 }
 
 test "a recheck finds that a folder was closed off, though the one above it has moved" {
-  var tool = Tool.start(some_tree)
+  var tool = Tool.start(some_tree), progress = Progress { batch: 40 }
+  (outer, inner) = (tool.id_of("a"), tool.id_of("a/a"))
   shell.run("chmod 600 a/a")
   tool.miss_events()
-  with Watch = Meddler { scripts: [], swaps: bits("101000010") } { _ = tool.recheck(2) }
+
+  // The outer folder is out of reach when its turn comes, but the move is known by the inner one's.
+  shell.run(each("mv a c", "swap a b"))
+  expect not tool.tracker.mark_contents(outer, edit progress)
+  tool.keep_up()
+  _ = tool.tracker.mark_contents(inner, edit progress)
   tool.expect_exact_at_rest()
 }
 
@@ -581,11 +602,19 @@ test "folders can cross the limit during a question" (
   tool.expect_exact_despite(Meddler.of(during, swaps))
 }
 
+// Two names are swapped just before a folder's watch is set, or just after, or both.
+fn swaps_around_watch(path: Text) -> List<(Cue, Text)> {
+  (before, after) = each(("swap a b", "swap a b"), ("swap a b", ""), ("", "swap a b"))
+  [(:before_watch(path), before), (:after_watch(path), after)]
+}
+
 test "a watch that lands on the wrong folder doesn't mix the two up" {
   var tool = Tool.start(some_tree)
-  shell.run("write a/b")
-  swaps: List<Bool> = [true, true, true, false, false, false, true]
-  tool.expect_exact_despite(Meddler { scripts: [], swaps })
+  shell.run("write a/b; chmod 755 a")
+  tool.tracker.next_round()
+  if each(false, true) { tool.doubt("", "a") }
+  tool.look_amid(swaps_around_watch("a"))
+  tool.expect_exact_at_rest()
 }
 
 test "a watch that goes astray because a folder above it was swapped is set again" {
@@ -593,26 +622,38 @@ test "a watch that goes astray because a folder above it was swapped is set agai
   shell.run("mkdir a/d")
   tool.tracker.next_round()
   shell.run("mkdir b/d")
-  with Watch = Meddler { scripts: [], swaps: [true, true] } { _ = tool.tracker.examine_marks() }
+  tool.look_amid([(:before_watch("a/d"), "swap a b"), (:after_watch("a/d"), "swap a b")])
   _ = tool.ask()
   shell.run("write a/d/f")
   expect tool.ask() == "added a/d/f"
 }
 
 test "a folder can be dropped while its names are being looked at" {
-  var tool = Tool.start(some_tree)
-  shell.run("mkdir ../outside/a; swap ../outside/a a/b; mv a/a/a c")
-  scripts: List<Text> = ["swap b a/b", "save a/a/a", "", "", "", "", "", ""]
-  swaps = bits("10101111111000000110000001011001111000")
-  tool.expect_exact_despite(Meddler { scripts, swaps })
+  var tool = Tool.start("mkdir d; mkdir d/e; write d/f")
+  (folder, watch) = (tool.id_of("d"), tool.watch_of("d"))
+  tool.doubt("d", "e")
+  tool.doubt("d", "f")
+
+  // The two folders change places for a moment, so d's own watch turns up at the first name.
+  tool.look_amid([
+    (:before_watch("d/e"), "mv d t; mv t/e d; mv t d/e"),
+    (:after_watch("d/e"), "mv d/e t; mv d t/e; mv t d"),
+  ])
+
+  expect not tool.tracker.picture.has(folder) and Watch.remove(id: watch) called
+  tool.expect_exact_at_rest()
 }
 
 test "a folder can be closed off between being watched and being listed" {
-  var tool = Tool.start(some_tree)
-  shell.run("mv a/b a/a/a; mkdir a/b; swap a/a a/b")
-  scripts: List<Text> = ["chmod 600 b/a", "chmod 700 a/a", "chmod 600 b/a"]
-  swaps = bits("11000000100000010000110")
-  tool.expect_exact_despite(Meddler { scripts, swaps })
+  var tool = Tool.start("")
+  shell.run("mkdir d; write d/a")
+  tool.tracker.next_round()
+
+  // Some file systems refuse to list it then, though it's open. The fake disk doesn't.
+  if each(false, true) { FileInfo.read_names.answer_next(:failed(:denied)) }
+  tool.look_amid([(:after_confirming("d"), "chmod {each("000", "600")} d")])
+  expect tool.tracker.picture.is_folder(tool.id_of("d"))
+  tool.expect_exact_at_rest()
 }
 
 test "a folder that seemed unreadable while one above it changed is looked at before the answer" {
@@ -623,34 +664,45 @@ test "a folder that seemed unreadable while one above it changed is looked at be
   with Watch = Meddler { scripts } { expect tool.ask() == "added a/d, added a/d/f" }
 }
 
-fn expect_exact_after(script: Str, twist: Twist, turns: [Bool]) {
-  var tool = Tool.start(some_tree)
-  shell.run(script)
-  with FileInfo = Shuffler { twist, turns: copy turns } { _ = tool.ask() }
-  tool.expect_exact_at_rest()
-}
-
 test "the tree can change between any two looks at the disk" (
   before: Commands,
   twist: Twist,
   turns: List<Bool>,
 ) {
-  expect_exact_after(script_of(before), twist, turns)
+  var tool = Tool.start(some_tree)
+  shell.run(script_of(before))
+  with FileInfo = Shuffler { twist, turns } { _ = tool.ask() }
+  tool.expect_exact_at_rest()
+}
+
+// Access to a/a is denied only while it's being checked.
+fn expect_readable_despite(before: Text, after: Text) {
+  var tool = Tool.start(some_tree)
+  tool.doubt("a", "a")
+  tool.look_amid([(:before_access("a/a"), before), (:after_access("a/a"), after)])
+  expect tool.tracker.picture.node(tool.id_of("a/a")).details.kind is :unreadable_folder
+  tool.expect_exact_at_rest()
 }
 
 test "a folder isn't taken to be unreadable because its path led elsewhere for a moment" {
-  turns = bits("10011000100000001001")
-  expect_exact_after("chmod 700 a/a", :swap_a_and_b, turns)
-}
-
-test "a folder that moves between two looks isn't taken to be at two paths" {
-  turns = bits("111100000000000000")
-  expect_exact_after("swap b a; write a/a", :swap_a_and_b, turns)
+  expect_readable_despite("swap a b", "swap a b")
 }
 
 test "a folder isn't taken to be unreadable because the one above it was closed for a moment" {
-  turns = bits("110000000001100")
-  expect_exact_after("chmod 700 a/a", :close_or_open_a, turns)
+  expect_readable_despite("chmod 600 a", "chmod 700 a")
+}
+
+test "a folder that moves between two looks isn't taken to be at two paths" {
+  var tool = Tool.start(some_tree)
+  folder = tool.id_of("a")
+  shell.run("mv a c")
+  tool.miss_events()
+  tool.doubt("", "c")
+
+  // It's seen at its new path, and is back at its old one when the tracker looks there.
+  tool.look_amid([(:after_confirming("c"), "mv c a")])
+  expect tool.id_of("c") == folder
+  tool.expect_exact_at_rest()
 }
 
 // An answer stops waiting for later changes after `calm_rounds`, so these are around that time.
@@ -902,8 +954,9 @@ test "a mount that a move brings in is a gap" {
 test "a watch that lands on an excluded folder is removed" {
   var tool = Tool.excluding("/b/", "mkdir b")
   shell.run("mkdir a")
-  swaps = bits(each("1100", "1000", "0100"))  // The last two are around the top's watch.
-  tool.expect_exact_despite(Meddler { scripts: [], swaps })
+  tool.tracker.next_round()
+  tool.look_amid(swaps_around_watch("a"))
+  tool.expect_exact_at_rest()
 }
 
 test "a watch that lands on the state folder doesn't end the markers" {

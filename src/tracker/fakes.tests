@@ -1,7 +1,6 @@
 // Fakes that come between the tracker and the fake disk, to change the tree or hold up its events
 // at the worst moment.
 import file_details
-import io
 import sim
 import system { Disks, FakeDisk }
 import unix { Change, FakeWatch, FileInfo, Metadata, Watch }
@@ -10,20 +9,15 @@ import ./histories { Command }
 
 with Fs, Disk, Disks, FileInfo, FileControl = FakeDisk.new(), Watch = FakeWatch.new()
 
-// Runs the next of its scripts after each read of the events. It may also swap two names on either
-// side of each new watch, so that the watch lands on the wrong folder.
+// Runs one of its scripts, the last first, after each read of the events. It may also swap two
+// names on either side of each new watch, so that the watch lands on the wrong folder.
 pub data Meddler { scripts: List<Text>, swaps: List<Bool> = [] }
 
 pub fn Meddler.of(commands: [Command], swaps: [Bool]) -> Meddler {
   Meddler { scripts: commands.map(command => command.script()), swaps: copy swaps }
 }
 
-pub fn bits(digits: Str) -> List<Bool> { digits.bytes.map(digit => digit == '1') }
-
-fn swap_a_and_b() {
-  folder = io.Folder.open_to_edit("tree") catch e { panic("{e}") }
-  _ = FileControl.swap_in(folder.handle, "a", folder.handle, "b")
-}
+fn swap_a_and_b() { shell.run_without_waiting("swap a b") }
 
 pub Meddler is Watch {
   forward open, add_tree, remove, close
@@ -79,6 +73,55 @@ pub Shuffler is FileInfo {
   fn stat_of(edit self, file: system.OpenFile) -> FileInfo.stat_of {
     @take_turn()
     FileInfo.stat_of(file)
+  }
+}
+
+// A moment in the tracker's look at a folder, whose path is given. It checks access, sets a watch,
+// and then confirms that the path still leads to that folder.
+pub type Cue =
+  | before_access(Text)
+  | after_access(Text)
+  | before_watch(Text)
+  | after_watch(Text)
+  | after_confirming(Text)
+
+// Stages one race: it waits for each cue in turn, and runs its script then. So a race whose script
+// is left over wasn't reached.
+pub data Race { left: List<(Cue, Text)> }
+
+fn Race.reach(edit self, cue: Cue) {
+  if @left.first()?.0 == cue { shell.run_without_waiting(@left.remove(0).1) }
+}
+
+fn below_tree(path: Path) -> Text { "{path}".trim_prefix("tree/") }
+
+pub Race is Watch {
+  forward open, add_tree, remove, read, close
+
+  fn add(edit self, watcher: unix.Watcher, path: Path) -> Watch.add {
+    @reach(:before_watch(below_tree(path)))
+    added = Watch.add(watcher, path)
+    @reach(:after_watch(below_tree(path)))
+    added
+  }
+}
+
+pub Race is FileInfo {
+  forward id_of, open_parent, read_folder, read_names, read_link_in, disk_space, get_attribute
+  forward read_attributes, stat_of, has_writer_in, real_path_of, take_cause, forget_causes
+  forward are_new_files_private
+
+  fn check_access(edit self, path: Path, access: unix.Access) -> FileInfo.check_access {
+    if access is :read { @reach(:before_access(below_tree(path))) }
+    outcome = FileInfo.check_access(path, access)
+    if outcome is :failed(_) or access is :execute { @reach(:after_access(below_tree(path))) }
+    outcome
+  }
+
+  fn stat(edit self, at: system.At, follow: Bool) -> FileInfo.stat {
+    outcome = FileInfo.stat(at, follow)
+    if at is :path(path) { @reach(:after_confirming(below_tree(path))) }
+    outcome
   }
 }
 
