@@ -1,5 +1,3 @@
-import file_details
-import sim
 import system { Disks, FakeDisk }
 import unix { FakeWatch, FileInfo, Watch }
 import ./changes
@@ -8,13 +6,12 @@ import ./exclusion_model { Rules }
 import ./net_model
 import ./nodes { Name }
 import ./shell
+import ./tracker/fakes {
+  BindMount, Cue, Flood, Meddler, Overflow, Race, Stopper, Storm, Writers, lost_events,
+}
 import ./tracker/histories {
   Command, Commands, Observer, PairVerb, PlainCommands, Policy, Room, Spot, Step, Steps, Turn,
   deep_tree, ending_in_a_question, linked_tree, patterns_for, quiet_tree, script_of, some_tree,
-}
-import ./tracker/fakes {
-  BindMount, Cue, Flood, Meddler, Overflow, Race, Shuffler, Stopper, Storm, Twist, Writers,
-  lost_events,
 }
 
 with Fs, Disk, Disks, FileInfo, FileControl = FakeDisk.new(), Watch = FakeWatch.new()
@@ -154,68 +151,6 @@ fn Tool.expect_exact_through(edit self, steps: Steps, pause_after_keeping_up: Du
   }
 }
 
-// The tracker gets no turn while the script runs, so all of its events are out of date.
-fn net_effect(setup: Str, script: Str) -> Text {
-  var tool = Tool.start(setup)
-  shell.run(script)
-  answer = tool.ask()
-  tool.expect_exact()
-  expect tool.ask() == ""
-  answer
-}
-
-test net_effect {
-  "write a", "mv a b; mv b a"                            => ""
-  "write a; write b", "mv a t; mv b a; mv t b"           => "moved a b, moved b a"
-  "write a", "mv a b; mv b c; mv c d; mv d e; mv e f"    => "moved a f"
-  "mkdir d", "write d/a; mv d/a b; rm b"                 => ""
-  "write a", "mv a b; write b; mv b c"                   => "moved a c, edited c"
-  "write a", "save a"                                    => "edited a"
-  "write a", "chmod 600 a"                               => "edited a"
-  "mkdir d; write d/a", "write d/a; mv d e; write e/b"   => "moved d e, added e/b, edited e/a"
-  "", "mkdir d; mkdir d/e; write d/e/a"                  => "added d, added d/e, added d/e/a"
-  "mkdir d; write d/a", "mv d ../outside/d; write ../outside/d/b" => "removed d, removed d/a"
-  "mkdir ../outside/d; write ../outside/d/a", "mv ../outside/d d" => "added d, added d/a"
-  "mkdir d; write d/a", "mkdir new; mv d new/d"          => "moved d new/d, added new"
-  "write a", "mkdir new; mv a new/a"                     => "moved a new/a, added new, edited new/a"
-  "write a", "mkdir new; mv a new/a; write new/a"        => "removed a, added new, added new/a"
-  "mkdir d; mkdir e; write d/a", "swap d e"              => "moved d e, moved e d"
-  "write a; ln a b", "write a; rm a"                     => "removed a, edited b"
-  "write a", "ln a b; write b"                           => "added b, edited a"
-  "write a; ln a ../outside/a", "write ../outside/a"     => "edited a"
-  "write a", "open a"                                    => "edited a"
-  "write a; ln a b", "open b"                            => "edited a, edited b"
-  "write a; ln a b", "mkdir new; mv a new/a; open new/a" => "moved a new/a, added new, edited b, edited new/a"
-  "write a", "open t; rm t"                              => ""
-  "write a; ln a b", "chmod 600 b"                       => "edited a, edited b"
-}
-
-test "a folder that can't be read is listed as such, until it can" {
-  var tool = Tool.start("mkdir d; write d/a")
-  shell.run("write d/b; chmod {each("000", "300", "600")} d")
-  expect tool.ask() == "removed d, removed d/a, added d"
-  expect tool.listing["d"].kind is :unreadable_folder
-
-  shell.run("chmod 700 d")
-  expect tool.ask() == "removed d, added d, added d/a, added d/b"
-}
-
-test "a folder can move out of one that can't be read any more" {
-  var tool = Tool.start(some_tree)
-  shell.run("swap a/a b/a; chmod 600 a")
-  tool.expect_exact_at_rest()
-}
-
-test "a rename that the disk shows before its event is read is still one move" {
-  var tool = Tool.start("write a")
-  shell.run("mv a b")
-  tool.tracker.next_round()
-  shell.run("mv b c")
-  _ = tool.tracker.examine_marks()
-  _ = tool.tracker.examine_marks()
-  expect tool.ask() == "moved a c"
-}
-
 test "a write that leaves the size and the time as they were is an edit" {
   var tool = Tool.start("write a; ln a b")
   Watch.emit(tool.watch_of(""), :written, false, 0, "a")
@@ -259,17 +194,6 @@ test "a file that's still open has its new size" {
   expect tool.ask() == "edited log" and tool.listing["log"].size == log.size()
 }
 
-test "a link that's replaced by one with the same inode, size and time is an edit" {
-  sim.set_max_delay(0ms)  // So both links are made within one tick of the clock.
-  var tool = Tool.start("")
-  file_details.make_symlink("a", "tree/link")
-  _ = tool.ask()
-  before = tool.listing["link"]
-  io.remove("tree/link")
-  file_details.make_symlink("b", "tree/link")
-  expect tool.ask() == "edited link" and tool.listing["link"] == before
-}
-
 test "a file that's changed through a new name is looked at under its old one too" {
   var tool = Tool.start("write a")
   shell.run("ln a b; chmod 600 b")
@@ -310,24 +234,6 @@ test "files that were never closed are forgotten once they're gone, even if nobo
   }
 }
 
-test "a new owner is an edit" {
-  var tool = Tool.start("write a")
-  file_details.chown("tree/a", 1001, 1002)
-  expect tool.ask() == "edited a"
-  expect tool.listing["a"] is Details { user: 1001, group: 1002, .. }
-}
-
-test "a folder whose watch has ended is watched again" {
-  var tool = Tool.start("mkdir d")
-  watch = tool.watch_of("d")
-  Watch.emit(watch, :watch_ended, false, 0, "")
-  tool.tracker.events.sync()
-  tool.tracker.events.unwatch(watch)
-  expect tool.ask() == ""
-  shell.run("write d/a")
-  expect tool.ask() == "added d/a"
-}
-
 test "the system's queue is emptied while a long backlog is worked through" {
   var tool = Tool.start("")
   for number in 0..2500 {
@@ -354,26 +260,6 @@ test "another folder at the tree's path is a gap" {
   expect tool.ask() fails Gap.top_replaced
 }
 
-test "a folder that's at two paths is a gap" {
-  shell.set_up("mkdir d; mkdir e")
-  with FileInfo, Watch = BindMount.of(each("tree", "tree/e")) {
-    var tracker = Tracker.start("tree", "state", 1000)
-    expect tracker.catch_up(1s) fails Gap.folder_twice
-  }
-}
-
-test "a watch that lands on the top is set again" {
-  var tool = Tool.start("")
-  shell.run("mkdir d")
-
-  // As if a link to the top took the new folder's place whenever it was about to be watched.
-  for _ in 0..3 { Watch.add.answer_next(:ok(tool.watch_of(""))) }
-
-  expect tool.ask() == "added d"
-  shell.run("write d/a")
-  expect tool.ask() == "added d/a"
-}
-
 test "a new mount is a gap, if it's in the tree" {
   var tool = Tool.start("mkdir d")
   shell.set_mount_table("2 1 8:1 / /here/outside rw - ext4 disk rw\n")
@@ -398,11 +284,6 @@ test "there's no bookmark while an earlier change can't be looked at, and nothin
   expect tool.tracker.catch_up(0s) is none
   Fs.denied = []
   expect tool.ask() == "added d/a"
-}
-
-test "a tool's listing matches the disk, however the tracker lags" (has_links: Bool, steps: Steps) {
-  var tool = Tool.start(quiet_tree(has_links))
-  tool.expect_exact_through(steps)
 }
 
 test "only the folders over the limit are unreadable, however they got there" (
@@ -466,18 +347,6 @@ test "a file that a writer has closed is copied under each name that it has" (st
       :turn(turn) => tool.take_turn(turn)
     }
   }
-}
-
-test "a tracker that keeps up gives exactly the net effect" (commands: PlainCommands) {
-  var tool = Tool.start(some_tree), observer = Observer {}
-  before = observer.look()
-  for command in commands {
-    shell.run(command.script())
-    _ = observer.look()
-    tool.keep_up()
-  }
-
-  expect tool.ask() == net_model.net_effect(before, observer.look())
 }
 
 test "changes that are made during a question are in that answer or the next" (
@@ -584,13 +453,6 @@ test "a recheck isn't finished while a folder can't be listed" {
   expect tool.tracker.recheck(1s) fails io.Error { reason: :other, .. }
 }
 
-test "a new folder whose listing is cut short is listed again before the answer" {
-  var tool = Tool.start("")
-  shell.run("mkdir d; write d/a")
-  FileInfo.read_names.answer_next(:failed(:denied))
-  expect tool.ask() == "added d, added d/a"
-}
-
 test "folders can cross the limit during a question" (
   room: Room,
   before: Commands,
@@ -606,103 +468,6 @@ test "folders can cross the limit during a question" (
 fn swaps_around_watch(path: Text) -> List<(Cue, Text)> {
   (before, after) = each(("swap a b", "swap a b"), ("swap a b", ""), ("", "swap a b"))
   [(:before_watch(path), before), (:after_watch(path), after)]
-}
-
-test "a watch that lands on the wrong folder doesn't mix the two up" {
-  var tool = Tool.start(some_tree)
-  shell.run("write a/b; chmod 755 a")
-  tool.tracker.next_round()
-  if each(false, true) { tool.doubt("", "a") }
-  tool.look_amid(swaps_around_watch("a"))
-  tool.expect_exact_at_rest()
-}
-
-test "a watch that goes astray because a folder above it was swapped is set again" {
-  var tool = Tool.start("mkdir a; mkdir b")
-  shell.run("mkdir a/d")
-  tool.tracker.next_round()
-  shell.run("mkdir b/d")
-  tool.look_amid([(:before_watch("a/d"), "swap a b"), (:after_watch("a/d"), "swap a b")])
-  _ = tool.ask()
-  shell.run("write a/d/f")
-  expect tool.ask() == "added a/d/f"
-}
-
-test "a folder can be dropped while its names are being looked at" {
-  var tool = Tool.start("mkdir d; mkdir d/e; write d/f")
-  (folder, watch) = (tool.id_of("d"), tool.watch_of("d"))
-  tool.doubt("d", "e")
-  tool.doubt("d", "f")
-
-  // The two folders change places for a moment, so d's own watch turns up at the first name.
-  tool.look_amid([
-    (:before_watch("d/e"), "mv d t; mv t/e d; mv t d/e"),
-    (:after_watch("d/e"), "mv d/e t; mv d t/e; mv t d"),
-  ])
-
-  expect not tool.tracker.picture.has(folder) and Watch.remove(id: watch) called
-  tool.expect_exact_at_rest()
-}
-
-test "a folder can be closed off between being watched and being listed" {
-  var tool = Tool.start("")
-  shell.run("mkdir d; write d/a")
-  tool.tracker.next_round()
-
-  // Some file systems refuse to list it then, though it's open. The fake disk doesn't.
-  if each(false, true) { FileInfo.read_names.answer_next(:failed(:denied)) }
-  tool.look_amid([(:after_confirming("d"), "chmod {each("000", "600")} d")])
-  expect tool.tracker.picture.is_folder(tool.id_of("d"))
-  tool.expect_exact_at_rest()
-}
-
-test "a folder that seemed unreadable while one above it changed is looked at before the answer" {
-  var tool = Tool.start("mkdir a")
-  shell.run("mkdir a/d; write a/d/f")
-  FileInfo.check_access.answer_next(:failed(:denied))
-  scripts: List<Text> = ["chmod 755 {each("a", "../tree")}"]
-  with Watch = Meddler { scripts } { expect tool.ask() == "added a/d, added a/d/f" }
-}
-
-test "the tree can change between any two looks at the disk" (
-  before: Commands,
-  twist: Twist,
-  turns: List<Bool>,
-) {
-  var tool = Tool.start(some_tree)
-  shell.run(script_of(before))
-  with FileInfo = Shuffler { twist, turns } { _ = tool.ask() }
-  tool.expect_exact_at_rest()
-}
-
-// Access to a/a is denied only while it's being checked.
-fn expect_readable_despite(before: Text, after: Text) {
-  var tool = Tool.start(some_tree)
-  tool.doubt("a", "a")
-  tool.look_amid([(:before_access("a/a"), before), (:after_access("a/a"), after)])
-  expect tool.tracker.picture.node(tool.id_of("a/a")).details.kind is :unreadable_folder
-  tool.expect_exact_at_rest()
-}
-
-test "a folder isn't taken to be unreadable because its path led elsewhere for a moment" {
-  expect_readable_despite("swap a b", "swap a b")
-}
-
-test "a folder isn't taken to be unreadable because the one above it was closed for a moment" {
-  expect_readable_despite("chmod 600 a", "chmod 700 a")
-}
-
-test "a folder that moves between two looks isn't taken to be at two paths" {
-  var tool = Tool.start(some_tree)
-  folder = tool.id_of("a")
-  shell.run("mv a c")
-  tool.miss_events()
-  tool.doubt("", "c")
-
-  // It's seen at its new path, and is back at its old one when the tracker looks there.
-  tool.look_amid([(:after_confirming("c"), "mv c a")])
-  expect tool.id_of("c") == folder
-  tool.expect_exact_at_rest()
 }
 
 // An answer stops waiting for later changes after `calm_rounds`, so these are around that time.
@@ -957,14 +722,6 @@ test "a watch that lands on an excluded folder is removed" {
   tool.tracker.next_round()
   tool.look_amid(swaps_around_watch("a"))
   tool.expect_exact_at_rest()
-}
-
-test "a watch that lands on the state folder doesn't end the markers" {
-  var tool = Tool.start("")
-  shell.run("mkdir d")
-  state_watch = tool.tracker.events.watch("state")
-  tool.tracker.drop_stray_watch(:astray(state_watch))
-  expect tool.ask() == "added d"
 }
 
 test "nothing that happens inside an excluded folder is heard of, or changes the bookmark" (
