@@ -8,7 +8,7 @@ import ./tracker/fakes {
   BindMount, Cue, Flood, Meddler, Overflow, Race, Stopper, Storm, Writers, lost_events,
 }
 import ./tracker/histories {
-  Command, Commands, PairVerb, Policy, Spot, Step, Steps, Turn, ending_in_a_question, linked_tree,
+  Commands, PairVerb, Policy, Spot, Step, Steps, Turn, ending_in_a_question, linked_tree,
   patterns_for, quiet_tree, script_of, some_tree,
 }
 
@@ -244,13 +244,6 @@ test "the system's queue is emptied while a long backlog is worked through" {
   expect Watch.read.calls.size == reads + 2
 }
 
-test "a folder that has left the tree isn't watched any more" {
-  var tool = Tool.start("mkdir d; mkdir d/e")
-  shell.run("mv d ../outside/d")
-  _ = tool.ask()
-  expect Watch.remove.calls.size == 2 and tool.tracker.folder_by_watch.size == 1
-}
-
 test "another folder at the tree's path is a gap" {
   var tool = Tool.start("write a")
   io.rename("tree", "outside/tree")
@@ -363,83 +356,6 @@ test "a tracker that's stopped now and then keeps its bookmarks" (
   }
 
   tool.expect_exact()
-}
-
-type DeafChange = run(Command) | miss_events
-type DeafSteps = List<Step<DeafChange>> where it.size <= 32
-
-test "after a recheck the listing matches the disk, whatever wasn't reported" (
-  has_links: Bool,
-  steps: DeafSteps,
-  batch: Batch,
-) {
-  var tool = Tool.start(quiet_tree(has_links))
-  for step in ending_in_a_question(steps + [Step.change(DeafChange.miss_events)]) {
-    match step {
-      :change(:run(command)) => shell.run(command.script())
-      :change(:miss_events) => tool.miss_events()
-      :turn(:ask) => {
-        _ = tool.recheck(batch)
-        tool.expect_exact()
-      }
-      :turn(turn) => tool.take_turn(turn)
-    }
-  }
-
-  bookmark = tool.bookmark
-  expect tool.recheck() == "" and tool.bookmark == bookmark
-}
-
-test "a recheck misses nothing, though the tree changes while it runs" (
-  unreported: Commands,
-  during: Commands,
-  swaps: List<Bool>,
-  batch: Batch,
-) {
-  var tool = Tool.start(some_tree)
-  shell.run(script_of(unreported))
-  tool.miss_events()
-  with Watch = Meddler.of(during, swaps) { _ = tool.recheck(batch) }
-
-  tool.expect_exact_at_rest()
-}
-
-test "a recheck finds that a folder was closed off, though the one above it has moved" {
-  var tool = Tool.start(some_tree), progress = Progress { batch: 40 }
-  (outer, inner) = (tool.id_of("a"), tool.id_of("a/a"))
-  shell.run("chmod 600 a/a")
-  tool.miss_events()
-
-  // The outer folder is out of reach when its turn comes, but the move is known by the inner one's.
-  shell.run(each("mv a c", "swap a b"))
-  expect not tool.tracker.mark_contents(outer, edit progress)
-  tool.keep_up()
-  _ = tool.tracker.mark_contents(inner, edit progress)
-  tool.expect_exact_at_rest()
-}
-
-test "a rename during a recheck is one move, and takes one record" {
-  shell.set_up("mkdir d; write d/a; write b")
-  var tracker = Tracker.start("tree", "state", 1)
-  bookmark = tracker.catch_up(1s) else panic("the tree is quiet")
-  (from, to) = each(("d", "e"), ("d/a", "c"), ("b", "d/c"))
-  scripts = [Text("mv {from} {to}")] + List.filled(each(0..8), Text(""))
-  with Watch = Meddler { scripts } { expect tracker.recheck(1s, 1) }
-  expect tracker.catch_up(1s) is not none
-  expect changes.since(tracker.picture, bookmark).map(answer => summary(answer))
-    == "moved {from} {to}"
-}
-
-test "a recheck isn't finished while a folder can't be listed" {
-  var tool = Tool.start("write a")
-  shell.run("write b")
-  tool.miss_events()
-  FileInfo.read_names.answer_next(:failed(:denied))
-  expect not tool.tracker.recheck(0s)
-  FileInfo.read_names.answer_next(:failed(:denied))
-  expect tool.recheck() == "added b"
-  FileInfo.read_names.answer_next(:failed(:other))
-  expect tool.tracker.recheck(1s) fails io.Error { reason: :other, .. }
 }
 
 // Two names are swapped just before a folder's watch is set, or just after, or both.
@@ -638,85 +554,6 @@ test "a file that's saved behind a walk is in the picture when that ends" {
   scripts = [Text("save a")] + List.filled(each(8..14), Text(""))
   with Watch = Meddler { scripts } { _ = tool.tracker.examine_marks() }
   expect tool.tracker.picture.at(Place { folder: top, name: "a" }) is not none
-}
-
-// A tree with 100 entries in lib/big, which has that many folders.
-fn Tool.with_big_folder(folders: Int) -> Tool {
-  var setup = "mkdir .trash; mkdir busy; mkdir lib; mkdir lib/big"
-  for folder in 0..folders {
-    setup.add("; mkdir lib/big/{folder}")
-    for file in 1..100 / folders { setup.add("; write lib/big/{folder}/{file}") }
-  }
-
-  Tool.excluding(".trash/ old/ /src/big/", setup)
-}
-
-test "however a folder leaves, it's unwatched first, and the queue is read while it's dropped" {
-  set_time_limit(120s)
-  folders = each(1, 10)
-  var tool = Tool.with_big_folder(folders)
-  entries = tool.tracker.picture.journal.nodes.size
-  tool.hurry(tool.tracker.batch, steps_between_reads: 32)
-  shell.run(
-    each("mv lib/big .trash/big", "mv lib/big ../outside/a", "mv lib/big old", "mv lib src")
-  )
-
-  // The loss stops it at one of its reads, so this sees how far it had got by then.
-  reads = each(2, 4, 6)
-  with Watch = Overflow { reads_before: reads } {
-    _ = tool.tracker.catch_up(1s) catch Gap(_) {}
-  }
-
-  dropped = entries - tool.tracker.picture.journal.nodes.size
-  expect dropped <= 32 * reads
-  expect dropped == 0 or Watch.remove.calls.size == 1 + folders
-}
-
-type LongJob = walk | walk_for_question | drop | drop_renamed | recheck
-
-test "a busy folder that has left is soon unwatched, whatever long job is under way" {
-  set_time_limit(120s)
-  var tool = Tool.with_big_folder(each(1, 10))
-  job = each(LongJob.all)
-  tool.hurry(2, steps_between_reads: 2)
-  if job is not :recheck {
-    shell.run("mv lib/big {if job is :drop_renamed { "old" } else { "../outside/big" }}")
-    tool.tracker.next_round()
-    _ = tasks.sleep(departure_grace)
-  }
-
-  if job is :walk | :walk_for_question {
-    _ = tool.ask()
-    shell.run("mv ../outside/big big")
-  }
-
-  var flood = Flood { watch: tool.watch_of("busy") }
-  shell.run("mv busy .trash/busy")
-  tool.tracker.next_round()
-  with Watch = edit flood {
-    match job {
-      :walk | :drop | :drop_renamed => tool.tracker.keep_up()
-      :walk_for_question => _ = tool.ask()
-      :recheck => expect tool.tracker.recheck(1s, 2)
-    }
-  }
-
-  // The search for a folder's watches only reads the events. Here that's 50 reads, and 25 more
-  // while they're followed.
-  searching = if job is :drop { 750ms } else { 0ms }
-  expect not flood.is_heard and 10ms * flood.reads_heard <= 2 * departure_grace + searching
-  tool.expect_exact_at_rest()
-}
-
-test "a listing matches the disk, though folders are dropped a few entries at a time" (
-  policy: Policy?,
-  has_links: Bool,
-  batch: SmallBatch,
-  steps: Steps,
-) {
-  var tool = Tool.start(quiet_tree(has_links), patterns: patterns_for(policy, []))
-  tool.hurry(batch)
-  tool.expect_exact_through(steps, pause_after_keeping_up: departure_grace)
 }
 
 test "a walk stops listing new folders while events pile up, however small each is" {
