@@ -16,7 +16,7 @@ pub type Tree {
   children: Children,  // for each folder
   by_inode: inodes.Index = inodes.Index.new(),
   pub readonly detached: Set<Id> = Set(),
-  losses: Map<Id, Int> = Map(),  // how many names have left each folder since the last bookmark
+  names_freed: Map<Id, Int> = Map(),  // how many have left each folder since the last bookmark
   last_id: Size = 0,
   order: ProofOnly<List<Id>> = proof_only([]),  // each entry before its folder
 }
@@ -177,7 +177,7 @@ pub fn Tree.detach(edit self, id: Id) {
   place = @journal.nodes[id].place
   if @detached.add(id) {
     @children[place.folder].swap_remove(place.name)
-    @losses.increment(place.folder)
+    @names_freed.increment(place.folder)
   }
 }
 
@@ -291,7 +291,7 @@ fn Tree.remove_one(edit self, id: Id) -> List<Id>? {
   @journal.set(id, none)
   @detached.swap_remove(id)
   inside = (try @children.swap_remove(id)).values()
-  @losses.swap_remove(id)
+  @names_freed.swap_remove(id)
   @detached.extend(inside)
   prove every name, child in (old @children)[id] {
     named(old @children, Place { folder: id, name }) == child
@@ -306,7 +306,7 @@ pub fn Tree.bookmark(edit self) -> Size {
   claim @is_at(result) and identical(@journal.nodes, old @journal.nodes)
 
   // A folder gives back the room of its short-lived names, if they were enough to pay for that.
-  for folder, count in replace(edit @losses, Map()) {
+  for folder, count in replace(edit @names_freed, Map()) {
     if count > @children[folder].size { shrink(edit @children, folder) }
   }
 

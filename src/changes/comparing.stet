@@ -13,7 +13,7 @@ fn Comparison.net_changes(self) -> Changes {
   claim is_net_effect(result, @then, @now)
 
   arrived = @arrivals()
-  var gone = @departures()
+  var gone = @gone_entries()
   replaced = @match_up(arrived, edit gone)
   Changes {
     removed: @removals(gone, proof_only(replaced)),
@@ -59,7 +59,7 @@ fn Comparison.arrivals(self) -> List<Arrival> {
   arrived
 }
 
-spec fn Comparison.has_departures(self, gone: Map<Place, Id>, replaced: Replaced) -> Bool {
+spec fn Comparison.has_gone_entries(self, gone: Map<Place, Id>, replaced: Replaced) -> Bool {
   (every place, id in gone {
     @then.get(id)?.place == place and is_removed(id, @now, replaced)
   })
@@ -69,8 +69,8 @@ spec fn Comparison.has_departures(self, gone: Map<Place, Id>, replaced: Replaced
 }
 
 // Returns the entries that no longer exist, by where they were.
-fn Comparison.departures(self) -> Map<Place, Id> {
-  claim @has_departures(result, Map())
+fn Comparison.gone_entries(self) -> Map<Place, Id> {
+  claim @has_gone_entries(result, Map())
 
   var gone = Map<Place, Id>()
   for id, was in @earlier {
@@ -92,13 +92,13 @@ fn Comparison.departures(self) -> Map<Place, Id> {
 // editors save. This takes those out of `gone`. The sort has each folder matched before what's
 // inside it.
 fn Comparison.match_up(self, arrived: [Arrival], edit gone: Map<Place, Id>) -> Replaced {
-  proved require @has_arrivals(arrived), @has_departures(gone, Map())
+  proved require @has_arrivals(arrived), @has_gone_entries(gone, Map())
   proved require arrived.sorted((a, b) => a.entry.path < b.entry.path)
-  claim has_replacements(result, @then, @now) and @has_departures(gone, result)
+  claim has_replacements(result, @then, @now) and @has_gone_entries(gone, result)
 
   var replaced = Replaced()
   for at, arrival in arrived {
-    invariant @has_departures(gone, replaced) and is_one_to_one(replaced)
+    invariant @has_gone_entries(gone, replaced) and is_one_to_one(replaced)
     invariant every id, previous in replaced { replaces(id, previous, @then, @now, replaced) }
     invariant every id, _ in replaced {
       any done in 0..at { arrived[done].id == id }
@@ -127,7 +127,7 @@ fn Comparison.match_up(self, arrived: [Arrival], edit gone: Map<Place, Id>) -> R
 }
 
 fn Comparison.removals(self, gone: Map<Place, Id>, replaced: ProofOnly<Replaced>) -> List<Text> {
-  proved require @has_departures(gone, replaced)
+  proved require @has_gone_entries(gone, replaced)
   claim has_removals(result, @then, @now, replaced)
 
   var removed = gone.map((_, id) => @path_then(id))

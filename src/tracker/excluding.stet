@@ -29,7 +29,7 @@ fn Tracker.mark_listed(edit self, folder: Id, entry: unix.Entry, round: Int) {
 // Removes the entry that has been moved to an excluded name.
 fn Tracker.drop_departure(edit self, move_id: Int) {
   departure = @departures.swap_remove(move_id) else return
-  if departure.id is some(id) and @picture.is_detached(id) { @remove([id]) }
+  if departure.id is some(id) and @picture.is_detached(id) { @let_go([id]) }
 }
 
 // Call this whenever a watched folder has been put at another place. It removes what's now excluded
@@ -53,5 +53,5 @@ fn Tracker.rescope(edit self, moved: Id, round: Int) {
     }
   }
 
-  @remove(excluded)
+  @let_go(excluded)
 }

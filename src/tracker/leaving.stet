@@ -2,9 +2,9 @@
 // goes on in it could fill the system's queue. So those go first, and its entries a few at a time.
 part of tracker
 
-// Removes entries and all that's inside them. If that's a lot, they're only detached for now, and
-// `drop_leaving` does the rest.
-fn Tracker.remove(edit self, ids: [Id]) {
+// Unwatches entries and all that's inside them, and frees their names. A few are dropped at once,
+// but more are only detached, and stay in the picture until `drop_leaving`.
+fn Tracker.let_go(edit self, ids: [Id]) {
   entries = @stop_watching(ids)
   if entries.size <= @batch {
     for id in ids { @forget(@picture.remove(id)) }
@@ -59,7 +59,7 @@ fn Tracker.still_on_the_move(edit self) -> Set<Id> {
 // Gives up on the detached entries, apart from those whose move may yet be completed.
 fn Tracker.forget_detached(edit self, follows_events: Bool) {
   on_the_move = @still_on_the_move()
-  @remove(@picture.detached.difference(on_the_move).keys())
+  @let_go(@picture.detached.difference(on_the_move).keys())
   @drop_leaving(follows_events)
 
   // Waiting until most of them are gone spreads the cost.
@@ -82,5 +82,5 @@ fn Tracker.follow_backlog(edit self) {
   }
 
   on_the_move = @still_on_the_move()
-  @remove(busy.difference(on_the_move).keys())
+  @let_go(busy.difference(on_the_move).keys())
 }

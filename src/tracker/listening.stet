@@ -45,7 +45,7 @@ fn Tracker.apply(edit self, folder: Id, event: Change) {
     :metadata_changed => @marks.add(place, Mark { round: @round })
     :created => @mark_afresh(place, Mark { round: @round, is_unclosed: true })
     :removed => {
-      if known is some(id) { @remove([id]) }
+      if known is some(id) { @let_go([id]) }
       _ = @marks.remove(place)
     }
     :moved_away => {
@@ -79,7 +79,7 @@ fn Tracker.arrive(edit self, place: Place, move_id: Int) {
   displaced = @picture.at(place).map(id => @inode_of(id))
   if @picture.at(place) is some(replaced) {
     // A folder that was only swapped out can be known again by its watch.
-    if @watch_by_folder.has(replaced) { @picture.detach(replaced) } else { @remove([replaced]) }
+    if @watch_by_folder.has(replaced) { @picture.detach(replaced) } else { @let_go([replaced]) }
   }
 
   departure =

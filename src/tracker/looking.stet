@@ -110,7 +110,7 @@ fn Tracker.follow(edit self, edit walk: Walk) {
 // Looks at one name, in a folder that was opened at `path`. Returns what `settle` does.
 fn Tracker.examine(edit self, opened: io.Folder, path: Str, place: Place, mark: Mark) -> Id? {
   @events.pace()
-  full_path = @on_disk(path_in(path, place.name))
+  full_path = @on_disk(join_path(path, place.name))
   seen = disk.look(@events, opened, place.name, full_path, is_folder => @excludes(place, is_folder))
   if seen is :leaf(details, links) { @note_if_silent(details, links, mark.round) }
   found = @settle(place, mark, seen)
@@ -139,7 +139,7 @@ fn Tracker.open_at(self, path: Str, expected: Details) -> io.Folder? {
   if path.is_empty() or @fits(path) { disk.open_folder(@root, path, expected) } else { none }
 }
 
-fn path_in(folder: Str, name: Str) -> Text {
+fn join_path(folder: Str, name: Str) -> Text {
   if folder.is_empty() { name } else { "{folder}/{name}" }
 }
 
@@ -256,7 +256,7 @@ fn Tracker.bring_back(edit self, id: Id, place: Place, mark: Mark, details: Deta
     // Names were swapped and swapped back while a watch was set, now or earlier, so it landed on
     // the wrong folder. Both are looked at afresh.
     @marks.add(place, mark)
-    @remove([id])
+    @let_go([id])
     return none
   }
 
@@ -279,5 +279,5 @@ fn Tracker.is_at_two_paths(self, id: Id, place: Place, details: Details) -> Bool
   @picture.path(id) is some(old_path)
     and @picture.path(place.folder) is some(parent)
     and @open_at(old_path, details) is not none
-    and mounts.separate(@root, old_path, path_in(parent, place.name))
+    and mounts.separate(@root, old_path, join_path(parent, place.name))
 }
