@@ -24,6 +24,9 @@ fn is_race(e: io.Error) -> Bool {
   e.reason is :missing | :not_folder | :link | :denied | :busy | :not_file
 }
 
+// A path may also become invalid, if a link that loops takes a folder's place, or be too long.
+fn is_race_or_bad_path(e: io.Error) -> Bool { is_race(e) or e.reason is :invalid }
+
 // Returns the most bytes that a folder's path below `root` can have.
 //
 // If `root` has a link or `..` in it, the runtime may give Linux a longer spelling of it. So this
@@ -50,13 +53,17 @@ pub fn size_in_bytes(path: Str) -> Int { system.raw_name_bytes(path).size }
 // that isn't the folder that `expected` describes.
 pub fn open_folder(root: Path, path: Str, expected: Details) -> io.Folder? {
   {
-    top = io.Folder.open_to_read(root)
-    opened = if path.is_empty() { top } else { top.subfolder(path) }
+    opened = open_below(root, path)
     if describe_folder(opened).is_same_inode(expected) { opened } else { none }
   } catch e {
     if not is_race(e) { fail e }
     none
   }
+}
+
+fn open_below(root: Path, path: Str) -> io.Folder {
+  top = io.Folder.open_to_read(root)
+  if path.is_empty() { top } else { top.subfolder(path) }
 }
 
 pub fn describe_folder(folder: io.Folder) -> Details {
@@ -88,8 +95,7 @@ pub fn look(
 
     look_at_folder(events, parent, name, path)
   } catch io.Error(e) {
-    // A link that loops may take a folder's place, which makes its path invalid.
-    if not is_race(e) and e.reason is not :invalid { fail e }
+    if not is_race_or_bad_path(e) { fail e }
     :unsteady
   }
 }
@@ -107,18 +113,25 @@ fn look_at_folder(events: Feed, parent: io.Folder, name: Str, path: Path) -> Sig
   :folder(details, watch, opened)
 }
 
-// Reads a few names at a time, since a huge folder takes long enough for the system's queue of
-// events to overflow. Returns false if it stopped early, since `visit` returned false, or the
-// folder has been removed or closed off since it was opened.
+// Returns false if it stopped early, since `visit` returned false, or the folder has been removed
+// or closed off since it was opened.
 pub fn for_each_entry<E>(folder: io.Folder, visit: fn(Entry) -> Bool fails E) -> Bool {
+  for_each_batch(folder, (edit entries) => {
+    entries.sort_by(entry => entry.name[..])
+    entries.all(entry => visit(entry))
+  })
+}
+
+// Reads a few names at a time, since a huge folder takes long enough for the system's queue of
+// events to overflow.
+fn for_each_batch<E>(folder: io.Folder, visit: fn(edit List<Entry>) -> Bool fails E) -> Bool {
   var is_start = true
   loop {
     match take FileInfo.read_names(folder.handle, replace(edit is_start, false)) {
       :ok(entries) => {
         if entries.is_empty() { return true }
-        var sorted = entries
-        sorted.sort_by(entry => entry.name[..])
-        if not sorted.all(entry => visit(entry)) { return false }
+        var batch = entries
+        if not visit(edit batch) { return false }
       }
       :failed(reason) => {
         e = folder.error("", reason)
@@ -129,31 +142,28 @@ pub fn for_each_entry<E>(folder: io.Folder, visit: fn(Entry) -> Bool fails E) ->
   }
 }
 
-fn list(folder: io.Folder) -> List<Entry> {
-  match take FileInfo.read_folder(folder.handle) {
-    :ok(entries) => entries
-    :failed(reason) => fail folder.error("", reason)
-  }
-}
-
 // Whether the listing of its folder shows that the entry at a path below `root` isn't a folder.
 // Unlike a look, this doesn't touch what's mounted there, which may be dead.
 pub fn is_listed_as_leaf(root: Path, names: [Text]) -> Bool {
   name = system.raw_name_bytes(names[names.size - 1])
   parent = names[..names.size - 1].join("/")
   {
-    top = io.Folder.open_to_read(root)
-    opened = if parent.is_empty() { top } else { top.subfolder(parent) }
-    list(opened).any(entry => entry.name == name and entry.kind is not :folder | :unknown)
+    var is_leaf = false
+    _ = for_each_batch(open_below(root, parent), (edit entries) => {
+      is_leaf = entries.any(entry => entry.name == name and entry.kind is not :folder | :unknown)
+      not is_leaf
+    })
+
+    is_leaf
   } catch e {
-    if not is_race(e) and e.reason is not :invalid { fail e }  // Its path may be too long.
+    if not is_race_or_bad_path(e) { fail e }
     false
   }
 }
 
 fn is_at(details: Details, path: Path) -> Bool {
   there = file_details.metadata(path, false) catch e {
-    if not is_race(e) and e.reason is not :invalid { fail e }
+    if not is_race_or_bad_path(e) { fail e }
     none
   }
 
