@@ -241,17 +241,22 @@ fn place_by_earlier_ids(place: Place, replaced: Replaced) -> Place {
   Place { ..place, folder: replaced.get(place.folder) else place.folder }
 }
 
+// Returns how an entry was at the bookmark.
+fn Comparison.node_then(self, id: Id) -> read Node? {
+  match @earlier.get(id) {
+    none => @now.get(id)
+    some(was) => was
+  }
+}
+
 fn Comparison.details_then(self, id: Id) -> Details {
   claim @then.get(id)?.details == result
 
-  @earlier[id]?.details else panic("it existed then")
+  @node_then(id)?.details else panic("it existed then")
 }
 
 fn Comparison.path_then(self, id: Id) -> Text {
   claim if @then.has(id) { result.bytes == path_in(@then, id) }
 
-  paths.path_of(id, above => match @earlier.get(above) {
-    none => @now.get(above)?.place
-    some(was) => was?.place
-  })
+  paths.path_of(id, above => @node_then(above)?.place)
 }

@@ -266,10 +266,6 @@ fn rerooted(node: Node, path: Str, folder: Subfolder) -> Node? {
   if is_at_top { Node { ..node, place: Place { ..node.place, folder: top } } } else { node }
 }
 
-fn Comparison.node_then(self, id: Id) -> Node? {
-  if @earlier.has(id) { @earlier[id] } else { @now.get(id) }
-}
-
 fn Changes.prepend(edit self, prefix: Str) {
   claim is_prefixed(self, old self, prefix.bytes)
 
