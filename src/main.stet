@@ -38,13 +38,9 @@ type Command =
 
 data Watch {
   journal_limit: Size = 1_000_000,  // the most changed entries to remember
-  exclude: List<cli.AnyText>,       // leave out what matches, or with a leading ! take it back in
-  // a file with a pattern on each line, which come before the others (only once)
-  exclude_from: OneFile,
+  exclude: List<cli.AnyText>,  // leave out what matches, or with a leading ! take it back in
+  exclude_from: OneFile,  // a file with a pattern on each line, which come before the others
 }
-
-// A plain option would let a second file silently take the first one's place.
-type OneFile = List<cli.File> where it.size <= 1, "can only be given once"
 
 data Ask {
   recheck: Bool,  // first compare the whole tree with the disk, for what Linux doesn't report
@@ -54,10 +50,16 @@ data Ask {
 type Seconds = Int where it >= 1
 
 data Narrow {
-  under: OnePath,  // only what's inside this one folder of the tree, such as docs/sub (only once)
+  under: OnePath,  // only what's inside this one folder of the tree, such as docs/sub
 }
 
+// A plain option would let a second value silently take the first one's place, so these are lists.
+// List each option of such a type in `single_options`, or its help will say that it can be
+// repeated.
+type OneFile = List<cli.File> where it.size <= 1, "can only be given once"
 type OnePath = List<cli.AnyText> where it.size <= 1, "can only be given once"
+
+const single_options = ["--exclude-from", "--under"]
 
 fn Narrow.path(self) -> Text? { @under.first()?.text() }
 
@@ -89,7 +91,9 @@ fn main() -> u8 {
 // std/cli says that any list can be repeated, even one that's there to refuse a second value.
 fn print_help(lines: [LogLine]) -> u8 {
   for line in lines {
-    Console.print(line.unquoted().replace("once) (can be repeated)", "once)"))
+    text = line.unquoted()
+    is_single = text.words().first() is some(option) and single_options.has(option)
+    Console.print(if is_single { text.replace("(can be repeated)", "(only once)") } else { text })
   }
 
   0

@@ -320,6 +320,16 @@ test "the help says that just --exclude can be repeated" with scenarios {
   })
 }
 
+test "the help says which options are given only once" with scenarios {
+  with_tree(() => {
+    (command, option) =
+      each(("watch", "--exclude-from"), ("list", "--under"), ("changes", "--under"))
+    help = run_command("{command} --help").stdout
+    expect help.lines()
+      .any(line => line.words().first() == option and line.ends_with("(only once)"))
+  })
+}
+
 test "an option that the help says can be repeated isn't refused for that" with scenarios {
   with_tree(() => {
     command = each("watch missing", "bookmark", "list", "changes b")
