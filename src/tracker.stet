@@ -14,6 +14,7 @@ import tasks
 import unix { Change }
 import ./disk { Sighting }
 import ./feed { Feed, Gap }
+import ./folders { Folders }
 import ./marks { Mark, Marks }
 import ./mounts
 import ./nodes { Details, Id, Inode, Node, Place, top }
@@ -38,26 +39,18 @@ pub type Tracker {
   mounts: List<List<u8>>,
   events: Feed,
   pub readonly picture: Tree,
+  folders: Folders = Folders.new(),
   marks: Marks = Marks.new(),
   // how many entries a long job takes in one go, and how many events may wait for it
   batch: Int = 1024,
   round: Int = 0,
-  listed_in_round: Int = 0,      // how many names of new folders have been listed in this round
+  listed_in_round: Int = 0,  // how many names of new folders have been listed in this round
   is_recheck_due: Bool = false,  // since events were lost during the first walk
-  folder_by_watch: Map<Int, Id> = Map(),
-  watch_by_folder: Map<Id, Int> = Map(),
-  scopes: Map<Id, Scope> = Map(),  // for each watched folder, if there are patterns
-  // The folders to list again, since their scope has changed or their listing was cut short. Each
-  // has the round in which that happened.
-  unlisted: Map<Id, Int> = Map(),
   departures: Map<Int, Departure> = Map(),  // by the number that both halves carry
-  silent: Set<Inode> = Set(),               // the files that can change with no event
-  unclosed: Set<Id> = Set(),                // the new files that no writer has closed yet
+  silent: Set<Inode> = Set(),  // the files that can change with no event
+  unclosed: Set<Id> = Set(),  // the new files that no writer has closed yet
   // The entries that are no longer watched, and are yet to be dropped. Each is after its folder.
   leaving: List<Id> = [],
-  // For a folder, a bound on how many bytes the folders inside it add to its path. It spares most
-  // moves a search for those that have crossed the limit.
-  reach: Map<Id, Int> = Map(),
   // the folders that were watched or found unreadable in this round
   reached_by_path: List<Id> = [],
 }
@@ -115,7 +108,7 @@ fn Tracker.come_up_to_date(edit self, patience: Duration) -> Bool {
 
   @next_round()
   asked = @round
-  if @events.watch(@root) != @watch_by_folder[top] { fail Gap.top_replaced }
+  if @events.watch(@root) != @folders.watch_of(top) { fail Gap.top_replaced }
   @check_mounts()
   @mark_unreported()
 
@@ -155,7 +148,7 @@ pub fn Tracker.wait(edit self) {
 pub fn Tracker.keep_up(edit self) {
   @apply_events()
   _ = @examine_marks()
-  if not @marks.is_empty() or not @unlisted.is_empty() or not @reached_by_path.is_empty() {
+  if not @marks.is_empty() or not @folders.unlisted.is_empty() or not @reached_by_path.is_empty() {
     @next_round()
     _ = @examine_marks()
   }
@@ -201,7 +194,7 @@ fn Tracker.check_mounts(self) {
 // folder that's to be listed again counts as a mark.
 fn Tracker.oldest_mark(self) -> Int? {
   in_tree = @marks.folders().filter(folder => @picture.path(folder) is not none)
-  unlisted = @unlisted.filter_map((folder, round) => @picture.path(folder).map(_ => round))
+  unlisted = @folders.unlisted.filter_map((folder, round) => @picture.path(folder).map(_ => round))
   (in_tree.filter_map(folder => @marks.oldest_in(folder)) + unlisted).min()
 }
 
@@ -231,10 +224,8 @@ fn Tracker.mark_unreported(edit self) {
 // Marks every included name in a new folder. They're listed after its watch is set, so none can
 // arrive unseen.
 fn Tracker.enter(edit self, folder: Id, watch: Int, opened: io.Folder, round: Int) {
-  @folder_by_watch[watch] = folder
-  @watch_by_folder[folder] = watch
+  @folders.add(folder, watch, @scope_at_place(folder))
   @reached_by_path.push(folder)
-  if not @patterns.is_empty() { @scopes[folder] = @scope_at_place(folder) }
 
   // Events can't be followed here, so if they pile up, the rest is left to `list_again`.
   is_listed = @may_list_more() and disk.for_each_entry(opened, entry => {
@@ -244,7 +235,7 @@ fn Tracker.enter(edit self, folder: Id, watch: Int, opened: io.Folder, round: In
     @may_list_more()
   })
 
-  if not is_listed { @unlisted[folder] = round }
+  if not is_listed { @folders.want_listing(folder, round) }
 }
 
 fn Tracker.may_list_more(self) -> Bool { @listed_in_round <= @batch or not @is_behind() }

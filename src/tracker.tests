@@ -97,16 +97,19 @@ fn Tool.id_of(self, path: Str) -> Id {
 }
 
 // Returns the watch of the folder at a path, or the top's if that's empty.
-fn Tool.watch_of(self, path: Str) -> Int { @tracker.watch_by_folder[@id_of(path)] }
+fn Tool.watch_of(self, path: Str) -> Int {
+  @tracker.folders.watch_of(@id_of(path)) else panic("it's watched")
+}
 
 // The listing is a walk's that skips what's excluded, and just its folders and the top are watched.
 fn Tool.expect_exact(self) {
   expect @listing == shell.walk(@room, @patterns)
-  folders = @listing.count((_, details) => details.kind is :folder)
-  expect @tracker.folder_by_watch.size == 1 + folders and @tracker.scopes.size <= 1 + folders
+  kept = @tracker.folders.ids()
+  expect kept.size == 1 + @listing.count((_, details) => details.kind is :folder)
+  expect kept.all(id => @tracker.folders.watch_of(id) is not none)
   for call in Watch.add.calls {
     if call.result is :ok(watch) and call.args.path.text() != "state" {
-      expect @tracker.folder_by_watch.has(watch)
+      expect @tracker.folders.with_watch(watch) is not none
         or Watch.remove.calls.any(removal => removal.args.id == watch)
     }
   }

@@ -11,7 +11,7 @@ fn Tracker.fits(self, path: Str) -> Bool {
 fn Tracker.note_placed(edit self, id: Id, round: Int) {
   if @picture.node(id).details.kind.has_contents() { return }
   @extend_reach_above(id)
-  if @reach.has(id) and @picture.path(id) is some(path) {
+  if @picture.is_folder(id) and @reach_of(id) > 0 and @picture.path(id) is some(path) {
     @mark_across_limit(id, disk.size_in_bytes(path), round)
   }
 }
@@ -19,7 +19,7 @@ fn Tracker.note_placed(edit self, id: Id, round: Int) {
 // An unreadable folder may have any depth inside it, or may be unreadable only for its own.
 fn Tracker.reach_of(self, id: Id) -> Int {
   if @picture.node(id).details.kind is :unreadable_folder { return @room }
-  @reach.get(id) else 0
+  @folders.reach_of(id)
 }
 
 fn Tracker.extend_reach_above(edit self, id: Id) {
@@ -27,8 +27,7 @@ fn Tracker.extend_reach_above(edit self, id: Id) {
   while at != top and not @picture.is_detached(at) {
     place = @picture.node(at).place
     bytes += 1 + disk.size_in_bytes(place.name)
-    if bytes <= (@reach.get(place.folder) else 0) { return }
-    @reach[place.folder] = bytes
+    if not @folders.extend_reach(place.folder, bytes) { return }
     at = place.folder
   }
 }
@@ -38,7 +37,7 @@ fn Tracker.mark_across_limit(edit self, moved: Id, path_bytes: Int, round: Int) 
   var left: List<(Id, Int)> = [(moved, path_bytes)]
   while left.pop() is some((folder, bytes)) {
     if bytes + @reach_of(folder) <= @room { continue }
-    if bytes > @room or not @watch_by_folder.has(folder) {
+    if bytes > @room or not @picture.is_folder(folder) {
       @mark_own_place(folder, round)
       continue
     }

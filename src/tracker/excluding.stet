@@ -3,7 +3,8 @@
 part of tracker
 
 fn Tracker.excludes(self, place: Place, is_folder: Bool) -> Bool {
-  not @patterns.is_empty() and @patterns.excludes(@scopes[place.folder], place.name, is_folder)
+  not @patterns.is_empty()
+    and @patterns.excludes(@folders.scope_of(place.folder), place.name, is_folder)
 }
 
 // Whether an entry of the picture would be excluded at a place.
@@ -15,7 +16,7 @@ fn Tracker.excludes_as(self, id: Id, place: Place) -> Bool {
 fn Tracker.scope_at_place(self, folder: Id) -> Scope {
   if folder == top { return @patterns.top }
   place = @picture.node(folder).place
-  @patterns.enter(@scopes[place.folder], place.name)
+  @patterns.enter(@folders.scope_of(place.folder), place.name)
 }
 
 // Marks a name from a folder's listing, if it's included and the picture lacks it. Going by the
@@ -32,22 +33,20 @@ fn Tracker.drop_departure(edit self, move_id: Int) {
   if departure.id is some(id) and @picture.is_detached(id) { @let_go([id]) }
 }
 
-// Call this whenever a watched folder has been put at another place. It removes what's now excluded
+// Call this whenever an entry has been put at another place. It lets go of what's now excluded
 // inside it at once, so that later events there count for nothing. What's now included has to be
 // found on the disk, which `list_again` does.
 fn Tracker.rescope(edit self, moved: Id, round: Int) {
+  if @patterns.is_empty() or not @picture.is_folder(moved) { return }
   var left: List<Id> = [moved], excluded = List<Id>()
   while left.pop() is some(folder) {
-    earlier = @scopes.get(folder) else continue
-    scope = @scope_at_place(folder)
-    if scope == earlier { continue }
-    @scopes[folder] = scope
-    @unlisted[folder] = min(round, @unlisted.get(folder) else round)
+    if not @folders.change_scope(folder, @scope_at_place(folder)) { continue }
+    @folders.want_listing(folder, round)
     for id in @picture.inside(folder) {
       @events.pace()
       if @excludes_as(id, @picture.node(id).place) {
         excluded.push(id)
-      } else if @scopes.has(id) {
+      } else if @picture.is_folder(id) {
         left.push(id)
       }
     }

@@ -20,9 +20,8 @@ fn Tracker.stop_watching(edit self, ids: [Id]) -> List<Id> {
   while entries.get(done) is some(id) {
     done += 1
     @events.pace()
-    watch = @watch_by_folder.get(id) else continue
-    @folder_by_watch.swap_remove(watch)
-    @events.unwatch(watch)
+    if not @picture.is_folder(id) { continue }
+    if @folders.unwatch(id) is some(watch) { @events.unwatch(watch) }
     entries.append(@picture.inside(id))
   }
 
@@ -39,12 +38,9 @@ fn Tracker.drop_leaving(edit self, follows_events: Bool) {
 }
 
 // Drops what was kept about the folders that have been removed from the picture.
-fn Tracker.forget(edit self, folders: [Id]) {
-  for folder in folders {
-    @watch_by_folder.swap_remove(folder)
-    @scopes.swap_remove(folder)
-    @unlisted.swap_remove(folder)
-    @reach.swap_remove(folder)
+fn Tracker.forget(edit self, dropped: [Id]) {
+  for folder in dropped {
+    @folders.drop(folder)
     _ = @marks.take_folder(folder)
   }
 }
@@ -75,7 +71,7 @@ fn Tracker.follow_backlog(edit self) {
 
   var busy = Set<Id>()
   for watch in heard {
-    folder = @folder_by_watch.get(watch) else continue
+    folder = @folders.with_watch(watch) else continue
     if @picture.ancestry(folder).last() is some(outermost) and @picture.is_detached(outermost) {
       busy.add(outermost)
     }

@@ -11,7 +11,7 @@ test "a folder that has left the tree isn't watched any more" {
   var tool = Tool.start("mkdir d; mkdir d/e")
   shell.run("mv d ../outside/d")
   _ = tool.ask()
-  expect Watch.remove.calls.size == 2 and tool.tracker.folder_by_watch.size == 1
+  expect Watch.remove.calls.size == 2 and tool.tracker.folders.ids() == [top]
 }
 
 // A tree with 100 entries in lib/big, which has that many folders.

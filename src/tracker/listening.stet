@@ -5,7 +5,7 @@ fn Tracker.apply_events(edit self) {
   var disturbed = Set<Id>()
   for event in @events.take_events() {
     @events.pace()
-    folder = @folder_by_watch.get(event.id) else continue  // It has left the tree.
+    folder = @folders.with_watch(event.id) else continue  // It has left the tree.
     if event.name.is_empty() { disturbed.add(folder) }
     @apply(folder, event)
   }
@@ -79,7 +79,7 @@ fn Tracker.arrive(edit self, place: Place, move_id: Int) {
   displaced = @picture.at(place).map(id => @inode_of(id))
   if @picture.at(place) is some(replaced) {
     // A folder that was only swapped out can be known again by its watch.
-    if @watch_by_folder.has(replaced) { @picture.detach(replaced) } else { @let_go([replaced]) }
+    if @picture.is_folder(replaced) { @picture.detach(replaced) } else { @let_go([replaced]) }
   }
 
   departure =

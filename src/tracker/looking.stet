@@ -33,7 +33,7 @@ fn Tracker.examine_marks(edit self) -> Bool {
   }
 
   walk.follow_at = none
-  for folder in @unlisted.keys() {
+  for folder in @folders.unlisted.keys() {
     invariant if disk.look returned _ { walk.steps > 0 }
 
     _ = @list_again(folder, edit walk)
@@ -60,7 +60,7 @@ fn Tracker.examine_folder(edit self, folder: Id, edit walk: Walk) {
     opened = @open_folder(folder, path, oldest) else return
     start = max(end - @batch, 0)
     for name, mark in @marks.take_between(folder, start, end) {
-      if not @watch_by_folder.has(folder) { return }  // An earlier name led to its removal.
+      if @folders.is_dropped(folder) { return }  // An earlier name led to its removal.
       walk.steps += 1
       if @examine(opened, path, Place { folder, name }, mark) is some(found) {
         walk.left.push(found)
@@ -78,22 +78,22 @@ fn Tracker.list_again(edit self, folder: Id, edit walk: Walk) -> Bool {
   claim @mounts == old @mounts
   claim walk.steps >= old walk.steps
 
-  round = @unlisted.get(folder) else return false
+  round = @folders.unlisted.get(folder) else return false
   @events.pace()
   path = @picture.path(folder) else return false
   opened = @open_folder(folder, path, round) else return false
 
   // An event that's followed meanwhile may ask for another listing, or remove the folder.
-  @unlisted.swap_remove(folder)
+  @folders.begin_listing(folder)
   is_listed = disk.for_each_entry(opened, entry => {
     @events.pace()
     @mark_listed(folder, entry, round)
     walk.steps += 1
     @follow_if_due(edit walk)
-    @watch_by_folder.has(folder)
+    not @folders.is_dropped(folder)
   })
 
-  if not is_listed and @watch_by_folder.has(folder) { @unlisted[folder] = round }
+  if not is_listed and not @folders.is_dropped(folder) { @folders.want_listing(folder, round) }
   true
 }
 
@@ -122,7 +122,7 @@ fn Tracker.examine(edit self, opened: io.Folder, path: Str, place: Place, mark: 
 // A look may have watched a folder that the picture didn't take. That one may be excluded, or come
 // to be, and its events would then fill the system's queue.
 fn Tracker.drop_stray_watch(self, seen: Sighting) {
-  if seen is :folder(_, watch, _) | :astray(watch) and not @folder_by_watch.has(watch) {
+  if seen is :folder(_, watch, _) | :astray(watch) and @folders.with_watch(watch) is none {
     @events.unwatch(watch)
   }
 }
@@ -201,7 +201,7 @@ fn Tracker.settle(edit self, place: Place, mark: Mark, seen: Sighting) -> Id? {
       }
     }
     :folder(details, watch, opened) => {
-      if @folder_by_watch.get(watch) is some(id) { return @bring_back(id, place, mark, details) }
+      if @folders.with_watch(watch) is some(id) { return @bring_back(id, place, mark, details) }
       id = @picture.add(place, details)
       @enter(id, watch, opened, mark.round)
       @note_placed(id, mark.round)
@@ -217,7 +217,7 @@ fn Tracker.settle(edit self, place: Place, mark: Mark, seen: Sighting) -> Id? {
 fn Tracker.details_if_same(self, id: Id, seen: Sighting) -> Details? {
   found = match seen {
     :leaf(details, _) => details
-    :folder(details, watch, _) if @folder_by_watch.get(watch) == id => details
+    :folder(details, watch, _) if @folders.with_watch(watch) == id => details
     else => return none
   }
 
@@ -226,7 +226,7 @@ fn Tracker.details_if_same(self, id: Id, seen: Sighting) -> Details? {
 
 fn Tracker.is_known_elsewhere(self, seen: Sighting) -> Bool {
   seen is :folder(_, watch, _)
-    and @folder_by_watch.get(watch) is some(id)
+    and @folders.with_watch(watch) is some(id)
     and not @picture.is_detached(id)
 }
 

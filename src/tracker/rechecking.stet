@@ -8,7 +8,7 @@ data Progress { batch: Int, steps: Int = 0 }
 // Marks every included name that's in the picture or on the disk, so the next `catch_up` finds
 // whatever differs. Returns false if a folder kept out of reach for all of `patience`.
 pub fn Tracker.recheck(edit self, patience: Duration, batch: Int = 4096) -> Bool {
-  var left = @watch_by_folder.keys(), progress = Progress { batch }
+  var left = @folders.ids(), progress = Progress { batch }
   var give_up_at: MonotonicTime? = none
   loop {
     var out_of_reach = List<Id>()
@@ -29,7 +29,7 @@ pub fn Tracker.recheck(edit self, patience: Duration, batch: Int = 4096) -> Bool
 
 // Returns false if the folder is still in the picture, but can't be listed where that has it.
 fn Tracker.mark_contents(edit self, folder: Id, edit progress: Progress) -> Bool {
-  if not @watch_by_folder.has(folder) { return true }
+  if @folders.is_dropped(folder) { return true }
 
   // These are marked even if it can't be opened, or marks further down might wait for good on a
   // folder that was closed off. Any step may remove entries from the picture, even this folder.
@@ -38,13 +38,13 @@ fn Tracker.mark_contents(edit self, folder: Id, edit progress: Progress) -> Bool
     @take_step(edit progress)
   }
 
-  if not @watch_by_folder.has(folder) { return true }
+  if @folders.is_dropped(folder) { return true }
   path = @picture.path(folder) else return false
   opened = @open_folder(folder, path, @round) else return false
 
   // A sync comes between listing a name and looking at it, so a rename isn't taken for a new entry.
   disk.for_each_entry(opened, entry => {
-    if @watch_by_folder.has(folder) { @mark_listed(folder, entry, @round) }
+    if not @folders.is_dropped(folder) { @mark_listed(folder, entry, @round) }
     @take_step(edit progress)
     true
   })
