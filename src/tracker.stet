@@ -12,6 +12,7 @@ import io
 import system
 import tasks
 import unix { Change }
+import ./departures { Departures, departure_grace }
 import ./disk { Sighting }
 import ./feed { Feed, Gap }
 import ./folders { Folders }
@@ -19,22 +20,15 @@ import ./marks { Mark, Marks }
 import ./mounts
 import ./nodes { Details, Id, Inode, Node, Place, top }
 import ./patterns { Patterns, Scope }
+import ./root { Root }
 import ./state_folder { StateFolder }
 import ./tree { Tree }
 
 // How many more rounds an answer waits for a moment at which nothing is on the move.
 const calm_rounds = 16
 
-// How long the first half of a move waits for the second, unless there's a question to answer.
-const departure_grace = 100ms
-
-// The first half of a move. `id` is none if the entry hadn't been looked at yet.
-data Departure { id: Id?, from: Place, mark: Mark, at: MonotonicTime }
-
 pub type Tracker {
-  root: Path,
-  root_details: Details,
-  room: Int,  // the most bytes that a folder's path below the top can have
+  root: Root,
   patterns: Patterns,
   mounts: List<List<u8>>,
   events: Feed,
@@ -44,11 +38,11 @@ pub type Tracker {
   // how many entries a long job takes in one go, and how many events may wait for it
   batch: Int = 1024,
   round: Int = 0,
-  listed_in_round: Int = 0,  // how many names of new folders have been listed in this round
+  listed_in_round: Int = 0,      // how many names of new folders have been listed in this round
   is_recheck_due: Bool = false,  // since events were lost during the first walk
-  departures: Map<Int, Departure> = Map(),  // by the number that both halves carry
+  departures: Departures = Departures.new(),
   silent: Set<Inode> = Set(),  // the files that can change with no event
-  unclosed: Set<Id> = Set(),  // the new files that no writer has closed yet
+  unclosed: Set<Id> = Set(),   // the new files that no writer has closed yet
   // The entries that are no longer watched, and are yet to be dropped. Each is after its folder.
   leaving: List<Id> = [],
   // the folders that were watched or found unreadable in this round
@@ -64,9 +58,7 @@ pub fn Tracker.start(
 ) -> Tracker {
   opened = io.Folder.open_to_read(root)
   var tracker = Tracker {
-    root,
-    root_details: disk.describe_folder(opened),
-    room: disk.room_below(root),
+    root: Root.new(root, opened),
     patterns,
     mounts: mounts.within(root, patterns),
     events: Feed.open(StateFolder { path: state, tree: root }, :forgivable),
@@ -108,7 +100,7 @@ fn Tracker.come_up_to_date(edit self, patience: Duration) -> Bool {
 
   @next_round()
   asked = @round
-  if @events.watch(@root) != @folders.watch_of(top) { fail Gap.top_replaced }
+  if @events.watch(@root.path) != @folders.watch_of(top) { fail Gap.top_replaced }
   @check_mounts()
   @mark_unreported()
 
@@ -131,7 +123,7 @@ fn Tracker.come_up_to_date(edit self, patience: Duration) -> Bool {
     rounds += 1
   }
 
-  @departures.clear()
+  @departures.give_up_on_all()
   @forget_detached(follows_events: false)
   true
 }
@@ -187,7 +179,7 @@ fn Tracker.check_mounts(self) {
     any mounts.within(_, _) returned table { table == @mounts }
   }
 
-  if mounts.within(@root, @patterns) != @mounts { fail Gap.remounted }
+  if mounts.within(@root.path, @patterns) != @mounts { fail Gap.remounted }
 }
 
 // A mark inside a detached folder doesn't count, since it may never be in the tree again. A

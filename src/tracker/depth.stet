@@ -2,11 +2,6 @@
 // No event names them, since it's a folder above them that moved.
 part of tracker
 
-// Whether a path below the top is short enough to give to the system.
-fn Tracker.fits(self, path: Str) -> Bool {
-  path.size <= @room or disk.size_in_bytes(path) <= @room  // Text is never shorter than its bytes.
-}
-
 // Call this whenever an entry that may be a folder has been put at a place.
 fn Tracker.note_placed(edit self, id: Id, round: Int) {
   if @picture.node(id).details.kind.has_contents() { return }
@@ -18,7 +13,7 @@ fn Tracker.note_placed(edit self, id: Id, round: Int) {
 
 // An unreadable folder may have any depth inside it, or may be unreadable only for its own.
 fn Tracker.reach_of(self, id: Id) -> Int {
-  if @picture.node(id).details.kind is :unreadable_folder { return @room }
+  if @picture.node(id).details.kind is :unreadable_folder { return @root.room }
   @folders.reach_of(id)
 }
 
@@ -36,8 +31,8 @@ fn Tracker.extend_reach_above(edit self, id: Id) {
 fn Tracker.mark_across_limit(edit self, moved: Id, path_bytes: Int, round: Int) {
   var left: List<(Id, Int)> = [(moved, path_bytes)]
   while left.pop() is some((folder, bytes)) {
-    if bytes + @reach_of(folder) <= @room { continue }
-    if bytes > @room or not @picture.is_folder(folder) {
+    if bytes + @reach_of(folder) <= @root.room { continue }
+    if bytes > @root.room or not @picture.is_folder(folder) {
       @mark_own_place(folder, round)
       continue
     }

@@ -29,7 +29,7 @@ fn Tracker.mark_listed(edit self, folder: Id, entry: unix.Entry, round: Int) {
 
 // Removes the entry that has been moved to an excluded name.
 fn Tracker.drop_departure(edit self, move_id: Int) {
-  departure = @departures.swap_remove(move_id) else return
+  departure = @departures.complete(move_id) else return
   if departure.id is some(id) and @picture.is_detached(id) { @let_go([id]) }
 }
 

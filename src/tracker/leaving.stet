@@ -45,16 +45,9 @@ fn Tracker.forget(edit self, dropped: [Id]) {
   }
 }
 
-// Gives up on the moves whose second half is overdue, and returns the entries of the rest.
-fn Tracker.still_on_the_move(edit self) -> Set<Id> {
-  now = Clock.monotonic()
-  @departures.retain((_, departure) => now - departure.at < departure_grace)
-  Set.of(@departures.filter_map((_, departure) => departure.id))
-}
-
 // Gives up on the detached entries, apart from those whose move may yet be completed.
 fn Tracker.forget_detached(edit self, follows_events: Bool) {
-  on_the_move = @still_on_the_move()
+  on_the_move = @departures.still_on_the_move()
   @let_go(@picture.detached.difference(on_the_move).keys())
   @drop_leaving(follows_events)
 
@@ -77,6 +70,6 @@ fn Tracker.follow_backlog(edit self) {
     }
   }
 
-  on_the_move = @still_on_the_move()
+  on_the_move = @departures.still_on_the_move()
   @let_go(busy.difference(on_the_move).keys())
 }

@@ -51,7 +51,7 @@ fn Tracker.apply(edit self, folder: Id, event: Change) {
     :moved_away => {
       if known is some(id) { @picture.detach(id) }
       mark = @marks.remove(place) else Mark { round: @round }
-      @departures[event.move_id] = Departure { id: known, from: place, mark, at: Clock.monotonic() }
+      @departures.add(event.move_id, known, place, mark)
 
       // If two names were swapped in one step, there's still something here.
       @marks.add(place, Mark { round: @round })
@@ -82,8 +82,7 @@ fn Tracker.arrive(edit self, place: Place, move_id: Int) {
     if @picture.is_folder(replaced) { @picture.detach(replaced) } else { @let_go([replaced]) }
   }
 
-  departure =
-    @departures.swap_remove(move_id) else return @mark_afresh(place, Mark { round: @round })
+  departure = @departures.complete(move_id) else return @mark_afresh(place, Mark { round: @round })
   came_from = if may_be_taken { departure.from } else { none }
   @mark_afresh(place, Mark { ..departure.mark, doubted_in: none, came_from, displaced })
 

@@ -110,7 +110,7 @@ fn Tracker.follow(edit self, edit walk: Walk) {
 // Looks at one name, in a folder that was opened at `path`. Returns what `settle` does.
 fn Tracker.examine(edit self, opened: io.Folder, path: Str, place: Place, mark: Mark) -> Id? {
   @events.pace()
-  full_path = @on_disk(join_path(path, place.name))
+  full_path = @root.locate(join_path(path, place.name))
   seen = disk.look(@events, opened, place.name, full_path, is_folder => @excludes(place, is_folder))
   if seen is :leaf(details, links) { @note_if_silent(details, links, mark.round) }
   found = @settle(place, mark, seen)
@@ -129,23 +129,14 @@ fn Tracker.drop_stray_watch(self, seen: Sighting) {
 
 // If the folder isn't at its path on the disk, this marks its name and returns none.
 fn Tracker.open_folder(edit self, folder: Id, path: Str, round: Int) -> io.Folder? {
-  expected = if folder == top { @root_details } else { @picture.node(folder).details }
-  opened = @open_at(path, expected)
+  expected = if folder == top { @root.details } else { @picture.node(folder).details }
+  opened = @root.open_folder(path, expected)
   if opened is none { @mark_own_place(folder, round) }
   opened
 }
 
-fn Tracker.open_at(self, path: Str, expected: Details) -> io.Folder? {
-  if path.is_empty() or @fits(path) { disk.open_folder(@root, path, expected) } else { none }
-}
-
 fn join_path(folder: Str, name: Str) -> Text {
   if folder.is_empty() { name } else { "{folder}/{name}" }
-}
-
-// Returns none if the path is over the limit.
-fn Tracker.on_disk(self, path: Str) -> Path? {
-  if @fits(path) { disk.inside(@root, path) } else { none }
 }
 
 // A write to a pipe or a device sets its time, and newer kernels don't report it.
@@ -278,6 +269,6 @@ fn Tracker.bring_back(edit self, id: Id, place: Place, mark: Mark, details: Deta
 fn Tracker.is_at_two_paths(self, id: Id, place: Place, details: Details) -> Bool {
   @picture.path(id) is some(old_path)
     and @picture.path(place.folder) is some(parent)
-    and @open_at(old_path, details) is not none
-    and mounts.separate(@root, old_path, join_path(parent, place.name))
+    and @root.open_folder(old_path, details) is not none
+    and mounts.separate(@root.path, old_path, join_path(parent, place.name))
 }
