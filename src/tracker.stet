@@ -5,7 +5,7 @@
 // event for it is on its way, or its entry is one that's looked at for every question, or its
 // folder is yet to be listed again, as after a move that changed what's excluded in it.
 part tracker/depth, tracker/excluding, tracker/leaving
-part tracker/listening, tracker/looking, tracker/rechecking
+part tracker/listening, tracker/looking, tracker/rechecking, tracker/writing
 
 import cores
 import io
@@ -41,8 +41,7 @@ pub type Tracker {
   listed_in_round: Int = 0,      // how many names of new folders have been listed in this round
   is_recheck_due: Bool = false,  // since events were lost during the first walk
   departures: Departures = Departures.new(),
-  silent: Set<Inode> = Set(),  // the files that can change with no event
-  unclosed: Set<Id> = Set(),   // the new files that no writer has closed yet
+  unreported: Unreported = Unreported {},
   // The entries that are no longer watched, and are yet to be dropped. Each is after its folder.
   leaving: List<Id> = [],
   // the folders that were watched or found unreadable in this round
@@ -193,23 +192,6 @@ fn Tracker.oldest_mark(self) -> Int? {
 fn Tracker.mark_own_place(edit self, id: Id, round: Int) {
   if id != top and not @picture.is_detached(id) {
     @marks.add(@picture.node(id).place, Mark { round })
-  }
-}
-
-// A change is reported only under the name that it was made by, which may be outside the tree, or
-// gone. So a file that has had several names is looked at for every question. So is a new one that
-// no writer has closed, since it may have been linked into place by a program that has it open.
-fn Tracker.mark_unreported(edit self) {
-  for inode in @silent.keys() {
-    @events.pace()
-    names = @picture.names_of(inode)
-    if names.is_empty() { @silent.swap_remove(inode) }
-    for id in names { @mark_own_place(id, @round) }
-  }
-
-  for id in @unclosed.keys() {
-    @events.pace()
-    if @picture.has(id) { @mark_own_place(id, @round) } else { @unclosed.swap_remove(id) }
   }
 }
 

@@ -50,9 +50,7 @@ fn Tracker.forget_detached(edit self, follows_events: Bool) {
   on_the_move = @departures.still_on_the_move()
   @let_go(@picture.detached.difference(on_the_move).keys())
   @drop_leaving(follows_events)
-
-  // Waiting until most of them are gone spreads the cost.
-  if @unclosed.size > 2 * @picture.journal.nodes.size { @unclosed.retain(id => @picture.has(id)) }
+  @forget_unclosed_if_gone()
 }
 
 // Follows the events in the middle of a long job. The job may yet find where a detached folder

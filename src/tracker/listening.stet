@@ -36,12 +36,8 @@ fn Tracker.apply(edit self, folder: Id, event: Change) {
 
   known = @picture.at(place)
   match event.kind {
-    :written => @note_write_at(place)
-    :closed_after_write => {
-      @note_write_at(place)  // It's all that's reported of a write through a memory map.
-      if known is some(id) { @unclosed.swap_remove(id) }
-      @marks.note_closed(place)
-    }
+    :written => @note_write_at(place, known)
+    :closed_after_write => @note_close_at(place, known)
     :metadata_changed => @marks.add(place, Mark { round: @round })
     :created => @mark_afresh(place, Mark { round: @round, is_unclosed: true })
     :removed => {
@@ -60,19 +56,6 @@ fn Tracker.apply(edit self, folder: Id, event: Change) {
     :watch_ended | :events_lost | :unreadable => panic("such an event has no name")
   }
 }
-
-fn Tracker.note_write_at(edit self, place: Place) {
-  known = @picture.at(place)
-  if known is some(id) { @note_write_to(@inode_of(id)) }
-  @marks.add(place, Mark { round: @round, was_written: known is none })
-}
-
-// A write through one of a file's names is a write to all of them.
-fn Tracker.note_write_to(edit self, inode: Inode) {
-  for name in @picture.names_of(inode) { @picture.note_write(name) }
-}
-
-fn Tracker.inode_of(self, id: Id) -> Inode { @picture.node(id).details.inode_key() }
 
 fn Tracker.arrive(edit self, place: Place, move_id: Int) {
   may_be_taken = @picture.at(place) is not none or @marks.has(place)

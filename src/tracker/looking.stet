@@ -139,23 +139,6 @@ fn join_path(folder: Str, name: Str) -> Text {
   if folder.is_empty() { name } else { "{folder}/{name}" }
 }
 
-// A write to a pipe or a device sets its time, and newer kernels don't report it.
-fn Tracker.note_if_silent(edit self, details: Details, links: Int, round: Int) {
-  inode = details.inode_key()
-  if links > 1 or details.kind is :pipe | :device {
-    if not @silent.add(inode) { return }
-    for id in @picture.names_of(inode) { @mark_own_place(id, round) }
-  } else if @silent.has(inode) and @picture.names_of(inode).is_empty() {
-    @silent.swap_remove(inode)  // The number has passed to another file.
-  }
-}
-
-// Applies what the events said about a name's writers, now that its entry is known.
-fn Tracker.note_writers(edit self, id: Id, mark: Mark) {
-  if mark.is_unclosed and @picture.node(id).details.kind is :file { @unclosed.add(id) }
-  if mark.was_written { @note_write_to(@inode_of(id)) }
-}
-
 // Makes the picture agree with what was seen at a place, or else marks the place again. Returns the
 // folder that has arrived there, if any, since there may be marks inside it, and the next round has
 // to confirm it.
