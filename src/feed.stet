@@ -29,9 +29,6 @@ pub Gap is Shown {
   fn text(self) -> LogLine { @reason }
 }
 
-// Whether it's a gap if the system loses events. It needn't be while there's no bookmark to honor.
-pub type Losses = fatal | forgivable | forgiven
-
 pub type Feed {
   watcher: unix.Watcher,
   state: StateFolder,
@@ -40,17 +37,19 @@ pub type Feed {
   pub readonly backlog: List<Change> = [],
   steps: Int = 0,
   pub steps_between_reads: Int = 1024,
-  pub readonly losses: Losses,
+  // Losing events is a gap, unless it's forgiven, as it can be while there's no bookmark to honor.
+  pub readonly is_forgiving: Bool,
+  pub readonly has_forgiven: Bool = false,
 }
   // What goes on in the state folder takes no room, so it can't cost anyone a bookmark.
   claim every event in @backlog { event.id != @state_watch }
 
-  // Once losses are fatal, they always are.
+  // Once it has stopped forgiving, it never starts again, and never forgets whether it had to.
   claim every method {
-    if old @losses is :fatal { @losses is :fatal }
+    if not old @is_forgiving { not @is_forgiving and @has_forgiven == old @has_forgiven }
   }
 
-pub fn Feed.open(state: StateFolder, losses: Losses = :fatal) -> Feed {
+pub fn Feed.open(state: StateFolder, is_forgiving: Bool = false) -> Feed {
   state.remove_old_markers()
   watcher = match Watch.open() {
     :ok(opened) => opened
@@ -58,14 +57,15 @@ pub fn Feed.open(state: StateFolder, losses: Losses = :fatal) -> Feed {
   }
 
   state_watch = add_watch(watcher, state.path)
-  Feed { watcher, state, state_watch, losses }
+  Feed { watcher, state, state_watch, is_forgiving }
 }
 
-// Makes any further loss a gap. Returns true if there has been one that wasn't.
+// Makes any further loss a gap. Returns true if there has ever been one that wasn't.
 pub fn Feed.stop_forgiving(edit self) -> Bool {
-  claim @losses is :fatal and result == (old @losses is :forgiven)
+  claim not @is_forgiving and @has_forgiven == old @has_forgiven and result == @has_forgiven
 
-  replace(edit @losses, :fatal) is :forgiven
+  @is_forgiving = false
+  @has_forgiven
 }
 
 // Returns the number that the folder's events will carry. A folder that's already watched keeps its
@@ -99,7 +99,7 @@ pub fn Feed.sync(edit self) {
   loop {
     name = @state.write_marker()
     if @read_until(name.bytes) { return }
-    if @losses is :fatal { fail Gap.overflow }
+    if not @is_forgiving { fail Gap.overflow }
   }
 }
 
@@ -172,16 +172,15 @@ fn Feed.keep(edit self, events: [Change]) {
 // Empties the backlog, and returns the tree's events in order.
 pub fn Feed.take_events(edit self) -> List<Change> {
   spec has_loss = (old @backlog).any(event => event.kind is :events_lost)
-  claim fails == (has_loss and old @losses is :fatal)
+  claim fails == (has_loss and not old @is_forgiving)
   claim if succeeds { result == old @backlog }
-  claim if succeeds {
-    @losses == if has_loss { :forgiven } else { old @losses }
-  }
+  claim if succeeds { @has_forgiven == (has_loss or old @has_forgiven) }
+  claim @is_forgiving == old @is_forgiving
 
   events = replace(edit @backlog, [])
   if events.any(event => event.kind is :events_lost) {
-    if @losses is :fatal { fail Gap.overflow }
-    @losses = :forgiven
+    if not @is_forgiving { fail Gap.overflow }
+    @has_forgiven = true
   }
 
   events

@@ -70,15 +70,23 @@ test "the user's own writes in the state folder don't fill the backlog" {
   expect feed.take_events().size == max_backlog
 }
 
-test "a loss that's forgiven is told of once, and a sync still waits for a marker" {
+test "a loss that's forgiven is remembered, and a sync still waits for a marker" {
   var feed = watched_tree()
-  feed.losses = :forgivable
+  feed.is_forgiving = true
   Watch.read.answer_next(:ok([Change { id: -1, kind: :events_lost }]))
   io.make_folders("tree/a")
   feed.sync()
   expect feed.take_events().map(event => event.kind) == [:events_lost, :created]
-  expect feed.stop_forgiving() and not feed.stop_forgiving()
+  expect feed.stop_forgiving() and feed.stop_forgiving()
 
   Watch.read.answer_next(:ok([Change { id: -1, kind: :events_lost }]))
   expect feed.sync() fails Gap.overflow
+}
+
+test "a feed that has lost nothing has nothing to make up for" {
+  var feed = watched_tree()
+  feed.is_forgiving = true
+  feed.sync()
+  _ = feed.take_events()
+  expect not feed.stop_forgiving()
 }

@@ -10,6 +10,8 @@ import ./protocol { Question, Request }
 import ./service
 import ./state_folder { StateFolder }
 import ./subfolder { Subfolder }
+import ./tracker { Tracker }
+import ./tree { Tree }
 import ./watcher
 
 const wrong_path: LogLine =
@@ -22,6 +24,9 @@ claim never uses files except [
   StateFolder.write_marker,
   StateFolder.remove_old_markers,
 ]
+
+// No other code gives a bookmark, so there's none until the first walk has been finished.
+claim never uses Tree.bookmark except [Tracker.catch_up]
 
 // Tells what has changed in a folder tree since a bookmark. Each answer is a line of JSON, and the
 // exit code is 3 if it's a demand to rescan.

@@ -35,8 +35,7 @@ pub type Tracker {
   // how many entries a long job takes in one go, and how many events may wait for it
   batch: Int = 1024,
   round: Int = 0,
-  listed_in_round: Int = 0,      // how many names of new folders have been listed in this round
-  is_recheck_due: Bool = false,  // since events were lost during the first walk
+  listed_in_round: Int = 0,  // how many names of new folders have been listed in this round
   departures: Departures = Departures.new(),
   unreported: Unreported = Unreported {},
   // The entries that are no longer watched, and are yet to be dropped. Each is after its folder.
@@ -57,7 +56,7 @@ pub fn Tracker.start(
     root: Root.new(root, opened),
     patterns,
     mounts: mounts.within(root, patterns),
-    events: Feed.open(StateFolder { path: state, tree: root }, :forgivable),
+    events: Feed.open(StateFolder { path: state, tree: root }, is_forgiving: true),
     picture: Tree.new(journal_limit),
   }
 

@@ -10,26 +10,34 @@ pub fn Tracker.catch_up(edit self, patience: Duration) -> Size? {
   claim if succeeds { Feed.sync returned _ }
   claim if succeeds and result is some(bookmark) { @picture.is_at(bookmark) }
 
-  // Once there's a bookmark, any loss of events is a gap. An earlier one is made up for first.
-  claim if succeeds and result is not none {
-    (Feed.stop_forgiving returned _)
-      and (after Feed.stop_forgiving(_) returned true { Tracker.recheck returned true })
-      and if old @is_recheck_due { Tracker.recheck returned true }
+  claim if succeeds and result is not none and old @picture.journal.next == 0 {
+    Tracker.finish_first_walk returned true
   }
 
-  var is_current = @come_up_to_date(patience)
-
-  // The first walk pauses whenever the picture's tables grow, which on a busy tree may be for too
-  // long. A recheck has no such pauses.
-  if @events.stop_forgiving() or @is_recheck_due {
-    is_current = @recheck(patience) and @come_up_to_date(patience)
-    @is_recheck_due = not is_current
-  }
-
+  has_bookmark = @picture.journal.next > 0
+  is_current = if has_bookmark { @come_up_to_date(patience) } else { @finish_first_walk(patience) }
   if is_current { @picture.bookmark() } else { none }
 }
 
-fn Tracker.come_up_to_date(edit self, patience: Duration) -> Bool {
+// The first walk pauses whenever the picture's tables grow, which on a busy tree may be for too
+// long. So the feed forgives a loss of events until the walk ends, and then a recheck, which has no
+// such pauses, makes up for it. If this returns false, the next question tries again.
+fn Tracker.finish_first_walk(edit self, patience: Duration) -> Bool {
+  claim if succeeds { Feed.sync returned _ }
+  claim if succeeds and result {
+    (Feed.stop_forgiving returned _)
+      and after Feed.stop_forgiving(_) returned true { Tracker.recheck returned true }
+  }
+
+  // Only a round after the walk shows whether events were lost during it.
+  is_current = @come_up_to_date(patience, min_rounds: 1)
+  has_lost_events = @events.stop_forgiving()
+  if has_lost_events { @recheck(patience) and @come_up_to_date(patience) } else { is_current }
+}
+
+// Looks at the marks, round after round, until none is left that's as old as this call. Returns
+// false if one kept out of reach for all of `patience`.
+fn Tracker.come_up_to_date(edit self, patience: Duration, min_rounds: Int = 0) -> Bool {
   claim if succeeds { Feed.sync returned _ }
 
   @next_round()
@@ -42,10 +50,7 @@ fn Tracker.come_up_to_date(edit self, patience: Duration) -> Bool {
   loop {
     has_found_folders = @examine_marks()
     oldest = @oldest_mark()
-
-    // Only another round shows whether events were lost during the first walk.
-    was_first_walk = rounds == 0 and @events.losses is :forgivable
-    if oldest is none and not has_found_folders and not was_first_walk { break }
+    if oldest is none and not has_found_folders and rounds >= min_rounds { break }
     if rounds >= calm_rounds {
       if not (oldest is some(round) and round <= asked) { break }
       deadline = give_up_at else (Clock.monotonic() + patience)
