@@ -5,7 +5,7 @@
 // event for it is on its way, or its entry is one that's looked at for every question, or its
 // folder is yet to be listed again, as after a move that changed what's excluded in it.
 part tracker/catching_up, tracker/depth, tracker/excluding, tracker/leaving
-part tracker/listening, tracker/looking, tracker/rechecking, tracker/writing
+part tracker/listening, tracker/looking, tracker/pacing, tracker/rechecking, tracker/writing
 
 import cores
 import io
@@ -32,10 +32,8 @@ pub type Tracker {
   pub readonly picture: Tree,
   folders: Folders = Folders.new(),
   marks: Marks = Marks.new(),
-  // how many entries a long job takes in one go, and how many events may wait for it
-  batch: Int = 1024,
+  pace: Pace = Pace {},
   round: Int = 0,
-  listed_in_round: Int = 0,  // how many names of new folders have been listed in this round
   departures: Departures = Departures.new(),
   unreported: Unreported = Unreported {},
   // The entries that are no longer watched, and are yet to be dropped. Each is after its folder.
@@ -104,12 +102,10 @@ pub fn Tracker.read_picture(edit self, write: pure fn(Tree) -> Text) -> Text {
 fn Tracker.next_round(edit self) {
   @events.sync()
   @round += 1
-  @listed_in_round = 0
+  @pace.listed_in_round = 0
   @apply_events()
   @reached_by_path.clear()
 }
-
-fn Tracker.is_behind(self) -> Bool { @events.backlog.size >= @batch }
 
 fn Tracker.mark_own_place(edit self, id: Id, round: Int) {
   if id != top and not @picture.is_detached(id) {
@@ -127,11 +123,9 @@ fn Tracker.enter(edit self, folder: Id, watch: Int, opened: io.Folder, round: In
   is_listed = @may_list_more() and disk.for_each_entry(opened, entry => {
     @events.pace()
     @mark_listed(folder, entry, round)
-    @listed_in_round += 1
+    @pace.listed_in_round += 1
     @may_list_more()
   })
 
   if not is_listed { @folders.want_listing(folder, round) }
 }
-
-fn Tracker.may_list_more(self) -> Bool { @listed_in_round <= @batch or not @is_behind() }

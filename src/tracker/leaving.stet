@@ -6,7 +6,7 @@ part of tracker
 // but more are only detached, and stay in the picture until `drop_leaving`.
 fn Tracker.let_go(edit self, ids: [Id]) {
   entries = @stop_watching(ids)
-  if entries.size <= @batch {
+  if entries.size <= @pace.batch {
     for id in ids { @forget(@picture.remove(id)) }
   } else {
     for id in ids { @picture.detach(id) }
@@ -33,7 +33,7 @@ fn Tracker.drop_leaving(edit self, follows_events: Bool) {
   while @leaving.pop() is some(id) {
     @events.pace()
     if @picture.has(id) { @forget(@picture.remove(id)) }
-    if follows_events and @leaving.size % @batch == 0 and @is_behind() { @follow_backlog() }
+    if follows_events and @leaving.size % @pace.batch == 0 and @is_behind() { @follow_backlog() }
   }
 }
 
@@ -51,23 +51,4 @@ fn Tracker.forget_detached(edit self, follows_events: Bool) {
   @let_go(@picture.detached.difference(on_the_move).keys())
   @drop_leaving(follows_events)
   @forget_unclosed_if_gone()
-}
-
-// Follows the events in the middle of a long job. The job may yet find where a detached folder
-// went, so this gives up only on those that the events came from.
-fn Tracker.follow_backlog(edit self) {
-  heard = Set.of(@events.backlog.map(event => event.id))
-  @next_round()
-  if @picture.is_settled() { return }
-
-  var busy = Set<Id>()
-  for watch in heard {
-    folder = @folders.with_watch(watch) else continue
-    if @picture.ancestry(folder).last() is some(outermost) and @picture.is_detached(outermost) {
-      busy.add(outermost)
-    }
-  }
-
-  on_the_move = @departures.still_on_the_move()
-  @let_go(busy.difference(on_the_move).keys())
 }

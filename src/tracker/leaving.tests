@@ -30,7 +30,7 @@ test "however a folder leaves, it's unwatched first, and the queue is read while
   folders = each(1, 10)
   var tool = Tool.with_big_folder(folders)
   entries = tool.tracker.picture.journal.nodes.size
-  tool.hurry(tool.tracker.batch, steps_between_reads: 32)
+  tool.hurry(tool.tracker.pace.batch, steps_between_reads: 32)
   shell.run(
     each("mv lib/big .trash/big", "mv lib/big ../outside/a", "mv lib/big old", "mv lib src")
   )
@@ -71,7 +71,7 @@ test "a busy folder that has left is soon unwatched, whatever long job is under 
     match job {
       :walk | :drop | :drop_renamed => tool.tracker.keep_up()
       :walk_for_question => _ = tool.ask()
-      :recheck => expect tool.tracker.recheck(1s, 2)
+      :recheck => expect tool.tracker.recheck(1s)
     }
   }
 

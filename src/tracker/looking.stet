@@ -1,6 +1,9 @@
 // Looks at the marked names on the disk, and makes the picture agree.
 part of tracker
 
+// How many times `examine_marks` goes over the marks, if events keep adding to them.
+const max_passes = 16
+
 data Walk {
   left: List<Id> = [],     // the folders that this pass has yet to reach
   steps: Size = 0,         // how many names it has listed or looked at
@@ -23,9 +26,9 @@ fn Tracker.examine_marks(edit self) -> Bool {
   // Events that are followed during a pass may mark names that it has left behind, such as that of
   // a file which was just saved. The last pass follows none, so no answer lacks such a file.
   var walk = Walk {}
-  for pass in 1..=calm_rounds {
+  for pass in 1..=max_passes {
     began_in = @round
-    walk.follow_at = if pass < calm_rounds { walk.steps + @batch } else { none }
+    walk.follow_at = if pass < max_passes { walk.steps + @pace.batch } else { none }
     walk.left = @marks.folders()
     while walk.left.pop() is some(folder) { @examine_folder(folder, edit walk) }
 
@@ -58,7 +61,7 @@ fn Tracker.examine_folder(edit self, folder: Id, edit walk: Walk) {
     if @marks.count_in(folder) == 0 { return }
     path = @picture.path(folder) else return
     opened = @open_folder(folder, path, oldest) else return
-    start = max(end - @batch, 0)
+    start = max(end - @pace.batch, 0)
     for name, mark in @marks.take_between(folder, start, end) {
       if @folders.is_dropped(folder) { return }  // An earlier name led to its removal.
       walk.steps += 1
@@ -104,7 +107,7 @@ fn Tracker.follow_if_due(edit self, edit walk: Walk) {
 fn Tracker.follow(edit self, edit walk: Walk) {
   @follow_backlog()
   @drop_leaving(follows_events: true)
-  walk.follow_at = walk.steps + @batch
+  walk.follow_at = walk.steps + @pace.batch
 }
 
 // Looks at one name, in a folder that was opened at `path`. Returns what `settle` does.

@@ -3,12 +3,12 @@ part of tracker
 
 // A recheck may take as long as a walk, and the backlog can't hold that much of a busy tree's
 // events. So it follows them after each batch of folders and names.
-data Progress { batch: Int, steps: Int = 0 }
+data Progress { steps: Int = 0 }
 
 // Marks every included name that's in the picture or on the disk, so the next `catch_up` finds
 // whatever differs. Returns false if a folder kept out of reach for all of `patience`.
-pub fn Tracker.recheck(edit self, patience: Duration, batch: Int = 4096) -> Bool {
-  var left = @folders.ids(), progress = Progress { batch }
+pub fn Tracker.recheck(edit self, patience: Duration) -> Bool {
+  var left = @folders.ids(), progress = Progress {}
   var give_up_at: MonotonicTime? = none
   loop {
     var out_of_reach = List<Id>()
@@ -53,7 +53,7 @@ fn Tracker.mark_contents(edit self, folder: Id, edit progress: Progress) -> Bool
 fn Tracker.take_step(edit self, edit progress: Progress) {
   @events.pace()
   progress.steps += 1
-  if progress.steps % progress.batch == 0 {
+  if progress.steps % @pace.recheck_batch == 0 {
     @next_round()
     @keep_up()
   }

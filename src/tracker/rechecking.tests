@@ -51,7 +51,7 @@ test "a recheck misses nothing, though the tree changes while it runs" (
 }
 
 test "a recheck finds that a folder was closed off, though the one above it has moved" {
-  var tool = Tool.start(some_tree), progress = Progress { batch: 40 }
+  var tool = Tool.start(some_tree), progress = Progress {}
   (outer, inner) = (tool.id_of("a"), tool.id_of("a/a"))
   shell.run("chmod 600 a/a")
   tool.miss_events()
@@ -70,7 +70,8 @@ test "a rename during a recheck is one move, and takes one record" {
   bookmark = tracker.catch_up(1s) else panic("the tree is quiet")
   (from, to) = each(("d", "e"), ("d/a", "c"), ("b", "d/c"))
   scripts = [Text("mv {from} {to}")] + List.filled(each(0..8), Text(""))
-  with Watch = Meddler { scripts } { expect tracker.recheck(1s, 1) }
+  tracker.pace.recheck_batch = 1
+  with Watch = Meddler { scripts } { expect tracker.recheck(1s) }
   expect tracker.catch_up(1s) is not none
   expect changes.since(tracker.picture, bookmark).map(answer => summary(answer))
     == "moved {from} {to}"
