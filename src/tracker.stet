@@ -81,7 +81,7 @@ pub fn Tracker.keep_up(edit self) {
   }
 
   examined_in = @round
-  @forget_detached(follows_events: true)
+  @forget_detached(:drop)
   if @round != examined_in { _ = @examine_marks() }
 }
 
@@ -119,12 +119,11 @@ fn Tracker.enter(edit self, folder: Id, watch: Int, opened: io.Folder, round: In
   @folders.add(folder, watch, @scope_at_place(folder))
   @reached_by_path.push(folder)
 
-  // Events can't be followed here, so if they pile up, the rest is left to `list_again`.
-  is_listed = @may_list_more() and disk.for_each_entry(opened, entry => {
-    @events.pace()
+  var progress = Progress { job: :first_listing }
+  is_listed = not @ends_batch(edit progress) and disk.for_each_entry(opened, entry => {
     @mark_listed(folder, entry, round)
-    @pace.listed_in_round += 1
-    @may_list_more()
+    @take_step(edit progress)
+    not @ends_batch(edit progress)
   })
 
   if not is_listed { @folders.want_listing(folder, round) }

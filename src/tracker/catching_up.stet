@@ -63,7 +63,7 @@ fn Tracker.come_up_to_date(edit self, patience: Duration, min_rounds: Int = 0) -
   }
 
   @departures.give_up_on_all()
-  @forget_detached(follows_events: false)
+  @forget_detached(:undisturbed)
   true
 }
 

@@ -28,12 +28,13 @@ fn Tracker.stop_watching(edit self, ids: [Id]) -> List<Id> {
   entries
 }
 
-// If it follows the events meanwhile, the marks have to be examined afterward.
-fn Tracker.drop_leaving(edit self, follows_events: Bool) {
+// The job is `:drop`, after which the marks have to be examined, or else `:undisturbed`.
+fn Tracker.drop_leaving(edit self, job: Job) {
+  var progress = Progress { job }
   while @leaving.pop() is some(id) {
-    @events.pace()
+    @take_step(edit progress)
     if @picture.has(id) { @forget(@picture.remove(id)) }
-    if follows_events and @leaving.size % @pace.batch == 0 and @is_behind() { @follow_backlog() }
+    if @ends_batch(edit progress) { @follow_backlog() }
   }
 }
 
@@ -46,9 +47,9 @@ fn Tracker.forget(edit self, dropped: [Id]) {
 }
 
 // Gives up on the detached entries, apart from those whose move may yet be completed.
-fn Tracker.forget_detached(edit self, follows_events: Bool) {
+fn Tracker.forget_detached(edit self, job: Job) {
   on_the_move = @departures.still_on_the_move()
   @let_go(@picture.detached.difference(on_the_move).keys())
-  @drop_leaving(follows_events)
+  @drop_leaving(job)
   @forget_unclosed_if_gone()
 }

@@ -5,9 +5,8 @@ part of tracker
 const max_passes = 16
 
 data Walk {
-  left: List<Id> = [],     // the folders that this pass has yet to reach
-  steps: Size = 0,         // how many names it has listed or looked at
-  follow_at: Int? = none,  // after how many steps it may next follow the events
+  left: List<Id> = [],  // the folders that this pass has yet to reach
+  progress: Progress = Progress { job: :walk },
   has_found_folders: Bool = false,
 }
 
@@ -21,28 +20,28 @@ fn Tracker.examine_marks(edit self) -> Bool {
     }
   }
 
-  @drop_leaving(follows_events: true)
+  @drop_leaving(:drop)
 
   // Events that are followed during a pass may mark names that it has left behind, such as that of
   // a file which was just saved. The last pass follows none, so no answer lacks such a file.
   var walk = Walk {}
   for pass in 1..=max_passes {
     began_in = @round
-    walk.follow_at = if pass < max_passes { walk.steps + @pace.batch } else { none }
+    walk.progress.begin(if pass < max_passes { :walk } else { :undisturbed })
     walk.left = @marks.folders()
     while walk.left.pop() is some(folder) { @examine_folder(folder, edit walk) }
 
     if @round == began_in { break }
   }
 
-  walk.follow_at = none
+  walk.progress.begin(:undisturbed)
   for folder in @folders.unlisted.keys() {
-    invariant if disk.look returned _ { walk.steps > 0 }
+    invariant if disk.look returned _ { walk.progress.steps > 0 }
 
-    _ = @list_again(folder, edit walk)
+    _ = @list_again(folder, edit walk.progress)
   }
 
-  if walk.steps > 0 { @check_mounts() }
+  if walk.progress.steps > 0 { @check_mounts() }
   walk.has_found_folders
 }
 
@@ -50,21 +49,25 @@ fn Tracker.examine_marks(edit self) -> Bool {
 // between batches. Those go from the last mark to the first, since new marks go at the end.
 fn Tracker.examine_folder(edit self, folder: Id, edit walk: Walk) {
   claim @mounts == old @mounts
-  claim walk.steps >= old walk.steps
-  claim if disk.look returned _ { walk.steps > old walk.steps }
+  claim walk.progress.steps >= old walk.progress.steps
+  claim if disk.look returned _ { walk.progress.steps > old walk.progress.steps }
 
-  if walk.follow_at is not none and @list_again(folder, edit walk) { @follow(edit walk) }
+  if walk.progress.job is :walk and @list_again(folder, edit walk.progress) {
+    @follow_in_walk()
+    walk.progress.begin(:walk)
+  }
+
   oldest = @marks.oldest_in(folder) else return
   var end = @marks.count_in(folder)
   while end > 0 {
-    @follow_if_due(edit walk)
+    if @ends_batch(edit walk.progress) { @follow_in_walk() }
     if @marks.count_in(folder) == 0 { return }
     path = @picture.path(folder) else return
     opened = @open_folder(folder, path, oldest) else return
     start = max(end - @pace.batch, 0)
     for name, mark in @marks.take_between(folder, start, end) {
       if @folders.is_dropped(folder) { return }  // An earlier name led to its removal.
-      walk.steps += 1
+      @take_step(edit walk.progress)
       if @examine(opened, path, Place { folder, name }, mark) is some(found) {
         walk.left.push(found)
         walk.has_found_folders = true
@@ -77,9 +80,9 @@ fn Tracker.examine_folder(edit self, folder: Id, edit walk: Walk) {
 
 // If a folder is to be listed again, this marks the names that the picture lacks, and returns true.
 // A sync has to come before they're looked at, or a rename would be taken for a new entry.
-fn Tracker.list_again(edit self, folder: Id, edit walk: Walk) -> Bool {
+fn Tracker.list_again(edit self, folder: Id, edit progress: Progress) -> Bool {
   claim @mounts == old @mounts
-  claim walk.steps >= old walk.steps
+  claim progress.steps >= old progress.steps
 
   round = @folders.unlisted.get(folder) else return false
   @events.pace()
@@ -89,10 +92,9 @@ fn Tracker.list_again(edit self, folder: Id, edit walk: Walk) -> Bool {
   // An event that's followed meanwhile may ask for another listing, or remove the folder.
   @folders.begin_listing(folder)
   is_listed = disk.for_each_entry(opened, entry => {
-    @events.pace()
     @mark_listed(folder, entry, round)
-    walk.steps += 1
-    @follow_if_due(edit walk)
+    @take_step(edit progress)
+    if @ends_batch(edit progress) { @follow_in_walk() }
     not @folders.is_dropped(folder)
   })
 
@@ -100,25 +102,14 @@ fn Tracker.list_again(edit self, folder: Id, edit walk: Walk) -> Bool {
   true
 }
 
-fn Tracker.follow_if_due(edit self, edit walk: Walk) {
-  if walk.follow_at is some(steps) and walk.steps >= steps and @is_behind() { @follow(edit walk) }
-}
-
-fn Tracker.follow(edit self, edit walk: Walk) {
-  @follow_backlog()
-  @drop_leaving(follows_events: true)
-  walk.follow_at = walk.steps + @pace.batch
-}
-
 // Looks at one name, in a folder that was opened at `path`. Returns what `settle` does.
 fn Tracker.examine(edit self, opened: io.Folder, path: Str, place: Place, mark: Mark) -> Id? {
-  @events.pace()
   full_path = @root.locate(join_path(path, place.name))
   seen = disk.look(@events, opened, place.name, full_path, is_folder => @excludes(place, is_folder))
   if seen is :leaf(details, links) { @note_if_silent(details, links, mark.round) }
   found = @settle(place, mark, seen)
   @drop_stray_watch(seen)
-  @drop_leaving(follows_events: false)
+  @drop_leaving(:undisturbed)
   found
 }
 

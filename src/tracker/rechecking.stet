@@ -1,20 +1,16 @@
 // Compares the whole tree with the disk, for the changes that Linux doesn't report.
 part of tracker
 
-// A recheck may take as long as a walk, and the backlog can't hold that much of a busy tree's
-// events. So it follows them after each batch of folders and names.
-data Progress { steps: Int = 0 }
-
 // Marks every included name that's in the picture or on the disk, so the next `catch_up` finds
 // whatever differs. Returns false if a folder kept out of reach for all of `patience`.
 pub fn Tracker.recheck(edit self, patience: Duration) -> Bool {
-  var left = @folders.ids(), progress = Progress {}
+  var left = @folders.ids(), progress = Progress { job: :recheck }
   var give_up_at: MonotonicTime? = none
   loop {
     var out_of_reach = List<Id>()
     for folder in left {
       if not @mark_contents(folder, edit progress) { out_of_reach.push(folder) }
-      @take_step(edit progress)
+      @step_in_recheck(edit progress)
     }
 
     if out_of_reach.is_empty() { return true }
@@ -35,7 +31,7 @@ fn Tracker.mark_contents(edit self, folder: Id, edit progress: Progress) -> Bool
   // folder that was closed off. Any step may remove entries from the picture, even this folder.
   for id in @picture.inside(folder) {
     if @picture.has(id) { @mark_own_place(id, @round) }
-    @take_step(edit progress)
+    @step_in_recheck(edit progress)
   }
 
   if @folders.is_dropped(folder) { return true }
@@ -45,16 +41,12 @@ fn Tracker.mark_contents(edit self, folder: Id, edit progress: Progress) -> Bool
   // A sync comes between listing a name and looking at it, so a rename isn't taken for a new entry.
   disk.for_each_entry(opened, entry => {
     if not @folders.is_dropped(folder) { @mark_listed(folder, entry, @round) }
-    @take_step(edit progress)
+    @step_in_recheck(edit progress)
     true
   })
 }
 
-fn Tracker.take_step(edit self, edit progress: Progress) {
-  @events.pace()
-  progress.steps += 1
-  if progress.steps % @pace.recheck_batch == 0 {
-    @next_round()
-    @keep_up()
-  }
+fn Tracker.step_in_recheck(edit self, edit progress: Progress) {
+  @take_step(edit progress)
+  if @ends_batch(edit progress) { @follow_in_recheck() }
 }

@@ -51,7 +51,7 @@ test "a recheck misses nothing, though the tree changes while it runs" (
 }
 
 test "a recheck finds that a folder was closed off, though the one above it has moved" {
-  var tool = Tool.start(some_tree), progress = Progress {}
+  var tool = Tool.start(some_tree), progress = Progress { job: :recheck }
   (outer, inner) = (tool.id_of("a"), tool.id_of("a/a"))
   shell.run("chmod 600 a/a")
   tool.miss_events()
