@@ -4,8 +4,9 @@
 // that ties them together: wherever the picture differs from the disk, that name is marked, or an
 // event for it is on its way, or its entry is one that's looked at for every question, or its
 // folder is yet to be listed again, as after a move that changed what's excluded in it.
-part tracker/catching_up, tracker/depth, tracker/excluding, tracker/leaving
-part tracker/listening, tracker/looking, tracker/pacing, tracker/rechecking, tracker/writing
+part tracker/catching_up, tracker/depth, tracker/excluding, tracker/folder_names
+part tracker/leaving, tracker/listening, tracker/looking, tracker/pacing
+part tracker/rechecking, tracker/writing
 
 import cores
 import io
@@ -111,20 +112,4 @@ fn Tracker.mark_own_place(edit self, id: Id, round: Int) {
   if id != top and not @picture.is_detached(id) {
     @marks.add(@picture.node(id).place, Mark { round })
   }
-}
-
-// Marks every included name in a new folder. They're listed after its watch is set, so none can
-// arrive unseen.
-fn Tracker.enter(edit self, folder: Id, watch: Int, opened: io.Folder, round: Int) {
-  @folders.add(folder, watch, @scope_at_place(folder))
-  @reached_by_path.push(folder)
-
-  var progress = Progress { job: :first_listing }
-  is_listed = not @ends_batch(edit progress) and disk.for_each_entry(opened, entry => {
-    @mark_listed(folder, entry, round)
-    @take_step(edit progress)
-    not @ends_batch(edit progress)
-  })
-
-  if not is_listed { @folders.want_listing(folder, round) }
 }

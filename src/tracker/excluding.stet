@@ -19,14 +19,6 @@ fn Tracker.scope_at_place(self, folder: Id) -> Scope {
   @patterns.enter(@folders.scope_of(place.folder), place.name)
 }
 
-// Marks a name from a folder's listing, if it's included and the picture lacks it. Going by the
-// listing's kind spares an excluded folder even a look, which a dead mount would fail or hold up.
-fn Tracker.mark_listed(edit self, folder: Id, entry: unix.Entry, round: Int) {
-  place = Place { folder, name: system.decode_file_name(entry.name) }
-  if entry.kind is not :unknown and @excludes(place, entry.kind is :folder) { return }
-  if @picture.at(place) is none { @marks.add(place, Mark { round }) }
-}
-
 // Removes the entry that has been moved to an excluded name.
 fn Tracker.drop_departure(edit self, move_id: Int) {
   departure = @departures.complete(move_id) else return

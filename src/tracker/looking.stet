@@ -78,30 +78,6 @@ fn Tracker.examine_folder(edit self, folder: Id, edit walk: Walk) {
   }
 }
 
-// If a folder is to be listed again, this marks the names that the picture lacks, and returns true.
-// A sync has to come before they're looked at, or a rename would be taken for a new entry.
-fn Tracker.list_again(edit self, folder: Id, edit progress: Progress) -> Bool {
-  claim @mounts == old @mounts
-  claim progress.steps >= old progress.steps
-
-  round = @folders.unlisted.get(folder) else return false
-  @events.pace()
-  path = @picture.path(folder) else return false
-  opened = @open_folder(folder, path, round) else return false
-
-  // An event that's followed meanwhile may ask for another listing, or remove the folder.
-  @folders.begin_listing(folder)
-  is_listed = disk.for_each_entry(opened, entry => {
-    @mark_listed(folder, entry, round)
-    @take_step(edit progress)
-    if @ends_batch(edit progress) { @follow_in_walk() }
-    not @folders.is_dropped(folder)
-  })
-
-  if not is_listed and not @folders.is_dropped(folder) { @folders.want_listing(folder, round) }
-  true
-}
-
 // Looks at one name, in a folder that was opened at `path`. Returns what `settle` does.
 fn Tracker.examine(edit self, opened: io.Folder, path: Str, place: Place, mark: Mark) -> Id? {
   full_path = @root.locate(join_path(path, place.name))

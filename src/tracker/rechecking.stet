@@ -39,9 +39,8 @@ fn Tracker.mark_contents(edit self, folder: Id, edit progress: Progress) -> Bool
   opened = @open_folder(folder, path, @round) else return false
 
   // A sync comes between listing a name and looking at it, so a rename isn't taken for a new entry.
-  disk.for_each_entry(opened, entry => {
-    if not @folders.is_dropped(folder) { @mark_listed(folder, entry, @round) }
-    @step_in_recheck(edit progress)
+  @mark_listing(folder, opened, @round, edit progress, (edit tracker) => {
+    tracker.follow_in_recheck()
     true
   })
 }
