@@ -4,6 +4,18 @@
 // that ties them together: wherever the picture differs from the disk, that name is marked, or an
 // event for it is on its way, or its entry is one that's looked at for every question, or its
 // folder is yet to be listed again, as after a move that changed what's excluded in it.
+//
+// Each part has one subject, and its tests are beside it:
+//   listening     what an event does to the picture, and which names it marks
+//   looking       what a look at a marked name does to the picture
+//   folder_names  listing a folder, to mark what's in it
+//   catching_up   the rounds before an answer, the first walk, and gaps
+//   rechecking    marking the whole tree
+//   leaving       unwatching and dropping what has left
+//   writing       writes, including those that have no event
+//   excluding     patterns, and moves that change what they exclude
+//   depth         moves across the limit on a path's length
+//   pacing        how long jobs keep up with the events
 part tracker/catching_up, tracker/depth, tracker/excluding, tracker/folder_names
 part tracker/leaving, tracker/listening, tracker/looking, tracker/pacing
 part tracker/rechecking, tracker/writing
@@ -26,21 +38,26 @@ import ./state_folder { StateFolder }
 import ./tree { Tree }
 
 pub type Tracker {
+  // These never change.
   root: Root,
   patterns: Patterns,
-  mounts: List<List<u8>>,
+  mounts: List<List<u8>>,  // as they were at the start
+
+  // Every part works on these, through their own modules' methods.
   events: Feed,
   pub readonly picture: Tree,
   folders: Folders = Folders.new(),
   marks: Marks = Marks.new(),
-  pace: Pace = Pace {},
-  round: Int = 0,
   departures: Departures = Departures.new(),
-  unreported: Unreported = Unreported {},
-  // The entries that are no longer watched, and are yet to be dropped. Each is after its folder.
-  leaving: List<Id> = [],
-  // the folders that were watched or found unreadable in this round
-  reached_by_path: List<Id> = [],
+
+  // Each sync with the events begins a new round, in `next_round`.
+  round: Int = 0,
+  reached_by_path: List<Id> = [],  // the folders that were watched or found unreadable in this one
+
+  // Each of these belongs to one part.
+  pace: Pace = Pace {},  // pacing
+  unreported: Unreported = Unreported {},  // writing
+  leaving: List<Id> = [],  // leaving: unwatched and yet to be dropped, each after its folder
 }
 
 // Starts watching the top. The first `catch_up` walks the rest.

@@ -1,3 +1,5 @@
+// The helpers that the tests of all the tracker's parts share. Those tests are beside the parts, in
+// tracker/. The fakes are in tracker/fakes.tests, and what's generated in tracker/histories.tests.
 import system { Disks, FakeDisk }
 import unix { FakeWatch, FileInfo, Watch }
 import ./changes
@@ -44,9 +46,6 @@ fn Tool.ask(edit self) -> Text {
   expect not summary(answer).contains("quiet")  // No command names those entries.
   summary(answer)
 }
-
-// An answer stops waiting for later changes after `calm_rounds`, so these are around that time.
-type HiddenRounds = Int where calm_rounds - 2 <= it <= calm_rounds + 2
 
 type Batch = Int where 1 <= it <= 40
 type SmallBatch = Int where 1 <= it <= 3
@@ -157,3 +156,6 @@ fn swaps_around_watch(path: Text) -> List<(Cue, Text)> {
   (before, after) = each(("swap a b", "swap a b"), ("swap a b", ""), ("", "swap a b"))
   [(:before_watch(path), before), (:after_watch(path), after)]
 }
+
+// An answer stops waiting for later changes after `calm_rounds`, so a Storm lasts about that long.
+type HiddenRounds = Int where calm_rounds - 2 <= it <= calm_rounds + 2

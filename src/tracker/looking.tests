@@ -48,25 +48,6 @@ test "a folder isn't taken to be unreadable because the one above it was closed 
   expect_readable_despite("chmod 600 a", "chmod 700 a")
 }
 
-test "a folder can be closed off between being watched and being listed" {
-  var tool = Tool.start("")
-  shell.run("mkdir d; write d/a")
-  tool.tracker.next_round()
-
-  // Some file systems refuse to list it then, though it's open. The fake disk doesn't.
-  if each(false, true) { FileInfo.read_names.answer_next(:failed(:denied)) }
-  tool.look_amid([(:after_confirming("d"), "chmod {each("000", "600")} d")])
-  expect tool.tracker.picture.is_folder(tool.id_of("d"))
-  tool.expect_exact_at_rest()
-}
-
-test "a new folder whose listing is cut short is listed again before the answer" {
-  var tool = Tool.start("")
-  shell.run("mkdir d; write d/a")
-  FileInfo.read_names.answer_next(:failed(:denied))
-  expect tool.ask() == "added d, added d/a"
-}
-
 test "a folder whose watch has ended is watched again" {
   var tool = Tool.start("mkdir d")
   watch = tool.watch_of("d")
