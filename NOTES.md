@@ -18,7 +18,6 @@ Comments in src/ refer to these by number. "Limits" is the section of README.md.
 
 ## Other rules
 ### Bookmarks and questions
-- The journal is only in memory. Changes made while no watcher runs are unseen, so a saved one couldn't honor a bookmark anyway.
 - A bookmark can be used any number of times, by any number of tools. If nothing has changed, the next one is the same.
 - `changes` gives changes or a rescan, even if the bookmark is nonsense or no watcher answers.
 - A change that's made during a question is in that answer or the next. An entry that's moving at that moment may be removed in one and added in the next.
