@@ -6,7 +6,7 @@ Comments in src/ refer to these by number. "Limits" is the section of README.md.
 1. If I apply an answer to the listing at its bookmark, I get the current listing, with whatever I finished changing before I asked. The exception is a change that Linux doesn't report, as Limits lists.
 2. After a question with `--recheck`, my listing matches the disk, whatever Linux failed to report. The exception is a file's contents: a recheck compares only entries, so it misses an unreported write or close that left the size and the time as they were.
 3. If my bookmark can't be honored, I'm told to rescan. I never get part of an answer.
-4. I'm told only the net effect: five renames are one move, and a file that came and went between two bookmarks is in no answer, whether that spans its life or comes before or after it.
+4. I'm told only the net effect: five renames are one move, and a file that came and went between two bookmarks is in no answer, whether that spans its life or comes before or after it. Limits and the other rules give the moves that may be reported as more.
 5. The journal never outgrows its limit, and my bookmark isn't dropped while there's room for it. Neither a deep folder, a recheck nor a timeout costs me one, short of the heavy loads that Limits gives.
 6. The watcher never changes my tree, which may be read-only.
 7. A file that was closed after being open for writing since my bookmark is reported, if it's still there. The exception is a close that Linux doesn't tie to a file that the watcher knows: one through a name that's gone, excluded or not in a watched folder, or through a new name that was removed before the watcher looked at it.
@@ -33,7 +33,7 @@ Comments in src/ refer to these by number. "Limits" is the section of README.md.
 - A move's `from` and `to` can be the same, if its folder moved away and it was put back.
 
 ### Moves that the watcher can't follow
-- A file that moves into a folder made an instant before, or by swapping two names in one step, is reported as moved and edited, or as removed and added. One that's quickly renamed back and forth may be reported as edited, and so may one that it displaced.
+- A file that moves into a folder made an instant before, or by swapping two names in one step, is reported as moved and edited, or as removed and added. One that's quickly renamed back and forth may be reported as edited, and so may one that it displaced. Such an edit counts under the file's other names too.
 - While the watcher can't tell where a folder is, as after such a move, it goes by the path that the events give. What would be excluded there may be reported as edited, or as removed and added.
 - A move that only a recheck finds may be reported as a removal and an addition.
 - An entry that goes into an excluded folder and comes back before the watcher has let it go, about 0.1 s after hearing of it, may be reported as moved, as if it had been outside the tree. A file is then edited too.
